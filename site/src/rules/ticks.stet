@@ -1,0 +1,3 @@
+// The rules count time in whole ticks.
+
+pub const per_second = 60
