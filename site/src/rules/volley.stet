@@ -1,0 +1,25 @@
+// The capsules that one blast of air carries, nose to tail.
+import ./path { Leg }
+
+pub const most_seats = 12
+pub const ticks_per_cell = 7
+pub const ticks_between_seats = 5
+
+// Seat 0 leaves at the tick `leaves_at`, and each of the others a little after the one before it.
+pub data Volley { leg: Leg, size: Int, leaves_at: Int } where 1 <= size <= most_seats
+
+// How many ticks each capsule spends in the tube.
+pub fn Volley.duration(self) -> Int { (@leg.path.cells.size - 1) * ticks_per_cell }
+
+pub fn Volley.departure(self, seat: Int) -> Int { @leaves_at + seat * ticks_between_seats }
+pub fn Volley.arrival(self, seat: Int) -> Int { @departure(seat) + @duration() }
+pub fn Volley.ends_at(self) -> Int { @arrival(@size - 1) }
+
+pub fn Volley.is_moving(self, seat: Int, now: Int) -> Bool {
+  0 <= seat < @size and @departure(seat) <= now < @arrival(seat)
+}
+
+// How far along the path a moving capsule is, in ticks from the blower.
+pub fn Volley.distance(self, seat: Int, now: Int) -> Int {
+  if @leg.flow == :push { now - @departure(seat) } else { @arrival(seat) - now }
+}
