@@ -1,0 +1,25 @@
+// A small network for tests. Along row 4 stand the office `west`, the switch `fork`, the jade
+// blower, a transfer box, the cobalt blower and the office `east`. The fork also leads to the
+// office `south`, and no tube reaches the office `island`.
+import ./hex { Cell }
+import ./layout { Layout }
+
+pub const west = hex.at(2, 4)
+pub const fork = hex.at(6, 4)
+pub const jade = hex.at(12, 4)
+pub const box = hex.at(15, 4)
+pub const cobalt = hex.at(18, 4)
+pub const east = hex.at(22, 4)
+pub const south = hex.at(4, 7)
+pub const island = hex.at(14, 12)
+
+pub fn two_territories() -> Layout {
+  var built = Layout()
+  for office in [west, east, south, island] { built.put(office, :office) }
+  built.put(jade, :blower(:jade))
+  built.put(cobalt, :blower(:cobalt))
+  built.put(box, :transfer_box)
+  built.join(List.filled_by(21, k => hex.at(2 + k, 4)))
+  built.join([fork, hex.at(5, 5), hex.at(5, 6), south])
+  built
+}
