@@ -1,0 +1,69 @@
+// Finds a course for a new tube, through empty cells.
+import ./hex { Cell }
+import ./network { Network }
+
+// These costs favor long straight runs, with some room around them.
+const cost_of_cell = 10
+const cost_of_bend = [0, 7, 45, 45]
+const cost_beside_tube = 4
+const cost_beside_building = 14
+
+// The end of a trench. The cell before it matters too, since that says how sharp the next bend is.
+data Tip { cell: Cell, before: Cell? }
+
+// `estimate` adds to `cost` the least that the rest of the way could cost.
+data Attempt { tip: Tip, previous: Tip?, cost: Int, estimate: Int }
+
+fn is_cheaper(a: Attempt, b: Attempt) -> Bool { a.estimate < b.estimate }
+
+// The cheapest course from any of `starts` to `goal`, with both of its ends. This is A* search.
+pub fn find(network: Network, starts: [Cell], goal: Cell) -> List<Cell>? {
+  var attempts = Heap<Attempt>(), reached = Map<Tip, Tip?>()
+  for cell in starts {
+    tip = Tip { cell, before: network.feeds.get(cell)?.from }
+    attempts.push(attempt(tip, none, 0, goal), is_cheaper)
+  }
+
+  while attempts.pop(is_cheaper) is some(best) {
+    if reached.has(best.tip) { continue }
+    reached[best.tip] = best.previous
+    course = trace_back(reached, best.tip)
+    if best.tip.cell == goal { return course }
+    for next in hex.neighbors(best.tip.cell) {
+      if course.has(next) or (next != goal and network.layout.sites.has(next)) { continue }
+      cost = best.cost + cost_of_step(network, best.tip, next)
+      attempts.push(
+        attempt(Tip { cell: next, before: best.tip.cell }, best.tip, cost, goal),
+        is_cheaper,
+      )
+    }
+  }
+
+  none
+}
+
+fn attempt(tip: Tip, previous: Tip?, cost: Int, goal: Cell) -> Attempt {
+  rest = (hex.distance(tip.cell, goal) * cost_of_cell).to_int_clamped(0, 1000)
+  Attempt { tip, previous, cost, estimate: cost + rest }
+}
+
+fn cost_of_step(network: Network, tip: Tip, next: Cell) -> Int {
+  bend = tip.before.map(before => hex.bend(before, tip.cell, next)) else 0
+  crowding = hex.neighbors(next).sum(neighbor => match network.layout.piece(neighbor) {
+    none => 0
+    some(:tube) => cost_beside_tube
+    else => cost_beside_building
+  })
+
+  cost_of_cell + cost_of_bend[bend] + crowding
+}
+
+fn trace_back(reached: Map<Tip, Tip?>, last: Tip) -> List<Cell> {
+  var cells: List<Cell> = [last.cell], tip = last
+  while reached[tip] is some(previous) {
+    cells.push(previous.cell)
+    tip = previous
+  }
+
+  cells.reversed()
+}
