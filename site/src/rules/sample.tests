@@ -1,8 +1,11 @@
 // A small network for tests. Along row 4 stand the office `west`, the switch `fork`, the jade
 // blower, a transfer box, the cobalt blower and the office `east`. The fork also leads to the
 // office `south`, and no tube reaches the office `island`.
+import random { Rng }
 import ./hex { Cell }
 import ./layout { Layout }
+import ./network { Network }
+import ./works { Order }
 
 pub const west = hex.at(2, 4)
 pub const fork = hex.at(6, 4)
@@ -22,4 +25,24 @@ pub fn two_territories() -> Layout {
   built.join(List.filled_by(21, k => hex.at(2 + k, 4)))
   built.join([fork, hex.at(5, 5), hex.at(5, 6), south])
   built
+}
+
+pub fn any_order(network: Network, edit rng: Rng) -> Order {
+  (here, there) = (any_cell(network, edit rng), any_cell(network, edit rng))
+  match rng.below(8) {
+    0 => :dig(here)
+    1 | 2 => :split(here)
+    3 => :connect(here)
+    else => :lay(here, there)
+  }
+}
+
+// Most of the map is empty, so this favors cells that aren't.
+fn any_cell(network: Network, edit rng: Rng) -> Cell {
+  sites = network.layout.sites
+  if rng.chance(0.25) {
+    rng.below(hex.columns * hex.rows)
+  } else {
+    sites.key_at(rng.below(sites.size))
+  }
 }

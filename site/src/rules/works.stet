@@ -1,18 +1,21 @@
 // The changes that can be ordered to a network. Each gives a new layout, or fails with a Refusal.
 import ./hex { Cell }
-import ./layout { Layout }
+import ./layout { Layout, Livery }
 import ./network { Network }
 import ./trench
 
 // `connect` lays a tube to an office from whichever tube is nearest.
-pub type Order = lay(from: Cell, to: Cell) | connect(office: Cell)
+pub type Order = lay(from: Cell, to: Cell) | connect(office: Cell) | split(at: Cell) | dig(at: Cell)
 
-pub table Refusal | reason: Str {
-  no_air          | "A tube has to begin or end at a blower or another tube."
-  no_way          | "There's no clear way through to there."
-  would_loop      | "That would make a loop, where air could go both ways."
-  office_taken    | "That office already has its tube."
-  no_room_for_box | "There's no room on the way for a transfer box."
+pub table Refusal    | reason: Str {
+  no_air             | "A tube has to begin or end at a blower or another tube."
+  no_way             | "There's no clear way through to there."
+  would_loop         | "That would make a loop, where air could go both ways."
+  office_taken       | "That office already has its tube."
+  no_room_for_box    | "There's no room on the way for a transfer box."
+  no_room_for_blower | "A blower needs a spot that's clear of other buildings."
+  no_blower_left     | "All eight blowers are in use."
+  nothing_to_dig     | "Only a tube, a transfer box or a blower can be dug up."
 }
 
 pub fn carry_out(network: Network, order: Order) -> Network {
@@ -21,6 +24,8 @@ pub fn carry_out(network: Network, order: Order) -> Network {
     :lay(from, to) if network.owner(to) is not none => lay(network, [to], from)
     :lay(_, _) => fail Refusal.no_air
     :connect(office) => lay(network, network.feeds.keys() + network.layout.blowers(), office)
+    :split(cell) => split(network, cell)
+    :dig(cell) => dig(network, cell)
   })
 }
 
@@ -53,4 +58,62 @@ fn place_for_box(layout: Layout, course: [Cell]) -> Cell {
   }
 
   course[suitable.min_by(at => (2 * at + 1 - course.size).abs()) else fail Refusal.no_room_for_box]
+}
+
+// Puts up a blower. If that's on a tube, a transfer box is cut in halfway back to the old blower,
+// and all that lies beyond the box becomes the new blower's territory.
+fn split(network: Network, cell: Cell) -> Layout {
+  var layout = network.layout
+  if layout.is_building(cell) or layout.is_beside_building(cell) { fail Refusal.no_room_for_blower }
+  livery = spare_livery(layout) else fail Refusal.no_blower_left
+  layout.put(cell, :blower(livery))
+  if network.owner(cell) is some(blower) {
+    layout.put(place_for_box(layout, network.upstream(cell) + [blower]), :transfer_box)
+  }
+
+  layout
+}
+
+fn spare_livery(layout: Layout) -> Livery? {
+  Livery.all.first_where(livery => not layout.sites.any((_, site) => site.piece == :blower(livery)))
+}
+
+// Takes a piece out, along with the tubes that are of no use without it. A blower hands its
+// territory to a neighbor, if the two have a transfer box to themselves.
+fn dig(network: Network, cell: Cell) -> Layout {
+  var layout = network.layout
+  if layout.piece(cell) is none | some(:office) { fail Refusal.nothing_to_dig }
+  if box_to_neighbor(network, cell) is some(box) {
+    layout.put(cell, :tube)
+    layout.put(box, :tube)
+  } else {
+    layout.remove(cell)
+  }
+
+  fed = Network(layout).feeds
+  for tube, _ in network.feeds {
+    if not fed.has(tube) { layout.remove(tube) }
+  }
+
+  trim_loose_ends(edit layout, network.layout)
+  layout
+}
+
+fn box_to_neighbor(network: Network, blower: Cell) -> Cell? {
+  stops = network.paths.filter(way => way.blower() == blower).map(way => way.stop())
+  stops.first_where(stop => {
+    network.layout.links(stop) is [one, other] and network.owner(one) != network.owner(other)
+  })
+}
+
+// A dead end that was already there is left alone, since it may be a tube that's half laid.
+fn trim_loose_ends(edit layout: Layout, before: Layout) {
+  loop {
+    loose = layout.sites.filter((cell, site) => {
+      site.piece is :tube | :transfer_box and site.links.size < 2 and before.sites.get(cell) != site
+    })
+
+    if loose.is_empty() { return }
+    for cell, _ in loose { layout.remove(cell) }
+  }
 }

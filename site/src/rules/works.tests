@@ -1,3 +1,4 @@
+import random
 import ./sample { box, cobalt, east, fork, island, jade, south, west }
 
 fn after(orders: [Order]) -> Network {
@@ -41,3 +42,49 @@ expect after([:lay(fork, fork)]) fails Refusal.would_loop
 expect after([:lay(fork, box)]) fails Refusal.would_loop
 expect after([:lay(fork, east)]) fails Refusal.office_taken
 expect after([:lay(island, east)]) fails Refusal.no_air
+
+test "a split gives the far side of a new transfer box to a new blower" {
+  network = after([:split(fork)])
+  halfway = hex.at(9, 4)
+  expect stops(network, fork) == [west, halfway, south] and stops(network, jade) == [halfway, box]
+  expect network.livery(west) == :rose
+}
+
+test "digging up a blower undoes its split" {
+  expect after([:split(fork), :dig(fork)]).layout == sample.two_territories()
+}
+
+test "digging up a tube takes its whole branch, back to the fork" {
+  network = after([:dig(hex.at(5, 6))])
+  expect stops(network, jade) == [west, box] and network.branches(fork) == [hex.at(5, 4)]
+}
+
+test "a transfer box goes when only one tube is left to it" {
+  network = after([:dig(hex.at(13, 4))])
+  expect network.layout.piece(box) is none and network.branches(cobalt) == [hex.at(19, 4)]
+}
+
+expect after([:split(hex.at(11, 4))]) fails Refusal.no_room_for_blower
+expect after([:split(hex.at(10, 4))]) fails Refusal.no_room_for_box
+expect after(List.filled_by(7, k => Order.split(hex.at(3 * k, 20)))) fails Refusal.no_blower_left
+expect after([:dig(west)]) fails Refusal.nothing_to_dig
+
+test "whatever is ordered, each tube has one blower and the offices stay" {
+  var network = after([]), rng = random.new(each(0..12))
+  for _ in 0..60 {
+    network = carry_out(network, sample.any_order(network, edit rng)) catch _ { continue }
+    for office in [west, east, south, island] { expect network.layout.piece(office) == :office }
+    for cell, site in network.layout.sites {
+      expect site.links.all(
+        link => hex.neighbors(cell).has(link)
+          and network.layout.links(link).count(back => back == cell) == 1
+      )
+      match site.piece {
+        :tube => expect network.feeds.has(cell)
+        :office => expect site.links.size <= 1
+        :transfer_box => expect site.links.size >= 2
+        :blower(_) => expect site.links.all(link => (network.owner(link) else cell) == cell)
+      }
+    }
+  }
+}
