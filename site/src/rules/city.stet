@@ -1,0 +1,65 @@
+// The city's post offices, and the tubes that it begins with.
+import ./hex { Cell }
+import ./layout { Layout }
+import ./network { Network }
+import ./works { Order }
+
+// They open in this order.
+pub table Office | title: Str     | column: Int | row: Int {
+  northgate      | "Northgate"    | 3           | 2
+  observatory    | "Observatory"  | 13          | 1
+  old_mint       | "Old Mint"     | 2           | 8
+  opera          | "Opera"        | 15          | 9
+  exchange       | "Exchange"     | 21          | 12
+  guildhall      | "Guildhall"    | 21          | 2
+  gazette        | "Gazette"      | 30          | 4
+  east_station   | "East Station" | 32          | 12
+  parliament     | "Parliament"   | 11          | 16
+  infirmary      | "Infirmary"    | 7           | 23
+  university     | "University"   | 18          | 26
+  fish_market    | "Fish Market"  | 22          | 22
+  cathedral      | "Cathedral"    | 28          | 14
+  tanneries      | "Tanneries"    | 4           | 19
+  arsenal        | "Arsenal"      | 28          | 22
+  library        | "Library"      | 17          | 3
+  customs        | "Customs"      | 33          | 20
+  waterworks     | "Waterworks"   | 2           | 13
+  hippodrome     | "Hippodrome"   | 33          | 1
+  foundry        | "Foundry"      | 32          | 26
+  gasworks       | "Gasworks"     | 2           | 26
+  barracks       | "Barracks"     | 26          | 1
+  ropewalk       | "Ropewalk"     | 25          | 26
+  brewery        | "Brewery"      | 7           | 1
+  menagerie      | "Menagerie"    | 12          | 26
+  law_courts     | "Law Courts"   | 34          | 8
+}
+
+pub const first_offices = 12
+
+pub fn Office.cell(self) -> Cell { hex.at(@column, @row) }
+
+pub fn office_at(cell: Cell) -> Office? { Office.all.first_where(office => office.cell() == cell) }
+
+pub fn offices_in(network: Network) -> List<Office> {
+  Office.all.filter(office => network.layout.piece(office.cell()) == :office)
+}
+
+// Three blowers have four offices each, and a transfer box to each of the other two.
+pub fn first_network() -> Network {
+  blowers = [hex.at(9, 6), hex.at(25, 8), hex.at(15, 20)]
+  var layout = Layout(), orders = blowers.map(cell => Order.split(cell))
+  for at, office in Office.all[..first_offices] {
+    layout.put(office.cell(), :office)
+    orders.push(
+      if at % 2 == 0 { :lay(blowers[at / 4], office.cell()) } else { :connect(office.cell()) }
+    )
+  }
+
+  for at, blower in blowers { orders.push(:lay(blower, blowers[(at + 1) % 3])) }
+  var network = Network(layout)
+  for order in orders {
+    network = works.carry_out(network, order) catch _ { panic("the first tubes can't be laid") }
+  }
+
+  network
+}

@@ -1,0 +1,118 @@
+// The whole simulation: people post letters, the controllers work, and the city grows.
+import random { Rng }
+import ./city { Office }
+import ./day
+import ./dispatch
+import ./hex { Cell }
+import ./network { Network }
+import ./post { Letter, Post }
+import ./routes { Routes }
+import ./ticks
+import ./works { Order }
+
+pub const ticks_between_openings = 30 * ticks.per_second
+const ticks_between_letters = 7 * ticks.per_second
+const ticks_between_rush_letters = ticks.per_second
+
+// The controllers look at their queues this often.
+const ticks_between_rounds = 6
+
+// An office takes no more letters while this many of its own are undelivered.
+pub const capsules_per_office = 40
+
+pub type News = delivered(number: Int, letter: Letter) | opened(office: Office)
+
+// `plan` is the network that has been ordered, while it waits for tubes to empty.
+pub type Town {
+  pub readonly post: Post,
+  pub readonly routes: Routes,
+  pub readonly plan: Network? = none,
+  pub readonly offices: List<Office>,
+  rng: Rng,
+}
+
+pub fn Town.new(seed: Int) -> Town {
+  network = city.first_network()
+  Town {
+    post: Post(network),
+    routes: Routes(network),
+    offices: city.offices_in(network),
+    rng: random.new(seed),
+  }
+}
+
+pub fn Town.now(self) -> Int { @post.air.now }
+
+// The network as it will be once every order has been carried out.
+pub fn Town.planned(self) -> read Network { @plan else @post.network }
+
+pub fn Town.order(edit self, order: Order) {
+  @plan = works.carry_out(@planned(), order)
+  @try_to_build()
+}
+
+fn Town.try_to_build(edit self) {
+  if @plan is some(plan) and @post.rebuild(plan) {
+    @routes = Routes(@post.network)
+    @offices = city.offices_in(@post.network)
+    @plan = none
+  }
+}
+
+pub fn Town.tick(edit self) -> ignorable List<News> {
+  @write_letters()
+  if @now() % ticks_between_rounds == 0 { @run_controllers() }
+  var news = @post.tick().map((number, capsule) => News.delivered(number, capsule.letter))
+  if @now() % ticks_between_openings == 0 and @open_office() is some(office) {
+    news.push(:opened(office))
+  }
+
+  news
+}
+
+// A blower starts nothing new while a plan waits to change one of its paths.
+fn Town.run_controllers(edit self) {
+  @try_to_build()
+  for blower in @post.network.layout.blowers() {
+    if not @is_held(blower) { dispatch.serve(edit @post, @routes, blower) }
+  }
+}
+
+fn Town.is_held(self, blower: Cell) -> Bool {
+  plan = @plan else return false
+  @post.network.paths.any(way => way.blower() == blower and not plan.paths.has(way))
+}
+
+fn Town.write_letters(edit self) {
+  if @rng.below(ticks_between_letters) < @offices.size { @write(@any_office(), @any_office()) }
+  if day.rush(@now()) is some(rush) and @rng.below(ticks_between_rush_letters) == 0 {
+    (busy, other) = (rush.office.cell(), @any_office())
+    if rush.is_outgoing { @write(busy, other) } else { @write(other, busy) }
+  }
+}
+
+fn Town.any_office(edit self) -> Cell { @offices[@rng.below(@offices.size)].cell() }
+
+// Nobody writes to an office that has no tube, though letters pile up there in the hope of one.
+fn Town.write(edit self, from: Cell, to: Cell) {
+  if not @post.network.layout.links(to).is_empty() { _ = @send(from, to) }
+}
+
+// Returns the capsule's number, or none if the office won't take the letter.
+pub fn Town.send(edit self, from: Cell, to: Cell) -> Int? {
+  undelivered = @post.capsules.count((_, capsule) => capsule.letter.from == from)
+  if from == to or undelivered >= capsules_per_office { none } else { @post.send(from, to) }
+}
+
+// An office can't open while something else stands on its site, so the next one goes first.
+fn Town.open_office(edit self) -> Office? {
+  var layout = @planned().layout
+  office = try Office.all.first_where(office => {
+    not layout.sites.has(office.cell()) and not layout.is_beside_building(office.cell())
+  })
+
+  layout.put(office.cell(), :office)
+  @plan = Network(layout)
+  @try_to_build()
+  office
+}

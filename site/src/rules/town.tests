@@ -1,0 +1,114 @@
+import ./sample
+import ./volley
+
+fn run(edit town: Town, seconds: Int) {
+  for _ in 0..seconds * ticks.per_second { town.tick() }
+}
+
+// What someone watching a moving capsule would see. `distance` is from the blower.
+data Sighting { blower: Cell, cell: Cell, distance: Int }
+
+fn sightings(town: Town) -> Map<Int, Sighting> {
+  var seen = Map<Int, Sighting>()
+  for number, capsule in town.post.capsules {
+    :riding(blower, seat) = capsule.place else continue
+    running = town.post.air.volleys[blower]
+    if not running.is_moving(seat, town.now()) { continue }
+    distance = running.distance(seat, town.now())
+    cell = running.leg.path.cells[(distance + volley.ticks_per_cell / 2) / volley.ticks_per_cell]
+    seen[number] = Sighting { blower, cell, distance }
+  }
+
+  seen
+}
+
+// Checks one tick against the rules by where the capsules are, and not by what the volleys say.
+fn watch_a_tick(edit town: Town) {
+  (before, switches) = (sightings(town), copy town.post.air.switches)
+  town.tick()
+  var steps = Map<Cell, Int>(), taken = Set<(Cell, Int)>()
+  for number, seen in sightings(town) {
+    expect not taken.has((seen.blower, seen.distance))
+    taken.add((seen.blower, seen.distance))
+    expect town.post.network.layout.is_building(seen.cell)
+      or town.post.network.owner(seen.cell) == seen.blower
+
+    was = before.get(number) else continue
+    step = seen.distance - was.distance
+    expect step.abs() == 1 and steps.get_or_insert(seen.blower, step) == step
+    expect town.post.air.switches.get(was.cell) == switches.get(was.cell)
+  }
+}
+
+test "the rules hold while the network is rebuilt at random under the traffic" {
+  set_time_limit(120s)
+  seed = each(1, 2, 3)
+  var town = Town(seed), rng = random.new(seed)
+  for tick in 0..90 * ticks.per_second {
+    if tick % 40 == 0 {
+      _ = town.order(sample.any_order(town.planned(), edit rng)) catch _ {}
+    }
+
+    watch_a_tick(edit town)
+  }
+
+  // Once people stop writing, every capsule that has a route gets to the end of it.
+  for _ in 0..120 * ticks.per_second {
+    town.run_controllers()
+    if town.post.air.volleys.is_empty() { break }
+    town.post.tick()
+  }
+
+  expect town.plan is none and town.post.delivered > 0
+  for _, capsule in town.post.capsules {
+    expect capsule.place is :waiting(cell, _)
+      and town.routes.next_leg(cell, capsule.letter.to) is none
+  }
+}
+
+test "at first, every office can reach every other" {
+  town = Town(1)
+  expect town.offices.size == 12
+  for from in town.offices {
+    expect town.offices.all(
+      to => from == to or town.routes.next_leg(from.cell(), to.cell()) is not none
+    )
+  }
+}
+
+test "a tube with a volley in it is dug up as soon as the volley is through" {
+  var town = Town(1)
+  while town.post.air.volleys.is_empty() { town.tick() }
+  running = copy town.post.air.volleys.value_at(0)
+  tube = running.leg.path.cells[1]
+  town.order(:dig(tube))
+  while town.post.network.feeds.has(tube) { town.tick() }
+  expect running.ends_at() <= town.now() <= running.ends_at() + ticks_between_rounds
+}
+
+test "a new office opens with no tube, and its letters wait for one" {
+  var town = Town(1)
+  cathedral = Office.cathedral.cell()
+  run(edit town, 30)
+  expect town.offices.last() == :cathedral
+  number = town.send(cathedral, Office.opera.cell()) else panic("the letter was refused")
+  run(edit town, 10)
+  expect town.post.capsules[number].place == :waiting(cathedral, 30 * ticks.per_second)
+
+  town.order(:connect(cathedral))
+  run(edit town, 100)
+  expect not town.post.capsules.has(number)
+}
+
+test "an office that's built over is passed by" {
+  var town = Town(1)
+  town.order(:split(Office.cathedral.cell()))
+  run(edit town, 30)
+  expect town.offices.last() == :tanneries and not town.offices.has(:cathedral)
+}
+
+test "an office runs out of capsules after forty letters" {
+  var town = Town(1)
+  for _ in 0..41 { _ = town.send(Office.opera.cell(), Office.gazette.cell()) }
+  expect town.post.posted == 40
+}
