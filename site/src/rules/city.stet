@@ -34,7 +34,8 @@ pub table Office | title: Str     | column: Int | row: Int {
   law_courts     | "Law Courts"   | 34          | 8
 }
 
-pub const first_offices = 12
+const first_offices = 12
+pub const first_blowers = [hex.at(9, 6), hex.at(25, 8), hex.at(15, 20)]
 
 pub fn Office.cell(self) -> Cell { hex.at(@column, @row) }
 
@@ -46,7 +47,7 @@ pub fn offices_in(network: Network) -> List<Office> {
 
 // Three blowers have four offices each, and a transfer box to each of the other two.
 pub fn first_network() -> Network {
-  blowers = [hex.at(9, 6), hex.at(25, 8), hex.at(15, 20)]
+  blowers = first_blowers
   var layout = Layout(), orders = blowers.map(cell => Order.split(cell))
   for at, office in Office.all[..first_offices] {
     layout.put(office.cell(), :office)

@@ -35,7 +35,7 @@ fn lay(network: Network, starts: [Cell], goal: Cell) -> Layout {
   check_goal(network, goal, network.owner(course[0]))
   box = if network.owner(goal) is none { none } else { place_for_box(network.layout, course) }
 
-  var layout = network.layout
+  var layout = copy network.layout
   layout.join(course)
   if box is some(cell) { layout.put(cell, :transfer_box) }
   layout
@@ -63,7 +63,7 @@ fn place_for_box(layout: Layout, course: [Cell]) -> Cell {
 // Puts up a blower. If that's on a tube, a transfer box is cut in halfway back to the old blower,
 // and all that lies beyond the box becomes the new blower's territory.
 fn split(network: Network, cell: Cell) -> Layout {
-  var layout = network.layout
+  var layout = copy network.layout
   if layout.is_building(cell) or layout.is_beside_building(cell) { fail Refusal.no_room_for_blower }
   livery = spare_livery(layout) else fail Refusal.no_blower_left
   layout.put(cell, :blower(livery))
@@ -81,7 +81,7 @@ fn spare_livery(layout: Layout) -> Livery? {
 // Takes a piece out, along with the tubes that are of no use without it. A blower hands its
 // territory to a neighbor, if the two have a transfer box to themselves.
 fn dig(network: Network, cell: Cell) -> Layout {
-  var layout = network.layout
+  var layout = copy network.layout
   if layout.piece(cell) is none | some(:office) { fail Refusal.nothing_to_dig }
   if box_to_neighbor(network, cell) is some(box) {
     layout.put(cell, :tube)

@@ -1,0 +1,45 @@
+// Draws a frame, from the plate upward.
+import browser
+import graphics { Frame, Sampler, Texture }
+import shading { Camera2d, black, transparent }
+import ./plate
+import ./stage { Stage }
+
+// The plate is slow to draw, so its picture is kept until the camera or the window changes.
+data Engraving { camera: Camera2d, texture: Texture }
+
+pub type Scene { engraving: Engraving? = none }
+
+pub fn Scene.new() -> Scene { Scene {} }
+
+pub fn Scene.draw(edit self, canvas: HTMLCanvasElement, camera: Camera2d) {
+  frame = Frame.new(canvas)
+  stage = Stage { camera, pixel: camera.size.y / F32(frame.height), time: 0, night: 0 }
+  engraving = @engrave(frame, stage)
+  frame.render_to_screen(black, (edit pass) => {
+    pass.camera = camera
+    pass.fill(pixel => pixel.sample(engraving, pixel.uv).rgb())
+  })
+}
+
+fn Scene.engrave(edit self, frame: Frame, stage: Stage) -> Texture {
+  if edit @engraving is some(kept)
+      and (kept.texture.width, kept.texture.height) == (frame.width, frame.height) {
+    if kept.camera != stage.camera {
+      kept.texture.redraw(none, (edit pass) => plate.engrave(edit pass, stage))
+      kept.camera = stage.camera
+    }
+
+    return kept.texture
+  }
+
+  texture = graphics.create_texture_by_drawing(
+    frame.width,
+    frame.height,
+    transparent,
+    (edit pass) => plate.engrave(edit pass, stage),
+    sampler: Sampler { mipmaps: false, repeats: false },
+  )
+  @engraving = Engraving { camera: stage.camera, texture }
+  texture
+}

@@ -1,0 +1,34 @@
+// Helpers for the tests that look at the picture.
+import shading { Vec2 }
+import test_tabs { BrowserTab, TestColor, css, open_blank_tab, wait }
+import ./viewport { Viewport }
+
+// A GPU that's done in software is slow, so after the first frame, which engraves the plate,
+// nothing is drawn until `develop` is called.
+pub fn open_map() -> BrowserTab {
+  tab = open_blank_tab()
+  tab.add_gpu()
+  tab.resize(1200, 640)
+  tab.set_frame_rate(20)
+  tab.visit("/")
+  develop(tab)
+  tab
+}
+
+pub fn develop(tab: BrowserTab) {
+  tab.set_gpu_drawing(true)
+  wait(50ms)
+  tab.set_gpu_drawing(false)
+}
+
+pub fn position(tab: BrowserTab, place: Vec2) -> (F64, F64) {
+  frame = tab.bounding_box(css("canvas"))
+  Viewport { width: frame.width, height: frame.height }.position_of(place)
+}
+
+pub fn color(tab: BrowserTab, place: Vec2) -> TestColor {
+  (x, y) = position(tab, place)
+  tab.color_at(css("canvas"), x, y)
+}
+
+pub fn is_brass(seen: TestColor) -> Bool { seen.r > 70 and seen.r > seen.g > seen.b + 20 }
