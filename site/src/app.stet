@@ -3,6 +3,7 @@ import browser
 import gpu
 import graphics
 import ./draw/scene { Scene }
+import ./session
 import ./viewport { Viewport }
 
 var screen: HTMLCanvasElement? = none
@@ -24,14 +25,16 @@ task find_gpu {
 task play {
   run while @has_gpu == true and @screen is some(canvas)
 
-  var scene = Scene()
+  var scene = Scene(), last_frame = await Window.next_frame()
   loop {
-    _ = await Window.next_frame()
     graphics.resize_to_display(canvas)
-    scene.draw(
-      canvas,
-      Viewport { width: F64(canvas.client_width), height: F64(canvas.client_height) }.camera(),
-    )
+    viewport = Viewport { width: F64(canvas.client_width), height: F64(canvas.client_height) }
+    scene.draw(canvas, viewport.camera(), session.town.post)
+
+    // A hidden tab gets no frames, so the gap is limited.
+    now = await Window.next_frame()
+    session.pass_time(min(now - last_frame, 100.0) / 1000.0)
+    last_frame = now
   }
 }
 

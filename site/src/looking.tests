@@ -1,6 +1,7 @@
 // Helpers for the tests that look at the picture.
 import shading { Vec2 }
 import test_tabs { BrowserTab, TestColor, css, open_blank_tab, wait }
+import ./rules/hex
 import ./viewport { Viewport }
 
 // A GPU that's done in software is slow, so after the first frame, which engraves the plate,
@@ -32,3 +33,14 @@ pub fn color(tab: BrowserTab, place: Vec2) -> TestColor {
 }
 
 pub fn is_brass(seen: TestColor) -> Bool { seen.r > 70 and seen.r > seen.g > seen.b + 20 }
+
+pub fn place(column: Int, row: Int) -> Vec2 { hex.center(hex.at(column, row)) }
+
+pub type Hue = green | blue | pink | other
+
+// Brass has more red than green, and more green than blue, so it's none of the first three.
+pub fn hue(seen: TestColor) -> Hue {
+  if seen.g > max(seen.r, seen.b) + 10 { return :green }
+  if seen.b > max(seen.r, seen.g) + 10 { return :blue }
+  if seen.r > seen.b > seen.g + 10 { :pink } else { :other }
+}

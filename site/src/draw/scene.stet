@@ -2,7 +2,10 @@
 import browser
 import graphics { Frame, Sampler, Texture }
 import shading { Camera2d, black, transparent }
+import ../rules/post { Post }
+import ../rules/ticks
 import ./plate
+import ./tubes
 import ./stage { Stage }
 
 // The plate is slow to draw, so its picture is kept until the camera or the window changes.
@@ -12,15 +15,27 @@ pub type Scene { engraving: Engraving? = none }
 
 pub fn Scene.new() -> Scene { Scene {} }
 
-pub fn Scene.draw(edit self, canvas: HTMLCanvasElement, camera: Camera2d) {
+pub fn Scene.draw(edit self, canvas: HTMLCanvasElement, camera: Camera2d, post: Post) {
   frame = Frame.new(canvas)
-  stage = Stage { camera, pixel: camera.size.y / F32(frame.height), time: 0, night: 0 }
+  stage = Stage {
+    camera,
+    pixel: camera.size.y / F32(frame.height),
+    time: seconds(post.air.now),
+    night: 0,
+  }
+
+  all_tubes = tubes.all(post.network, post.air)
   engraving = @engrave(frame, stage)
   frame.render_to_screen(black, (edit pass) => {
     pass.camera = camera
     pass.fill(pixel => pixel.sample(engraving, pixel.uv).rgb())
+    tubes.draw(edit pass, stage, all_tubes)
+    tubes.draw_collars(edit pass, stage, all_tubes)
   })
 }
+
+// The shaders' time starts again each hour, since an F32 has few digits.
+fn seconds(now: Int) -> F32 { F32(now % (3600 * ticks.per_second)) / F32(ticks.per_second) }
 
 fn Scene.engrave(edit self, frame: Frame, stage: Stage) -> Texture {
   if edit @engraving is some(kept)

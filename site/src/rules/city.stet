@@ -45,18 +45,36 @@ pub fn offices_in(network: Network) -> List<Office> {
   Office.all.filter(office => network.layout.piece(office.cell()) == :office)
 }
 
+// Each of the first tubes is laid by way of these columns and rows.
+const first_tubes: List<List<(Int, Int)>> = [
+  [(9, 6), (5, 6), (3, 2)],
+  [(5, 6), (2, 8)],
+  [(25, 8), (19, 8)],
+  [(9, 6), (15, 6), (19, 8)],
+  [(11, 6), (13, 1)],
+  [(13, 6), (15, 9)],
+  [(23, 8), (21, 2)],
+  [(21, 8), (21, 12)],
+  [(25, 8), (28, 8), (30, 4)],
+  [(28, 8), (32, 12)],
+  [(25, 8), (26, 10)],
+  [(15, 20), (19, 20), (22, 18), (26, 10)],
+  [(19, 20), (22, 22)],
+  [(17, 20), (18, 26)],
+  [(15, 20), (11, 20), (6, 14), (9, 6)],
+  [(13, 20), (11, 16)],
+  [(11, 20), (7, 23)],
+]
+
 // Three blowers have four offices each, and a transfer box to each of the other two.
 pub fn first_network() -> Network {
-  blowers = first_blowers
-  var layout = Layout(), orders = blowers.map(cell => Order.split(cell))
-  for at, office in Office.all[..first_offices] {
-    layout.put(office.cell(), :office)
-    orders.push(
-      if at % 2 == 0 { :lay(blowers[at / 4], office.cell()) } else { :connect(office.cell()) }
-    )
+  var layout = Layout(), orders = first_blowers.map(cell => Order.split(cell))
+  for office in Office.all[..first_offices] { layout.put(office.cell(), :office) }
+  for waypoints in first_tubes {
+    cells = waypoints.map(((column, row)) => hex.at(column, row))
+    for at in 1..cells.size { orders.push(:lay(cells[at - 1], cells[at])) }
   }
 
-  for at, blower in blowers { orders.push(:lay(blower, blowers[(at + 1) % 3])) }
   var network = Network(layout)
   for order in orders {
     network = works.carry_out(network, order) catch _ { panic("the first tubes can't be laid") }

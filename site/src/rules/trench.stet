@@ -1,12 +1,15 @@
 // Finds a course for a new tube, through empty cells.
+import ./city
 import ./hex { Cell }
 import ./network { Network }
 
-// These costs favor long straight runs, with some room around them.
+// These costs favor long straight runs, with some room around them, and leave the squares free for
+// the offices that have yet to open.
 const cost_of_cell = 10
 const cost_of_bend = [0, 7, 45, 45]
 const cost_beside_tube = 4
 const cost_beside_building = 14
+const cost_of_crossing_square = 80
 
 // The end of a trench. The cell before it matters too, since that says how sharp the next bend is.
 data Tip { cell: Cell, before: Cell? }
@@ -21,7 +24,7 @@ pub fn find(network: Network, starts: [Cell], goal: Cell) -> List<Cell>? {
   var attempts = Heap<Attempt>(), reached = Map<Tip, Tip?>()
   for cell in starts {
     tip = Tip { cell, before: network.feeds.get(cell)?.from }
-    attempts.push(attempt(tip, none, 0, goal), is_cheaper)
+    attempts.push(attempt(tip, none, crowding(network, cell), goal), is_cheaper)
   }
 
   while attempts.pop(is_cheaper) is some(best) {
@@ -49,13 +52,16 @@ fn attempt(tip: Tip, previous: Tip?, cost: Int, goal: Cell) -> Attempt {
 
 fn cost_of_step(network: Network, tip: Tip, next: Cell) -> Int {
   bend = tip.before.map(before => hex.bend(before, tip.cell, next)) else 0
-  crowding = hex.neighbors(next).sum(neighbor => match network.layout.piece(neighbor) {
+  square = if city.office_at(next) is none { 0 } else { cost_of_crossing_square }
+  cost_of_cell + cost_of_bend[bend] + crowding(network, next) + square
+}
+
+fn crowding(network: Network, cell: Cell) -> Int {
+  hex.neighbors(cell).sum(neighbor => match network.layout.piece(neighbor) {
     none => 0
     some(:tube) => cost_beside_tube
     else => cost_beside_building
   })
-
-  cost_of_cell + cost_of_bend[bend] + crowding
 }
 
 fn trace_back(reached: Map<Tip, Tip?>, last: Tip) -> List<Cell> {

@@ -1,0 +1,119 @@
+// The glass tubes, the air that moves in them, their brass collars, and the switches.
+import gpu
+import graphics { RenderPass }
+import shading {
+  Quad, Rgb, Rgba, Vec2, abs, direction, exp, fract, mix, sign, smoothstep, srgb, vec2, white,
+}
+import ../rules/air { Air }
+import ../rules/hex { Cell }
+import ../rules/layout { Livery }
+import ../rules/network { Feed, Network }
+import ../rules/volley { Volley }
+import ./bend { Bend }
+import ./stage { Stage, alarm, around, brass, ivory, outside_box, over, shadow, soot, toward_light }
+
+const radius: F32 = 0.21
+const paints: List<Rgb> = Livery.all.map(livery => srgb(livery.paint))
+
+// The color of the territory that a cell is in, or ivory if it's in none.
+pub fn paint(network: Network, cell: Cell) -> Rgb {
+  network.livery(cell).map(livery => paints[Int(livery)]) else ivory
+}
+
+// `wind` runs from -1.0 for a pull to 1.0 for a push. A dead end has a `reach` of half its cell.
+pub data Tube { bend: Bend, paint: Rgb, wind: F32, reach: F32, is_switch: Bool }
+
+pub fn all(network: Network, air: Air) -> List<Tube> {
+  network.feeds.map((cell, feed) => {
+    branches = network.branches(cell)
+    Tube {
+      bend: open_bend(air, feed.from, cell, branches),
+      paint: paint(network, feed.blower),
+      wind: if air.volleys.get(feed.blower) is some(volley) and volley.leg.path.cells.has(cell) {
+        wind(volley, air.now)
+      } else {
+        0
+      },
+      reach: if branches.is_empty() { 0.5 } else { 1 },
+      is_switch: branches.size > 1,
+    }
+  })
+}
+
+// The air gets up as the switches settle, and dies away as the last capsule arrives.
+pub fn wind(volley: Volley, now: Int) -> F32 {
+  strength =
+    smoothstep(-8, 0, F32(now - volley.leaves_at)) * smoothstep(0, 8, F32(volley.ends_at() - now))
+  if volley.leg.flow == :push { strength } else { -strength }
+}
+
+// A switch that has never been set, or whose branch has been dug up, rests on its first branch.
+fn open_bend(state: Air, before: Cell, cell: Cell, branches: [Cell]) -> Bend {
+  resting = Bend.through(before, cell, branches.first())
+  switch = state.switches.get(cell) else return resting
+  if not branches.has(switch.toward) { return resting }
+  start = if branches.has(switch.from) { Bend.through(before, cell, switch.from) } else { resting }
+  progress = smoothstep(F32(air.ticks_to_turn), 4, F32(switch.settles_at - state.now))
+  Bend { ..start, turn: mix(start.turn, Bend.through(before, cell, switch.toward).turn, progress) }
+}
+
+pub fn draw(edit pass: RenderPass, stage: Stage, tubes: [Tube]) {
+  pass.draw_quads(
+    gpu.Buffer.of(tubes.filter(tube => tube.is_switch)),
+    :premultiplied,
+    tube => Quad.square(tube.bend.center, 0.85),
+    (pixel, tube) => turntable(stage, pixel.position_2d() - tube.bend.center, tube.bend.turn),
+  )
+  pass.draw_quads(
+    gpu.Buffer.of(tubes),
+    :premultiplied,
+    tube => Quad.square(tube.bend.center, 0.72),
+    (pixel, tube) => tube.glass(stage, pixel.position_2d()),
+  )
+}
+
+fn Tube.glass(self, stage: Stage, at: Vec2) -> Rgba? {
+  (along, across) = @bend.locate(at)
+  if along < 0 or along > @reach { return none }
+  lightward = @bend.heading_at(along).perpendicular().dot(toward_light)
+  depth = max(1 - (across / radius).powi(2), 0)
+
+  // Chevrons point the way that the air is going.
+  phase = fract(along * 2 * sign(@wind) + abs(across) * 2.4 - stage.time * 5)
+  chevron = smoothstep(0.3, 0.12, abs(phase - 0.5))
+  inside = @paint * (depth.powi(2) * (0.17 + abs(@wind) * (0.1 + chevron * 0.55)))
+  glint = exp(-((across / radius - lightward * 0.62) * 6).powi(2)) * 0.2 * (1 - stage.night * 0.7)
+  body = (soot + inside + ivory * glint).opaque() * stage.cover(abs(across) - radius)
+  over(body, shadow(abs(across + lightward * 0.06) - radius))
+}
+
+// A toothed wheel, which carries the length of tube that a switch turns.
+fn turntable(stage: Stage, at: Vec2, turn: F32) -> Rgba {
+  tooth =
+    outside_box(around(at.rotate(direction(-turn)), 16) - vec2(0.44, 0), vec2(0.08, 0.045), 0.02)
+  edge = min(at.length() - 0.44, tooth)
+  wheel = stage.polish(brass, at * 0.9).opaque() * stage.cover(edge)
+  well = soot.opaque() * stage.cover(at.length() - 0.55)
+  over(stage.bezel(brass, at, 0.35, 0.035), over(wheel, over(well, shadow(at.length() - 0.53))))
+}
+
+// Collars are drawn after the capsules, which pass under them.
+pub fn draw_collars(edit pass: RenderPass, stage: Stage, tubes: [Tube]) {
+  pass.draw_quads(
+    gpu.Buffer.of(
+      tubes.map(tube => (tube.bend.point(tube.reach), tube.bend.heading_at(tube.reach)))
+    ),
+    :premultiplied,
+    collar => Quad.square(collar.0, 0.3),
+    (pixel, collar) => {
+      (at, heading) = (pixel.position_2d() - collar.0, collar.1)
+      local = vec2(at.dot(heading), heading.cross(at))
+      outside = outside_box(local, vec2(0.045, radius + 0.025), 0.025)
+      metal = stage.polish(brass, heading.perpendicular() * local.y * 4 + heading * local.x * 8)
+      over(
+        metal.opaque() * stage.cover(outside),
+        soot.opaque() * (0.7 * stage.cover(outside - 0.02)),
+      )
+    },
+  )
+}
