@@ -30,3 +30,18 @@ test "tubes are in their territories' colors, and a switch stands on a brass whe
   expect color(tab, place(13, 6) - vec2(0, 0.31)).r
     > color(tab, place(12, 6) - vec2(0, 0.27)).r + 30
 }
+
+test "blowers, offices and transfer boxes stand where the network has them" {
+  set_time_limit(120s)
+  tab = open_map()
+  develop(tab)
+  expect hue(color(tab, place(25, 8) + vec2(-0.17, -0.65))) == :blue
+
+  // An office has an ivory envelope on its enamel.
+  expect hue(color(tab, place(3, 2) + vec2(0, -0.29))) == :green
+  expect color(tab, place(3, 2) + vec2(0.12, 0.08)).b > 150
+
+  // The box that's halfway from jade to cobalt has an arrow for each.
+  arrows = [-0.14, 0.14].map(y => hue(color(tab, place(17, 6) + vec2(0, F32(y)))))
+  expect arrows == [:green, :blue]
+}

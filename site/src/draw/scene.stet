@@ -4,6 +4,8 @@ import graphics { Frame, Sampler, Texture }
 import shading { Camera2d, black, transparent }
 import ../rules/post { Post }
 import ../rules/ticks
+import ../rules/hex { Cell }
+import ./buildings { Fan }
 import ./plate
 import ./tubes
 import ./stage { Stage }
@@ -11,11 +13,13 @@ import ./stage { Stage }
 // The plate is slow to draw, so its picture is kept until the camera or the window changes.
 data Engraving { camera: Camera2d, texture: Texture }
 
-pub type Scene { engraving: Engraving? = none }
+// `drawn_at` is the tick of the last frame.
+pub type Scene { engraving: Engraving? = none, fans: Map<Cell, Fan> = Map(), drawn_at: Int = 0 }
 
 pub fn Scene.new() -> Scene { Scene {} }
 
 pub fn Scene.draw(edit self, canvas: HTMLCanvasElement, camera: Camera2d, post: Post) {
+  @spin_fans(post)
   frame = Frame.new(canvas)
   stage = Stage {
     camera,
@@ -31,11 +35,26 @@ pub fn Scene.draw(edit self, canvas: HTMLCanvasElement, camera: Camera2d, post: 
     pass.fill(pixel => pixel.sample(engraving, pixel.uv).rgb())
     tubes.draw(edit pass, stage, all_tubes)
     tubes.draw_collars(edit pass, stage, all_tubes)
+    buildings.draw(edit pass, stage, buildings.all(post.network, @fans))
   })
 }
 
 // The shaders' time starts again each hour, since an F32 has few digits.
 fn seconds(now: Int) -> F32 { F32(now % (3600 * ticks.per_second)) / F32(ticks.per_second) }
+
+fn Scene.spin_fans(edit self, post: Post) {
+  passed = seconds(max(post.air.now - @drawn_at, 0))
+  @drawn_at = post.air.now
+  for blower in post.network.layout.blowers() {
+    wind = if post.air.volleys.get(blower) is some(volley) {
+      tubes.wind(volley, post.air.now)
+    } else {
+      0
+    }
+
+    @fans.get_or_insert(blower, Fan {}).spin(wind, passed)
+  }
+}
 
 fn Scene.engrave(edit self, frame: Frame, stage: Stage) -> Texture {
   if edit @engraving is some(kept)
