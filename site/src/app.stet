@@ -29,7 +29,7 @@ task play {
   loop {
     graphics.resize_to_display(canvas)
     viewport = Viewport { width: F64(canvas.client_width), height: F64(canvas.client_height) }
-    scene.draw(canvas, viewport.camera(), session.town.post)
+    scene.draw(canvas, viewport.camera(), session.town.post, F32(session.lag))
 
     // A hidden tab gets no frames, so the gap is limited.
     now = await Window.next_frame()

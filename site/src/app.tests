@@ -1,6 +1,13 @@
-import shading { vec2 }
-import test_tabs { open_tab }
-import ./looking { color, develop, hue, is_brass, open_map, place }
+import shading { direction, vec2 }
+import test_tabs { BrowserTab, open_tab, wait }
+import ./looking { color, develop, develop_when, hue, is_brass, is_red, is_white, open_map, place }
+
+import ./draw/capsules { Shell }
+import ./draw/racks { Racks }
+import ./draw/bend { Bend }
+import ./rules/city
+import ./rules/hex
+import ./rules/town { Town }
 
 with test_tabs
 
@@ -8,33 +15,37 @@ test "without a GPU, the page says what it needs" {
   expect open_tab("/").is_visible("This page needs WebGPU.")
 }
 
-test "the city is brass, with a green river, on a dark desk" {
+test "the first picture has the city, its tubes and its buildings" {
   set_time_limit(120s)
   tab = open_map()
-  develop(tab)
+  expect_brass_city_on_dark_desk(tab)
+  expect_tubes_in_livery(tab)
+  expect_buildings(tab)
+}
+
+fn expect_brass_city_on_dark_desk(tab: BrowserTab) {
   expect is_brass(color(tab, vec2(30, 21)))
   river = color(tab, vec2(5, 13))
   expect river.g > river.r + 15
   expect color(tab, vec2(-1.9, 12)).r < 50
 }
 
-test "tubes are in their territories' colors, and a switch stands on a brass wheel" {
-  set_time_limit(120s)
-  tab = open_map()
-  develop(tab)
-  expect hue(color(tab, place(7, 6))) == :green
-  expect hue(color(tab, place(27, 8))) == :blue
-  expect hue(color(tab, place(12, 20))) == :pink
+// A capsule would hide the glass, so this looks at one tube of each path that has no volley.
+fn expect_tubes_in_livery(tab: BrowserTab) {
+  post = looking.twin_town().post
+  for way in post.network.paths {
+    if post.air.volleys.get(way.blower())?.leg.path == way { continue }
+    [.., before, tube, after, _] = way.cells else panic("a path is too short")
+    expected = [looking.Hue.green, :blue, :pink][city.first_blowers.find(way.blower()) else 0]
+    expect hue(color(tab, Bend.through(before, tube, after).point(0.5))) == expected
+  }
 
-  // Beside a plain tube, the same spot is in its shadow.
+  // A switch stands on a brass wheel. Beside a plain tube, the same spot is in its shadow.
   expect color(tab, place(13, 6) - vec2(0, 0.31)).r
     > color(tab, place(12, 6) - vec2(0, 0.27)).r + 30
 }
 
-test "blowers, offices and transfer boxes stand where the network has them" {
-  set_time_limit(120s)
-  tab = open_map()
-  develop(tab)
+fn expect_buildings(tab: BrowserTab) {
   expect hue(color(tab, place(25, 8) + vec2(-0.17, -0.65))) == :blue
 
   // An office has an ivory envelope on its enamel.
@@ -44,4 +55,50 @@ test "blowers, offices and transfer boxes stand where the network has them" {
   // The box that's halfway from jade to cobalt has an arrow for each.
   arrows = [-0.14, 0.14].map(y => hue(color(tab, place(17, 6) + vec2(0, F32(y)))))
   expect arrows == [:green, :blue]
+}
+
+// The capsules that are in a tube, and not hidden by a collar or a building.
+fn in_plain_sight(town: Town) -> List<Shell> {
+  var racks = Racks()
+  racks.arrange(town.post, 1)
+  layout = town.post.network.layout
+  capsules.all(town.post, racks, 0).values().filter(shell => {
+    cell = hex.under(shell.at) else return false
+    shell.is_moving
+      and (hex.center(cell) - shell.at).length() < 0.3
+      and not layout.is_building(cell)
+      and not layout.is_beside_building(cell)
+  })
+}
+
+test "a volley shines in its tube, and is gone from there a moment later" {
+  set_time_limit(120s)
+  tab = open_map()
+  var twin = looking.twin_town()
+  develop_when(tab, edit twin, town => in_plain_sight(town).size >= 4)
+  spots = in_plain_sight(twin).map(shell => shell.at)
+  for spot in spots { expect is_white(color(tab, spot)) }
+
+  develop_when(
+    tab,
+    edit twin,
+    town => town.post.air.volleys.all(
+      (_, volley) => not volley.leg.path.cells.has(hex.under(spots[0]) else 0)
+    ),
+  )
+  expect not is_white(color(tab, spots[0]))
+}
+
+test "capsules wait above an office that has no tube, and their caps turn red" {
+  set_time_limit(120s)
+  tab = open_map()
+  cathedral = place(28, 14)
+  arc = List.filled_by(7, k => cathedral + direction(F32(k) * 0.05 - 1.72) * 1.04)
+  expect not arc.any(spot => is_red(color(tab, spot)))
+  tab.set_frame_rate(10)
+  wait(90s)
+  tab.set_frame_rate(20)
+  wait(100ms)
+  develop(tab)
+  expect arc.any(spot => is_red(color(tab, spot)))
 }

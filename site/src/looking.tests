@@ -2,6 +2,7 @@
 import shading { Vec2 }
 import test_tabs { BrowserTab, TestColor, css, open_blank_tab, wait }
 import ./rules/hex
+import ./rules/town { Town }
 import ./viewport { Viewport }
 
 // A GPU that's done in software is slow, so after the first frame, which engraves the plate,
@@ -34,6 +35,9 @@ pub fn color(tab: BrowserTab, place: Vec2) -> TestColor {
 
 pub fn is_brass(seen: TestColor) -> Bool { seen.r > 70 and seen.r > seen.g > seen.b + 20 }
 
+pub fn is_white(seen: TestColor) -> Bool { min(seen.r, min(seen.g, seen.b)) > 200 }
+pub fn is_red(seen: TestColor) -> Bool { seen.r > 150 and seen.r > 2 * max(seen.g, seen.b) }
+
 pub fn place(column: Int, row: Int) -> Vec2 { hex.center(hex.at(column, row)) }
 
 pub type Hue = green | blue | pink | other
@@ -43,4 +47,22 @@ pub fn hue(seen: TestColor) -> Hue {
   if seen.g > max(seen.r, seen.b) + 10 { return :green }
   if seen.b > max(seen.r, seen.g) + 10 { return :blue }
   if seen.r > seen.b > seen.g + 10 { :pink } else { :other }
+}
+
+// The page's town always runs the same way, so a twin says what ought to be in the picture. This
+// one is as `open_map` leaves it, one frame on.
+pub fn twin_town() -> Town {
+  var twin = Town.under_way()
+  for _ in 0..3 { twin.tick() }
+  twin
+}
+
+// Waits a quarter of a second at a time, until the twin `is_ready`, and then draws.
+pub fn develop_when(tab: BrowserTab, edit twin: Town, is_ready: fn(Town) -> Bool) {
+  loop {
+    for _ in 0..15 { twin.tick() }
+    wait(200ms)
+    if is_ready(twin) { return develop(tab) }
+    wait(50ms)
+  }
 }

@@ -2,19 +2,10 @@
 import ./rules/ticks
 import ./rules/town { Town }
 
-// The town runs this long before it's shown, so that the first picture is a busy one.
-const head_start = 12 * ticks.per_second
-
-pub var town = open_town()
+pub var town = Town.under_way()
 
 // The part of a tick that has passed since the last whole one.
 pub var lag = 0.0
-
-fn open_town() -> Town {
-  var fresh = Town(1)
-  for _ in 0..head_start { fresh.tick() }
-  fresh
-}
 
 pub fn pass_time(seconds: F64) {
   @lag += seconds * F64(ticks.per_second)

@@ -1,6 +1,7 @@
 // The ledger of capsules. Other modules can only change it through these methods, so no controller
 // and no rebuilding can lose one.
 import ./air { Air }
+import ./controller
 import ./hex { Cell }
 import ./network { Network }
 import ./path { Leg }
@@ -11,6 +12,10 @@ pub type Place = waiting(at: Cell, since: Int) | riding(blower: Cell, seat: Int)
 pub data Letter { from: Cell, to: Cell, posted_at: Int }
 
 pub data Capsule { letter: Letter, place: Place }
+
+pub fn Capsule.is_overdue(self, now: Int) -> Bool {
+  @place is :waiting(_, since) and now - since >= controller.overdue_after
+}
 
 // Each capsule's key is its number, which is how many were posted before it.
 pub type Post {

@@ -11,8 +11,8 @@ import ./ticks
 import ./works { Order }
 
 pub const ticks_between_openings = 30 * ticks.per_second
-const ticks_between_letters = 7 * ticks.per_second
-const ticks_between_rush_letters = ticks.per_second
+const ticks_between_letters = 4 * ticks.per_second
+const ticks_between_rush_letters = ticks.per_second * 2 / 3
 
 // The controllers look at their queues this often.
 const ticks_between_rounds = 6
@@ -39,6 +39,13 @@ pub fn Town.new(seed: Int) -> Town {
     offices: city.offices_in(network),
     rng: random.new(seed),
   }
+}
+
+// A town that has been running for a little while, so that the first picture is a busy one.
+pub fn Town.under_way() -> Town {
+  var town = Town(1)
+  for _ in 0..15 * ticks.per_second { town.tick() }
+  town
 }
 
 pub fn Town.now(self) -> Int { @post.air.now }
