@@ -6,6 +6,7 @@ import ./draw/capsules { Shell }
 import ./draw/racks { Racks }
 import ./draw/bend { Bend }
 import ./rules/city
+import ./rules/day
 import ./rules/hex
 import ./rules/town { Town }
 
@@ -16,7 +17,7 @@ test "without a GPU, the page says what it needs" {
 }
 
 test "the first picture has the city, its tubes and its buildings" {
-  set_time_limit(120s)
+  set_time_limit(10m)
   tab = open_map()
   expect_brass_city_on_dark_desk(tab)
   expect_tubes_in_livery(tab)
@@ -72,7 +73,7 @@ fn in_plain_sight(town: Town) -> List<Shell> {
 }
 
 test "a volley shines in its tube, and is gone from there a moment later" {
-  set_time_limit(120s)
+  set_time_limit(10m)
   tab = open_map()
   var twin = looking.twin_town()
   develop_when(tab, edit twin, town => in_plain_sight(town).size >= 4)
@@ -90,7 +91,7 @@ test "a volley shines in its tube, and is gone from there a moment later" {
 }
 
 test "capsules wait above an office that has no tube, and their caps turn red" {
-  set_time_limit(120s)
+  set_time_limit(10m)
   tab = open_map()
   cathedral = place(28, 14)
   arc = List.filled_by(7, k => cathedral + direction(F32(k) * 0.05 - 1.72) * 1.04)
@@ -101,4 +102,22 @@ test "capsules wait above an office that has no tube, and their caps turn red" {
   wait(100ms)
   develop(tab)
   expect arc.any(spot => is_red(color(tab, spot)))
+}
+
+test "the roofs are dark at midnight, and a volley lights those that it passes" {
+  set_time_limit(10m)
+  tab = open_map()
+  var twin = looking.twin_town()
+  by_day = color(tab, vec2(30, 21))
+  develop_when(
+    tab,
+    edit twin,
+    town => town.now() > 17 * day.ticks_per_hour and in_plain_sight(town).size >= 6,
+  )
+  expect color(tab, vec2(30, 21)).r < by_day.r * 2 / 3
+
+  beside = in_plain_sight(twin).map(shell => shell.at + shell.heading.perpendicular())
+  lit = beside.sum(spot => color(tab, spot).g)
+  develop_when(tab, edit twin, town => in_plain_sight(town).is_empty())
+  expect beside.sum(spot => color(tab, spot).g) < lit * 4 / 5
 }

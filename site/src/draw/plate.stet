@@ -57,10 +57,14 @@ fn compass_rose(stage: Stage, at: Vec2) -> F32 {
   star + stage.line(at.length() - 0.72, 0.014) * 0.6
 }
 
-// The boulevards are better lit than the side streets.
+// Lamps stand along the boulevards and the quays, and around each square.
 fn gas_lamps(at: Vec2, quarter: Quarter) -> F32 {
-  noise(at * 4.5).powi(3) * (0.6 + smoothstep(0.2, 0.05, quarter.to_boulevard(at)) * 1.6)
-    * smoothstep(0.6, 0.9, (at - quarter.square).length())
+  along = (at - quarter.gate).cross((quarter.gate - quarter.square).normalize_or_zero())
+  on_boulevard = vec2(to_nearest(along, 0.44), quarter.to_boulevard(at)).length()
+  on_quay = vec2(to_nearest(at.x, 0.44), to_river(at) - 0.15).length()
+  on_square = (around(at - quarter.square, 8) - vec2(0.8, 0)).length()
+  distance = min(on_boulevard, min(on_quay, on_square))
+  (exp(-distance * 7) * 0.4 + smoothstep(0.075, 0.02, distance)) * smoothstep(0, 0.05, to_river(at))
 }
 
 // A block is a ring of houses around a hatched courtyard, or now and then a garden.

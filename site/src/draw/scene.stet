@@ -1,19 +1,23 @@
 // Draws a frame, from the plate upward.
 import browser
-import graphics { Frame, Sampler, Texture }
+import graphics { Frame, RenderPass, Texture }
 import shading { Camera2d, black, transparent }
+import ../rules/hex { Cell }
 import ../rules/post { Post }
 import ../rules/ticks
-import ../rules/hex { Cell }
 import ./buildings { Fan }
-import ./capsules
+import ./capsules { Shell }
+import ./light
 import ./plate
 import ./racks { Racks }
-import ./tubes
 import ./stage { Stage }
+import ./tubes { Tube }
+
+// Glows are soft, so a small picture of them will do.
+const glow_pixels = 256
 
 // The plate is slow to draw, so its picture is kept until the camera or the window changes.
-data Engraving { camera: Camera2d, texture: Texture }
+data Engraving { texture: Texture, camera: Camera2d? = none }
 
 // `drawn_at` is the tick of the last frame.
 pub type Scene {
@@ -25,28 +29,46 @@ pub type Scene {
 
 pub fn Scene.new() -> Scene { Scene {} }
 
+// `lag` is the part of a tick that has passed since the last whole one.
 pub fn Scene.draw(edit self, canvas: HTMLCanvasElement, camera: Camera2d, post: Post, lag: F32) {
   @catch_up(post)
-  frame = Frame.new(canvas)
+  var frame = Frame.new(canvas)
   stage = Stage {
     camera,
     pixel: camera.size.y / F32(frame.height),
     time: seconds(post.air.now) + lag / F32(ticks.per_second),
-    night: 0,
+    night: light.night(post.air.now),
   }
 
   all_tubes = tubes.all(post.network, post.air)
   shells = capsules.all(post, @racks, lag).values()
+
   engraving = @engrave(frame, stage)
+  glow = frame.render_to_texture(glow_pixels, glow_pixels, transparent, (edit pass) => {
+    pass.camera = camera
+    light.draw(edit pass, light.under_streets(stage, all_tubes, shells))
+  })
+
   frame.render_to_screen(black, (edit pass) => {
     pass.camera = camera
-    pass.fill(pixel => pixel.sample(engraving, pixel.uv).rgb())
-    tubes.draw(edit pass, stage, all_tubes)
-    capsules.draw(edit pass, stage, shells.filter(shell => shell.is_moving))
-    tubes.draw_collars(edit pass, stage, all_tubes)
-    capsules.draw(edit pass, stage, shells.filter(shell => not shell.is_moving))
+    pass.fill(
+      pixel => light.on_plate(
+        stage,
+        engraving.load(pixel.column(), pixel.row()),
+        glow.sample(pixel.uv).rgb(),
+      )
+    )
+    draw_traffic(edit pass, stage, all_tubes, shells)
     buildings.draw(edit pass, stage, buildings.all(post.network, @fans))
   })
+}
+
+fn draw_traffic(edit pass: RenderPass, stage: Stage, all_tubes: [Tube], shells: [Shell]) {
+  tubes.draw(edit pass, stage, all_tubes)
+  capsules.draw(edit pass, stage, shells.filter(shell => shell.is_moving))
+  tubes.draw_collars(edit pass, stage, all_tubes)
+  light.draw(edit pass, light.halos(shells))
+  capsules.draw(edit pass, stage, shells.filter(shell => not shell.is_moving))
 }
 
 // The shaders' time starts again each hour, since an F32 has few digits.
@@ -69,23 +91,15 @@ fn Scene.catch_up(edit self, post: Post) {
 }
 
 fn Scene.engrave(edit self, frame: Frame, stage: Stage) -> Texture {
-  if edit @engraving is some(kept)
-      and (kept.texture.width, kept.texture.height) == (frame.width, frame.height) {
-    if kept.camera != stage.camera {
-      kept.texture.redraw(none, (edit pass) => plate.engrave(edit pass, stage))
-      kept.camera = stage.camera
-    }
-
-    return kept.texture
+  kept = match @engraving {
+    some(last) if (last.texture.width, last.texture.height) == (frame.width, frame.height) => last
+    else => Engraving { texture: graphics.create_writable_texture(frame.width, frame.height) }
   }
 
-  texture = graphics.create_texture_by_drawing(
-    frame.width,
-    frame.height,
-    transparent,
-    (edit pass) => plate.engrave(edit pass, stage),
-    sampler: Sampler { mipmaps: false, repeats: false },
-  )
-  @engraving = Engraving { camera: stage.camera, texture }
-  texture
+  if kept.camera != stage.camera {
+    kept.texture.redraw(none, (edit pass) => plate.engrave(edit pass, stage))
+  }
+
+  @engraving = Engraving { texture: kept.texture, camera: stage.camera }
+  kept.texture
 }

@@ -81,7 +81,8 @@ fn Tube.glass(self, stage: Stage, at: Vec2) -> Rgba? {
   // Chevrons point the way that the air is going.
   phase = fract(along * 2 * sign(@wind) + abs(across) * 2.4 - stage.time * 5)
   chevron = smoothstep(0.3, 0.12, abs(phase - 0.5))
-  inside = @paint * (depth.powi(2) * (0.17 + abs(@wind) * (0.1 + chevron * 0.55)))
+  inside =
+    @paint * (depth.powi(2) * (0.17 + stage.night * 0.1 + abs(@wind) * (0.1 + chevron * 0.55)))
   glint = exp(-((across / radius - sign(lightward) * 0.6) * 7).powi(2))
     * (0.08 + abs(lightward) * 0.18) * (1 - stage.night * 0.7)
   body = (soot + inside + ivory * glint).opaque() * stage.cover(abs(across) - radius)
