@@ -1,5 +1,5 @@
 import shading { direction, vec2 }
-import test_tabs { BrowserTab, open_tab, wait }
+import test_tabs { BrowserTab, css, open_tab, wait }
 import ./looking { color, develop, develop_when, hue, is_brass, is_red, is_white, open_map, place }
 
 import ./draw/capsules { Shell }
@@ -96,11 +96,8 @@ test "capsules wait above an office that has no tube, and their caps turn red" {
   cathedral = place(28, 14)
   arc = List.filled_by(7, k => cathedral + direction(F32(k) * 0.05 - 1.72) * 1.04)
   expect not arc.any(spot => is_red(color(tab, spot)))
-  tab.set_frame_rate(10)
-  wait(90s)
-  tab.set_frame_rate(20)
-  wait(100ms)
-  develop(tab)
+  var twin = looking.twin_town()
+  looking.skip(tab, edit twin, 90)
   expect arc.any(spot => is_red(color(tab, spot)))
 }
 
@@ -109,6 +106,7 @@ test "the roofs are dark at midnight, and a volley lights those that it passes" 
   tab = open_map()
   var twin = looking.twin_town()
   by_day = color(tab, vec2(30, 21))
+  looking.skip(tab, edit twin, 156)
   develop_when(
     tab,
     edit twin,
@@ -120,4 +118,25 @@ test "the roofs are dark at midnight, and a volley lights those that it passes" 
   lit = beside.sum(spot => color(tab, spot).g)
   develop_when(tab, edit twin, town => in_plain_sight(town).is_empty())
   expect beside.sum(spot => color(tab, spot).g) < lit * 4 / 5
+}
+
+test "an office's name stays under it as the map is zoomed and dragged" {
+  set_time_limit(10m)
+  tab = open_map()
+  expect tab.texts(css(".names li"))[..3] == ["Northgate", "Observatory", "Old Mint"]
+  before = tab.bounding_box(css(".names li", text: "Opera"))
+
+  tab.set_gpu_drawing(true)
+  tab.click("Zoom in")
+  tab.point_at(css("canvas"), 300.0, 330.0)
+  tab.pointer_down()
+  tab.point_at(css("canvas"), 500.0, 330.0)
+  tab.pointer_up()
+  develop(tab)
+  name = tab.bounding_box(css(".names li", text: "Opera"))
+  expect name.x > before.x + 100.0 and name.height > before.height * 1.5
+
+  // The office's enamel is about two lines of its name higher up.
+  expect hue(tab.color_at(css("canvas"), name.x + name.width / 2.0, name.y - name.height * 1.7))
+    == :green
 }

@@ -66,3 +66,13 @@ pub fn develop_when(tab: BrowserTab, edit twin: Town, is_ready: fn(Town) -> Bool
     wait(50ms)
   }
 }
+
+// Time passes much more cheaply with no GPU, so this takes it away, and waits until it's back.
+pub fn skip(tab: BrowserTab, edit twin: Town, seconds: Int) {
+  tab.lose_gpu(missing_for: 1s * (seconds - 1))
+  wait(1s * seconds - 100ms)
+  tab.set_gpu_drawing(true)
+  wait(150ms)
+  tab.set_gpu_drawing(false)
+  for _ in 0..seconds * 60 + 3 { twin.tick() }
+}

@@ -7,7 +7,18 @@ pub var town = Town.under_way()
 // The part of a tick that has passed since the last whole one.
 pub var lag = 0.0
 
-pub fn pass_time(seconds: F64) {
+// The town goes on even while there's no GPU to draw it.
+task keep_time {
+  var last_frame = await Window.next_frame()
+  loop {
+    // A hidden tab gets no frames, so the gap is limited.
+    now = await Window.next_frame()
+    pass_time(min(now - last_frame, 250.0) / 1000.0)
+    last_frame = now
+  }
+}
+
+fn pass_time(seconds: F64) {
   @lag += seconds * F64(ticks.per_second)
   while @lag >= 1.0 {
     @lag -= 1.0

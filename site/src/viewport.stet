@@ -12,6 +12,10 @@ const top_left = plate.center - size / 2
 
 pub data Viewport { width: F64 = 1.0, height: F64 = 1.0, zoom: Zoom = Zoom.new() }
 
+pub fn Viewport.resize(edit self, width: F64, height: F64) {
+  (@width, @height) = (max(width, 1.0), max(height, 1.0))
+}
+
 fn Viewport.extents(self) -> (Extent, Extent) {
   scale = min(@width / size.x, @height / size.y)
   (Extent.new(@width, size.x * scale), Extent.new(@height, size.y * scale))

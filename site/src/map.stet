@@ -1,0 +1,78 @@
+// The canvas, the names over it, and the gestures that move it.
+import browser
+import gpu
+import graphics
+import extra/gestures { Motion }
+import extra/zoomable/buttons
+import ./draw/scene { Scene }
+import ./rules/hex
+import ./session
+import ./viewport { Viewport, most_zoom }
+
+var screen: HTMLCanvasElement? = none
+var has_gpu: Bool? = none
+var shown = Viewport {}
+var pointers = gestures.Pointers.new()
+
+// A browser may take its GPU away, as after a long sleep, and then have none for a while.
+task find_gpu {
+  loop {
+    @has_gpu = await gpu.start()
+    if @has_gpu == true {
+      await gpu.lost()
+      @has_gpu = none
+    }
+
+    await sleep(2s)
+  }
+}
+
+task draw_frames {
+  run while @has_gpu == true and @screen is some(canvas)
+
+  var scene = Scene()
+  loop {
+    _ = await Window.next_frame()
+    graphics.resize_to_display(canvas)
+    @shown.resize(F64(canvas.client_width), F64(canvas.client_height))
+    scene.draw(canvas, @shown.camera(), session.town.post, F32(session.lag))
+  }
+}
+
+fn zoom_by(scale: F64) {
+  @shown.follow(Motion { x: @shown.width / 2.0, y: @shown.height / 2.0, scale })
+}
+
+pub view MapView() {
+  <div class="map">
+    <canvas
+      role="img"
+      aria-label="A brass map of a city, where volleys of capsules rush through glass tubes"
+      on.mount={@screen = element}
+      on.pointerdown={@pointers.press(event)}
+      on.pointermove={if @pointers.move(event) is some(motion) { @shown.follow(motion) }}
+      on.pointerup={@pointers.lift(event)}
+      on.pointercancel={@pointers.cancel(event)}
+      on.wheel.prevent={@shown.follow(gestures.wheel(event, always_zooms: true))}
+    ></canvas>
+    if @has_gpu == true { <Names/> }
+    if @has_gpu == false { <p class="no-gpu">"This page needs WebGPU."</p> }
+    <buttons.Buttons
+      can_zoom_in={@shown.zoom.scale < most_zoom}
+      can_zoom_out={@shown.zoom.scale > 1.0}
+      on.zoom={zoom_by(value)}
+    />
+  </div>
+}
+
+view Names() {
+  live offices = session.town.offices
+  live cell_size = @shown.width / @shown.camera().size.x
+
+  <ul class="names" aria-label="Offices" style.font-size="{(@cell_size * 0.4).clamp(6.0, 22.0)}px">
+    for office in @offices key office.name {
+      (x, y) = @shown.position_of(hex.center(office.cell()))
+      <li style.left="{x}px" style.top="{y + @cell_size * 0.66}px">{office.title}</li>
+    }
+  </ul>
+}
