@@ -13,7 +13,7 @@
 }
 
 html, body { margin: 0; height: 100%; color: var(--ivory); background: var(--soot); }
-main { position: fixed; inset: 0; display: grid; }
+main { position: fixed; inset: 0; display: grid; grid-template: 100% / 1fr 320px; }
 
 /* The map */
 .map { position: relative; overflow: hidden; user-select: none; }
@@ -24,4 +24,28 @@ canvas { position: absolute; inset: 0; width: 100%; height: 100%; touch-action: 
   position: absolute; margin: 0; padding: 0 0.45em; translate: -50% 0;
   border: 1px solid #c9a05299; border-radius: 0.25em; background: #170f09e0;
   line-height: 1.3; letter-spacing: 0.04em; white-space: nowrap;
+}
+
+/* The cabinet */
+aside {
+  display: flex; flex-direction: column; gap: 10px; padding: 14px 16px; overflow-y: auto;
+  border-left: 3px double var(--dull-brass); background: linear-gradient(160deg, #2b1a0e, var(--soot));
+}
+aside > * { flex: none; margin: 0; }
+h1 { margin: 0; color: var(--brass); font-size: 25px; font-variant: small-caps; letter-spacing: 0.02em; }
+aside > header { text-align: center; }
+aside button { border: 1px solid var(--dull-brass); color: var(--ivory); background: #21150b; }
+aside button:hover { border-color: var(--brass); }
+aside button[aria-pressed="true"] {
+  color: var(--soot); background: linear-gradient(170deg, #f6dc9a, #cf9f48 55%, #a87a2c);
+}
+.tools { display: grid; grid-template-columns: 1fr 1fr; gap: 6px; }
+.hint { min-height: 2.7em; color: #cdbb94; font-style: italic; line-height: 1.35; text-align: center; }
+.refused { color: #ff9a80; }
+.toasts { --toasts-inset: auto auto 12px 12px; }
+.toast { border: 1px solid var(--dull-brass); color: var(--ivory); background: var(--soot); }
+
+@media (max-aspect-ratio: 1) {
+  main { grid-template: 88vw minmax(180px, 1fr) / 100%; }
+  aside { border-left: 0; border-top: 3px double var(--dull-brass); }
 }

@@ -105,14 +105,15 @@ test "the roofs are dark at midnight, and a volley lights those that it passes" 
   set_time_limit(10m)
   tab = open_map()
   var twin = looking.twin_town()
-  by_day = color(tab, vec2(30, 21))
+  roofs = List.filled_by(12, k => vec2(24 + F32(k) * 0.9, 24))
+  by_day = roofs.sum(spot => color(tab, spot).r)
   looking.skip(tab, edit twin, 156)
   develop_when(
     tab,
     edit twin,
     town => town.now() > 17 * day.ticks_per_hour and in_plain_sight(town).size >= 6,
   )
-  expect color(tab, vec2(30, 21)).r < by_day.r * 2 / 3
+  expect roofs.sum(spot => color(tab, spot).r) < by_day * 2 / 3
 
   beside = in_plain_sight(twin).map(shell => shell.at + shell.heading.perpendicular())
   lit = beside.sum(spot => color(tab, spot).g)
@@ -139,4 +140,47 @@ test "an office's name stays under it as the map is zoomed and dragged" {
   // The office's enamel is about two lines of its name higher up.
   expect hue(tab.color_at(css("canvas"), name.x + name.width / 2.0, name.y - name.height * 1.7))
     == :green
+}
+
+test "a dragged tube is sketched and then laid, and one that would loop is refused" {
+  set_time_limit(10m)
+  tab = open_map()
+  (start, middle, end) = (place(30, 8), place(32, 8), place(33, 8))
+  expect is_brass(color(tab, middle))
+  looking.point(tab, start)
+  tab.pointer_down()
+  looking.point(tab, end)
+  develop(tab)
+  sketched = color(tab, middle)
+  tab.pointer_up()
+  develop(tab)
+  laid = color(tab, middle)
+  expect hue(sketched) == :blue and hue(laid) == :blue and sketched.b > laid.b + 60
+
+  looking.point(tab, end)
+  tab.pointer_down()
+  looking.point(tab, place(28, 8))
+  expect tab.texts(css(".hint")) == ["That would make a loop, where air could go both ways."]
+  tab.pointer_up()
+  expect tab.has_text(css(".toast"), "That would make a loop")
+}
+
+test "a new blower repaints its territory, and digging marks a branch red and then clears it" {
+  set_time_limit(10m)
+  tab = open_map()
+  east_station = place(32, 12) + vec2(0, -0.29)
+  expect hue(color(tab, east_station)) == :blue
+  tab.click("Add blower")
+  looking.click(tab, place(30, 8))
+  tab.click("Dig up")
+  looking.point(tab, place(4, 4))
+  develop(tab)
+  expect is_red(color(tab, place(4, 5)))
+
+  looking.click(tab, place(4, 4))
+  wait(4s)
+  develop(tab)
+  lime = color(tab, east_station)
+  expect hue(lime) == :green and lime.r > lime.b + 30
+  expect is_brass(color(tab, place(4, 4)))
 }

@@ -76,3 +76,17 @@ pub fn skip(tab: BrowserTab, edit twin: Town, seconds: Int) {
   tab.set_gpu_drawing(false)
   for _ in 0..seconds * 60 + 3 { twin.tick() }
 }
+
+pub fn point(tab: BrowserTab, spot: Vec2) {
+  (x, y) = position(tab, spot)
+  tab.point_at(css("canvas"), x, y)
+}
+
+pub fn drag(tab: BrowserTab, from: Vec2, to: Vec2) {
+  point(tab, from)
+  tab.pointer_down()
+  point(tab, to)
+  tab.pointer_up()
+}
+
+pub fn click(tab: BrowserTab, spot: Vec2) { drag(tab, spot, spot) }

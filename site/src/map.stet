@@ -1,12 +1,14 @@
-// The canvas, the names over it, and the gestures that move it.
+// The canvas, the names over it, and the pointer on it.
 import browser
 import gpu
 import graphics
 import extra/gestures { Motion }
 import extra/zoomable/buttons
+import ./annotations
 import ./draw/scene { Scene }
 import ./rules/hex
 import ./session
+import ./tools
 import ./viewport { Viewport, most_zoom }
 
 var screen: HTMLCanvasElement? = none
@@ -35,8 +37,36 @@ task draw_frames {
     _ = await Window.next_frame()
     graphics.resize_to_display(canvas)
     @shown.resize(F64(canvas.client_width), F64(canvas.client_height))
-    scene.draw(canvas, @shown.camera(), session.town.post, F32(session.lag))
+    scene.draw(canvas, @shown.camera(), session.town.post, F32(session.lag), annotations.current())
   }
+}
+
+// A second finger, or another button, only ever moves the map.
+fn press(event: PointerEvent) {
+  @pointers.press(event)
+  if @pointers.count() > 1 or event.button != 0 { return tools.withdraw() }
+  aim_tool(event)
+  tools.press()
+}
+
+fn move(event: PointerEvent) {
+  if @pointers.move(event) is some(motion) and tools.dragged_from is none {
+    @shown.follow(motion)
+    tools.withdraw()
+  } else {
+    aim_tool(event)
+  }
+}
+
+fn lift(event: PointerEvent) {
+  is_tap = @pointers.lift(event) and event.button == 0
+  if is_tap or tools.dragged_from is not none { tools.release() }
+}
+
+// On a small screen, a finger covers several cells.
+fn aim_tool(event: PointerEvent) {
+  reach = max(0.85, (if event.touch { 18.0 } else { 8.0 }) / @shown.cell_size())
+  tools.point_at(@shown.place_at(event.x, event.y), F32(reach))
 }
 
 fn zoom_by(scale: F64) {
@@ -49,10 +79,15 @@ pub view MapView() {
       role="img"
       aria-label="A brass map of a city, where volleys of capsules rush through glass tubes"
       on.mount={@screen = element}
-      on.pointerdown={@pointers.press(event)}
-      on.pointermove={if @pointers.move(event) is some(motion) { @shown.follow(motion) }}
-      on.pointerup={@pointers.lift(event)}
-      on.pointercancel={@pointers.cancel(event)}
+      class.aiming={tools.preview is :network(_)}
+      on.pointerdown={press(event)}
+      on.pointermove={move(event)}
+      on.pointerup={lift(event)}
+      on.pointerleave={tools.withdraw()}
+      on.pointercancel={
+        @pointers.cancel(event)
+        tools.withdraw()
+      }
       on.wheel.prevent={@shown.follow(gestures.wheel(event, always_zooms: true))}
     ></canvas>
     if @has_gpu == true { <Names/> }
@@ -67,7 +102,7 @@ pub view MapView() {
 
 view Names() {
   live offices = session.town.offices
-  live cell_size = @shown.width / @shown.camera().size.x
+  live cell_size = @shown.cell_size()
 
   <ul class="names" aria-label="Offices" style.font-size="{(@cell_size * 0.4).clamp(6.0, 22.0)}px">
     for office in @offices key office.name {

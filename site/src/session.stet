@@ -1,6 +1,7 @@
 // The town that's on show, and the passing of its time.
 import ./rules/ticks
 import ./rules/town { Town }
+import ./rules/works { Order }
 
 pub var town = Town.under_way()
 
@@ -25,3 +26,5 @@ fn pass_time(seconds: F64) {
     @town.tick()
   }
 }
+
+pub fn order(wanted: Order) { @town.order(wanted) }

@@ -42,6 +42,8 @@ pub fn Viewport.camera(self) -> Camera2d {
   Camera2d { top_left: corner, size: @place_at(@width, @height) - corner }
 }
 
+pub fn Viewport.cell_size(self) -> F64 { @width / @camera().size.x }
+
 pub fn Viewport.follow(edit self, motion: Motion) {
   (across, down) = @extents()
   @zoom.follow(motion, across, down, most_zoom)

@@ -25,22 +25,19 @@ type Kind = blower | office | transfer_box
 pub data Building { kind: Kind, center: Vec2, paint: Rgb, other_paint: Rgb, fan: Fan }
 
 pub fn all(network: Network, fans: Map<Cell, Fan>) -> List<Building> {
-  network.layout.sites.filter_map((cell, site) => {
-    kind: Kind = match site.piece {
-      :tube => return none
-      :blower(_) => :blower
-      :office => :office
-      :transfer_box => :transfer_box
-    }
+  network.layout.sites.filter_map((cell, _) => in_cell(network, cell, fans.get(cell) else Fan {}))
+}
 
-    Building {
-      kind,
-      center: hex.center(cell),
-      paint: paint(network, cell),
-      other_paint: paint(network, site.links.last() else cell),
-      fan: fans.get(cell) else Fan {},
-    }
-  })
+pub fn in_cell(network: Network, cell: Cell, fan: Fan = Fan {}) -> Building? {
+  kind: Kind = match try network.layout.piece(cell) {
+    :tube => return none
+    :blower(_) => :blower
+    :office => :office
+    :transfer_box => :transfer_box
+  }
+
+  other_paint = paint(network, network.layout.links(cell).last() else cell)
+  Building { kind, center: hex.center(cell), paint: paint(network, cell), other_paint, fan }
 }
 
 pub fn draw(edit pass: RenderPass, stage: Stage, buildings: [Building]) {

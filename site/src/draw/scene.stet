@@ -10,6 +10,7 @@ import ./capsules { Shell }
 import ./light
 import ./plate
 import ./racks { Racks }
+import ./sketch { Sketch }
 import ./stage { Stage }
 import ./tubes { Tube }
 
@@ -30,7 +31,14 @@ pub type Scene {
 pub fn Scene.new() -> Scene { Scene {} }
 
 // `lag` is the part of a tick that has passed since the last whole one.
-pub fn Scene.draw(edit self, canvas: HTMLCanvasElement, camera: Camera2d, post: Post, lag: F32) {
+pub fn Scene.draw(
+  edit self,
+  canvas: HTMLCanvasElement,
+  camera: Camera2d,
+  post: Post,
+  lag: F32,
+  sketch: Sketch,
+) {
   @catch_up(post)
   var frame = Frame.new(canvas)
   stage = Stage {
@@ -60,6 +68,7 @@ pub fn Scene.draw(edit self, canvas: HTMLCanvasElement, camera: Camera2d, post: 
     )
     draw_traffic(edit pass, stage, all_tubes, shells)
     buildings.draw(edit pass, stage, buildings.all(post.network, @fans))
+    sketch.draw(edit pass, stage)
   })
 }
 

@@ -6,9 +6,9 @@ pub table Livery | title: Str | paint: u32 {
   jade           | "Jade"     | 0x2fe0a0
   cobalt         | "Cobalt"   | 0x4b8dff
   rose           | "Rose"     | 0xff7ac0
-  amber          | "Amber"    | 0xffa52e
-  violet         | "Violet"   | 0xb07cff
   lime           | "Lime"     | 0xb4f03c
+  violet         | "Violet"   | 0xb07cff
+  flame          | "Flame"    | 0xff8a2e
   azure          | "Azure"    | 0x45dcff
   pearl          | "Pearl"    | 0xe6e9f2
 }
@@ -32,6 +32,10 @@ pub fn Layout.is_building(self, cell: Cell) -> Bool {
 
 pub fn Layout.is_beside_building(self, cell: Cell) -> Bool {
   hex.neighbors(cell).any(neighbor => @is_building(neighbor))
+}
+
+pub fn Layout.lacks_tube(self, cell: Cell) -> Bool {
+  @piece(cell) == :office and @links(cell).is_empty()
 }
 
 pub fn Layout.blowers(self) -> List<Cell> {

@@ -102,7 +102,7 @@ fn Town.any_office(edit self) -> Cell { @offices[@rng.below(@offices.size)].cell
 
 // Nobody writes to an office that has no tube, though letters pile up there in the hope of one.
 fn Town.write(edit self, from: Cell, to: Cell) {
-  if not @post.network.layout.links(to).is_empty() { _ = @send(from, to) }
+  if not @post.network.layout.lacks_tube(to) { _ = @send(from, to) }
 }
 
 // Returns the capsule's number, or none if the office won't take the letter.

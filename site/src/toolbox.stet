@@ -1,0 +1,24 @@
+// The buttons that choose a tool, and a line about what it will do.
+import icons { Icon }
+import ./aim { Tool }
+import ./tools
+
+pub view Toolbox() {
+  <div class="tools" role="group" aria-label="Tools">
+    for tool in Tool.all {
+      <button aria-pressed={tools.tool == tool} on.click={tools.pick_up(tool)}>
+        match tool {
+          :lay => <Icon name={icons.spline}/>
+          :split => <Icon name={icons.fan}/>
+          :dig => <Icon name={icons.pickaxe}/>
+        }
+        {tool.label}
+      </button>
+    }
+  </div>
+  if tools.preview is :refused(refusal) {
+    <p class="hint refused">{refusal.reason}</p>
+  } else {
+    <p class="hint">{tools.tool.hint}</p>
+  }
+}

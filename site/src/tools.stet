@@ -1,0 +1,43 @@
+// The tool in the user's hand, and what it's about to do.
+import shading { Vec2 }
+import widgets/toasts
+import ./aim { Aim, Tool, cell_near }
+import ./rules/hex { Cell }
+import ./rules/network { Network }
+import ./rules/works { Refusal }
+import ./session
+
+pub type Preview = nothing | network(Network) | refused(Refusal)
+
+pub var tool = Tool.lay
+pub var hovered: Cell? = none
+pub var dragged_from: Cell? = none
+
+// The town changes on every frame and its plan seldom does, so this spares the preview its work.
+live planned = session.town.planned()
+live order = @tool.order(@planned.layout, Aim { at: try @hovered, from: @dragged_from })
+pub live preview = try_out(@planned, @order)
+
+fn try_out(network: Network, wanted: works.Order?) -> Preview {
+  :network(works.carry_out(network, wanted else return :nothing) catch refusal {
+    return :refused(refusal)
+  })
+}
+
+pub fn pick_up(chosen: Tool) { (@tool, @dragged_from) = (chosen, none) }
+
+pub fn point_at(place: Vec2, reach: F32) { @hovered = cell_near(@planned.layout, place, reach) }
+
+pub fn press() {
+  if @hovered is some(cell) and @tool.drags_from(@planned.layout, cell) { @dragged_from = cell }
+}
+
+pub fn release() {
+  if @order is some(wanted) {
+    _ = session.order(wanted) catch refusal { toasts.show(refusal.reason, kind: :warning) }
+  }
+
+  withdraw()
+}
+
+pub fn withdraw() { (@hovered, @dragged_from) = (none, none) }
