@@ -42,6 +42,23 @@ aside button[aria-pressed="true"] {
 .tools { display: grid; grid-template-columns: 1fr 1fr; gap: 6px; }
 .hint { min-height: 2.7em; color: #cdbb94; font-style: italic; line-height: 1.35; text-align: center; }
 .refused { color: #ff9a80; }
+.clock, .rush, .service { margin: 0; text-align: center; font-variant-numeric: lining-nums tabular-nums; }
+.rush { min-height: 1.5em; color: var(--brass); font-size: 14px; font-style: italic; }
+.overdue { color: #ff7a60 !important; }
+.ledger { display: grid; grid-template-columns: repeat(4, 1fr); padding-top: 10px; border-top: 1px solid var(--dull-brass); }
+.ledger > div { position: relative; display: flex; flex-direction: column-reverse; text-align: center; }
+.ledger dt { color: #cdbb94; font-size: 13px; }
+.ledger dd { margin: 0; font-size: 21px; line-height: 26px; font-variant-numeric: lining-nums tabular-nums; }
+.ledger > div::before { position: absolute; top: 2px; left: -4px; color: var(--brass); }
+.equals::before { content: "="; }
+.plus::before { content: "+"; }
+.controllers { border: 0; border-radius: 0; background: none; }
+.controllers table { width: 100%; min-width: 0; table-layout: fixed; font-size: 13px; }
+.controllers :is(th, td) { height: 27px; padding: 0; border-color: #6d502466; background: none; white-space: nowrap; }
+.controllers th:first-child { width: 48px; }
+.controllers th:last-child { width: 42px; }
+.controllers small { color: #a8966f; font-size: 12px; font-style: italic; }
+.speeds { display: grid; grid-template-columns: repeat(4, 1fr); gap: 6px; margin-top: auto; }
 .toasts { --toasts-inset: auto auto 12px 12px; }
 .toast { border: 1px solid var(--dull-brass); color: var(--ivory); background: var(--soot); }
 

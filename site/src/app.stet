@@ -1,5 +1,7 @@
 // The page: the map, and the cabinet of controls beside it.
 import widgets/toasts
+import ./controls { Controls }
+import ./gauges
 import ./map { MapView }
 import ./toolbox { Toolbox }
 
@@ -7,8 +9,11 @@ view Page() {
   <main class="dark">
     <MapView/>
     <aside>
-      <header><h1>"Tubes Under the City"</h1></header>
+      <header><h1>"Tubes Under the City"</h1><gauges.Clock/></header>
       <Toolbox/>
+      <gauges.Ledger/>
+      <gauges.Controllers/>
+      <Controls/>
     </aside>
     <toasts.ToastList/>
   </main>

@@ -3,7 +3,15 @@ import ./rules/ticks
 import ./rules/town { Town }
 import ./rules/works { Order }
 
+pub table Speed | label: Str | rate: F64 {
+  stop | "Stop" | 0.0
+  slow | "Slow" | 0.25
+  steady | "Steady" | 1.0
+  fast | "Fast" | 3.0
+}
+
 pub var town = Town.under_way()
+pub var speed = Speed.steady
 
 // The part of a tick that has passed since the last whole one.
 pub var lag = 0.0
@@ -20,7 +28,7 @@ task keep_time {
 }
 
 fn pass_time(seconds: F64) {
-  @lag += seconds * F64(ticks.per_second)
+  @lag += seconds * @speed.rate * F64(ticks.per_second)
   while @lag >= 1.0 {
     @lag -= 1.0
     @town.tick()
@@ -28,3 +36,5 @@ fn pass_time(seconds: F64) {
 }
 
 pub fn order(wanted: Order) { @town.order(wanted) }
+
+pub fn set_speed(chosen: Speed) { @speed = chosen }

@@ -33,10 +33,12 @@ pub fn queues(post: Post, routes: Routes, blower: Cell) -> List<Queue> {
   })
 }
 
-// Blows the head of the queue that the controller chooses, unless the blower is already running.
-pub fn serve(edit post: Post, routes: Routes, blower: Cell) {
-  if post.air.volleys.has(blower) { return }
+// Blows the head of the queue that the controller chooses, and returns that queue's backlog. It does
+// nothing if the blower is already running.
+pub fn serve(edit post: Post, routes: Routes, blower: Cell) -> ignorable Backlog? {
+  if post.air.volleys.has(blower) { return none }
   waiting = queues(post, routes, blower)
-  chosen = waiting[controller.choose(waiting.map(queue => queue.backlog())) else return]
+  chosen = waiting[try controller.choose(waiting.map(queue => queue.backlog()))]
   post.blow(chosen.leg, chosen.numbers[..min(chosen.numbers.size, volley.most_seats)])
+  chosen.backlog()
 }

@@ -1,6 +1,7 @@
 // The whole simulation: people post letters, the controllers work, and the city grows.
 import random { Rng }
 import ./city { Office }
+import ./controller { Backlog }
 import ./day
 import ./dispatch
 import ./hex { Cell }
@@ -20,14 +21,20 @@ const ticks_between_rounds = 6
 // An office takes no more letters while this many of its own are undelivered.
 pub const capsules_per_office = 40
 
+const journeys_remembered = 100
+
 pub type News = delivered(number: Int, letter: Letter) | opened(office: Office)
 
-// `plan` is the network that has been ordered, while it waits for tubes to empty.
 pub type Town {
   pub readonly post: Post,
   pub readonly routes: Routes,
+  // The network that has been ordered, while it waits for tubes to empty.
   pub readonly plan: Network? = none,
   pub readonly offices: List<Office>,
+  // What each blower's last volley was taken from.
+  pub readonly served: Map<Cell, Backlog> = Map(),
+  // How many ticks the latest letters took to arrive.
+  pub readonly recent_journeys: List<Int> = [],
   rng: Rng,
 }
 
@@ -69,7 +76,12 @@ fn Town.try_to_build(edit self) {
 pub fn Town.tick(edit self) -> ignorable List<News> {
   @write_letters()
   if @now() % ticks_between_rounds == 0 { @run_controllers() }
-  var news = @post.tick().map((number, capsule) => News.delivered(number, capsule.letter))
+  var news = List<News>()
+  for number, capsule in @post.tick() {
+    @recent_journeys.push(@now() - capsule.letter.posted_at)
+    if @recent_journeys.size > journeys_remembered { _ = @recent_journeys.remove(0) }
+    news.push(:delivered(number, capsule.letter))
+  }
   if @now() % ticks_between_openings == 0 and @open_office() is some(office) {
     news.push(:opened(office))
   }
@@ -81,7 +93,8 @@ pub fn Town.tick(edit self) -> ignorable List<News> {
 fn Town.run_controllers(edit self) {
   @try_to_build()
   for blower in @post.network.layout.blowers() {
-    if not @is_held(blower) { dispatch.serve(edit @post, @routes, blower) }
+    if @is_held(blower) { continue }
+    if dispatch.serve(edit @post, @routes, blower) is some(backlog) { @served[blower] = backlog }
   }
 }
 

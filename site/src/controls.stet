@@ -1,0 +1,10 @@
+// The controls for the town as a whole.
+import ./session { Speed }
+
+pub view Controls() {
+  <div class="speeds" role="group" aria-label="Speed">
+    for speed in Speed.all {
+      <button aria-pressed={session.speed == speed} on.click={session.set_speed(speed)}>{speed.label}</button>
+    }
+  </div>
+}

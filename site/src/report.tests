@@ -1,0 +1,32 @@
+import ./rules/city { Office }
+
+test "a report says what each blower is doing, and accounts for every capsule" {
+  var town = Town(1)
+  for _ in 0..14 { _ = town.send(Office.opera.cell(), Office.gazette.cell()) }
+  town.tick()
+  first = Report.of(town)
+  expect (first.posted, first.waiting, first.riding, first.delivered) == (14, 2, 12, 0)
+  expect first.overdue == 0 and first.journey_seconds is none
+  expect first.blowers[..2] == [
+    BlowerRow {
+      name: "Jade",
+      paint: 0x2fe0a0,
+      doing: "Pull 12 from Opera",
+      reason: "fullest",
+      queued: 2,
+    },
+    BlowerRow { name: "Cobalt", paint: 0x4b8dff, doing: "Idle", reason: "", queued: 0 },
+  ]
+
+  for _ in 0..3 * ticks.per_second { town.tick() }
+  expect Report.of(town).blowers[0].doing == "Push 12 to Cobalt box"
+}
+
+test "letters that waited long for a tube are fetched because they're overdue" {
+  var town = Town(1)
+  for _ in 0..80 * ticks.per_second { town.tick() }
+  expect Report.of(town).overdue > 0 and Report.of(town).journey_seconds is some(10..=50)
+  town.order(:connect(Office.cathedral.cell()))
+  while not Report.of(town).blowers[1].doing.ends_with("from Cathedral") { town.tick() }
+  expect Report.of(town).blowers[1].reason == "overdue" and town.now() < 84 * ticks.per_second
+}
