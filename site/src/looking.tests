@@ -7,12 +7,14 @@ import ./viewport { Viewport }
 
 // A GPU that's done in software is slow, so after the first frame, which engraves the plate,
 // nothing is drawn until `develop` is called.
+// The engineer is sent home, so that only the test changes the tubes.
 pub fn open_map() -> BrowserTab {
   tab = open_blank_tab()
   tab.add_gpu()
   tab.resize(1200, 640)
   tab.set_frame_rate(20)
   tab.visit("/")
+  tab.click("Let the city engineer build too")
   develop(tab)
   tab
 }

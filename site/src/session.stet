@@ -1,17 +1,20 @@
 // The town that's on show, and the passing of its time.
+import widgets/toasts
+import ./rules/engineer
 import ./rules/ticks
-import ./rules/town { Town }
+import ./rules/town { News, Town }
 import ./rules/works { Order }
 
 pub table Speed | label: Str | rate: F64 {
-  stop | "Stop" | 0.0
-  slow | "Slow" | 0.25
-  steady | "Steady" | 1.0
-  fast | "Fast" | 3.0
+  stop          | "Stop"     | 0.0
+  slow          | "Slow"     | 0.25
+  steady        | "Steady"   | 1.0
+  fast          | "Fast"     | 3.0
 }
 
 pub var town = Town.under_way()
 pub var speed = Speed.steady
+pub var has_engineer = true
 
 // The part of a tick that has passed since the last whole one.
 pub var lag = 0.0
@@ -31,10 +34,26 @@ fn pass_time(seconds: F64) {
   @lag += seconds * @speed.rate * F64(ticks.per_second)
   while @lag >= 1.0 {
     @lag -= 1.0
-    @town.tick()
+    for news in @town.tick() { hear(news) }
+    if @has_engineer and @town.now() % engineer.ticks_between_visits == 0 { call_engineer() }
   }
+}
+
+fn hear(news: News) {
+  match news {
+    :opened(office) => toasts.show("{office.title} has opened, and needs a tube.")
+    :delivered(_, _) => {}
+  }
+}
+
+fn call_engineer() {
+  job = engineer.advise(@town) else return
+  @town.order(job.order) catch _ { panic("the engineer tries each order first") }
+  toasts.show(job.summary)
 }
 
 pub fn order(wanted: Order) { @town.order(wanted) }
 
 pub fn set_speed(chosen: Speed) { @speed = chosen }
+
+pub fn employ_engineer(is_employed: Bool) { @has_engineer = is_employed }

@@ -41,6 +41,11 @@ pub fn Office.cell(self) -> Cell { hex.at(@column, @row) }
 
 pub fn office_at(cell: Cell) -> Office? { Office.all.first_where(office => office.cell() == cell) }
 
+// A building here would keep an office from opening.
+pub fn is_near_square(cell: Cell) -> Bool {
+  Office.all.any(office => hex.distance(office.cell(), cell) < 1.5)
+}
+
 pub fn offices_in(network: Network) -> List<Office> {
   Office.all.filter(office => network.layout.piece(office.cell()) == :office)
 }

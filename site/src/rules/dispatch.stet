@@ -33,8 +33,8 @@ pub fn queues(post: Post, routes: Routes, blower: Cell) -> List<Queue> {
   })
 }
 
-// Blows the head of the queue that the controller chooses, and returns that queue's backlog. It does
-// nothing if the blower is already running.
+// Blows the head of the queue that the controller chooses, and returns that queue's backlog. It
+// does nothing if the blower is already running.
 pub fn serve(edit post: Post, routes: Routes, blower: Cell) -> ignorable Backlog? {
   if post.air.volleys.has(blower) { return none }
   waiting = queues(post, routes, blower)

@@ -12,7 +12,6 @@ import ./ticks
 import ./works { Order }
 
 pub const ticks_between_openings = 30 * ticks.per_second
-const ticks_between_letters = 4 * ticks.per_second
 const ticks_between_rush_letters = ticks.per_second * 2 / 3
 
 // The controllers look at their queues this often.
@@ -82,6 +81,7 @@ pub fn Town.tick(edit self) -> ignorable List<News> {
     if @recent_journeys.size > journeys_remembered { _ = @recent_journeys.remove(0) }
     news.push(:delivered(number, capsule.letter))
   }
+
   if @now() % ticks_between_openings == 0 and @open_office() is some(office) {
     news.push(:opened(office))
   }
@@ -104,7 +104,9 @@ fn Town.is_held(self, blower: Cell) -> Bool {
 }
 
 fn Town.write_letters(edit self) {
-  if @rng.below(ticks_between_letters) < @offices.size { @write(@any_office(), @any_office()) }
+  // The mail grows with the city, but more slowly, so that eight blowers can cope with it.
+  letters_a_minute = 108 + @offices.size * 6
+  if @rng.below(60 * ticks.per_second) < letters_a_minute { @write(@any_office(), @any_office()) }
   if day.rush(@now()) is some(rush) and @rng.below(ticks_between_rush_letters) == 0 {
     (busy, other) = (rush.office.cell(), @any_office())
     if rush.is_outgoing { @write(busy, other) } else { @write(other, busy) }

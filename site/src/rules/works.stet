@@ -1,4 +1,5 @@
 // The changes that can be ordered to a network. Each gives a new layout, or fails with a Refusal.
+import ./city
 import ./hex { Cell }
 import ./layout { Layout, Livery }
 import ./network { Network }
@@ -50,6 +51,7 @@ fn check_goal(network: Network, goal: Cell, blower: Cell?) {
 }
 
 // The cell nearest the middle of a course that's neither one of its ends, a fork, nor crowded.
+// It's only beside an office's square if it has to be.
 fn place_for_box(layout: Layout, course: [Cell]) -> Cell {
   var suitable = List<Int>()
   for at in 1..course.size - 1 {
@@ -57,7 +59,8 @@ fn place_for_box(layout: Layout, course: [Cell]) -> Cell {
     if not is_fork and not layout.is_beside_building(course[at]) { suitable.push(at) }
   }
 
-  course[suitable.min_by(at => (2 * at + 1 - course.size).abs()) else fail Refusal.no_room_for_box]
+  best = suitable.min_by(at => (city.is_near_square(course[at]), (2 * at + 1 - course.size).abs()))
+  course[best else fail Refusal.no_room_for_box]
 }
 
 // Puts up a blower. If that's on a tube, a transfer box is cut in halfway back to the old blower,

@@ -1,0 +1,149 @@
+// The city engineer, who looks after the network for someone who would rather watch.
+import ./city { Office }
+import ./dispatch
+import ./hex { Cell }
+import ./network { Network }
+import ./ticks
+import ./town { Town }
+import ./works { Order }
+
+pub const ticks_between_visits = 5 * ticks.per_second
+
+// The engineer leaves a new office for this long after its first letter, to give the user a turn.
+const patience = 15 * ticks.per_second
+
+// A territory is split once it has more paths than the most, if both halves would have the fewest.
+const most_paths = 6
+const fewest_paths = 4
+const longest_shortcut: F32 = 9
+
+pub data Job { order: Order, summary: Text }
+
+pub fn advise(town: Town) -> Job? {
+  if town.plan is not none { return none }
+  connect_office(town) else relieve_blower(town) else join_territories(town)
+}
+
+// A short tube is best, but a longer one is worth laying to reach a blower that has less to do.
+fn connect_office(town: Town) -> Job? {
+  network = town.post.network
+  for office in town.offices {
+    if not network.layout.lacks_tube(office.cell()) or not is_impatient(town, office) { continue }
+    offers = network.layout.blowers().filter_map(blower => {
+      start = tubes_of(network, blower)
+          .min_by(cell => hex.distance(cell, office.cell()) + hex.distance(cell, blower) / 2)
+        else blower
+      after = try outcome(network, :lay(start, office.cell()))
+      (workload(after, blower) + 9 * (after.feeds.size - network.feeds.size), start)
+    })
+
+    (_, start) = offers.min() else continue
+    return Job {
+      order: :lay(start, office.cell()),
+      summary: "The engineer has laid a tube to {office.title}.",
+    }
+  }
+
+  none
+}
+
+fn is_impatient(town: Town, office: Office) -> Bool {
+  town.post.capsules.any((_, capsule) => {
+    capsule.place is :waiting(cell, since)
+      and cell == office.cell()
+      and town.now() - since >= patience
+  })
+}
+
+// Splits a territory that's large and running late, as evenly as it can be split.
+fn relieve_blower(town: Town) -> Job? {
+  network = town.post.network
+
+  // Two blowers for each seven offices makes them last, and leaves one of the eight for the user.
+  if network.layout.blowers().size >= town.offices.size * 2 / 7 { return none }
+  for blower in network.layout.blowers() {
+    is_late =
+      dispatch.queues(town.post, town.routes, blower).any(queue => queue.backlog().is_overdue())
+    if not is_late or path_count(network, blower) <= most_paths { continue }
+    splits = tubes_of(network, blower).filter_map(cell => {
+      after = try outcome(network, :split(cell))
+      if min(path_count(after, blower), path_count(after, cell)) < fewest_paths { return none }
+      (max(workload(after, blower), workload(after, cell)), cell)
+    })
+
+    (_, best) = splits.min() else continue
+    return Job {
+      order: :split(best),
+      summary: "The engineer has split {title(network, blower)}'s territory.",
+    }
+  }
+
+  none
+}
+
+fn path_count(network: Network, blower: Cell) -> Int {
+  network.paths.count(way => way.blower() == blower)
+}
+
+// Roughly how long a blower takes to serve each of its paths once, in cells.
+fn workload(network: Network, blower: Cell) -> Int {
+  network.paths.sum(way => if way.blower() == blower { way.cells.size + 8 } else { 0 })
+}
+
+// Adds a transfer box where two territories come close, or where no route leads between them.
+fn join_territories(town: Town) -> Job? {
+  network = town.post.network
+  blowers = network.layout.blowers()
+  for at, one in blowers {
+    for other in blowers[at + 1..] {
+      if share_a_box(network, one, other) { continue }
+      (from, to) = narrowest_gap(network, one, other) else continue
+      if hex.distance(from, to) > longest_shortcut and are_connected(town, one, other) { continue }
+      after = outcome(network, :lay(from, to)) else continue
+      if F32(after.feeds.size - network.feeds.size) > hex.distance(from, to) * 2 { continue }
+      summary = "The engineer has joined {title(network, one)} to {title(network, other)}."
+      return Job { order: :lay(from, to), summary }
+    }
+  }
+
+  none
+}
+
+fn share_a_box(network: Network, one: Cell, other: Cell) -> Bool {
+  network.paths.any(
+    way => way.blower() == one
+      and network.layout.links(way.stop()).any(link => network.owner(link) == other)
+  )
+}
+
+fn are_connected(town: Town, one: Cell, other: Cell) -> Bool {
+  town.offices.any(
+    office => [one, other].all(blower => town.routes.next_leg(blower, office.cell()) is not none)
+  )
+}
+
+// The nearest two tubes that have room for a transfer box between them.
+fn narrowest_gap(network: Network, one: Cell, other: Cell) -> (Cell, Cell)? {
+  far_side = tubes_of(network, other)
+  gaps = tubes_of(network, one).flat_map(from => far_side.map(to => (from, to)))
+  gaps
+    .filter(((from, to)) => hex.distance(from, to) > 2.5)
+    .min_by(((from, to)) => hex.distance(from, to))
+}
+
+// Those of a blower's tubes that have room to be worked on.
+fn tubes_of(network: Network, blower: Cell) -> List<Cell> {
+  network.feeds.keys().filter(
+    cell => network.owner(cell) == blower
+      and not network.layout.is_beside_building(cell)
+      and not city.is_near_square(cell)
+  )
+}
+
+fn outcome(network: Network, order: Order) -> Network? {
+  works.carry_out(network, order) catch _ { return none }
+}
+
+fn title(network: Network, blower: Cell) -> Text {
+  network.livery(blower)?.title else panic("that isn't a blower")
+}

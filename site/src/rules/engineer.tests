@@ -1,0 +1,50 @@
+import random
+import ./sample
+
+fn run(edit town: Town, seconds: Int) -> List<Text> {
+  var done = List<Text>()
+  for _ in 0..seconds * ticks.per_second {
+    town.tick()
+    if town.now() % ticks_between_visits == 0 and advise(town) is some(job) {
+      town.order(job.order)
+      done.push(job.summary)
+    }
+  }
+
+  done
+}
+
+test "left to the engineer, the whole city is served, and the mail doesn't pile up" {
+  set_time_limit(120s)
+  var town = Town(1)
+  expect run(edit town, 15 * 60).first() == "The engineer has laid a tube to Cathedral."
+  expect town.offices.size == 26 and town.post.network.layout.blowers().size == 7
+  for office in town.offices[1..] {
+    expect town.routes.next_leg(Office.northgate.cell(), office.cell()) is not none
+  }
+
+  expect town.post.capsules.size < 400
+  expect town.post.capsules.all(
+    (_, capsule) => town.now() - capsule.letter.posted_at < 240 * ticks.per_second
+  )
+}
+
+test "a territory that has been cut off is joined to the others again" {
+  var town = Town(1)
+  for box in [hex.at(17, 6), hex.at(7, 10)] { town.order(:dig(box)) }
+  expect town.routes.next_leg(Office.opera.cell(), Office.gazette.cell()) is none
+  _ = run(edit town, 5)
+  expect town.routes.next_leg(Office.opera.cell(), Office.gazette.cell()) is not none
+}
+
+test "the engineer only orders what can be built, whatever the user has done" {
+  set_time_limit(120s)
+  var town = Town(1), rng = random.new(each(1, 2, 3))
+  for _ in 0..60 {
+    for _ in 0..3 {
+      _ = town.order(sample.any_order(town.planned(), edit rng)) catch _ {}
+    }
+
+    expect run(edit town, 5) succeeds
+  }
+}
