@@ -41,6 +41,7 @@ aside button[aria-pressed="true"] {
 }
 .tools { display: grid; grid-template-columns: 1fr 1fr; gap: 6px; }
 .hint { min-height: 2.7em; color: #cdbb94; font-style: italic; line-height: 1.35; text-align: center; }
+.letter { min-height: 3.4em; padding: 5px 10px; border-radius: 2px; color: var(--soot); background: #bfd0de; line-height: 1.3; text-align: center; }
 .refused { color: #ff9a80; }
 .clock, .rush, .service { margin: 0; text-align: center; font-variant-numeric: lining-nums tabular-nums; }
 .rush { min-height: 1.5em; color: var(--brass); font-size: 14px; font-style: italic; }

@@ -4,10 +4,11 @@ import ./rules/hex { Cell }
 import ./rules/layout { Layout }
 import ./rules/works { Order }
 
-pub table Tool | label: Str   | hint: Str {
-  lay          | "Lay tube"   | "Drag from a tube to an office, to open ground, or to another territory."
-  split        | "Add blower" | "Click a tube far from its blower, to split that territory in two."
-  dig          | "Dig up"     | "Click a tube to take out its branch, or a blower to merge its territory."
+pub table Tool | label: Str      | hint: Str {
+  lay          | "Lay tube"      | "Drag from a tube to an office, to open ground, or to another territory."
+  split        | "Add blower"    | "Click a tube far from its blower, to split that territory in two."
+  dig          | "Dig up"        | "Click a tube to take out its branch, or a blower to merge its territory."
+  post         | "Post a letter" | "Drag from one office to another and follow it, or click one for a mailbag."
 }
 
 // The pointer is over the cell `at`. If it's dragging, that began at `from`.
@@ -21,7 +22,11 @@ pub fn cell_near(layout: Layout, place: Vec2, reach: F32) -> Cell? {
 
 // Any other drag moves the map.
 pub fn Tool.drags_from(self, layout: Layout, cell: Cell) -> Bool {
-  self == :lay and layout.sites.has(cell)
+  match self {
+    :lay => layout.sites.has(cell)
+    :post => layout.piece(cell) == :office
+    :split | :dig => false
+  }
 }
 
 // What letting go here would order.

@@ -7,6 +7,7 @@ import ./tools
 
 pub fn current() -> Sketch {
   var marks = Sketch()
+  marks.followed = session.followed
   mark_work(edit marks)
   marks
 }

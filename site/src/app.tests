@@ -1,5 +1,5 @@
 import shading { direction, vec2 }
-import test_tabs { BrowserTab, css, open_tab, wait }
+import test_tabs { BrowserTab, becomes_true, css, open_tab, wait }
 import ./looking { color, develop, develop_when, hue, is_brass, is_red, is_white, open_map, place }
 
 import ./draw/capsules { Shell }
@@ -58,12 +58,16 @@ fn expect_buildings(tab: BrowserTab) {
   expect arrows == [:green, :blue]
 }
 
-// The capsules that are in a tube, and not hidden by a collar or a building.
-fn in_plain_sight(town: Town) -> List<Shell> {
+fn shells(town: Town) -> Map<Int, Shell> {
   var racks = Racks()
   racks.arrange(town.post, 1)
+  capsules.all(town.post, racks, 0)
+}
+
+// The capsules that are in a tube, and not hidden by a collar or a building.
+fn in_plain_sight(town: Town) -> List<Shell> {
   layout = town.post.network.layout
-  capsules.all(town.post, racks, 0).values().filter(shell => {
+  shells(town).values().filter(shell => {
     cell = hex.under(shell.at) else return false
     shell.is_moving
       and (hex.center(cell) - shell.at).length() < 0.3
@@ -183,4 +187,22 @@ test "a new blower repaints its territory, and digging marks a branch red and th
   lime = color(tab, east_station)
   expect hue(lime) == :green and lime.r > lime.b + 30
   expect is_brass(color(tab, place(4, 4)))
+}
+
+test "a posted letter is ringed and reported until it arrives" {
+  set_time_limit(10m)
+  tab = open_map()
+  var twin = looking.twin_town()
+  number = twin.send(hex.at(15, 9), hex.at(3, 2)) else panic("the letter was refused")
+  tab.click("Post a letter")
+  looking.drag(tab, place(15, 9), place(3, 2))
+  expect tab.texts(css(".letter")) == ["Your letter for Northgate waits at Opera."]
+
+  develop_when(tab, edit twin, town => shells(town)[number].is_moving)
+  ring = shells(twin)[number].at + shells(twin)[number].heading.perpendicular() * 0.42
+  expect is_white(color(tab, ring))
+
+  tab.lose_gpu(missing_for: 1m)
+  expect becomes_true(1m, () => tab.has_text(css("body"), "Your letter has arrived"))
+  expect tab.count(css(".letter")) == 0
 }

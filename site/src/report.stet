@@ -64,16 +64,36 @@ fn row(town: Town, blower: Cell) -> BlowerRow {
   }
 }
 
-pub fn livery_of(network: Network, cell: Cell) -> Livery {
+fn livery_of(network: Network, cell: Cell) -> Livery {
   network.livery(cell) else panic("no blower serves this cell")
 }
 
 // A blower knows a transfer box by the territory on its other side.
 fn stop_name(network: Network, stop: Cell, blower: Cell) -> Text {
-  if network.layout.piece(stop) == :office and city.office_at(stop) is some(office) {
-    return office.title
-  }
+  if network.layout.piece(stop) == :office { return building_name(network, stop) }
 
   beyond = network.layout.links(stop).first_where(link => network.owner(link) != blower)
   "{livery_of(network, beyond else blower).title} box"
+}
+
+// Says where a capsule that hasn't been delivered has got to.
+pub fn whereabouts(town: Town, number: Int) -> Text {
+  (capsule, network) = (town.post.capsules[number], town.post.network)
+  progress = match capsule.place {
+    :riding(blower, _) =>
+      "is flying to {building_name(network, town.post.air.volleys[blower].leg.end())}"
+    :waiting(cell, _) if town.routes.next_leg(cell, capsule.letter.to) is none =>
+      "needs a tube onward from {building_name(network, cell)}"
+    :waiting(cell, _) => "waits at {building_name(network, cell)}"
+  }
+
+  "Your letter for {building_name(network, capsule.letter.to)} {progress}."
+}
+
+fn building_name(network: Network, cell: Cell) -> Text {
+  match network.layout.piece(cell) {
+    some(:blower(livery)) => "the {livery.title} blower"
+    some(:office) if city.office_at(cell) is some(office) => office.title
+    else => "a transfer box"
+  }
 }

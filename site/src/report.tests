@@ -30,3 +30,17 @@ test "letters that waited long for a tube are fetched because they're overdue" {
   while not Report.of(town).blowers[1].doing.ends_with("from Cathedral") { town.tick() }
   expect Report.of(town).blowers[1].reason == "overdue" and town.now() < 84 * ticks.per_second
 }
+
+test "a letter is followed from one territory to the next" {
+  var town = Town(1), story = Set<Text>()
+  number = town.send(Office.opera.cell(), Office.gazette.cell()) else panic("it was refused")
+  while town.post.capsules.has(number) {
+    story.add(whereabouts(town, number).replace("Your letter for Gazette ", ""))
+    town.tick()
+  }
+
+  expect story.keys().join(" ")
+    == "waits at Opera. is flying to the Jade blower. waits at the Jade blower. "
+      + "is flying to a transfer box. waits at a transfer box. is flying to the Cobalt blower. "
+      + "waits at the Cobalt blower. is flying to Gazette."
+}

@@ -1,9 +1,12 @@
 // The town that's on show, and the passing of its time.
 import widgets/toasts
 import ./rules/engineer
+import ./rules/hex { Cell }
 import ./rules/ticks
 import ./rules/town { News, Town }
 import ./rules/works { Order }
+
+const no_capsules = "That office can't take any more letters just now."
 
 pub table Speed | label: Str | rate: F64 {
   stop          | "Stop"     | 0.0
@@ -15,6 +18,9 @@ pub table Speed | label: Str | rate: F64 {
 pub var town = Town.under_way()
 pub var speed = Speed.steady
 pub var has_engineer = true
+
+// The number of the user's latest letter, until it's delivered.
+pub var followed: Int? = none
 
 // The part of a tick that has passed since the last whole one.
 pub var lag = 0.0
@@ -42,6 +48,11 @@ fn pass_time(seconds: F64) {
 fn hear(news: News) {
   match news {
     :opened(office) => toasts.show("{office.title} has opened, and needs a tube.")
+    :delivered(number, letter) if number == @followed => {
+      @followed = none
+      seconds = (@town.now() - letter.posted_at) / ticks.per_second
+      toasts.show("Your letter has arrived, after {seconds} s.", kind: :success)
+    }
     :delivered(_, _) => {}
   }
 }
@@ -53,6 +64,20 @@ fn call_engineer() {
 }
 
 pub fn order(wanted: Order) { @town.order(wanted) }
+
+pub fn post_letter(from: Cell, to: Cell) {
+  if @town.post.network.layout.piece(to) != :office {
+    toasts.show("A letter has to go to an office.", kind: :warning)
+  } else if @town.send(from, to) is some(number) {
+    @followed = number
+  } else {
+    toasts.show(no_capsules, kind: :warning)
+  }
+}
+
+pub fn post_mailbag(from: Cell) {
+  if @town.send_mailbag(from) == 0 { toasts.show(no_capsules, kind: :warning) }
+}
 
 pub fn set_speed(chosen: Speed) { @speed = chosen }
 

@@ -1,6 +1,8 @@
 // The buttons that choose a tool, and a line about what it will do.
 import icons { Icon }
 import ./aim { Tool }
+import ./report
+import ./session
 import ./tools
 
 pub view Toolbox() {
@@ -11,6 +13,7 @@ pub view Toolbox() {
           :lay => <Icon name={icons.spline}/>
           :split => <Icon name={icons.fan}/>
           :dig => <Icon name={icons.pickaxe}/>
+          :post => <Icon name={icons.mail}/>
         }
         {tool.label}
       </button>
@@ -20,5 +23,8 @@ pub view Toolbox() {
     <p class="hint refused">{refusal.reason}</p>
   } else {
     <p class="hint">{tools.tool.hint}</p>
+  }
+  if session.followed is some(number) {
+    <p class="letter">{report.whereabouts(session.town, number)}</p>
   }
 }

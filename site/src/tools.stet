@@ -35,6 +35,8 @@ pub fn press() {
 pub fn release() {
   if @order is some(wanted) {
     _ = session.order(wanted) catch refusal { toasts.show(refusal.reason, kind: :warning) }
+  } else if @tool == :post and (@dragged_from, @hovered) is (some(from), some(to)) {
+    if from == to { session.post_mailbag(from) } else { session.post_letter(from, to) }
   }
 
   withdraw()

@@ -49,7 +49,8 @@ pub fn Scene.draw(
   }
 
   all_tubes = tubes.all(post.network, post.air)
-  shells = capsules.all(post, @racks, lag).values()
+  shells_by_number = capsules.all(post, @racks, lag)
+  shells = shells_by_number.values()
 
   engraving = @engrave(frame, stage)
   glow = frame.render_to_texture(glow_pixels, glow_pixels, transparent, (edit pass) => {
@@ -68,7 +69,7 @@ pub fn Scene.draw(
     )
     draw_traffic(edit pass, stage, all_tubes, shells)
     buildings.draw(edit pass, stage, buildings.all(post.network, @fans))
-    sketch.draw(edit pass, stage)
+    sketch.draw(edit pass, stage, shells_by_number)
   })
 }
 

@@ -1,11 +1,12 @@
 // What's drawn over the map while the user works: dashed tubes, and rings around places.
 import gpu
 import graphics { RenderPass }
-import shading { Quad, Rgb, Vec2, abs, fract, vec2, white }
+import shading { Quad, Rgb, Rgba, Vec2, abs, fract, vec2, white }
 import ../rules/hex { Cell }
 import ../rules/network { Network }
 import ./bend { Bend }
 import ./buildings { Building }
+import ./capsules { Shell }
 import ./stage { Stage, alarm, outside_box, over, soot }
 import ./tubes { paint }
 
@@ -13,7 +14,13 @@ pub data Ring { at: Vec2, radius: F32, color: Rgb, opacity: F32 = 1 }
 
 data Dash { bend: Bend, color: Rgb }
 
-pub type Sketch { dashes: List<Dash> = [], buildings: List<Building> = [], rings: List<Ring> = [] }
+// The capsule whose number is `followed` gets a ring wherever it goes.
+pub type Sketch {
+  dashes: List<Dash> = [],
+  buildings: List<Building> = [],
+  rings: List<Ring> = [],
+  pub followed: Int? = none,
+}
 
 pub fn Sketch.new() -> Sketch { Sketch {} }
 
@@ -46,26 +53,37 @@ fn Sketch.add_dash(edit self, network: Network, cell: Cell, color: Rgb) {
   @dashes.push(Dash { bend, color })
 }
 
-pub fn Sketch.draw(self, edit pass: RenderPass, stage: Stage) {
+pub fn Sketch.draw(self, edit pass: RenderPass, stage: Stage, shells: Map<Int, Shell>) {
+  var rings = copy @rings
+  if @followed is some(number) and shells.get(number) is some(shell) {
+    swell = fract(stage.time)
+    rings.push(Ring { at: shell.at, radius: 0.42, color: white })
+    rings.push(Ring { at: shell.at, radius: 0.42 + swell * 0.7, color: white, opacity: 1 - swell })
+  }
+
   pass.draw_quads(
     gpu.Buffer.of(@dashes),
     :premultiplied,
     dash => Quad.square(dash.bend.center, 0.7),
-    (pixel, dash) => {
-      (along, across) = dash.bend.locate(pixel.position_2d())
-      outside = outside_box(vec2(along - 0.5, across), vec2(0.36, 0.12), 0.1)
-      over(dash.color.opaque() * stage.cover(outside), soot.opaque() * stage.cover(outside - 0.05))
-    },
+    (pixel, dash) => dash.color_at(stage, pixel.position_2d()),
   )
   buildings.draw(edit pass, stage, @buildings)
   pass.draw_quads(
-    gpu.Buffer.of(@rings),
+    gpu.Buffer.of(rings),
     :premultiplied,
     ring => Quad.square(ring.at, ring.radius + 0.2),
-    (pixel, ring) => {
-      off_center = (pixel.position_2d() - ring.at).length() - ring.radius
-      edge = soot.opaque() * (stage.line(off_center, 0.085) * ring.opacity * 0.7)
-      over(ring.color.opaque() * stage.line(off_center, 0.045), edge) * ring.opacity
-    },
+    (pixel, ring) => ring.color_at(stage, pixel.position_2d()),
   )
+}
+
+fn Dash.color_at(self, stage: Stage, at: Vec2) -> Rgba {
+  (along, across) = @bend.locate(at)
+  outside = outside_box(vec2(along - 0.5, across), vec2(0.36, 0.12), 0.1)
+  over(@color.opaque() * stage.cover(outside), soot.opaque() * stage.cover(outside - 0.05))
+}
+
+fn Ring.color_at(self, stage: Stage, at: Vec2) -> Rgba {
+  off_center = (at - @at).length() - @radius
+  edge = soot.opaque() * (stage.line(off_center, 0.085) * @opacity * 0.7)
+  over(@color.opaque() * stage.line(off_center, 0.045), edge) * @opacity
 }

@@ -123,7 +123,19 @@ fn Town.write(edit self, from: Cell, to: Cell) {
 // Returns the capsule's number, or none if the office won't take the letter.
 pub fn Town.send(edit self, from: Cell, to: Cell) -> Int? {
   undelivered = @post.capsules.count((_, capsule) => capsule.letter.from == from)
-  if from == to or undelivered >= capsules_per_office { none } else { @post.send(from, to) }
+  are_open = [from, to].all(cell => @post.network.layout.piece(cell) == :office)
+  if from != to and are_open and undelivered < capsules_per_office {
+    @post.send(from, to)
+  } else {
+    none
+  }
+}
+
+// Sends a letter to each other office that has a tube, and returns how many were taken.
+pub fn Town.send_mailbag(edit self, from: Cell) -> Int {
+  before = @post.posted
+  for office in copy @offices { @write(from, office.cell()) }
+  @post.posted - before
 }
 
 // An office can't open while something else stands on its site, so the next one goes first.

@@ -112,3 +112,10 @@ test "an office runs out of capsules after forty letters" {
   for _ in 0..41 { _ = town.send(Office.opera.cell(), Office.gazette.cell()) }
   expect town.post.posted == 40
 }
+
+test "a mailbag has a letter for each other office, and only offices take letters" {
+  var town = Town(1)
+  expect town.send_mailbag(Office.opera.cell()) == 11
+  expect town.send_mailbag(Office.cathedral.cell()) == 0
+  expect town.send(Office.opera.cell(), city.first_blowers[0]) is none
+}
