@@ -102,6 +102,7 @@ test "capsules wait above an office that has no tube, and their caps turn red" {
   expect not arc.any(spot => is_red(color(tab, spot)))
   var twin = looking.twin_town()
   looking.skip(tab, edit twin, 90)
+  develop(tab)
   expect arc.any(spot => is_red(color(tab, spot)))
 }
 
@@ -131,7 +132,6 @@ test "an office's name stays under it as the map is zoomed and dragged" {
   expect tab.texts(css(".names li"))[..3] == ["Northgate", "Observatory", "Old Mint"]
   before = tab.bounding_box(css(".names li", text: "Opera"))
 
-  tab.set_gpu_drawing(true)
   tab.click("Zoom in")
   tab.point_at(css("canvas"), 300.0, 330.0)
   tab.pointer_down()
@@ -140,6 +140,9 @@ test "an office's name stays under it as the map is zoomed and dragged" {
   develop(tab)
   name = tab.bounding_box(css(".names li", text: "Opera"))
   expect name.x > before.x + 100.0 and name.height > before.height * 1.5
+
+  // The plate has grown too, over what was the desk.
+  expect is_brass(tab.color_at(css("canvas"), 440.0, 3.0))
 
   // The office's enamel is about two lines of its name higher up.
   expect hue(tab.color_at(css("canvas"), name.x + name.width / 2.0, name.y - name.height * 1.7))
@@ -205,4 +208,25 @@ test "a posted letter is ringed and reported until it arrives" {
   tab.lose_gpu(missing_for: 1m)
   expect becomes_true(1m, () => tab.has_text(css("body"), "Your letter has arrived"))
   expect tab.count(css(".letter")) == 0
+}
+
+test "a new office calls with a ring, and a tap of a finger gives it a tube" {
+  set_time_limit(10m)
+  tab = open_map()
+  var twin = looking.twin_town()
+  cathedral = place(28, 14)
+  looking.skip(tab, edit twin, 16)
+
+  // The ring starts out every 90 ticks.
+  develop_when(tab, edit twin, town => town.now() % 90 == 3)
+  expect is_white(color(tab, cathedral + vec2(0.68, 0)))
+  expect hue(color(tab, cathedral + vec2(0, -0.29))) == :other
+
+  (x, y) = looking.position(tab, cathedral)
+  tab.finger_down(css("canvas"), x, y)
+  tab.finger_up()
+  wait(1450ms)
+  develop(tab)
+  expect not is_white(color(tab, cathedral + vec2(0.68, 0)))
+  expect hue(color(tab, cathedral + vec2(0, -0.29))) == :blue
 }

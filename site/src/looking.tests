@@ -5,14 +5,14 @@ import ./rules/hex
 import ./rules/town { Town }
 import ./viewport { Viewport }
 
-// A GPU that's done in software is slow, so after the first frame, which engraves the plate,
-// nothing is drawn until `develop` is called.
+// A GPU that's done in software is slow, so nothing is drawn until `develop` is called.
 // The engineer is sent home, so that only the test changes the tubes.
 pub fn open_map() -> BrowserTab {
   tab = open_blank_tab()
   tab.add_gpu()
   tab.resize(1200, 640)
   tab.set_frame_rate(20)
+  tab.set_gpu_drawing(false)
   tab.visit("/")
   tab.click("Let the city engineer build too")
   develop(tab)
@@ -71,12 +71,9 @@ pub fn develop_when(tab: BrowserTab, edit twin: Town, is_ready: fn(Town) -> Bool
 
 // Time passes much more cheaply with no GPU, so this takes it away, and waits until it's back.
 pub fn skip(tab: BrowserTab, edit twin: Town, seconds: Int) {
-  tab.lose_gpu(missing_for: 1s * (seconds - 1))
-  wait(1s * seconds - 100ms)
-  tab.set_gpu_drawing(true)
-  wait(150ms)
-  tab.set_gpu_drawing(false)
-  for _ in 0..seconds * 60 + 3 { twin.tick() }
+  tab.lose_gpu(missing_for: 1s * (seconds - 3))
+  wait(1s * seconds)
+  for _ in 0..seconds * 60 { twin.tick() }
 }
 
 pub fn point(tab: BrowserTab, spot: Vec2) {

@@ -1,6 +1,4 @@
 // The brass plate, with the city engraved on it. Its alpha says where light comes up from below.
-import gpu
-import graphics { RenderPass }
 import shading { Rgb, Rgba, Vec2, abs, exp, floor, noise, rgb, sin, smoothstep, vec2 }
 import ../rules/hex
 import ./stage { Stage, around, brass, outside_box, over, soot, to_nearest, toward_light }
@@ -13,19 +11,13 @@ const rim_width: F32 = 0.62
 const aged_brass = rgb(0.34, 0.2, 0.048)
 const verdigris = rgb(0.03, 0.085, 0.068)
 
-pub fn engrave(edit pass: RenderPass, stage: Stage) {
-  daylight = Stage { ..stage, night: 0 }
-  squares = gpu.Buffer.of(streets.squares)
-  pass.camera = stage.camera
-  pass.fill_with_alpha(:replace, pixel => {
-    at = pixel.position_2d()
-    outside = outside_box(at - center, half_size, 0.9)
-    to_rim = -outside - rim_width
-    surround = desk(at, outside).mix(rim(daylight, at - center), daylight.cover(outside))
-    map = city(daylight, at, streets.quarter_at(squares.items(), at))
-      * (0.45 + 0.55 * smoothstep(-0.1, 0.7, to_rim))
-    map.mix(surround.with_alpha(0), daylight.cover(to_rim))
-  })
+pub fn color_at(stage: Stage, squares: [Vec2], at: Vec2) -> Rgba {
+  outside = outside_box(at - center, half_size, 0.9)
+  to_rim = -outside - rim_width
+  surround = desk(at, outside).mix(rim(stage, at - center), stage.cover(outside))
+  rim_shadow = 0.45 + 0.55 * smoothstep(-0.1, 0.7, to_rim)
+  map = city(stage, at, streets.quarter_at(squares, at)) * rim_shadow
+  map.mix(surround.with_alpha(0), stage.cover(to_rim))
 }
 
 fn city(stage: Stage, at: Vec2, quarter: Quarter) -> Rgba {

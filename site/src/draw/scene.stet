@@ -7,9 +7,10 @@ import ../rules/post { Post }
 import ../rules/ticks
 import ./buildings { Fan }
 import ./capsules { Shell }
+import ./engraving { Engraving }
 import ./light
-import ./plate
 import ./racks { Racks }
+import ./ripples { Ripples }
 import ./sketch { Sketch }
 import ./stage { Stage }
 import ./tubes { Tube }
@@ -17,14 +18,12 @@ import ./tubes { Tube }
 // Glows are soft, so a small picture of them will do.
 const glow_pixels = 256
 
-// The plate is slow to draw, so its picture is kept until the camera or the window changes.
-data Engraving { texture: Texture, camera: Camera2d? = none }
-
 // `drawn_at` is the tick of the last frame.
 pub type Scene {
-  engraving: Engraving? = none,
+  engraving: Engraving = Engraving(),
   fans: Map<Cell, Fan> = Map(),
   racks: Racks = Racks(),
+  ripples: Ripples = Ripples(),
   drawn_at: Int = 0,
 }
 
@@ -37,7 +36,7 @@ pub fn Scene.draw(
   camera: Camera2d,
   post: Post,
   lag: F32,
-  sketch: Sketch,
+  marks: Sketch,
 ) {
   @catch_up(post)
   var frame = Frame.new(canvas)
@@ -52,7 +51,7 @@ pub fn Scene.draw(
   shells_by_number = capsules.all(post, @racks, lag)
   shells = shells_by_number.values()
 
-  engraving = @engrave(frame, stage)
+  engraved = @engraving.render(edit frame, stage)
   glow = frame.render_to_texture(glow_pixels, glow_pixels, transparent, (edit pass) => {
     pass.camera = camera
     light.draw(edit pass, light.under_streets(stage, all_tubes, shells))
@@ -63,13 +62,14 @@ pub fn Scene.draw(
     pass.fill(
       pixel => light.on_plate(
         stage,
-        engraving.load(pixel.column(), pixel.row()),
+        engraved.load(pixel.column(), pixel.row()),
         glow.sample(pixel.uv).rgb(),
       )
     )
     draw_traffic(edit pass, stage, all_tubes, shells)
     buildings.draw(edit pass, stage, buildings.all(post.network, @fans))
-    sketch.draw(edit pass, stage, shells_by_number)
+    sketch.draw_rings(edit pass, stage, @ripples.rings(stage, post))
+    marks.draw(edit pass, stage, shells_by_number)
   })
 }
 
@@ -89,6 +89,7 @@ fn Scene.catch_up(edit self, post: Post) {
   passed = seconds(max(post.air.now - @drawn_at, 0))
   @drawn_at = post.air.now
   @racks.arrange(post, passed)
+  @ripples.spread(post, passed)
   for blower in post.network.layout.blowers() {
     wind = if post.air.volleys.get(blower) is some(volley) {
       tubes.wind(volley, post.air.now)
@@ -98,18 +99,4 @@ fn Scene.catch_up(edit self, post: Post) {
 
     @fans.get_or_insert(blower, Fan {}).spin(wind, passed)
   }
-}
-
-fn Scene.engrave(edit self, frame: Frame, stage: Stage) -> Texture {
-  kept = match @engraving {
-    some(last) if (last.texture.width, last.texture.height) == (frame.width, frame.height) => last
-    else => Engraving { texture: graphics.create_writable_texture(frame.width, frame.height) }
-  }
-
-  if kept.camera != stage.camera {
-    kept.texture.redraw(none, (edit pass) => plate.engrave(edit pass, stage))
-  }
-
-  @engraving = Engraving { texture: kept.texture, camera: stage.camera }
-  kept.texture
 }

@@ -68,6 +68,10 @@ pub fn Sketch.draw(self, edit pass: RenderPass, stage: Stage, shells: Map<Int, S
     (pixel, dash) => dash.color_at(stage, pixel.position_2d()),
   )
   buildings.draw(edit pass, stage, @buildings)
+  draw_rings(edit pass, stage, rings)
+}
+
+pub fn draw_rings(edit pass: RenderPass, stage: Stage, rings: [Ring]) {
   pass.draw_quads(
     gpu.Buffer.of(rings),
     :premultiplied,
