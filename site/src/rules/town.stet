@@ -14,9 +14,6 @@ import ./works { Order }
 pub const ticks_between_openings = 30 * ticks.per_second
 const ticks_between_rush_letters = ticks.per_second * 2 / 3
 
-// The controllers look at their queues this often.
-const ticks_between_rounds = 6
-
 // An office takes no more letters while this many of its own are undelivered.
 pub const capsules_per_office = 40
 
@@ -74,7 +71,6 @@ fn Town.try_to_build(edit self) {
 
 pub fn Town.tick(edit self) -> ignorable List<News> {
   @write_letters()
-  if @now() % ticks_between_rounds == 0 { @run_controllers() }
   var news = List<News>()
   for number, capsule in @post.tick() {
     @recent_journeys.push(@now() - capsule.letter.posted_at)
@@ -82,6 +78,7 @@ pub fn Town.tick(edit self) -> ignorable List<News> {
     news.push(:delivered(number, capsule.letter))
   }
 
+  @run_controllers()
   if @now() % ticks_between_openings == 0 and @open_office() is some(office) {
     news.push(:opened(office))
   }

@@ -66,6 +66,57 @@ test "the rules hold while the network is rebuilt at random under the traffic" {
   }
 }
 
+// The size and the longest wait of the queue for each of a blower's legs, counted afresh. Capsules
+// that have just been given seats count as still waiting where they were.
+fn backlogs(before: Post, town: Town, blower: Cell) -> Map<Size, Backlog> {
+  var found = Map<Size, Backlog>()
+  for number, capsule in town.post.capsules {
+    (cell, since) = match (capsule.place, before.capsules.get(number)?.place) {
+      (:waiting(cell, since), _) => (cell, since)
+      (:riding(rider, _), _) if rider != blower => continue
+      (_, some(:waiting(cell, since))) => (cell, since)
+      (_, some(_)) => (town.post.air.volleys[blower].leg.start(), town.now())
+      (_, none) => (capsule.letter.from, capsule.letter.posted_at)
+    }
+
+    leg = town.routes.next_leg(cell, capsule.letter.to) else continue
+    if town.routes.legs[leg].path.blower() != blower { continue }
+    edit backlog = found.get_or_insert(leg, Backlog { size: 0, waited: 0 })
+    backlog = Backlog { size: backlog.size + 1, waited: max(backlog.waited, town.now() - since) }
+  }
+
+  found
+}
+
+test "through a whole day, each volley is from the fullest queue or the most overdue" {
+  set_time_limit(120s)
+  var town = Town(1), fullest = 0, overdue = 0
+  for _ in 0..24 * day.ticks_per_hour {
+    before = copy town.post
+    town.tick()
+    for blower in city.first_blowers {
+      running = town.post.air.volleys.get(blower) else {
+        expect backlogs(before, town, blower).is_empty()
+        continue
+      }
+
+      if before.air.volleys.get(blower) == running { continue }
+      all = backlogs(before, town, blower)
+      chosen = all[town.routes.legs.find(running.leg) else panic("that leg doesn't exist")]
+      expect running.size == min(chosen.size, 12)
+      if all.any((_, other) => other.waited >= 25 * ticks.per_second) {
+        expect all.all((_, other) => other.waited <= chosen.waited)
+        overdue += 1
+      } else {
+        expect all.all((_, other) => other.size <= chosen.size)
+        fullest += 1
+      }
+    }
+  }
+
+  expect fullest > 100 and overdue > 10
+}
+
 test "at first, every office can reach every other" {
   town = Town(1)
   expect town.offices.size == 12
@@ -83,7 +134,7 @@ test "a tube with a volley in it is dug up as soon as the volley is through" {
   tube = running.leg.path.cells[1]
   town.order(:dig(tube))
   while town.post.network.feeds.has(tube) { town.tick() }
-  expect running.ends_at() <= town.now() <= running.ends_at() + ticks_between_rounds
+  expect town.now() == running.ends_at()
 }
 
 test "a new office opens with no tube, and its letters wait for one" {
