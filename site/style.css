@@ -18,6 +18,7 @@ main { position: fixed; inset: 0; display: grid; grid-template: 100% / 1fr 320px
 /* The map */
 .map { position: relative; overflow: hidden; user-select: none; }
 canvas { position: absolute; inset: 0; width: 100%; height: 100%; touch-action: none; }
+canvas.aiming { cursor: pointer; }
 .no-gpu { position: absolute; inset: 45% 0 auto; text-align: center; }
 .names { margin: 0; padding: 0; list-style: none; pointer-events: none; }
 .names li {
@@ -31,7 +32,7 @@ aside {
   display: flex; flex-direction: column; gap: 10px; padding: 14px 16px; overflow-y: auto;
   border-left: 3px double var(--dull-brass); background: linear-gradient(160deg, #2b1a0e, var(--soot));
 }
-aside > * { flex: none; margin: 0; }
+aside > :not(dialog) { flex: none; margin: 0; }
 h1 { margin: 0; color: var(--brass); font-size: 25px; font-variant: small-caps; letter-spacing: 0.02em; }
 aside > header { text-align: center; }
 aside button { border: 1px solid var(--dull-brass); color: var(--ivory); background: #21150b; }
@@ -39,9 +40,9 @@ aside button:hover { border-color: var(--brass); }
 aside button[aria-pressed="true"] {
   color: var(--soot); background: linear-gradient(170deg, #f6dc9a, #cf9f48 55%, #a87a2c);
 }
-.tools { display: grid; grid-template-columns: 1fr 1fr; gap: 6px; }
+.pairs { display: grid; grid-template-columns: 1fr 1fr; gap: 6px; }
 .hint { min-height: 2.7em; color: #cdbb94; font-style: italic; line-height: 1.35; text-align: center; }
-.letter { min-height: 3.4em; padding: 5px 10px; border-radius: 2px; color: var(--soot); background: #bfd0de; line-height: 1.3; text-align: center; }
+.letter { display: grid; place-items: center; min-height: 3.4em; padding: 5px 10px; border-radius: 2px; color: var(--soot); background: #bfd0de; line-height: 1.3; text-align: center; }
 .refused { color: #ff9a80; }
 .clock, .rush, .service { margin: 0; text-align: center; font-variant-numeric: lining-nums tabular-nums; }
 .rush { min-height: 1.5em; color: var(--brass); font-size: 14px; font-style: italic; }
@@ -59,7 +60,10 @@ aside button[aria-pressed="true"] {
 .controllers th:first-child { width: 48px; }
 .controllers th:last-child { width: 42px; }
 .controllers small { color: #a8966f; font-size: 12px; font-style: italic; }
-.speeds { display: grid; grid-template-columns: repeat(4, 1fr); gap: 6px; margin-top: auto; }
+aside > div.speeds { display: grid; grid-template-columns: repeat(4, 1fr); gap: 6px; margin-top: auto; }
+dialog { border: 3px double var(--dull-brass); color: var(--ivory); background: var(--soot); }
+.help :is(h2, b) { color: var(--brass); }
+.help p { color: inherit; }
 .toasts { --toasts-inset: auto auto 12px 12px; }
 .toast { border: 1px solid var(--dull-brass); color: var(--ivory); background: var(--soot); }
 

@@ -6,7 +6,7 @@ import ./map { MapView }
 import ./toolbox { Toolbox }
 
 view Page() {
-  <main class="dark">
+  <main class="dark" on.keydown={controls.press(event)}>
     <MapView/>
     <aside>
       <header><h1>"Tubes Under the City"</h1><gauges.Clock/></header>

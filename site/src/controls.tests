@@ -18,3 +18,31 @@ test "a new office is announced, and gets its tube only if the engineer is at wo
   wait(5s)
   expect tab.is_visible("The engineer has laid a tube to Cathedral.")
 }
+
+test "keys choose a tool and stop the clock" {
+  tab = open_tab("/")
+  tab.press("b")
+  tab.press("s")
+  expect tab.texts(css("aside [aria-pressed=true]")) == ["Add blower", "Stop"]
+  tab.press("s")
+  expect tab.texts(css("aside [aria-pressed=true]")) == ["Add blower", "Steady"]
+}
+
+test "the help opens and closes" {
+  tab = open_tab("/")
+  tab.click("How it works")
+  expect tab.has_text(css("dialog"), "unless a capsule has waited 25 seconds")
+  tab.click("Close")
+  expect tab.count(css("dialog")) == 0
+}
+
+test "starting again asks first, and then turns the clock back" {
+  tab = open_tab("/")
+  tab.set_frame_rate(4)
+  wait(6s)
+  tab.click("Start again")
+  expect tab.texts(css(".clock")) == ["Day 1, 09:00"]
+  tab.click("Go back")
+  wait(500ms)
+  expect tab.texts(css(".clock")) == ["Day 1, 08:30"]
+}

@@ -82,3 +82,5 @@ pub fn post_mailbag(from: Cell) {
 pub fn set_speed(chosen: Speed) { @speed = chosen }
 
 pub fn employ_engineer(is_employed: Bool) { @has_engineer = is_employed }
+
+pub fn start_again() { (@town, @followed) = (Town.under_way(), none) }

@@ -6,7 +6,7 @@ import ./session
 import ./tools
 
 pub view Toolbox() {
-  <div class="tools" role="group" aria-label="Tools">
+  <div class="pairs" role="group" aria-label="Tools">
     for tool in Tool.all {
       <button aria-pressed={tools.tool == tool} on.click={tools.pick_up(tool)}>
         match tool {

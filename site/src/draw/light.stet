@@ -9,7 +9,7 @@ import ./stage { Stage, alarm }
 import ./tubes { Tube }
 
 const gaslight = rgb(1, 0.5, 0.14)
-const moonlight = rgb(0.085, 0.115, 0.42)
+const moonlight = rgb(0.13, 0.13, 0.3)
 const sunset = rgb(0.72, 0.5, 0.42)
 
 // It's darkest from about ten at night to three in the morning.

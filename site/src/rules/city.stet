@@ -41,9 +41,9 @@ pub fn Office.cell(self) -> Cell { hex.at(@column, @row) }
 
 pub fn office_at(cell: Cell) -> Office? { Office.all.first_where(office => office.cell() == cell) }
 
-// A building here would keep an office from opening.
+// A building here would crowd an office, or keep it from opening.
 pub fn is_near_square(cell: Cell) -> Bool {
-  Office.all.any(office => hex.distance(office.cell(), cell) < 1.5)
+  Office.all.any(office => hex.distance(office.cell(), cell) < 2.1)
 }
 
 pub fn offices_in(network: Network) -> List<Office> {
