@@ -54,6 +54,14 @@ aside button[aria-pressed="true"] {
 .ledger > div::before { position: absolute; top: 2px; left: -4px; color: var(--brass); }
 .equals::before { content: "="; }
 .plus::before { content: "+"; }
+.dial { align-self: center; width: 160px; }
+.dial .face { fill: #e9dab2; stroke: #c4963f; stroke-width: 5; stroke-linejoin: round; }
+.dial .slow { fill: none; stroke: #c8432a; stroke-width: 5; }
+.dial line { stroke: var(--soot); }
+.dial text { fill: var(--soot); font-size: 9px; text-anchor: middle; }
+.dial .needle { fill: var(--soot); transition: rotate 0.6s; }
+.dial circle { fill: #c4963f; stroke: var(--soot); }
+@media (max-height: 740px) { .dial { display: none; } }
 .controllers { border: 0; border-radius: 0; background: none; }
 .controllers table { width: 100%; min-width: 0; table-layout: fixed; font-size: 13px; }
 .controllers :is(th, td) { height: 27px; padding: 0; border-color: #6d502466; background: none; white-space: nowrap; }

@@ -1,4 +1,5 @@
 // The clock, the ledger and the table of controllers.
+import math { tau }
 import extra/data_table
 import ./report { Report }
 import ./session
@@ -25,10 +26,28 @@ pub view Ledger() {
     <div class="plus"><dt>"In volleys"</dt><dd>"{@latest.riding}"</dd></div>
     <div class="plus"><dt>"Delivered"</dt><dd>{@latest.delivered.with_commas()}</dd></div>
   </dl>
+  <Dial seconds={@latest.journey_seconds else 0}/>
   <p class="service">
     if @latest.journey_seconds is some(seconds) { "A letter takes about {seconds} s. " }
     <span class.overdue={@latest.overdue > 0}>"{@latest.overdue} overdue."</span>
   </p>
+}
+
+// The needle swings through half a turn, from no time at all to a minute and a half.
+view Dial(seconds: Int) {
+  <svg class="dial" viewBox="-62 -62 124 74" aria-hidden="true">
+    <path class="face" d="M -58 8 V 0 A 58 58 0 0 1 58 0 V 8 Z"/>
+    <path class="slow" d="M 25 -43.3 A 50 50 0 0 1 50 0"/>
+    for mark in 0..=18 {
+      <line x1="-53" x2={if mark % 3 == 0 { -44 } else { -48 }} transform="rotate({mark * 10})"/>
+    }
+    for mark in 0..=6 {
+      angle = F64(mark) * tau / 12.0
+      <text x={angle.cos() * -36.0} y={angle.sin() * -36.0 + 3.0}>"{mark * 15}"</text>
+    }
+    <path class="needle" d="M -47 0 L 6 -2.2 V 2.2 Z" style.rotate="{min(seconds, 90) * 2}deg"/>
+    <circle r="4"/>
+  </svg>
 }
 
 pub view Controllers() {

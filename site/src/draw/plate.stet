@@ -105,7 +105,7 @@ fn rim(stage: Stage, at: Vec2) -> Rgb {
     * shading.step(abs(outward.x * outward.y), 0.001)
   metal = stage.polish(brass, outward * slope * 0.8).mix(soot, marks * 0.75) * sheen(at + center)
 
-  screw = at - (half_size - 0.49) * at.map(shading.sign)
+  screw = at - (half_size - 0.49) * at.map(x => if x < 0 { F32(-1) } else { F32(1) })
   slot = stage.line(screw.x * 0.6 + screw.y * 0.8, 0.025)
   head = stage.polish(brass, screw * 4.5).mix(soot, max(slot, stage.cover(0.17 - screw.length())))
   metal.mix(head, stage.cover(screw.length() - 0.21))

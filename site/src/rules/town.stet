@@ -17,6 +17,7 @@ const ticks_between_rush_letters = ticks.per_second * 2 / 3
 // An office takes no more letters while this many of its own are undelivered.
 pub const capsules_per_office = 40
 
+const morning_letters = 90
 const journeys_remembered = 100
 
 pub type News = delivered(number: Int, letter: Letter) | opened(office: Office)
@@ -47,6 +48,7 @@ pub fn Town.new(seed: Int) -> Town {
 // A town that has been running for a little while, so that the first picture is a busy one.
 pub fn Town.under_way() -> Town {
   var town = Town(1)
+  for _ in 0..morning_letters { town.write(town.any_office(), town.any_office()) }
   for _ in 0..15 * ticks.per_second { town.tick() }
   town
 }

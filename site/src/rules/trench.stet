@@ -21,10 +21,12 @@ fn is_cheaper(a: Attempt, b: Attempt) -> Bool { a.estimate < b.estimate }
 
 // The cheapest course from any of `starts` to `goal`, with both of its ends. This is A* search.
 pub fn find(network: Network, starts: [Cell], goal: Cell) -> List<Cell>? {
+  steps = steps_to(network, goal)
   var attempts = Heap<Attempt>(), reached = Map<Tip, Tip?>()
   for cell in starts {
-    tip = Tip { cell, before: network.feeds.get(cell)?.from }
-    attempts.push(attempt(tip, none, crowding(network, cell), goal), is_cheaper)
+    (tip, cost) = (Tip { cell, before: network.feeds.get(cell)?.from }, crowding(network, cell))
+    estimate = cost + (steps.get(cell) else continue) * cost_of_cell
+    attempts.push(Attempt { tip, previous: none, cost, estimate }, is_cheaper)
   }
 
   while attempts.pop(is_cheaper) is some(best) {
@@ -33,21 +35,32 @@ pub fn find(network: Network, starts: [Cell], goal: Cell) -> List<Cell>? {
     course = trace_back(reached, best.tip)
     if best.tip.cell == goal { return course }
     for next in hex.neighbors(best.tip.cell) {
-      if course.has(next) or (next != goal and network.layout.sites.has(next)) { continue }
+      tip = Tip { cell: next, before: best.tip.cell }
+      is_free = next == goal or not network.layout.sites.has(next)
+      if not is_free or course.has(next) or reached.has(tip) { continue }
       cost = best.cost + cost_of_step(network, best.tip, next)
-      attempts.push(
-        attempt(Tip { cell: next, before: best.tip.cell }, best.tip, cost, goal),
-        is_cheaper,
-      )
+      estimate = cost + (steps.get(next) else continue) * cost_of_cell
+      attempts.push(Attempt { tip, previous: best.tip, cost, estimate }, is_cheaper)
     }
   }
 
   none
 }
 
-fn attempt(tip: Tip, previous: Tip?, cost: Int, goal: Cell) -> Attempt {
-  rest = (hex.distance(tip.cell, goal) * cost_of_cell).to_int_clamped(0, 1000)
-  Attempt { tip, previous, cost, estimate: cost + rest }
+// The fewest steps to the goal through empty cells, from each cell that isn't walled off from it.
+fn steps_to(network: Network, goal: Cell) -> Map<Cell, Int> {
+  var steps = Map<Cell, Int>(), frontier = Deque<Cell>()
+  steps[goal] = 0
+  frontier.push_back(goal)
+  while frontier.pop_front() is some(cell) {
+    for next in hex.neighbors(cell) {
+      if steps.has(next) { continue }
+      steps[next] = steps[cell] + 1
+      if not network.layout.sites.has(next) { frontier.push_back(next) }
+    }
+  }
+
+  steps
 }
 
 fn cost_of_step(network: Network, tip: Tip, next: Cell) -> Int {

@@ -10,7 +10,7 @@ pub type Order = lay(from: Cell, to: Cell) | connect(office: Cell) | split(at: C
 
 pub table Refusal    | reason: Str {
   no_air             | "A tube has to begin or end at a blower or another tube."
-  no_way             | "There's no clear way through to there."
+  no_way             | "Tubes can't cross, and there's no clear way through to there."
   would_loop         | "That would make a loop, where air could go both ways."
   office_taken       | "That office already has its tube."
   no_room_for_box    | "There's no room on the way for a transfer box."

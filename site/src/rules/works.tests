@@ -88,3 +88,6 @@ test "whatever is ordered, each tube has one blower and the offices stay" {
     }
   }
 }
+
+// The first three territories make a ring around the middle of the city.
+expect carry_out(city.first_network(), :lay(hex.at(4, 4), hex.at(15, 14))) fails Refusal.no_way
