@@ -137,11 +137,14 @@ pub fn Town.send_mailbag(edit self, from: Cell) -> Int {
   @post.posted - before
 }
 
-// An office can't open while something else stands on its site, so the next one goes first.
+// An office can't open while something else stands on its site, so the next one goes first. But a
+// tube that ends there becomes its tube.
 fn Town.open_office(edit self) -> Office? {
   var layout = @planned().layout
   office = try Office.all.first_where(office => {
-    not layout.sites.has(office.cell()) and not layout.is_beside_building(office.cell())
+    is_taken =
+      layout.sites.get(office.cell()) is some(site) and (site.piece != :tube or site.links.size > 1)
+    not is_taken and not layout.is_beside_building(office.cell())
   })
 
   layout.put(office.cell(), :office)

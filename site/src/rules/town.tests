@@ -158,6 +158,13 @@ test "an office that's built over is passed by" {
   expect town.offices.last() == :tanneries and not town.offices.has(:cathedral)
 }
 
+test "a tube that was laid to an empty square serves the office that opens there" {
+  var town = Town(1)
+  town.order(:lay(hex.at(26, 10), Office.cathedral.cell()))
+  run(edit town, 30)
+  expect town.routes.next_leg(Office.opera.cell(), Office.cathedral.cell()) is not none
+}
+
 test "an office runs out of capsules after forty letters" {
   var town = Town(1)
   for _ in 0..41 { _ = town.send(Office.opera.cell(), Office.gazette.cell()) }
