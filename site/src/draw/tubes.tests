@@ -1,0 +1,49 @@
+import random
+import ../rules/hex
+import ../rules/sample
+import ../rules/town { Town }
+import ./capsules
+import ./racks { Racks }
+
+test "as drawn, each moving capsule is inside its tube and goes with the air, even at a switch" {
+  set_time_limit(120s)
+  var town = Town.under_way(), racks = Racks(), rng = random.new(5), at_switches = 0
+  for tick in 0..2400 {
+    if tick % 120 == 0 {
+      _ = town.order(sample.any_order(town.planned(), edit rng)) catch _ {}
+    }
+
+    town.tick()
+    racks.arrange(town.post, 1)
+    drawn = all(town.post.network, town.post.air)
+    for _, shell in capsules.all(town.post, racks, 0) {
+      if not shell.is_moving { continue }
+      tube = drawn.first_where(tube => (tube.bend.center - shell.at).length() < 0.49) else continue
+      (along, across) = tube.bend.locate(shell.at)
+      expect abs(across) < 0.01 and tube.wind * tube.bend.heading_at(along).dot(shell.heading) > 0
+      if tube.is_switch { at_switches += 1 }
+    }
+  }
+
+  expect at_switches > 500
+}
+
+test "the chevrons drift away from the blower in a push, and toward it in a pull" {
+  blowing = each(F32(1), F32(-1))
+  tube = Tube {
+    bend: Bend.through(0, 1, 2),
+    paint: ivory,
+    wind: blowing,
+    reach: 1,
+    is_switch: false,
+  }
+
+  camera = shading.Camera2d { top_left: vec2(0, 0), size: vec2(1, 1) }
+  earlier = Stage { camera, pixel: 0.01, time: 0, night: 0 }
+  for step in -3..=3 {
+    at = vec2(1 + F32(step) * 0.1, 0)
+    was = tube.glass(earlier, at) else panic("that's off the tube")
+    expect tube.glass(Stage { ..earlier, time: 0.04 }, at + vec2(0.1 * blowing, 0)) is some(now)
+      and abs(now.r - was.r) < 0.01
+  }
+}
