@@ -47,7 +47,8 @@ fn pass_time(seconds: F64) {
 
 fn hear(news: News) {
   match news {
-    :opened(office) if @town.planned().layout.lacks_tube(office.cell()) => toasts.show("{office.title} has opened, and needs a tube.")
+    :opened(office) if @town.planned().layout.lacks_tube(office.cell()) =>
+      toasts.show("{office.title} has opened, and needs a tube.")
     :opened(office) => toasts.show("{office.title} has opened.")
     :delivered(number, letter) if number == @followed => {
       @followed = none

@@ -1,5 +1,4 @@
 import random
-import ../rules/hex
 import ../rules/sample
 import ../rules/town { Town }
 import ./capsules

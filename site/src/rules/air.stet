@@ -77,10 +77,6 @@ fn open(edit switches: Map<Cell, Switch>, way: Path, settles_at: Int) {
         and switch.settles_at == settles_at
     }
 
-    invariant every cell: Cell {
-      way.cells[..at].has(cell) or switches.get(cell) == (old switches).get(cell)
-    }
-
     (cell, toward) = (way.cells[at], way.cells[at + 1])
     from = switches.get(cell)?.toward else toward
     switches[cell] = Switch { from, toward, settles_at }

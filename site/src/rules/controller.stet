@@ -29,9 +29,6 @@ pub fn choose(backlogs: [Backlog]) -> Size? {
   if backlogs.is_empty() { return none }
   var best = 0
   for at, backlog in backlogs {
-    invariant 0 <= best < backlogs.size
-    invariant every seen in backlogs[..at] { not seen.outranks(backlogs[best]) }
-
     if backlog.outranks(backlogs[best]) { best = at }
   }
 

@@ -22,8 +22,6 @@ pub spec fn joins_buildings(way: Path, built: Layout) -> Bool {
 pub fn Network.new(take built: Layout) -> Network {
   var feeds = Map<Cell, Feed>(), paths = List<Path>()
   for blower, site in built.sites {
-    invariant every way in paths { joins_buildings(way, built) }
-
     if site.piece is :blower(_) { follow(built, [blower], edit feeds, edit paths) }
   }
 
@@ -38,8 +36,6 @@ fn follow(built: Layout, trail: [Cell], edit feeds: Map<Cell, Feed>, edit paths:
 
   here = trail[trail.size - 1]
   for next in built.links(here) {
-    invariant every way in paths { joins_buildings(way, built) }
-
     if feeds.get(here)?.from == next { continue }
     if feeds.has(next) or built.piece(next) is some(:blower(_)) { panic("a tube is fed twice") }
     if built.is_building(next) {

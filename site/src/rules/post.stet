@@ -5,9 +5,9 @@ import ./controller
 import ./hex { Cell }
 import ./network { Network }
 import ./path { Leg }
-import ./volley { Volley }
+import ./volley { Seat }
 
-pub type Place = waiting(at: Cell, since: Int) | riding(blower: Cell, seat: Int)
+pub type Place = waiting(at: Cell, since: Int) | riding(blower: Cell, seat: Seat)
 
 pub data Letter { from: Cell, to: Cell, posted_at: Int }
 

@@ -5,8 +5,10 @@ pub const most_seats = 12
 pub const ticks_per_cell = 7
 pub const ticks_between_seats = 5
 
+pub type Seat = Int where 0 <= it < most_seats
+
 // Seat 0 leaves at the tick `leaves_at`, and each of the others a little after the one before it.
-pub data Volley { leg: Leg, size: Int, leaves_at: Int } where 1 <= size <= most_seats
+pub data Volley { leg: Leg, size: Int, leaves_at: Size } where 1 <= size <= most_seats
 
 // How many ticks each capsule spends in the tube.
 pub fn Volley.duration(self) -> Int { (@leg.path.cells.size - 1) * ticks_per_cell }
