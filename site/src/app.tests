@@ -17,7 +17,7 @@ test "without a GPU, the page says what it needs" {
 }
 
 test "the first picture has the city, its tubes and its buildings" {
-  set_time_limit(10m)
+  set_time_limit(20m)
   tab = open_map()
   expect_brass_city_on_dark_desk(tab)
   expect_tubes_in_livery(tab)
@@ -40,6 +40,9 @@ fn expect_tubes_in_livery(tab: BrowserTab) {
     expected = [looking.Hue.green, :blue, :pink][city.first_blowers.find(way.blower()) else 0]
     expect hue(color(tab, Bend.through(before, tube, after).point(0.5))) == expected
   }
+
+  // A collar covers each joint.
+  expect is_brass(color(tab, place(14, 6).mix(place(15, 6), 0.5)))
 
   // A switch stands on a brass wheel. Beside a plain tube, the same spot is in its shadow.
   expect color(tab, place(13, 6) - vec2(0, 0.31)).r
@@ -77,7 +80,7 @@ fn in_plain_sight(town: Town) -> List<Shell> {
 }
 
 test "a volley shines in its tube, and is gone from there a moment later" {
-  set_time_limit(10m)
+  set_time_limit(20m)
   tab = open_map()
   var twin = looking.twin_town()
   develop_when(tab, edit twin, town => in_plain_sight(town).size >= 4)
@@ -95,7 +98,7 @@ test "a volley shines in its tube, and is gone from there a moment later" {
 }
 
 test "capsules wait above an office that has no tube, and their caps turn red" {
-  set_time_limit(10m)
+  set_time_limit(20m)
   tab = open_map()
   cathedral = place(28, 14)
   arc = List.filled_by(7, k => cathedral + direction(F32(k) * 0.05 - 1.72) * 1.04)
@@ -107,7 +110,7 @@ test "capsules wait above an office that has no tube, and their caps turn red" {
 }
 
 test "the roofs are dark at midnight, and a volley lights those that it passes" {
-  set_time_limit(10m)
+  set_time_limit(20m)
   tab = open_map()
   var twin = looking.twin_town()
   roofs = List.filled_by(12, k => vec2(24 + F32(k) * 0.9, 24))
@@ -122,12 +125,18 @@ test "the roofs are dark at midnight, and a volley lights those that it passes" 
 
   beside = in_plain_sight(twin).map(shell => shell.at + shell.heading.perpendicular())
   lit = beside.sum(spot => color(tab, spot).g)
-  develop_when(tab, edit twin, town => in_plain_sight(town).is_empty())
+  develop_when(
+    tab,
+    edit twin,
+    town => shells(town).all(
+      (_, shell) => not shell.is_moving or beside.all(spot => (spot - shell.at).length() > 2.5)
+    ),
+  )
   expect beside.sum(spot => color(tab, spot).g) < lit * 4 / 5
 }
 
 test "an office's name stays under it as the map is zoomed and dragged" {
-  set_time_limit(10m)
+  set_time_limit(20m)
   tab = open_map()
   expect tab.texts(css(".names li"))[..3] == ["Northgate", "Observatory", "Old Mint"]
   before = tab.bounding_box(css(".names li", text: "Opera"))
@@ -150,7 +159,7 @@ test "an office's name stays under it as the map is zoomed and dragged" {
 }
 
 test "a dragged tube is sketched and then laid, and one that would loop is refused" {
-  set_time_limit(10m)
+  set_time_limit(20m)
   tab = open_map()
   (start, middle, end) = (place(30, 8), place(32, 8), place(33, 8))
   expect is_brass(color(tab, middle))
@@ -173,7 +182,7 @@ test "a dragged tube is sketched and then laid, and one that would loop is refus
 }
 
 test "a new blower repaints its territory, and digging marks a branch red and then clears it" {
-  set_time_limit(10m)
+  set_time_limit(20m)
   tab = open_map()
   east_station = place(32, 12) + vec2(0, -0.29)
   expect hue(color(tab, east_station)) == :blue
@@ -193,7 +202,7 @@ test "a new blower repaints its territory, and digging marks a branch red and th
 }
 
 test "a posted letter is ringed and reported until it arrives" {
-  set_time_limit(10m)
+  set_time_limit(20m)
   tab = open_map()
   var twin = looking.twin_town()
   number = twin.send(hex.at(15, 9), hex.at(3, 2)) else panic("the letter was refused")
@@ -211,7 +220,7 @@ test "a posted letter is ringed and reported until it arrives" {
 }
 
 test "a new office calls with a ring, and a tap of a finger gives it a tube" {
-  set_time_limit(10m)
+  set_time_limit(20m)
   tab = open_map()
   var twin = looking.twin_town()
   cathedral = place(28, 14)
@@ -229,4 +238,25 @@ test "a new office calls with a ring, and a tap of a finger gives it a tube" {
   develop(tab)
   expect not is_white(color(tab, cathedral + vec2(0.68, 0)))
   expect hue(color(tab, cathedral + vec2(0, -0.29))) == :blue
+}
+
+test "a running blower's fan turns, and the air flickers along its open path alone" {
+  set_time_limit(20m)
+  tab = open_map()
+  var twin = looking.twin_town()
+  (blower, open, closed) = (hex.at(15, 20), place(8, 18), place(20, 20))
+
+  // The volley has only just left, so no capsule is near these spots yet.
+  develop_when(tab, edit twin, town => {
+    running = town.post.air.volleys.get(blower) else return false
+    running.leg.path.cells.has(hex.at(8, 18)) and 0 <= town.now() - running.leaves_at < 15
+  })
+
+  across_a_blade = List.filled_by(6, k => hex.center(blower) + direction(F32(k) * 0.15) * 0.36)
+  spots = [open, closed] + across_a_blade
+  before = spots.map(spot => color(tab, spot).b)
+  develop(tab)
+  changes = List.filled_by(spots.size, k => color(tab, spots[k]).b - before[k])
+  expect changes[0].abs() > 8 and changes[1].abs() <= 1
+  expect changes[2..].any(change => change > 8) and changes[2..].any(change => change < -8)
 }

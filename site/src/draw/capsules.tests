@@ -1,3 +1,5 @@
+import ../rules/city { Office }
+import ../rules/layout { Livery }
 import ../rules/town { Town }
 
 test "every capsule is shown, and a moving one glides nose first through its own blower's tubes" {
@@ -21,4 +23,11 @@ test "every capsule is shown, and a moving one glides nose first through its own
   }
 
   expect moves > 1000
+}
+
+test "a capsule is painted like the territory that it's bound for" {
+  var town = Town(1), racks = Racks()
+  _ = town.send(Office.opera.cell(), Office.gazette.cell())
+  racks.arrange(town.post, 1)
+  expect all(town.post, racks, 0)[0].paint == shading.srgb(Livery.cobalt.paint)
 }
