@@ -53,6 +53,10 @@ pub fn Air.launch(edit self, leg: Leg, size: Int) -> Bool {
 
   // No other volley is disturbed, and no switch on its path is touched.
   claim every blower, running in old @volleys { @volleys.get(blower) == running }
+  claim every other: Cell {
+    other == leg.path.blower() or @volleys.get(other) == (old @volleys).get(other)
+  }
+
   claim every _, running in old @volleys {
     every cell in running.leg.path.cells { @switches.get(cell) == (old @switches).get(cell) }
   }
@@ -89,6 +93,8 @@ pub fn Air.tick(edit self) {
   claim every blower, running in old @volleys {
     if @now < running.ends_at() { @volleys.get(blower) == running }
   }
+
+  claim every blower, running in @volleys { (old @volleys).get(blower) == running }
 
   @now += 1
   @volleys.retain((_, running) => @now < running.ends_at())

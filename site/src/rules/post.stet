@@ -5,7 +5,7 @@ import ./controller
 import ./hex { Cell }
 import ./network { Network }
 import ./path { Leg }
-import ./volley { Seat }
+import ./volley { Seat, Volley }
 
 pub type Place = waiting(at: Cell, since: Int) | riding(blower: Cell, seat: Seat)
 
@@ -27,15 +27,23 @@ pub type Post {
 }
   claim @posted == @capsules.size + @delivered
   claim every number, _ in @capsules { number < @posted }
-  // Each capsule is in a building that stands, or has a seat in a volley that's under way.
+  // Each capsule is in a building that stands, or has a seat in a volley that's under way. None is
+  // left waiting at the office that it's for.
   claim every _, capsule in @capsules { capsule.is_somewhere(@network, @air) }
   claim every _, capsule in @capsules { capsule.letter.is_between_offices(@network) }
+  // No two capsules have the same seat.
+  claim every one, a in @capsules {
+    every other, b in @capsules {
+      one == other or a.place is :waiting(_, _) or a.place != b.place
+    }
+  }
   // Each volley is in tubes that exist.
   claim every _, running in @air.volleys { @network.paths.has(running.leg.path) }
 
 spec fn Capsule.is_somewhere(self, network: Network, air: Air) -> Bool {
   match @place {
-    :waiting(cell, _) => network.layout.is_building(cell)
+    :waiting(cell, since) =>
+      network.layout.is_building(cell) and cell != @letter.to and since <= air.now
     :riding(blower, seat) => air.volleys.get(blower) is some(running)
       and 0 <= seat < running.size
       and air.now < running.arrival(seat)
@@ -46,13 +54,23 @@ fn Letter.is_between_offices(self, network: Network) -> Bool {
   network.layout.piece(@from) == :office and network.layout.piece(@to) == :office and @from != @to
 }
 
-pub fn Post.new(take network: Network) -> Post { Post { network, air: Air() } }
+pub fn Post.new(take network: Network) -> Post {
+  claim identical(result.network, network) and result.posted == 0 and result.capsules.is_empty()
+
+  Post { network, air: Air() }
+}
 
 // Hands a capsule in at one office for another, and returns its number.
 pub fn Post.send(edit self, from: Cell, to: Cell) -> ignorable Int {
   require Letter { from, to, posted_at: @air.now }.is_between_offices(@network)
-  claim @capsules.get(result)?.letter == Letter { from, to, posted_at: @air.now }
-  claim every number, capsule in old @capsules { @capsules.get(number) == capsule }
+  claim result == old @posted and @posted == old @posted + 1 and @delivered == old @delivered
+  claim @capsules.get(result)
+    == Capsule { letter: Letter { from, to, posted_at: @air.now }, place: :waiting(from, @air.now) }
+  claim every number: Int {
+    number == result or @capsules.get(number) == (old @capsules).get(number)
+  }
+
+  claim identical(@network, old @network) and identical(@air, old @air)
 
   letter = Letter { from, to, posted_at: @air.now }
   @capsules[@posted] = Capsule { letter, place: :waiting(from, @air.now) }
@@ -64,12 +82,49 @@ pub fn Post.send(edit self, from: Cell, to: Cell) -> ignorable Int {
 pub fn Post.blow(edit self, leg: Leg, numbers: [Int]) -> ignorable Bool {
   require 1 <= numbers.size <= volley.most_seats and @network.paths.has(leg.path)
   require numbers.all(number => @is_waiting_at(number, leg.start()))
+  require numbers.all(number => numbers.count(other => other == number) == 1)
   claim result == old @air.is_clear(leg.path)
   claim every number, capsule in old @capsules { @capsules.get(number)?.letter == capsule.letter }
+  claim if not result { identical(self, old self) }
+
+  // Those that are named get a seat each, in order, and the rest keep their place and their wait.
+  claim if result {
+    every seat, number in numbers {
+      @capsules.get(number)?.place == :riding(leg.path.blower(), seat)
+    }
+  }
+
+  claim every number: Int {
+    numbers.has(number) or @capsules.get(number) == (old @capsules).get(number)
+  }
+
+  claim if result {
+    @air.volleys.get(leg.path.blower())
+      == Volley { leg, size: numbers.size, leaves_at: @air.now + air.ticks_to_turn }
+  }
+
+  claim every other: Cell {
+    other == leg.path.blower() or @air.volleys.get(other) == (old @air.volleys).get(other)
+  }
+
+  claim identical(@network, old @network) and @air.now == old @air.now
+  claim @posted == old @posted and @delivered == old @delivered
 
   if not @air.launch(leg, numbers.size) { return false }
+  prove every _, capsule in @capsules {
+    if capsule.place is :riding(blower, _) { blower != leg.path.blower() }
+  }
+
   for number, edit capsule in @capsules {
     if numbers.find(number) is some(seat) { capsule.place = :riding(leg.path.blower(), seat) }
+  }
+
+  prove every number, capsule in @capsules {
+    if capsule.place is :riding(blower, seat) and blower == leg.path.blower() {
+      seat < numbers.size and numbers[seat] == number
+    } else {
+      (old @capsules).get(number) == capsule
+    }
   }
 
   true
@@ -90,6 +145,22 @@ pub fn Post.tick(edit self) -> ignorable Map<Int, Capsule> {
     }
   }
 
+  // Whatever isn't delivered ends up here, and nothing else is delivered or kept.
+  claim every number, capsule in @capsules {
+    (old @capsules).get(number) is some(was) and capsule.place == was.next_place(old @air)
+  }
+
+  claim every number, capsule in result {
+    (old @capsules).get(number) == capsule
+      and capsule.next_place(old @air) == :waiting(capsule.letter.to, @air.now)
+      and not @capsules.has(number)
+  }
+
+  claim @posted == old @posted
+  claim identical(@network, old @network) and identical(@air.switches, old @air.switches)
+  claim @air.now == old @air.now + 1
+  claim every blower, running in @air.volleys { (old @air.volleys).get(blower) == running }
+
   delivered = @capsules.filter((_, capsule) => capsule.lands_at(@air) == capsule.letter.to)
   before = @capsules.size
   @capsules.retain((number, _) => not delivered.has(number))
@@ -100,6 +171,16 @@ pub fn Post.tick(edit self) -> ignorable Map<Int, Capsule> {
 
   @air.tick()
   delivered
+}
+
+// A capsule whose ride ends in the coming tick begins a new wait, at the end of the path that the
+// air is moving toward. Any other keeps its seat, or its building and its wait.
+spec fn Capsule.next_place(self, air: Air) -> Place {
+  :riding(blower, seat) = @place else return @place
+  running = air.volleys.get(blower) else return @place
+  if air.now + 1 < running.arrival(seat) { return @place }
+  cells = running.leg.path.cells
+  :waiting(if running.leg.flow == :push { cells[cells.size - 1] } else { cells[0] }, air.now + 1)
 }
 
 // The building that a capsule reaches in the coming tick, if any.
@@ -127,6 +208,18 @@ pub fn Post.rebuild(edit self, network: Network) -> Bool {
   claim if result { identical(@network, network) } else { identical(self, old self) }
   claim identical(@air, old @air)
   claim every number, capsule in old @capsules { @capsules.get(number)?.letter == capsule.letter }
+  claim @posted == old @posted and @delivered == old @delivered
+  claim every number, _ in @capsules { (old @capsules).has(number) }
+
+  // A capsule is only moved if its building is gone, and even then it keeps its wait.
+  claim every number, capsule in old @capsules {
+    if capsule.place is :waiting(cell, since)
+        and @network.layout.piece(cell) is none | some(:tube) {
+      @capsules.get(number)?.place == :waiting(capsule.letter.from, since)
+    } else {
+      @capsules.get(number) == capsule
+    }
+  }
 
   if not @can_change_to(network) { return false }
   @network = network

@@ -45,3 +45,25 @@ test "capsules in a transfer box that's pulled down go back to their sender" {
   expect post.rebuild(without(box)) and post.is_waiting_at(number, west)
   expect not post.rebuild(without(east))
 }
+
+test "a rebuild leaves capsules where they are, with their waits, if their buildings still stand" {
+  var post = Post(Network(sample.two_territories()))
+  (boxed, pulled, flying) = (post.send(west, east), post.send(west, east), post.send(west, east))
+  carry(edit post, :pull, west, [boxed, pulled])
+  carry(edit post, :push, box, [boxed])
+  expect post.blow(leg_of_jade(post, :pull, west), [flying])
+  expect post.rebuild(without(hex.at(5, 5)))
+  expect post.capsules[boxed].place == :waiting(box, 99 + 24 + 21)
+  expect post.capsules[pulled].place == :waiting(jade, 99)
+  expect post.capsules[flying].place == :riding(jade, 0)
+}
+
+test "a capsule that's carried back from a blower that's gone keeps its wait" {
+  var post = Post(Network(sample.two_territories())), layout = sample.two_territories()
+  number = post.send(west, east)
+  carry(edit post, :pull, west, [number])
+  for _ in 0..100 { post.tick() }
+  layout.put(jade, :tube)
+  layout.put(box, :tube)
+  expect post.rebuild(Network(layout)) and post.capsules[number].place == :waiting(west, 24 + 70)
+}
