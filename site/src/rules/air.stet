@@ -122,12 +122,15 @@ pub proof fn capsules_move_together(
   }
 }
 
-// While a capsule moves, every switch on its path is at rest, so it's never inside a turning one.
+// While a capsule moves, every switch on its path is open to it and at rest, so it's never inside a
+// turning one.
 pub proof fn switches_rest_under_capsules(air: Air, blower: Cell, seat: Int) {
   require air.volleys.has(blower) and air.volleys[blower].is_moving(seat, air.now)
 
   spec cells = air.volleys[blower].leg.path.cells
   claim every at in 0..cells.size - 1 {
-    air.switches.get(cells[at]) is some(switch) and switch.settles_at <= air.now
+    air.switches.get(cells[at]) is some(switch)
+      and switch.toward == cells[at + 1]
+      and switch.settles_at <= air.now
   }
 }

@@ -27,6 +27,8 @@ pub fn Layout.links(self, cell: Cell) -> [Cell] { @sites[cell].links }
 
 // A capsule can wait anywhere but in a tube.
 pub fn Layout.is_building(self, cell: Cell) -> Bool {
+  claim result == (@piece(cell) is some(:blower(_) | :office | :transfer_box))
+
   @sites.get(cell) is some(site) and site.piece != :tube
 }
 

@@ -21,6 +21,12 @@ pub fn Path.stop(self) -> Cell { @cells[@cells.size - 1] }
 
 // Two paths may end at one transfer box, which lets no air through, and still be apart.
 pub fn Path.is_apart_from(self, other: Path) -> Bool {
+  claim result == every here, cell in @cells {
+    every there, other_cell in other.cells {
+      cell != other_cell or (here == @cells.size - 1 and there == other.cells.size - 1)
+    }
+  }
+
   @cells.all(cell => not other.cells.has(cell) or (cell == @stop() and cell == other.stop()))
 }
 

@@ -5,6 +5,7 @@ import ./controller
 import ./hex { Cell }
 import ./network { Network }
 import ./path { Leg }
+import ./ticks
 import ./volley { Seat, Volley }
 
 pub type Place = waiting(at: Cell, since: Int) | riding(blower: Cell, seat: Seat)
@@ -14,6 +15,8 @@ pub data Letter { from: Cell, to: Cell, posted_at: Int }
 pub data Capsule { letter: Letter, place: Place }
 
 pub fn Capsule.is_overdue(self, now: Int) -> Bool {
+  claim result == (@place is :waiting(_, since) and now - since >= 25 * ticks.per_second)
+
   @place is :waiting(_, since) and now - since >= controller.overdue_after
 }
 
@@ -235,4 +238,19 @@ pub fn Post.rebuild(edit self, network: Network) -> Bool {
 fn Post.can_change_to(self, network: Network) -> Bool {
   @air.volleys.all((_, running) => network.paths.has(running.leg.path))
     and @capsules.all((_, capsule) => capsule.letter.is_between_offices(network))
+}
+
+// Two capsules whose paths have a cell in common, other than the stop where both end, are in one
+// volley and five ticks or more apart. So they can't run into each other.
+pub proof fn capsules_never_collide(post: Post, one: Int, other: Int, cell: Cell) {
+  require one != other and post.capsules.has(one) and post.capsules.has(other)
+
+  claim if post.capsules[one].place is :riding(blower, seat)
+      and post.capsules[other].place is :riding(other_blower, other_seat)
+      and post.air.volleys.get(blower) is some(a)
+      and post.air.volleys.get(other_blower) is some(b)
+      and a.leg.path.cells[..a.leg.path.cells.size - 1].has(cell)
+      and b.leg.path.cells.has(cell) {
+    a == b and (a.distance(seat, post.air.now) - b.distance(other_seat, post.air.now)).abs() >= 5
+  }
 }

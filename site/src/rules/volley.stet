@@ -25,3 +25,20 @@ pub fn Volley.is_moving(self, seat: Int, now: Int) -> Bool {
 pub fn Volley.distance(self, seat: Int, now: Int) -> Int {
   if @leg.flow == :push { now - @departure(seat) } else { @arrival(seat) - now }
 }
+
+// A capsule goes into the tube at its leg's start and comes out at its end. It counts as moving for
+// all the time between, and goes one step with the air in each tick.
+pub proof fn capsule_rides_its_whole_leg(running: Volley, seat: Seat, now: Int) {
+  require seat < running.size
+
+  spec cells = running.leg.path.cells
+  spec (leaves, arrives) = (running.departure(seat), running.arrival(seat))
+  claim running.leaves_at <= leaves < arrives <= running.ends_at()
+  claim cells[running.distance(seat, leaves) / ticks_per_cell] == running.leg.start()
+  claim cells[running.distance(seat, arrives) / ticks_per_cell] == running.leg.end()
+  claim running.is_moving(seat, now) == (leaves <= now < arrives)
+  claim if running.is_moving(seat, now) {
+    running.distance(seat, now + 1) - running.distance(seat, now)
+      == if running.leg.flow == :push { 1 } else { -1 }
+  }
+}
