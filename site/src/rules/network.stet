@@ -12,33 +12,107 @@ pub type Network {
   pub readonly feeds: Map<Cell, Feed>,
   pub readonly paths: List<Path>,
 }
-  claim every way in @paths { joins_buildings(way, @layout) }
+  // Its paths are all the ways along the tubes from a blower to a stop, and no others.
+  claim every way in @paths { follows_tubes(way, @layout) }
+  claim has_every_path(@paths, @layout)
+  // Each tube of a path gets its air from that path's blower, so no two blowers' paths share one.
+  claim every way in @paths { is_fed(way.cells[..way.cells.size - 1], @feeds) }
 
-pub spec fn joins_buildings(way: Path, built: Layout) -> Bool {
-  built.is_building(way.blower()) and built.is_building(way.stop())
+pub spec fn follows_tubes(way: Path, built: Layout) -> Bool {
+  is_trail(way.cells[..way.cells.size - 1], built)
+    and are_joined(way.cells[way.cells.size - 2], way.stop(), built)
+    and built.piece(way.stop()) is some(:office | :transfer_box)
+}
+
+// A blower, and then tubes that are each joined to the one before.
+spec fn is_trail(cells: [Cell], built: Layout) -> Bool {
+  cells.size > 0 and built.piece(cells[0]) is some(:blower(_)) and every at in 1..cells.size {
+    built.piece(cells[at]) == :tube and are_joined(cells[at - 1], cells[at], built)
+  }
+}
+
+spec fn are_joined(cell: Cell, next: Cell, built: Layout) -> Bool {
+  built.sites.get(cell) is some(site) and site.links.has(next)
+}
+
+spec fn has_every_path(paths: [Path], built: Layout) -> Bool {
+  opaque
+
+  every way: Path {
+    if follows_tubes(way, built) { paths.has(way) }
+  }
+}
+
+spec fn is_fed(trail: [Cell], feeds: Map<Cell, Feed>) -> Bool {
+  every at in 1..trail.size {
+    feeds.get(trail[at]) == Feed { blower: trail[0], from: trail[at - 1] }
+  }
+}
+
+// So one blower's volley never keeps another blower from starting its own.
+pub proof fn territories_are_apart(network: Network, one: Path, other: Path) {
+  require network.paths.has(one) and network.paths.has(other) and one.blower() != other.blower()
+  claim one.is_apart_from(other)
 }
 
 // It's a panic if the tubes make a loop, or join two blowers without a transfer box between.
 pub fn Network.new(take built: Layout) -> Network {
+  claim identical(result.layout, old built)
+
   var feeds = Map<Cell, Feed>(), paths = List<Path>()
   for blower, site in built.sites {
+    invariant every way in paths { is_surveyed(way, built, feeds) }
+    invariant every cell, _ in feeds { built.piece(cell) == :tube }
+    invariant every way: Path {
+      if follows_tubes(way, built) and not _rest.has(way.blower()) { paths.has(way) }
+    }
+
     if site.piece is :blower(_) { follow(built, [blower], edit feeds, edit paths) }
   }
 
   Network { layout: built, feeds, paths }
 }
 
+spec fn is_surveyed(way: Path, built: Layout, feeds: Map<Cell, Feed>) -> Bool {
+  follows_tubes(way, built) and is_fed(way.cells[..way.cells.size - 1], feeds)
+}
+
+spec fn goes_beyond(way: Path, trail: [Cell]) -> Bool {
+  trail.size < way.cells.size and every at, cell in trail { way.cells[at] == cell }
+}
+
 // Surveys all that lies beyond the last cell of `trail`.
 fn follow(built: Layout, trail: [Cell], edit feeds: Map<Cell, Feed>, edit paths: List<Path>) {
-  require trail.size > 0 and built.is_building(trail[0])
-  proved require every way in paths { joins_buildings(way, built) }
-  claim every way in paths { joins_buildings(way, built) }
+  require trail.size > 0
+  proved require is_trail(trail, built) and is_fed(trail, feeds)
+  proved require every cell, _ in feeds { built.piece(cell) == :tube }
+  proved require every way in paths { is_surveyed(way, built, feeds) }
+  claim every cell, _ in feeds { built.piece(cell) == :tube }
+  claim every way in paths { is_surveyed(way, built, feeds) }
+  claim every cell, feed in old feeds { feeds.get(cell) == feed }
+  claim every way in old paths { paths.has(way) }
+  claim every way: Path {
+    if follows_tubes(way, built) and goes_beyond(way, trail) { paths.has(way) }
+  }
 
   here = trail[trail.size - 1]
-  for next in built.links(here) {
+  links = built.links(here)
+  for turn, next in links {
+    invariant every cell, _ in feeds { built.piece(cell) == :tube }
+    invariant every way in paths { is_surveyed(way, built, feeds) }
+    invariant every cell, feed in old feeds { feeds.get(cell) == feed }
+    invariant every way in old paths { paths.has(way) }
+    invariant every way: Path {
+      if follows_tubes(way, built)
+          and goes_beyond(way, trail)
+          and links[..turn].has(way.cells[trail.size]) {
+        paths.has(way)
+      }
+    }
+
     if feeds.get(here)?.from == next { continue }
     if feeds.has(next) or built.piece(next) is some(:blower(_)) { panic("a tube is fed twice") }
-    if built.is_building(next) {
+    if built.sites[next].piece != :tube {
       paths.push(Path { cells: trail + [next] })
     } else {
       feeds[next] = Feed { blower: trail[0], from: here }
