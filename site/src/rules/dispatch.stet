@@ -1,10 +1,11 @@
 // Gathers the waiting capsules into queues, and has each idle blower serve one of them.
 import ./controller { Backlog }
 import ./hex { Cell }
+import ./network
 import ./path { Leg }
 import ./post { Capsule, Post }
 import ./routes { Routes }
-import ./volley
+import ./volley { Volley }
 
 // `numbers` are the capsules that want this leg next, beginning with the one that has waited
 // longest.
@@ -145,9 +146,176 @@ fn line_up(leg: Leg, arrivals: [(Int, Int)], post: Post, routes: Routes) -> Queu
 // Blows the head of the queue that the controller chooses, and returns that queue's backlog. It
 // does nothing if the blower is already running.
 pub fn serve(edit post: Post, routes: Routes, blower: Cell) -> ignorable Backlog? {
+  claim (result is not none)
+    == (not (old post).air.volleys.has(blower) and has_mail(old post, blower, routes))
+  claim if result is none { identical(post, old post) }
+  claim if result is not none {
+    post.air.volleys.get(blower) is some(running)
+      and is_fair(running, old post, routes)
+      and every seat in 0..running.size {
+        is_filled_in_turn(seat, running.leg, old post, post, routes)
+      }
+  }
+
+  // An overdue capsule never sees its blower set off without one that has waited as long.
+  claim every _, late in (old post).capsules {
+    if result is not none and waits_for(late, blower, routes) and late.is_overdue(post.air.now) {
+      any number, first in (old post).capsules {
+        post.capsules.get(number)?.place == :riding(blower, 0)
+          and waits_for(first, blower, routes)
+          and since(first) <= since(late)
+      }
+    }
+  }
+
+  // It touches no other blower's capsules or volley.
+  claim post.has_only_blown(blower, old post)
+  claim every number, was in (old post).capsules {
+    post.capsules.get(number) == was
+      or (waits_for(was, blower, routes)
+        and post.capsules.get(number)?.place is some(:riding(_, _)))
+  }
+
   if post.air.volleys.has(blower) { return none }
   waiting = queues(post, routes, blower)
-  chosen = waiting[try controller.choose(waiting.map(queue => queue.backlog()))]
-  post.blow(chosen.leg, chosen.numbers[..min(chosen.numbers.size, volley.most_seats)])
+  backlogs = waiting.map(queue => queue.backlog())
+  best = try controller.choose(backlogs)
+  chosen = waiting[best]
+  proof choice_is_fair(waiting, best, post, routes, blower)
+  blow_head(edit post, chosen, routes)
+  prove is_filled_in_turn(0, chosen.leg, old post, post, routes)
   chosen.backlog()
+}
+
+fn blow_head(edit post: Post, queue: Queue, routes: Routes) {
+  proved require queue.is_true_to(post, routes)
+    and not post.air.volleys.has(queue.leg.path.blower())
+  claim post.air.volleys.get(queue.leg.path.blower()) is some(running)
+    and running.leg == queue.leg
+    and running.size == min(queue.numbers.size, 12)
+  claim every seat in 0..min(queue.numbers.size, 12) {
+    is_filled_in_turn(seat, queue.leg, old post, post, routes)
+  }
+
+  claim post.capsules.get(queue.numbers[0])?.place == :riding(queue.leg.path.blower(), 0)
+  claim post.has_only_blown(queue.leg.path.blower(), old post)
+  claim every number, was in (old post).capsules {
+    post.capsules.get(number) == was
+      or (awaits(was, queue.leg, routes)
+        and post.capsules.get(number)?.place is some(:riding(_, _)))
+  }
+
+  head = queue.numbers[..min(queue.numbers.size, volley.most_seats)]
+  prove if post.network.paths.has(queue.leg.path) { post.air.is_clear(queue.leg.path) } by {
+    prove every _, running in post.air.volleys {
+      running.leg.path.is_apart_from(queue.leg.path)
+    } by {
+      network.territories_are_apart(post.network, running.leg.path, queue.leg.path)
+    }
+  }
+
+  post.blow(queue.leg, head)
+  prove every number, left in post.capsules {
+    if awaits(left, queue.leg, routes) {
+      not head.has(number) and (old post).capsules.get(number) == left and queue.numbers.has(number)
+    }
+  }
+
+  prove every seat in 0..head.size {
+    is_filled_in_turn(seat, queue.leg, old post, post, routes)
+  } by {
+    prove (old post).capsules.get(head[seat]) is some(rider) and awaits(rider, queue.leg, routes)
+    prove post.capsules.get(head[seat])?.place == :riding(queue.leg.path.blower(), seat)
+    prove every number, left in post.capsules {
+      not awaits(left, queue.leg, routes) or since((old post).capsules[head[seat]]) <= since(left)
+    }
+  }
+}
+
+pub spec fn waits_for(capsule: Capsule, blower: Cell, routes: Routes) -> Bool {
+  capsule.place is :waiting(cell, _)
+    and routes.next_leg(cell, capsule.letter.to) is some(at)
+    and routes.legs[at].path.blower() == blower
+}
+
+pub spec fn has_mail(post: Post, blower: Cell, routes: Routes) -> Bool {
+  any _, capsule in post.capsules { waits_for(capsule, blower, routes) }
+}
+
+// The volley is as full as it can be, and on the leg that the most capsules await. But if one of
+// its blower's capsules is overdue, it's on the leg of the one that has waited longest.
+pub spec fn is_fair(running: Volley, post: Post, routes: Routes) -> Bool {
+  running.size == min(crowd(post, running.leg, routes), 12) and is_next(running.leg, post, routes)
+}
+
+spec fn is_next(leg: Leg, post: Post, routes: Routes) -> Bool {
+  opaque
+
+  blower = leg.path.blower()
+  if any _, capsule in post.capsules {
+    waits_for(capsule, blower, routes) and capsule.is_overdue(post.air.now)
+  } {
+    any _, first in post.capsules {
+      awaits(first, leg, routes) and every _, other in post.capsules {
+        not waits_for(other, blower, routes) or since(first) <= since(other)
+      }
+    }
+  } else {
+    every other in routes.legs {
+      other.path.blower() != blower or crowd(post, other, routes) <= crowd(post, leg, routes)
+    }
+  }
+}
+
+// The seat goes to a capsule that awaited the leg, for as long as any that's left behind.
+spec fn is_filled_in_turn(seat: Int, leg: Leg, before: Post, after: Post, routes: Routes) -> Bool {
+  any number, rider in before.capsules {
+    awaits(rider, leg, routes)
+      and after.capsules.get(number)?.place is some(:riding(blower, taken))
+      and blower == leg.path.blower()
+      and taken == seat
+      and every _, left in after.capsules {
+        not awaits(left, leg, routes) or since(rider) <= since(left)
+      }
+  }
+}
+
+proof fn choice_is_fair(waiting: [Queue], best: Int, post: Post, routes: Routes, blower: Cell) {
+  require 0 <= best < waiting.size
+  require every queue in waiting {
+    queue.leg.path.blower() == blower and queue.is_true_to(post, routes)
+  }
+
+  require every _, capsule in post.capsules {
+    every leg in routes.legs {
+      if leg.path.blower() == blower and awaits(capsule, leg, routes) {
+        waiting.any(queue => queue.leg == leg)
+      }
+    }
+  }
+
+  require every queue in waiting {
+    if queue.waited >= controller.overdue_after { queue.waited <= waiting[best].waited }
+  }
+
+  require waiting[best].waited >= controller.overdue_after
+    or every queue in waiting { queue.numbers.size <= waiting[best].numbers.size }
+  claim is_next(waiting[best].leg, post, routes)
+
+  spec chosen = waiting[best]
+  spec first = post.capsules[chosen.numbers[0]]
+  prove awaits(first, chosen.leg, routes) and waits_for(first, blower, routes)
+  prove every _, capsule in post.capsules {
+    if waits_for(capsule, blower, routes) {
+      any queue in waiting {
+        awaits(capsule, queue.leg, routes) and queue.waited >= post.air.now - since(capsule)
+      }
+    }
+  }
+
+  prove every other in routes.legs {
+    if other.path.blower() == blower and crowd(post, other, routes) > 0 {
+      any queue in waiting { queue.leg == other }
+    }
+  }
 }

@@ -57,6 +57,24 @@ fn Letter.is_between_offices(self, network: Network) -> Bool {
   network.layout.piece(@from) == :office and network.layout.piece(@to) == :office and @from != @to
 }
 
+// No capsule has come or gone, and each has the letter that it had.
+pub spec fn Post.has_same_letters_as(self, before: Post) -> Bool {
+  @posted == before.posted and @delivered == before.delivered and every number: Int {
+    @capsules.get(number)?.letter == before.capsules.get(number)?.letter
+  }
+}
+
+// At most this one blower has started a volley since `before`, and no time has passed.
+pub spec fn Post.has_only_blown(self, blower: Cell, before: Post) -> Bool {
+  @has_same_letters_as(before)
+    and @capsules.keys() == before.capsules.keys()
+    and identical(@network, before.network)
+    and @air.now == before.air.now
+    and every other: Cell {
+      other == blower or @air.volleys.get(other) == before.air.volleys.get(other)
+    }
+}
+
 pub fn Post.new(take network: Network) -> Post {
   claim identical(result.network, network) and result.posted == 0 and result.capsules.is_empty()
 
@@ -87,7 +105,7 @@ pub fn Post.blow(edit self, leg: Leg, numbers: [Int]) -> ignorable Bool {
   require numbers.all(number => @is_waiting_at(number, leg.start()))
   require numbers.all(number => numbers.count(other => other == number) == 1)
   claim result == old @air.is_clear(leg.path)
-  claim every number, capsule in old @capsules { @capsules.get(number)?.letter == capsule.letter }
+  claim @has_only_blown(leg.path.blower(), old self)
   claim if not result { identical(self, old self) }
 
   // Those that are named get a seat each, in order, and the rest keep their place and their wait.
@@ -105,13 +123,6 @@ pub fn Post.blow(edit self, leg: Leg, numbers: [Int]) -> ignorable Bool {
     @air.volleys.get(leg.path.blower())
       == Volley { leg, size: numbers.size, leaves_at: @air.now + air.ticks_to_turn }
   }
-
-  claim every other: Cell {
-    other == leg.path.blower() or @air.volleys.get(other) == (old @air.volleys).get(other)
-  }
-
-  claim identical(@network, old @network) and @air.now == old @air.now
-  claim @posted == old @posted and @delivered == old @delivered
 
   if not @air.launch(leg, numbers.size) { return false }
   prove every _, capsule in @capsules {
@@ -210,9 +221,7 @@ pub fn Post.rebuild(edit self, network: Network) -> Bool {
   claim result == old @can_change_to(network)
   claim if result { identical(@network, network) } else { identical(self, old self) }
   claim identical(@air, old @air)
-  claim every number, capsule in old @capsules { @capsules.get(number)?.letter == capsule.letter }
-  claim @posted == old @posted and @delivered == old @delivered
-  claim every number, _ in @capsules { (old @capsules).has(number) }
+  claim @has_same_letters_as(old self)
 
   // A capsule is only moved if its building is gone, and even then it keeps its wait.
   claim every number, capsule in old @capsules {
