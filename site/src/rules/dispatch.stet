@@ -1,5 +1,8 @@
 // Gathers the waiting capsules into queues, and has each idle blower serve one of them.
 import ./controller { Backlog }
+import ./fairness {
+  awaits, crowd, has_had_its_turn, has_mail, is_fair, is_filled_in_turn, is_next, since, waits_for,
+}
 import ./hex { Cell }
 import ./network
 import ./path { Leg }
@@ -12,18 +15,6 @@ import ./volley { Volley }
 pub data Queue { leg: Leg, numbers: List<Int>, waited: Int }
 
 pub fn Queue.backlog(self) -> Backlog { Backlog { size: @numbers.size, waited: @waited } }
-
-// The capsule is waiting, and its route goes on by this leg.
-pub spec fn awaits(capsule: Capsule, leg: Leg, routes: Routes) -> Bool {
-  capsule.place is :waiting(cell, _)
-    and routes.next_leg(cell, capsule.letter.to) is some(at)
-    and routes.legs[at] == leg
-}
-
-pub spec fn crowd(post: Post, leg: Leg, routes: Routes) -> Int {
-  post.capsules.entry_list()
-    .count((MapEntry { key: _, value: capsule }) => awaits(capsule, leg, routes))
-}
 
 // It has each capsule that awaits its leg, once, and no other. Each number follows the tick at
 // which that capsule began to wait.
@@ -45,10 +36,6 @@ spec fn are_some_for(arrivals: [(Int, Int)], leg: Leg, post: Post, routes: Route
     and every later in 0..arrivals.size {
       every earlier in 0..later { arrivals[earlier].1 != arrivals[later].1 }
     }
-}
-
-pub spec fn since(capsule: Capsule) -> Int {
-  if capsule.place is :waiting(_, time) { time } else { 0 }
 }
 
 // It has each capsule that awaits its leg once, and no other, in the order of their waits.
@@ -143,6 +130,45 @@ fn line_up(leg: Leg, arrivals: [(Int, Int)], post: Post, routes: Routes) -> Queu
   Queue { leg, numbers: in_turn.map(((_, number)) => number), waited: post.air.now - in_turn[0].0 }
 }
 
+// Gives each of these blowers its turn, and notes in `served` what each new volley was taken from.
+pub fn serve_each(
+  edit post: Post,
+  routes: Routes,
+  blowers: [Cell],
+  edit served: Map<Cell, Backlog>,
+) {
+  claim every blower: Cell {
+    has_had_its_turn(blower, blowers.has(blower), old post, post, routes)
+  }
+
+  claim post.has_only_boarded_since(old post)
+
+  for turn, blower in blowers {
+    invariant every other: Cell {
+      has_had_its_turn(other, blowers[..turn].has(other), old post, post, routes)
+    }
+
+    invariant post.has_only_boarded_since(old post)
+    invariant every number, was in (old post).capsules {
+      every other: Cell {
+        if waits_for(was, other, routes) and not post.air.volleys.has(other) {
+          post.capsules.get(number) == was
+        }
+      }
+    }
+
+    prove if not post.air.volleys.has(blower) {
+      fairness.has_same_mail(old post, post, blower, routes)
+    }
+
+    if not post.air.volleys.has(blower) {
+      proof fairness.only_its_own_mail_counts(old post, post, blower, routes)
+    }
+
+    if serve(edit post, routes, blower) is some(backlog) { served[blower] = backlog }
+  }
+}
+
 // Blows the head of the queue that the controller chooses, and returns that queue's backlog. It
 // does nothing if the blower is already running.
 pub fn serve(edit post: Post, routes: Routes, blower: Cell) -> ignorable Backlog? {
@@ -183,7 +209,6 @@ pub fn serve(edit post: Post, routes: Routes, blower: Cell) -> ignorable Backlog
   chosen = waiting[best]
   proof choice_is_fair(waiting, best, post, routes, blower)
   blow_head(edit post, chosen, routes)
-  prove is_filled_in_turn(0, chosen.leg, old post, post, routes)
   chosen.backlog()
 }
 
@@ -232,54 +257,6 @@ fn blow_head(edit post: Post, queue: Queue, routes: Routes) {
   }
 }
 
-pub spec fn waits_for(capsule: Capsule, blower: Cell, routes: Routes) -> Bool {
-  capsule.place is :waiting(cell, _)
-    and routes.next_leg(cell, capsule.letter.to) is some(at)
-    and routes.legs[at].path.blower() == blower
-}
-
-pub spec fn has_mail(post: Post, blower: Cell, routes: Routes) -> Bool {
-  any _, capsule in post.capsules { waits_for(capsule, blower, routes) }
-}
-
-// The volley is as full as it can be, and on the leg that the most capsules await. But if one of
-// its blower's capsules is overdue, it's on the leg of the one that has waited longest.
-pub spec fn is_fair(running: Volley, post: Post, routes: Routes) -> Bool {
-  running.size == min(crowd(post, running.leg, routes), 12) and is_next(running.leg, post, routes)
-}
-
-spec fn is_next(leg: Leg, post: Post, routes: Routes) -> Bool {
-  opaque
-
-  blower = leg.path.blower()
-  if any _, capsule in post.capsules {
-    waits_for(capsule, blower, routes) and capsule.is_overdue(post.air.now)
-  } {
-    any _, first in post.capsules {
-      awaits(first, leg, routes) and every _, other in post.capsules {
-        not waits_for(other, blower, routes) or since(first) <= since(other)
-      }
-    }
-  } else {
-    every other in routes.legs {
-      other.path.blower() != blower or crowd(post, other, routes) <= crowd(post, leg, routes)
-    }
-  }
-}
-
-// The seat goes to a capsule that awaited the leg, for as long as any that's left behind.
-spec fn is_filled_in_turn(seat: Int, leg: Leg, before: Post, after: Post, routes: Routes) -> Bool {
-  any number, rider in before.capsules {
-    awaits(rider, leg, routes)
-      and after.capsules.get(number)?.place is some(:riding(blower, taken))
-      and blower == leg.path.blower()
-      and taken == seat
-      and every _, left in after.capsules {
-        not awaits(left, leg, routes) or since(rider) <= since(left)
-      }
-  }
-}
-
 proof fn choice_is_fair(waiting: [Queue], best: Int, post: Post, routes: Routes, blower: Cell) {
   require 0 <= best < waiting.size
   require every queue in waiting {
@@ -301,6 +278,13 @@ proof fn choice_is_fair(waiting: [Queue], best: Int, post: Post, routes: Routes,
   require waiting[best].waited >= controller.overdue_after
     or every queue in waiting { queue.numbers.size <= waiting[best].numbers.size }
   claim is_next(waiting[best].leg, post, routes)
+  claim post.capsules.get(waiting[best].numbers[0]) is some(first)
+    and waits_for(first, blower, routes)
+    and every _, late in post.capsules {
+      if waits_for(late, blower, routes) and late.is_overdue(post.air.now) {
+        since(first) <= since(late)
+      }
+    }
 
   spec chosen = waiting[best]
   spec first = post.capsules[chosen.numbers[0]]

@@ -41,6 +41,8 @@ pub fn Layout.lacks_tube(self, cell: Cell) -> Bool {
 }
 
 pub fn Layout.blowers(self) -> List<Cell> {
+  claim every cell: Cell { result.has(cell) == (@piece(cell) is some(:blower(_))) }
+
   @sites.filter_map((cell, site) => if site.piece is :blower(_) { cell } else { none })
 }
 

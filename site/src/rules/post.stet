@@ -64,15 +64,23 @@ pub spec fn Post.has_same_letters_as(self, before: Post) -> Bool {
   }
 }
 
-// At most this one blower has started a volley since `before`, and no time has passed.
-pub spec fn Post.has_only_blown(self, blower: Cell, before: Post) -> Bool {
+// No time has passed since `before`, and each capsule is as it was unless it has been given a seat.
+pub spec fn Post.has_only_boarded_since(self, before: Post) -> Bool {
   @has_same_letters_as(before)
     and @capsules.keys() == before.capsules.keys()
     and identical(@network, before.network)
     and @air.now == before.air.now
-    and every other: Cell {
-      other == blower or @air.volleys.get(other) == before.air.volleys.get(other)
+    and every number, capsule in @capsules {
+      before.capsules.get(number) is some(was)
+        and (capsule == was or (was.place is :waiting(_, _) and capsule.place is :riding(_, _)))
     }
+}
+
+// And no blower but this one has started a volley.
+pub spec fn Post.has_only_blown(self, blower: Cell, before: Post) -> Bool {
+  @has_only_boarded_since(before) and every other: Cell {
+    other == blower or @air.volleys.get(other) == before.air.volleys.get(other)
+  }
 }
 
 pub fn Post.new(take network: Network) -> Post {

@@ -4,6 +4,7 @@ import ./city { Office }
 import ./controller { Backlog }
 import ./day
 import ./dispatch
+import ./fairness { has_had_its_turn, has_mail }
 import ./hex { Cell }
 import ./network { Network }
 import ./post { Letter, Post }
@@ -34,6 +35,7 @@ pub type Town {
   pub readonly recent_journeys: List<Int> = [],
   rng: Rng,
 }
+  claim @routes.are_for(@post.network)
 
 pub fn Town.new(seed: Int) -> Town {
   network = city.first_network()
@@ -80,6 +82,7 @@ pub fn Town.tick(edit self) -> ignorable List<News> {
     news.push(:delivered(number, capsule.letter))
   }
 
+  @try_to_build()
   @run_controllers()
   if @now() % ticks_between_openings == 0 and @open_office() is some(office) {
     news.push(:opened(office))
@@ -90,14 +93,33 @@ pub fn Town.tick(edit self) -> ignorable List<News> {
 
 // A blower starts nothing new while a plan waits to change one of its paths.
 fn Town.run_controllers(edit self) {
-  @try_to_build()
-  for blower in @post.network.layout.blowers() {
-    if @is_held(blower) { continue }
-    if dispatch.serve(edit @post, @routes, blower) is some(backlog) { @served[blower] = backlog }
+  claim every blower: Cell {
+    has_had_its_turn(blower, not @loses_a_path(blower), old @post, @post, @routes)
   }
+
+  // No volley starts in a path that an order would change, so none can put that order off.
+  claim every blower, running in @post.air.volleys {
+    (old @post).air.volleys.has(blower) or @planned().paths.has(running.leg.path)
+  }
+
+  claim @post.has_only_boarded_since(old @post)
+  claim identical(@plan, old @plan) and identical(@routes, old @routes)
+
+  free = @post.network.layout.blowers().filter(blower => not @is_held(blower))
+  prove every blower: Cell {
+    if has_mail(@post, blower, @routes) { free.has(blower) == not @loses_a_path(blower) }
+  }
+
+  dispatch.serve_each(edit @post, @routes, free, edit @served)
+}
+
+spec fn Town.loses_a_path(self, blower: Cell) -> Bool {
+  any way in @post.network.paths { way.blower() == blower and not @planned().paths.has(way) }
 }
 
 fn Town.is_held(self, blower: Cell) -> Bool {
+  claim result == @loses_a_path(blower)
+
   plan = @plan else return false
   @post.network.paths.any(way => way.blower() == blower and not plan.paths.has(way))
 }

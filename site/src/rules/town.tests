@@ -54,6 +54,7 @@ test "the rules hold while the network is rebuilt at random under the traffic" {
 
   // Once people stop writing, every capsule that has a route gets to the end of it.
   for _ in 0..120 * ticks.per_second {
+    town.try_to_build()
     town.run_controllers()
     if town.post.air.volleys.is_empty() { break }
     town.post.tick()
