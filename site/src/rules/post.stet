@@ -64,6 +64,14 @@ pub spec fn Post.has_same_letters_as(self, before: Post) -> Bool {
   }
 }
 
+// Letters may have been handed in since `before`, and nothing else has happened.
+pub spec fn Post.has_only_taken_letters_since(self, before: Post) -> Bool {
+  identical(@network, before.network)
+    and identical(@air, before.air)
+    and @delivered == before.delivered
+    and every number, capsule in before.capsules { @capsules.get(number) == capsule }
+}
+
 // No time has passed since `before`, and each capsule is as it was unless it has been given a seat.
 pub spec fn Post.has_only_boarded_since(self, before: Post) -> Bool {
   @has_same_letters_as(before)
@@ -167,7 +175,9 @@ pub fn Post.tick(edit self) -> ignorable Map<Int, Capsule> {
     }
   }
 
-  // Whatever isn't delivered ends up here, and nothing else is delivered or kept.
+  claim @is_one_tick_after(old self)
+
+  // Each of the others is in its next place, and no capsule is made up.
   claim every number, capsule in @capsules {
     (old @capsules).get(number) is some(was) and capsule.place == was.next_place(old @air)
   }
@@ -180,7 +190,6 @@ pub fn Post.tick(edit self) -> ignorable Map<Int, Capsule> {
 
   claim @posted == old @posted
   claim identical(@network, old @network) and identical(@air.switches, old @air.switches)
-  claim @air.now == old @air.now + 1
   claim every blower, running in @air.volleys { (old @air.volleys).get(blower) == running }
 
   delivered = @capsules.filter((_, capsule) => capsule.lands_at(@air) == capsule.letter.to)
@@ -191,8 +200,42 @@ pub fn Post.tick(edit self) -> ignorable Map<Int, Capsule> {
     if capsule.lands_at(@air) is some(cell) { capsule.place = :waiting(cell, @air.now + 1) }
   }
 
+  prove every number, capsule in @capsules {
+    (old @capsules).get(number) is some(was)
+      and capsule.letter == was.letter
+      and capsule.place == was.next_place(@air)
+      and was.lands_at(@air) != was.letter.to
+  }
+
   @air.tick()
+  prove every number, capsule in @capsules { capsule.is_somewhere(@network, @air) } by {
+    proof stays_somewhere((old @capsules)[number], capsule, old self, @air)
+  }
+
   delivered
+}
+
+proof fn stays_somewhere(was: Capsule, capsule: Capsule, before: Post, air: Air) {
+  require was.is_somewhere(before.network, before.air) and was.lands_at(before.air) != was.letter.to
+  require capsule.letter == was.letter and capsule.place == was.next_place(before.air)
+  require air.now == before.air.now + 1
+  require every blower, running in before.air.volleys {
+    if air.now < running.ends_at() { air.volleys.get(blower) == running }
+  }
+
+  claim capsule.is_somewhere(before.network, air)
+}
+
+// Each capsule from `before` is still in the ledger, unless it has just come out of a tube at the
+// office on its letter.
+pub spec fn Post.is_one_tick_after(self, before: Post) -> Bool {
+  @air.now == before.air.now + 1 and every number, capsule in before.capsules {
+    if capsule.next_place(before.air) == :waiting(capsule.letter.to, @air.now) {
+      not @capsules.has(number)
+    } else {
+      @capsules.get(number)?.letter == capsule.letter
+    }
+  }
 }
 
 // A capsule whose ride ends in the coming tick begins a new wait, at the end of the path that the
@@ -226,20 +269,9 @@ fn Capsule.lands_at(self, air: Air) -> Cell? {
 // Changes over to another network, unless that would take a tube from under a volley, or close an
 // office that a letter names. Capsules in a building that's gone are carried back to their senders.
 pub fn Post.rebuild(edit self, network: Network) -> Bool {
-  claim result == old @can_change_to(network)
+  claim result == not (old self).is_in_the_way_of(network)
   claim if result { identical(@network, network) } else { identical(self, old self) }
-  claim identical(@air, old @air)
-  claim @has_same_letters_as(old self)
-
-  // A capsule is only moved if its building is gone, and even then it keeps its wait.
-  claim every number, capsule in old @capsules {
-    if capsule.place is :waiting(cell, since)
-        and @network.layout.piece(cell) is none | some(:tube) {
-      @capsules.get(number)?.place == :waiting(capsule.letter.from, since)
-    } else {
-      @capsules.get(number) == capsule
-    }
-  }
+  claim @is_rebuilt_from(old self)
 
   if not @can_change_to(network) { return false }
   @network = network
@@ -250,6 +282,27 @@ pub fn Post.rebuild(edit self, network: Network) -> Bool {
   }
 
   true
+}
+
+pub spec fn Post.is_in_the_way_of(self, network: Network) -> Bool {
+  (any _, running in @air.volleys { not network.paths.has(running.leg.path) })
+    or any _, capsule in @capsules {
+      network.layout.piece(capsule.letter.from) != :office
+        or network.layout.piece(capsule.letter.to) != :office
+    }
+}
+
+// A capsule has only been moved if its building is gone, and even then it has kept its wait.
+pub spec fn Post.is_rebuilt_from(self, before: Post) -> Bool {
+  @has_same_letters_as(before)
+    and identical(@air, before.air)
+    and every number, capsule in before.capsules {
+      if capsule.place is :waiting(cell, since) and not @network.layout.is_building(cell) {
+        @capsules.get(number)?.place == :waiting(capsule.letter.from, since)
+      } else {
+        @capsules.get(number) == capsule
+      }
+    }
 }
 
 fn Post.can_change_to(self, network: Network) -> Bool {

@@ -61,11 +61,21 @@ pub fn Town.now(self) -> Int { @post.air.now }
 pub fn Town.planned(self) -> read Network { @plan else @post.network }
 
 pub fn Town.order(edit self, order: Order) {
+  claim if fails { identical(self, old self) } else { @waits_only_if_it_must() }
+  claim if succeeds {
+    identical(@planned(), works.carry_out((old self).planned(), order))
+  }
+
+  claim @post.is_rebuilt_from(old @post)
+
   @plan = works.carry_out(@planned(), order)
   @try_to_build()
 }
 
 fn Town.try_to_build(edit self) {
+  claim @waits_only_if_it_must() and identical(@planned(), (old self).planned())
+  claim @post.is_rebuilt_from(old @post)
+
   if @plan is some(plan) and @post.rebuild(plan) {
     @routes = Routes(@post.network)
     @offices = city.offices_in(@post.network)
@@ -73,19 +83,42 @@ fn Town.try_to_build(edit self) {
   }
 }
 
+spec fn Town.waits_only_if_it_must(self) -> Bool {
+  if @plan is some(plan) { @post.is_in_the_way_of(plan) }
+}
+
 pub fn Town.tick(edit self) -> ignorable List<News> {
+  claim @post.is_one_tick_after(old @post) and @waits_only_if_it_must()
+
+  // Only the controllers start a volley, so each one is fair.
+  claim never uses Post.blow except [Town.run_controllers]
+
+  // No blower is left idle with mail, unless an order is waiting to change one of its paths.
+  claim every blower: Cell {
+    if has_mail(@post, blower, @routes) { @post.air.volleys.has(blower) or @loses_a_path(blower) }
+  }
+
   @write_letters()
+  var news = @deliver()
+  prove @post.is_one_tick_after(old @post)
+  if @now() % ticks_between_openings == 0 and @open_office() is some(office) {
+    news.push(:opened(office))
+  }
+
+  @try_to_build()
+  prove @post.is_one_tick_after(old @post)
+  @run_controllers()
+  news
+}
+
+fn Town.deliver(edit self) -> List<News> {
+  claim @post.is_one_tick_after(old @post)
+
   var news = List<News>()
   for number, capsule in @post.tick() {
     @recent_journeys.push(@now() - capsule.letter.posted_at)
     if @recent_journeys.size > journeys_remembered { _ = @recent_journeys.remove(0) }
     news.push(:delivered(number, capsule.letter))
-  }
-
-  @try_to_build()
-  @run_controllers()
-  if @now() % ticks_between_openings == 0 and @open_office() is some(office) {
-    news.push(:opened(office))
   }
 
   news
@@ -102,6 +135,7 @@ fn Town.run_controllers(edit self) {
     (old @post).air.volleys.has(blower) or @planned().paths.has(running.leg.path)
   }
 
+  claim if (old self).waits_only_if_it_must() { @waits_only_if_it_must() }
   claim @post.has_only_boarded_since(old @post)
   claim identical(@plan, old @plan) and identical(@routes, old @routes)
 
@@ -111,6 +145,13 @@ fn Town.run_controllers(edit self) {
   }
 
   dispatch.serve_each(edit @post, @routes, free, edit @served)
+  prove every blower, running in (old @post).air.volleys {
+    @post.air.volleys.get(blower) == running
+  }
+
+  prove every number, capsule in (old @post).capsules {
+    @post.capsules.get(number)?.letter == capsule.letter
+  }
 }
 
 spec fn Town.loses_a_path(self, blower: Cell) -> Bool {
@@ -125,6 +166,8 @@ fn Town.is_held(self, blower: Cell) -> Bool {
 }
 
 fn Town.write_letters(edit self) {
+  claim @post.has_only_taken_letters_since(old @post)
+
   // The mail grows with the city, but more slowly, so that eight blowers can cope with it.
   letters_a_minute = 108 + @offices.size * 6
   if @rng.below(60 * ticks.per_second) < letters_a_minute { @write(@any_office(), @any_office()) }
@@ -143,6 +186,19 @@ fn Town.write(edit self, from: Cell, to: Cell) {
 
 // Returns the capsule's number, or none if the office won't take the letter.
 pub fn Town.send(edit self, from: Cell, to: Cell) -> Int? {
+  spec layout = (old @post).network.layout
+  claim (result is not none)
+    == (from != to
+      and layout.piece(from) == :office
+      and layout.piece(to) == :office
+      and (old @post).capsules.count((_, capsule) => capsule.letter.from == from) < 40)
+  claim if result is some(number) {
+    @post.capsules.get(number)?.letter == Letter { from, to, posted_at: @now() }
+  }
+
+  claim @post.posted == (old @post).posted + Int(result is not none)
+  claim @post.has_only_taken_letters_since(old @post)
+
   undelivered = @post.capsules.count((_, capsule) => capsule.letter.from == from)
   are_open = [from, to].all(cell => @post.network.layout.piece(cell) == :office)
   if from != to and are_open and undelivered < capsules_per_office {
@@ -154,6 +210,8 @@ pub fn Town.send(edit self, from: Cell, to: Cell) -> Int? {
 
 // Sends a letter to each other office that has a tube, and returns how many were taken.
 pub fn Town.send_mailbag(edit self, from: Cell) -> Int {
+  claim @post.has_only_taken_letters_since(old @post)
+
   before = @post.posted
   for office in copy @offices { @write(from, office.cell()) }
   @post.posted - before
@@ -162,6 +220,8 @@ pub fn Town.send_mailbag(edit self, from: Cell) -> Int {
 // An office can't open while something else stands on its site, so the next one goes first. But a
 // tube that ends there becomes its tube.
 fn Town.open_office(edit self) -> Office? {
+  claim @post.is_rebuilt_from(old @post)
+
   var layout = @planned().layout
   office = try Office.all.first_where(office => {
     is_taken =
