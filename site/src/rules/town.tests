@@ -138,6 +138,27 @@ test "a tube with a volley in it is dug up as soon as the volley is through" {
   expect town.now() == running.ends_at()
 }
 
+test "while an order waits, only the blower that would lose a path is stopped" {
+  var town = Town(1)
+  (jade, cobalt) = (city.first_blowers[0], city.first_blowers[1])
+  _ = town.send(Office.northgate.cell(), Office.opera.cell())
+  town.tick()
+  expect town.post.air.volleys[jade].leg.start() == Office.northgate.cell()
+
+  // Jade's volley keeps the first order waiting, and the second waits behind it.
+  town.order(:dig(hex.at(4, 4)))
+  town.order(:dig(town.post.network.layout.links(Office.exchange.cell())[0]))
+  (rose, ends_at) = (city.first_blowers[2], town.post.air.volleys[jade].ends_at())
+  expect town.post.air.volleys.keys() == [jade]
+  _ = town.send(Office.gazette.cell(), Office.guildhall.cell())
+  _ = town.send(Office.infirmary.cell(), Office.parliament.cell())
+  town.tick()
+  expect town.plan is not none and town.post.air.volleys.keys() == [jade, rose]
+
+  while not town.post.air.volleys.has(cobalt) { town.tick() }
+  expect town.now() == ends_at and town.plan is none
+}
+
 test "a new office opens with no tube, and its letters wait for one" {
   var town = Town(1)
   cathedral = Office.cathedral.cell()
