@@ -29,6 +29,7 @@ pub fn clock(now: Int) -> Text {
 }
 
 expect clock(0) == "Day 1, 07:00"
+expect clock(4 * 60 * ticks.per_second) == "Day 2, 07:00"
 expect clock(18 * ticks_per_hour - 1) == "Day 2, 00:50"
 
 expect [1, 2, 3, 4].map(hours => rush(hours * ticks_per_hour) is some(:opening_bell))

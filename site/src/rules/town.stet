@@ -6,6 +6,7 @@ import ./day
 import ./dispatch
 import ./fairness { has_had_its_turn, has_mail }
 import ./hex { Cell }
+import ./layout { Layout, Site }
 import ./network { Network }
 import ./post { Letter, Post }
 import ./routes { Routes }
@@ -90,6 +91,9 @@ spec fn Town.waits_only_if_it_must(self) -> Bool {
 pub fn Town.tick(edit self) -> ignorable List<News> {
   claim @post.is_one_tick_after(old @post) and @waits_only_if_it_must()
 
+  // No order is forgotten.
+  claim only_opens_offices((old self).planned().layout, @planned().layout)
+
   // Only the controllers start a volley, so each one is fair.
   claim never uses Post.blow except [Town.run_controllers]
 
@@ -112,7 +116,7 @@ pub fn Town.tick(edit self) -> ignorable List<News> {
 }
 
 fn Town.deliver(edit self) -> List<News> {
-  claim @post.is_one_tick_after(old @post)
+  claim @post.is_one_tick_after(old @post) and identical(@planned(), (old self).planned())
 
   var news = List<News>()
   for number, capsule in @post.tick() {
@@ -166,7 +170,7 @@ fn Town.is_held(self, blower: Cell) -> Bool {
 }
 
 fn Town.write_letters(edit self) {
-  claim @post.has_only_taken_letters_since(old @post)
+  claim @post.has_only_taken_letters_since(old @post) and identical(@plan, old @plan)
 
   // The mail grows with the city, but more slowly, so that eight blowers can cope with it.
   letters_a_minute = 108 + @offices.size * 6
@@ -197,7 +201,7 @@ pub fn Town.send(edit self, from: Cell, to: Cell) -> Int? {
   }
 
   claim @post.posted == (old @post).posted + Int(result is not none)
-  claim @post.has_only_taken_letters_since(old @post)
+  claim @post.has_only_taken_letters_since(old @post) and identical(@plan, old @plan)
 
   undelivered = @post.capsules.count((_, capsule) => capsule.letter.from == from)
   are_open = [from, to].all(cell => @post.network.layout.piece(cell) == :office)
@@ -221,6 +225,7 @@ pub fn Town.send_mailbag(edit self, from: Cell) -> Int {
 // tube that ends there becomes its tube.
 fn Town.open_office(edit self) -> Office? {
   claim @post.is_rebuilt_from(old @post)
+  claim only_opens_offices((old self).planned().layout, @planned().layout)
 
   var layout = @planned().layout
   office = try Office.all.first_where(office => {
@@ -233,4 +238,16 @@ fn Town.open_office(edit self) -> Office? {
   @plan = Network(layout)
   @try_to_build()
   office
+}
+
+// The only change is that an office may stand on open ground, or on the end of a tube.
+spec fn only_opens_offices(before: Layout, after: Layout) -> Bool {
+  every cell: Cell {
+    after.sites.get(cell) == before.sites.get(cell) or match before.sites.get(cell) {
+      none => after.sites.get(cell) == Site { piece: :office }
+      some(site) => site.piece == :tube
+        and site.links.size <= 1
+        and after.sites.get(cell) == Site { ..site, piece: :office }
+    }
+  }
 }

@@ -180,6 +180,40 @@ test "an office that's built over is passed by" {
   expect town.offices.last() == :tanneries and not town.offices.has(:cathedral)
 }
 
+test "an office is passed by if a tube runs through its square, or a building is next to it" {
+  square = Office.cathedral.cell()
+  for orders in [
+    [Order.lay(hex.at(26, 10), square), :lay(square, hex.at(28, 18))].list(),
+    [:split(hex.at(29, 14))],
+  ] {
+    var town = Town(1)
+    for order in orders { town.order(order) }
+    run(edit town, 30)
+    expect town.offices.last() == :tanneries and not town.offices.has(:cathedral)
+  }
+}
+
+test "an order that's waiting when an office opens is still carried out" {
+  var town = Town(1)
+  while town.now() < ticks_between_openings - 1 { town.tick() }
+  running =
+    town.post.air.volleys.values().max_by(running => running.ends_at()) else panic("all are idle")
+  tube = running.leg.path.cells[1]
+  town.order(:dig(tube))
+  expect town.tick().has(:opened(:cathedral)) and town.post.network.feeds.has(tube)
+  run(edit town, 5)
+  expect town.offices.last() == :cathedral and not town.post.network.feeds.has(tube)
+}
+
+test "nobody writes to an office that has no tube, though it writes to others" {
+  var town = Town(1)
+  cathedral = Office.cathedral.cell()
+  run(edit town, 30)
+  expect town.send_mailbag(Office.opera.cell()) == 11 and town.send_mailbag(cathedral) == 12
+  run(edit town, 25)
+  expect town.post.capsules.all((_, capsule) => capsule.letter.to != cathedral)
+}
+
 test "a tube that was laid to an empty square serves the office that opens there" {
   var town = Town(1)
   town.order(:lay(hex.at(26, 10), Office.cathedral.cell()))
@@ -198,4 +232,31 @@ test "a mailbag has a letter for each other office, and only offices take letter
   expect town.send_mailbag(Office.opera.cell()) == 11
   expect town.send_mailbag(Office.cathedral.cell()) == 0
   expect town.send(Office.opera.cell(), city.first_blowers[0]) is none
+}
+
+test "in the morning rush, letters pour in to the Exchange" {
+  var town = Town(1), letters = Map<Int, Letter>()
+  exchange = Office.exchange.cell()
+  run(edit town, 20)
+  first = town.post.posted
+  for _ in 0..20 * ticks.per_second {
+    town.tick()
+    for number, capsule in town.post.capsules {
+      if number >= first { letters[number] = capsule.letter }
+    }
+  }
+
+  expect letters.count((_, letter) => letter.to == exchange) > 20
+  expect letters.count((_, letter) => letter.from == exchange) < 10
+}
+
+test "the journeys that are remembered are the latest hundred" {
+  var town = Town(1), journeys = List<Int>()
+  while journeys.size < 150 {
+    for news in town.tick() {
+      if news is :delivered(_, letter) { journeys.push(town.now() - letter.posted_at) }
+    }
+  }
+
+  expect town.recent_journeys == journeys[journeys.size - 100..]
 }
