@@ -24,13 +24,19 @@ spec fn Signposts.lead_to(self, office: Cell, legs: [Leg]) -> Bool {
         and legs[at].start() == here
         and @costs.get(here) is some(cost)
         and @costs.get(legs[at].end()) is some(rest)
-        and rest < cost
+        and rest + toll(legs[at]) <= cost
     }
 }
 
 spec fn Signposts.miss_nothing(self, legs: [Leg]) -> Bool {
-  every leg in legs { not @costs.has(leg.end()) or @costs.has(leg.start()) }
+  every leg in legs {
+    if @costs.get(leg.end()) is some(rest) {
+      @costs.get(leg.start()) is some(cost) and cost <= rest + toll(leg)
+    }
+  }
 }
+
+spec fn toll(leg: Leg) -> Int { leg.path.cells.size + 30 }
 
 // These routes have all of a network's legs and no others, and signposts to each of its offices.
 pub spec fn Routes.are_for(self, tubes: Network) -> Bool {
@@ -87,13 +93,17 @@ fn signposts_to(office: Cell, legs: [Leg]) -> Signposts {
   signs
 }
 
-// If any legs of the network lead from a building to an office, a capsule there has a next leg.
+// If any legs of the network lead from a building to an office, a capsule there has a next leg, and
+// its route costs no more than theirs.
 pub proof fn no_route_is_missed(routes: Routes, tubes: Network, journey: [Leg], office: Cell) {
   require routes.are_for(tubes) and tubes.layout.piece(office) == :office
   require every leg in journey { tubes.paths.has(leg.path) }
   require every at in 1..journey.size { journey[at - 1].end() == journey[at].start() }
   require journey.size > 0 and journey[journey.size - 1].end() == office
   claim journey[0].start() == office or routes.next_leg(journey[0].start(), office) is not none
+  claim 0 <= routes.cost_from(journey[0].start(), office) <= journey.sum(toll)
+
+  prove routes.legs.has(journey[0])
 
   if journey.size > 1 { no_route_is_missed(routes, tubes, journey[1..], office) }
 }
@@ -102,7 +112,9 @@ pub proof fn no_route_is_missed(routes: Routes, tubes: Network, journey: [Leg], 
 // goes in a circle or stops short.
 pub proof fn each_leg_brings_it_nearer(routes: Routes, here: Cell, office: Cell) {
   claim if routes.next_leg(here, office) is some(at) {
-    0 <= routes.cost_from(routes.legs[at].end(), office) < routes.cost_from(here, office)
+    0
+        <= routes.cost_from(routes.legs[at].end(), office)
+        <= routes.cost_from(here, office) - toll(routes.legs[at])
       and (routes.legs[at].end() == office
         or routes.next_leg(routes.legs[at].end(), office) is not none)
   }
