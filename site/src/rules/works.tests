@@ -59,6 +59,11 @@ test "digging up a tube takes its whole branch, back to the fork" {
   expect stops(network, jade) == [west, box] and network.branches(fork) == [hex.at(5, 4)]
 }
 
+test "digging leaves a half-laid tube alone" {
+  end = hex.at(10, 12)
+  expect after([:lay(fork, end), :dig(hex.at(20, 4))]).owner(end) == jade
+}
+
 test "a transfer box goes when only one tube is left to it" {
   network = after([:dig(hex.at(13, 4))])
   expect network.layout.piece(box) is none and network.branches(cobalt) == [hex.at(19, 4)]
@@ -86,6 +91,45 @@ test "whatever is ordered, each tube has one blower and the offices stay" {
         :blower(_) => expect site.links.all(link => (network.owner(link) else cell) == cell)
       }
     }
+  }
+}
+
+fn served_offices(network: Network) -> List<Cell> {
+  network.paths
+    .map(way => way.stop())
+    .filter(stop => network.layout.piece(stop) == :office)
+    .sorted()
+}
+
+// The two have a transfer box to themselves.
+fn has_neighbor(network: Network, blower: Cell) -> Bool {
+  network.paths.any(way => {
+    sharers = network.paths.filter(other => other.stop() == way.stop()).map(other => other.blower())
+    sharers.size == 2 and sharers.count(sharer => sharer == blower) == 1
+  })
+}
+
+test "laying changes no path, and neither a split nor a merge cuts off an office" {
+  set_time_limit(120s)
+  var network = city.first_network(), rng = random.new(each(0..12))
+  for _ in 0..150 {
+    blowers = network.layout.blowers()
+    order = if rng.chance(0.15) {
+      Order.dig(blowers[rng.below(blowers.size)])
+    } else {
+      sample.any_order(network, edit rng)
+    }
+
+    if order is :dig(cell) and not has_neighbor(network, cell) { continue }
+    next = carry_out(network, order) catch _ { continue }
+    match order {
+      :lay(_, _) | :connect(_) => expect network.paths.all(way => next.paths.has(way))
+      :split(_) => expect next.layout.blowers().size == blowers.size + 1
+      :dig(_) => expect next.layout.blowers().size == blowers.size - 1
+    }
+
+    expect served_offices(next) == served_offices(network)
+    network = next
   }
 }
 
