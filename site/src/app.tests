@@ -201,6 +201,32 @@ test "a new blower repaints its territory, and digging marks a branch red and th
   expect is_brass(color(tab, place(4, 4)))
 }
 
+test "an order that waits for a volley stays marked on the map until it's carried out" {
+  set_time_limit(20m)
+  tab = open_map()
+  var twin = looking.twin_town()
+  (jade, tube, open_ground) = (city.first_blowers[0], place(4, 5), place(30, 21))
+
+  // The switches are still turning, so no capsule is in the way of the mark.
+  develop_when(tab, edit twin, town => {
+    running = town.post.air.volleys.get(jade) else return false
+    running.leg.path.cells.has(hex.at(4, 5)) and town.now() < running.leaves_at
+  })
+
+  tab.click("Stop")
+  tab.click("Dig up")
+  expect not is_red(color(tab, tube))
+  looking.click(tab, tube)
+  looking.point(tab, open_ground)
+  develop(tab)
+  expect is_red(color(tab, tube))
+
+  tab.click("Steady")
+  wait(3s)
+  develop(tab)
+  expect is_brass(color(tab, place(4, 4)))
+}
+
 test "a posted letter is ringed and reported until it arrives" {
   set_time_limit(20m)
   tab = open_map()
