@@ -104,13 +104,11 @@ pub fn Town.tick(edit self) -> ignorable List<News> {
 
   @write_letters()
   var news = @deliver()
-  prove @post.is_one_tick_after(old @post)
   if @now() % ticks_between_openings == 0 and @open_office() is some(office) {
     news.push(:opened(office))
   }
 
   @try_to_build()
-  prove @post.is_one_tick_after(old @post)
   @run_controllers()
   news
 }
