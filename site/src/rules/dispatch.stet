@@ -6,37 +6,17 @@ import ./fairness {
 import ./hex { Cell }
 import ./network
 import ./path { Leg }
-import ./post { Capsule, Post }
+import ./post { Post }
 import ./routes { Routes }
-import ./volley { Volley }
+import ./volley
+
+part proofs/dispatch
 
 // `numbers` are the capsules that want this leg next, beginning with the one that has waited
 // longest.
 pub data Queue { leg: Leg, numbers: List<Int>, waited: Int }
 
 pub fn Queue.backlog(self) -> Backlog { Backlog { size: @numbers.size, waited: @waited } }
-
-// It has each capsule that awaits its leg, once, and no other. Each number follows the tick at
-// which that capsule began to wait.
-spec fn are_all_for(arrivals: [(Int, Int)], leg: Leg, post: Post, routes: Routes) -> Bool {
-  arrivals.size == crowd(post, leg, routes)
-    and arrivals.size > 0
-    and are_some_for(arrivals, leg, post, routes)
-    and every number, capsule in post.capsules {
-      if awaits(capsule, leg, routes) { arrivals.has((since(capsule), number)) }
-    }
-}
-
-spec fn are_some_for(arrivals: [(Int, Int)], leg: Leg, post: Post, routes: Routes) -> Bool {
-  (every arrival in arrivals {
-    post.capsules.get(arrival.1) is some(capsule)
-      and awaits(capsule, leg, routes)
-      and since(capsule) == arrival.0
-  })
-    and every later in 0..arrivals.size {
-      every earlier in 0..later { arrivals[earlier].1 != arrivals[later].1 }
-    }
-}
 
 // It has each capsule that awaits its leg once, and no other, in the order of their waits.
 spec fn Queue.is_true_to(self, post: Post, routes: Routes) -> Bool {
@@ -212,6 +192,7 @@ pub fn serve(edit post: Post, routes: Routes, blower: Cell) -> ignorable Backlog
   chosen.backlog()
 }
 
+// The blower is idle and shares no tube with another, so its way is always clear.
 fn blow_head(edit post: Post, queue: Queue, routes: Routes) {
   proved require queue.is_true_to(post, routes)
     and not post.air.volleys.has(queue.leg.path.blower())
@@ -253,53 +234,6 @@ fn blow_head(edit post: Post, queue: Queue, routes: Routes) {
     prove post.capsules.get(head[seat])?.place == :riding(queue.leg.path.blower(), seat)
     prove every number, left in post.capsules {
       not awaits(left, queue.leg, routes) or since((old post).capsules[head[seat]]) <= since(left)
-    }
-  }
-}
-
-proof fn choice_is_fair(waiting: [Queue], best: Int, post: Post, routes: Routes, blower: Cell) {
-  require 0 <= best < waiting.size
-  require every queue in waiting {
-    queue.leg.path.blower() == blower and queue.is_true_to(post, routes)
-  }
-
-  require every _, capsule in post.capsules {
-    every leg in routes.legs {
-      if leg.path.blower() == blower and awaits(capsule, leg, routes) {
-        waiting.any(queue => queue.leg == leg)
-      }
-    }
-  }
-
-  require every queue in waiting {
-    if queue.waited >= controller.overdue_after { queue.waited <= waiting[best].waited }
-  }
-
-  require waiting[best].waited >= controller.overdue_after
-    or every queue in waiting { queue.numbers.size <= waiting[best].numbers.size }
-  claim is_next(waiting[best].leg, post, routes)
-  claim post.capsules.get(waiting[best].numbers[0]) is some(first)
-    and waits_for(first, blower, routes)
-    and every _, late in post.capsules {
-      if waits_for(late, blower, routes) and late.is_overdue(post.air.now) {
-        since(first) <= since(late)
-      }
-    }
-
-  spec chosen = waiting[best]
-  spec first = post.capsules[chosen.numbers[0]]
-  prove awaits(first, chosen.leg, routes) and waits_for(first, blower, routes)
-  prove every _, capsule in post.capsules {
-    if waits_for(capsule, blower, routes) {
-      any queue in waiting {
-        awaits(capsule, queue.leg, routes) and queue.waited >= post.air.now - since(capsule)
-      }
-    }
-  }
-
-  prove every other in routes.legs {
-    if other.path.blower() == blower and crowd(post, other, routes) > 0 {
-      any queue in waiting { queue.leg == other }
     }
   }
 }
