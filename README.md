@@ -29,36 +29,65 @@ watch. Switch the engineer off to run the post alone. Nothing is saved, so a rel
 The proofs are about the simulation, which is kept in whole numbers, and about calls that return.
 None says that the program can't panic, and none is about the picture.
 
-**Capsules in one open path never move in opposite directions.** Proved, in `air.stet`: no two
-volleys share a tube, and any two moving capsules whose paths do share one go the same way at the
-same speed.
+**Capsules in one open path never move in opposite directions.** Proved, in `air.stet`,
+`volley.stet` and `post.stet`: no two volleys share a tube, and any two moving capsules whose paths
+do share one go the same way at the same speed. No two have the same seat, so they can't collide.
 
 **A switch never turns with a capsule inside it.** Proved, in `air.stet`: every switch on a volley's
 path opens that path, has come to rest before the first capsule leaves, and isn't touched until the
 last has arrived.
 
+Both of those rules are about paths. Proved, in `network.stet`: a network's paths are just the ways
+along joined tubes from a blower to an office or a transfer box, with none left out. That the tools
+only join cells that are neighbors is only tested.
+
 **Each blower serves the fullest waiting path unless another is overdue.** Proved, in
-`controller.stet`: of the queues that it's shown, a controller always picks one. That's the one that
-has waited longest if any has waited 25 seconds, and otherwise the fullest. Counting the queues and
-blowing the chosen one are only tested, against a recount of every volley through a whole day.
+`dispatch.stet` and `town.stet`, of the capsules in the ledger, as `fairness.stet` spells out:
+
+- A new volley takes the queue of the blower's longest-waiting capsule if that has waited 25
+  seconds, and otherwise its fullest queue. It seats twelve, or the whole queue if that's fewer, and
+  leaves behind none of that queue that has waited longer than a rider.
+- At the end of each tick, no blower is idle while a capsule waits for it, unless a waiting order
+  would change one of that blower's own paths. No volley starts in such a path.
+- A capsule is in a queue whenever it waits where some route leads to its office. Each leg brings it
+  nearer by the cheapest route, and the routes are always those of the network that stands
+  (`routes.stet`).
 
 **No capsule is lost.** Proved, in `post.stet`: every capsule that was posted is waiting in a building
-that stands, has a seat in a volley on one of the network's paths, or has been delivered. It's only
-delivered by arriving at the office on its letter. All of that holds however the network is rebuilt.
+that stands, has a seat in a volley on one of the network's paths, or has been delivered.
+
+- It stays where it is, and keeps its wait, until it's given a seat or its building is gone.
+- When its ride ends, it waits at the end of that path. It's delivered if that's the office on its
+  letter, and in no other way.
+- No tick, order or new letter drops a capsule from the town (`town.stet`). Only "Start again" does,
+  which makes a new town.
+
 That a capsule with a route does arrive in the end is only tested, and one with no route waits.
 
-These are only tested too: that a network's paths follow its tubes, routing, that no two capsules
-share a seat, what each tool builds, the engineer, and all that's drawn or shown. That each tube has
-one blower is checked whenever a network is built, and tested with random orders.
+**Orders and letters.** Proved, in `town.stet`: an order that's refused changes nothing, and one
+that's taken is never forgotten. It only waits while a volley is in a path that would change, or if
+an office would close. That no order closes an office is only tested. An office takes a letter for
+another office exactly when fewer than 40 of its own are undelivered.
+
+**Checked as it runs,** with a panic if it's broken: that the tubes make no loop and none gets air
+from two blowers, whenever a network is surveyed. The proof that one blower never blocks another
+rests on that check. That no order sets it off is only tested, with random orders.
+
+**Only tested:** what each tool builds, the engineer, when offices open, what mail people write, and
+all that's drawn or shown. Beside the proofs, `recount.tests` works out every capsule's place and
+every volley afresh at each tick, through splits, merges, digs and waiting orders.
 
 ### Where the brief was silent
 
 - Every capsule goes by way of the blower, so pushing and pulling along a path are two queues.
-- An order that changes a path waits for the volley in it. Meanwhile it stays sketched on the map,
-  and the blowers that it affects start nothing new.
-- Capsules in a transfer box or a blower that's dug up are carried back to their senders.
-- An office takes no more letters while 40 of its own are undelivered, and doesn't open while its
-  square is built over.
+- A route costs its length in cells, and 30 more for each leg. A capsule's wait begins again at each
+  building that it reaches.
+- An order that changes a path waits for the volley in it, and later orders wait with it. Meanwhile
+  they stay sketched on the map, and the blowers that would lose a path start nothing new.
+- Capsules in a transfer box or a blower that's dug up are carried back to their senders, and keep
+  their waits. They stay if another building goes up on that spot in the same rebuild.
+- An office takes no more letters while 40 of its own are undelivered. It doesn't open while its
+  square is built over, or has a building next to it.
 
 ## The code
 
