@@ -212,7 +212,7 @@ pub fn Town.send(edit self, from: Cell, to: Cell) -> Int? {
 
 // Sends a letter to each other office that has a tube, and returns how many were taken.
 pub fn Town.send_mailbag(edit self, from: Cell) -> Int {
-  claim @post.has_only_taken_letters_since(old @post)
+  claim @post.has_only_taken_letters_since(old @post) and identical(@plan, old @plan)
 
   before = @post.posted
   for office in copy @offices { @write(from, office.cell()) }
