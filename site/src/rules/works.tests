@@ -54,6 +54,14 @@ test "digging up a blower undoes its split" {
   expect after([:split(fork), :dig(fork)]).layout == sample.two_territories()
 }
 
+test "a blower whose only transfer box is a three-way one doesn't take its office's tube with it" {
+  third = hex.at(15, 9)
+  network = after([:split(third), :lay(third, island), :lay(third, box)])
+  expect stops(network, third) == [box, island]
+  next = carry_out(network, :dig(third)) catch _ { network }
+  expect not next.layout.lacks_tube(island)
+}
+
 test "digging up a tube takes its whole branch, back to the fork" {
   network = after([:dig(hex.at(5, 6))])
   expect stops(network, jade) == [west, box] and network.branches(fork) == [hex.at(5, 4)]
