@@ -1,4 +1,5 @@
 import random
+import ./routes { Routes }
 import ./sample { box, cobalt, east, fork, island, jade, south, west }
 
 fn after(orders: [Order]) -> Network {
@@ -138,6 +139,47 @@ test "laying changes no path, and neither a split nor a merge cuts off an office
 
     expect served_offices(next) == served_offices(network)
     network = next
+  }
+}
+
+// Blowers on open ground, with tubes to offices, transfer boxes and each other's tubes.
+fn tangle(edit rng: random.Rng) -> Network {
+  var network = after([])
+  for _ in 0..4 {
+    blower = hex.at(rng.below(24), rng.below(14))
+    network = carry_out(network, :split(blower)) catch _ { continue }
+    for _ in 0..2 {
+      stop = network.paths[rng.below(network.paths.size)].stop()
+      goals = [island, stop, stop, network.feeds.key_at(rng.below(network.feeds.size))]
+      network = carry_out(network, :lay(blower, goals[rng.below(goals.size)])) catch _ { continue }
+    }
+  }
+
+  network
+}
+
+// Each pair of offices that a letter can go between.
+fn journeys(network: Network) -> List<(Cell, Cell)> {
+  (signposts, offices) = (Routes(network), [west, east, south, island])
+  pairs = offices.flat_map(from => offices.map(to => (from, to)))
+  pairs.filter(((from, to)) => signposts.next_leg(from, to) is not none)
+}
+
+test "however territories are joined, digging up a blower that has a neighbor parts no offices" {
+  set_time_limit(120s)
+  var rng = random.new(each(0..30))
+  network = tangle(edit rng)
+  for blower in network.layout.blowers() {
+    is_alone =
+      network.paths.all(way => way.blower() == blower or not stops(network, blower).has(way.stop()))
+
+    next = carry_out(network, :dig(blower)) catch _ {
+      expect not is_alone and not has_neighbor(network, blower)
+      continue
+    }
+
+    expect not next.layout.blowers().has(blower)
+    expect is_alone or journeys(next) == journeys(network)
   }
 }
 
