@@ -17,7 +17,8 @@ rushes, and a new office opens every half minute, up to 26.
 - **Add blower.** Click a tube to split its territory in two, or open ground to begin a new one.
   There are eight blowers in all.
 - **Dig up.** Take out a branch or a transfer box, or a blower to merge its territory with a
-  neighbor's. What would go is marked in red first.
+  neighbor's, through a box that has just two tubes. A blower with no neighbor takes its tubes with
+  it. What would go is marked in red first.
 - **Post a letter.** Drag between two offices and follow your capsule, or click one for a mailbag.
 - Zoom, drag the map, and stop, slow or hurry the clock. The dial shows how long letters are taking.
 

@@ -17,6 +17,7 @@ pub table Refusal    | reason: Str {
   no_room_for_blower | "A blower needs a spot that's clear of other buildings."
   no_blower_left     | "All eight blowers are in use."
   nothing_to_dig     | "Only a tube, a transfer box or a blower can be dug up."
+  no_box_to_merge_by | "Territories only merge through a transfer box that has just two tubes."
 }
 
 pub fn carry_out(network: Network, order: Order) -> Network {
@@ -82,13 +83,16 @@ fn spare_livery(layout: Layout) -> Livery? {
 }
 
 // Takes a piece out, along with the tubes that are of no use without it. A blower hands its
-// territory to a neighbor, if the two have a transfer box to themselves.
+// territory to a neighbor, through a transfer box that the two have to themselves. Only one that
+// has no neighbor takes its tubes with it.
 fn dig(network: Network, cell: Cell) -> Layout {
   var layout = copy network.layout
   if layout.piece(cell) is none | some(:office) { fail Refusal.nothing_to_dig }
   if box_to_neighbor(network, cell) is some(box) {
     layout.put(cell, :tube)
     layout.put(box, :tube)
+  } else if borders_another(network, cell) {
+    fail Refusal.no_box_to_merge_by
   } else {
     layout.remove(cell)
   }
@@ -107,6 +111,13 @@ fn box_to_neighbor(network: Network, blower: Cell) -> Cell? {
   stops.first_where(stop => {
     network.layout.links(stop) is [one, other] and network.owner(one) != network.owner(other)
   })
+}
+
+fn borders_another(network: Network, blower: Cell) -> Bool {
+  network.paths.any(
+    way => way.blower() == blower
+      and network.layout.links(way.stop()).any(link => network.owner(link) != blower)
+  )
 }
 
 // A dead end that was already there is left alone, since it may be a tube that's half laid.

@@ -1,4 +1,4 @@
-import random
+import random { Rng }
 import ./routes { Routes }
 import ./sample { box, cobalt, east, fork, island, jade, south, west }
 
@@ -55,12 +55,11 @@ test "digging up a blower undoes its split" {
   expect after([:split(fork), :dig(fork)]).layout == sample.two_territories()
 }
 
-test "a blower whose only transfer box is a three-way one doesn't take its office's tube with it" {
+test "a blower whose only transfer box is a three-way one can't be merged" {
   third = hex.at(15, 9)
   network = after([:split(third), :lay(third, island), :lay(third, box)])
   expect stops(network, third) == [box, island]
-  next = carry_out(network, :dig(third)) catch _ { network }
-  expect not next.layout.lacks_tube(island)
+  expect carry_out(network, :dig(third)) fails Refusal.no_box_to_merge_by
 }
 
 test "digging up a tube takes its whole branch, back to the fork" {
@@ -143,7 +142,7 @@ test "laying changes no path, and neither a split nor a merge cuts off an office
 }
 
 // Blowers on open ground, with tubes to offices, transfer boxes and each other's tubes.
-fn tangle(edit rng: random.Rng) -> Network {
+fn tangle(edit rng: Rng) -> Network {
   var network = after([])
   for _ in 0..4 {
     blower = hex.at(rng.below(24), rng.below(14))
