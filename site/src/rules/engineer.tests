@@ -37,6 +37,23 @@ test "a territory that has been cut off is joined to the others again" {
   expect town.routes.next_leg(Office.opera.cell(), Office.gazette.cell()) is not none
 }
 
+test "an office whose tube comes from a lone blower beside it isn't left as an island" {
+  var town = Town(1)
+  for order in [Order.split(hex.at(31, 2)), :dig(hex.at(28, 7))] { town.order(order) }
+  _ = run(edit town, 60)
+  expect town.post.network.livery(Office.gazette.cell()) == :lime
+  expect town.routes.next_leg(Office.opera.cell(), Office.gazette.cell()) is not none
+}
+
+test "an office that tubes have fenced into a corner gets its tube from the fence" {
+  var town = Town(1)
+  post = hex.at(4, 3)
+  town.order(:dig(hex.at(4, 4)))
+  for end in [hex.at(5, 6), hex.at(5, 0), hex.at(0, 3)] { town.order(:lay(post, end)) }
+  _ = run(edit town, 60)
+  expect town.routes.next_leg(Office.opera.cell(), Office.northgate.cell()) is not none
+}
+
 test "the engineer only orders what can be built, whatever the user has done" {
   set_time_limit(120s)
   var town = Town(1), rng = random.new(each(1, 2, 3))
