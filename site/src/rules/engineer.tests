@@ -65,3 +65,61 @@ test "the engineer only orders what can be built, whatever the user has done" {
     expect run(edit town, 5) succeeds
   }
 }
+
+// Random orders, and then blowers close to some offices, whose own tubes are dug up.
+fn meddled_with(edit rng: random.Rng) -> Town {
+  var town = Town(1)
+  for _ in 0..40 {
+    _ = town.order(sample.any_order(town.planned(), edit rng)) catch _ {}
+  }
+
+  for _ in 0..3 {
+    office = town.offices[rng.below(town.offices.size)].cell()
+    spots = hex.neighbors(office).flat_map(hex.neighbors)
+    _ = town.order(:split(spots[rng.below(spots.size)])) catch _ {}
+    if town.planned().layout.links(office).first() is some(tube) { town.order(:dig(tube)) }
+  }
+
+  town
+}
+
+test "whatever the user has done, the engineer only rests once no tube would reach more offices" {
+  set_time_limit(120s)
+  var rng = random.new(each(0..24))
+  var town = meddled_with(edit rng)
+  for office in copy town.offices {
+    _ = town.send(office.cell(), (if office == :opera { Office.gazette } else { :opera }).cell())
+  }
+
+  for _ in 0..16 * ticks.per_second { town.tick() }
+  while advise(town) is some(job) {
+    town.order(job.order)
+    while town.plan is not none { town.tick() }
+  }
+
+  network = town.post.network
+  offices = town.offices.map(office => office.cell())
+  for office in offices {
+    if network.layout.lacks_tube(office) {
+      expect works.carry_out(network, :connect(office)) fails _
+    } else if offices.any(to => not network.layout.lacks_tube(to) and not leads(town, office, to)) {
+      expect_no_way_out(town, office)
+    }
+  }
+}
+
+fn leads(town: Town, from: Cell, office: Cell) -> Bool {
+  from == office or town.routes.next_leg(from, office) is not none
+}
+
+// Tries every tube between the territories that reach this office and those that don't.
+fn expect_no_way_out(town: Town, office: Cell) {
+  network = town.post.network
+  cells = network.feeds.keys() + network.layout.blowers()
+  inside = cells.filter(cell => network.owner(cell) is some(blower) and leads(town, blower, office))
+  for outside in cells.filter(cell => not inside.has(cell)) {
+    for start in inside {
+      expect works.carry_out(network, :lay(outside, start)) fails _
+    }
+  }
+}
