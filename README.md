@@ -22,8 +22,9 @@ rushes, and a new office opens every half minute, up to 26.
 - **Post a letter.** Drag between two offices and follow your capsule, or click one for a mailbag.
 - Zoom, drag the map, and stop, slow or hurry the clock. The dial shows how long letters are taking.
 
-A city engineer connects new offices, splits busy territories and adds shortcuts, so you can also just
-watch. Switch the engineer off to run the post alone. Nothing is saved, so a reload starts again.
+A city engineer connects new offices, joins up any that are cut off, splits busy territories and adds
+shortcuts, so you can also just watch. Switch the engineer off to run the post alone. Nothing is
+saved, so a reload starts again.
 
 ## Its rules
 

@@ -5,6 +5,7 @@ import ./hex { Cell }
 import ./network { Network }
 import ./ticks
 import ./town { Town }
+import ./trench
 import ./works { Order }
 
 pub const ticks_between_visits = 5 * ticks.per_second
@@ -21,7 +22,10 @@ pub data Job { order: Order, summary: Text }
 
 pub fn advise(town: Town) -> Job? {
   if town.plan is not none { return none }
-  connect_office(town) else relieve_blower(town) else join_territories(town)
+  connect_office(town)
+    else relieve_blower(town)
+    else join_territories(town)
+    else end_isolation(town)
 }
 
 // A short tube is best, but a longer one is worth laying to reach a blower that has less to do.
@@ -37,11 +41,11 @@ fn connect_office(town: Town) -> Job? {
       (workload(after, blower) + 9 * (after.feeds.size - network.feeds.size), start)
     })
 
-    (_, start) = offers.min() else continue
-    return Job {
-      order: :lay(start, office.cell()),
-      summary: "The engineer has laid a tube to {office.title}.",
-    }
+    // If all of those are blocked, any tube will do.
+    order = offers.min().map(((_, start)) => Order.lay(start, office.cell()))
+      else Order.connect(office.cell())
+    if outcome(network, order) is none { continue }
+    return Job { order, summary: "The engineer has laid a tube to {office.title}." }
   }
 
   none
@@ -101,12 +105,55 @@ fn join_territories(town: Town) -> Job? {
       if hex.distance(from, to) > longest_shortcut and are_connected(town, one, other) { continue }
       after = outcome(network, :lay(from, to)) else continue
       if F32(after.feeds.size - network.feeds.size) > hex.distance(from, to) * 2 { continue }
-      summary = "The engineer has joined {title(network, one)} to {title(network, other)}."
-      return Job { order: :lay(from, to), summary }
+      return joining(network, from, to)
     }
   }
 
   none
+}
+
+fn joining(network: Network, from: Cell, to: Cell) -> Job {
+  Job {
+    order: :lay(from, to),
+    summary: "The engineer has joined {title(network, from)} to {title(network, to)}.",
+  }
+}
+
+// Letters for an office that they can't reach would in time fill every other office. So where no
+// tidy tube has joined its territory to the rest, any will do, from the smallest such island first.
+fn end_isolation(town: Town) -> Job? {
+  network = town.post.network
+  blowers = network.layout.blowers()
+  offices_with_tubes = town.offices.count(office => not network.layout.lacks_tube(office.cell()))
+  for one in blowers.sorted_by(blower => offices_reached(town, blower)) {
+    if not (0 < offices_reached(town, one) < offices_with_tubes) { continue }
+    far_side = blowers
+      .filter(other => not are_connected(town, one, other))
+      .flat_map(other => territory(network, other))
+    for to in territory(network, one).sorted_by(cell => distance_to(far_side, cell)) {
+      if start_of_tube(network, far_side, to) is some(from) { return joining(network, from, to) }
+    }
+  }
+
+  none
+}
+
+fn distance_to(cells: [Cell], to: Cell) -> F32 {
+  cells.map(from => hex.distance(from, to)).min() else panic("there are no cells")
+}
+
+fn offices_reached(town: Town, blower: Cell) -> Int {
+  town.offices.count(office => town.routes.next_leg(blower, office.cell()) is not none)
+}
+
+// The best of `starts` to lay a tube from. The nearest may leave no room for a transfer box.
+fn start_of_tube(network: Network, starts: [Cell], to: Cell) -> Cell? {
+  var tried = Set<Cell>()
+  loop {
+    course = try trench.find(network, starts.filter(start => not tried.has(start)), to)
+    if outcome(network, :lay(course[0], to)) is not none { return course[0] }
+    tried.add(course[0])
+  }
 }
 
 fn share_a_box(network: Network, one: Cell, other: Cell) -> Bool {
@@ -131,6 +178,10 @@ fn narrowest_gap(network: Network, one: Cell, other: Cell) -> (Cell, Cell)? {
     .min_by(((from, to)) => hex.distance(from, to))
 }
 
+fn territory(network: Network, blower: Cell) -> List<Cell> {
+  network.feeds.keys().filter(cell => network.owner(cell) == blower) + [blower]
+}
+
 // Those of a blower's tubes that have room to be worked on.
 fn tubes_of(network: Network, blower: Cell) -> List<Cell> {
   network.feeds.keys().filter(
@@ -144,6 +195,6 @@ fn outcome(network: Network, order: Order) -> Network? {
   works.carry_out(network, order) catch _ { return none }
 }
 
-fn title(network: Network, blower: Cell) -> Text {
-  network.livery(blower)?.title else panic("that isn't a blower")
+fn title(network: Network, cell: Cell) -> Text {
+  network.livery(cell)?.title else panic("that's in no territory")
 }

@@ -99,12 +99,13 @@ test "whatever the user has done, the engineer only rests once no tube would rea
 
   network = town.post.network
   offices = town.offices.map(office => office.cell())
+  served = offices.filter(office => not network.layout.lacks_tube(office))
   for office in offices {
-    if network.layout.lacks_tube(office) {
-      expect works.carry_out(network, :connect(office)) fails _
-    } else if offices.any(to => not network.layout.lacks_tube(to) and not leads(town, office, to)) {
-      expect_no_way_out(town, office)
-    }
+    expect served.has(office) or outcome(network, :connect(office)) is none
+  }
+
+  for office in served {
+    expect served.all(to => leads(town, office, to)) or not has_a_way_out(town, office)
   }
 }
 
@@ -113,13 +114,10 @@ fn leads(town: Town, from: Cell, office: Cell) -> Bool {
 }
 
 // Tries every tube between the territories that reach this office and those that don't.
-fn expect_no_way_out(town: Town, office: Cell) {
+fn has_a_way_out(town: Town, office: Cell) -> Bool {
   network = town.post.network
   cells = network.feeds.keys() + network.layout.blowers()
   inside = cells.filter(cell => network.owner(cell) is some(blower) and leads(town, blower, office))
-  for outside in cells.filter(cell => not inside.has(cell)) {
-    for start in inside {
-      expect works.carry_out(network, :lay(outside, start)) fails _
-    }
-  }
+  outside = cells.filter(cell => not inside.has(cell))
+  outside.any(from => inside.any(to => outcome(network, :lay(from, to)) is not none))
 }
