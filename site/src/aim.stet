@@ -1,7 +1,7 @@
 // What a pointer means, with each tool.
 import shading { Vec2 }
 import ./rules/hex { Cell }
-import ./rules/layout { Layout }
+import ./rules/layout { Layout, Piece }
 import ./rules/works { Order }
 
 pub table Tool | label: Str      | hint: Str {
@@ -14,10 +14,23 @@ pub table Tool | label: Str      | hint: Str {
 // The pointer is over the cell `at`. If it's dragging, that began at `from`.
 pub data Aim { at: Cell, from: Cell? = none }
 
-// A piece that's within reach is taken before the bare cell under the pointer.
+// A building is taken before the tube that it hides, and a piece that's within reach before the
+// bare cell under the pointer.
 pub fn cell_near(layout: Layout, place: Vec2, reach: F32) -> Cell? {
-  near = layout.sites.keys().filter(cell => (hex.center(cell) - place).length() < reach)
-  near.min_by(cell => (hex.center(cell) - place).length()) else hex.under(place)
+  cells = layout.sites.keys().sorted_by(cell => distance(cell, place))
+  cells.first_where(cell => distance(cell, place) < drawn_radius(layout.sites[cell].piece))
+    else cells.first_where(cell => distance(cell, place) < reach)
+    else hex.under(place)
+}
+
+fn distance(cell: Cell, place: Vec2) -> F32 { (hex.center(cell) - place).length() }
+
+// How far a piece is drawn over its neighbors.
+table drawn_radius(piece: Piece) -> F32 {
+  :blower(_)    => 0.93
+  :transfer_box => 0.68
+  :office       => 0.59
+  :tube         => 0
 }
 
 // Any other drag moves the map.
