@@ -15,9 +15,11 @@ pub table Tool | label: Str      | hint: Str {
 pub data Aim { at: Cell, from: Cell? = none }
 
 // A building is taken before the tube that it hides, and a piece that's within reach before the
-// bare cell under the pointer.
-pub fn cell_near(layout: Layout, place: Vec2, reach: F32) -> Cell? {
-  cells = layout.sites.keys().sorted_by(cell => distance(cell, place))
+// bare cell under the pointer. A letter only looks for offices.
+pub fn Tool.cell_near(self, layout: Layout, place: Vec2, reach: F32) -> Cell? {
+  cells = layout.sites.keys()
+    .filter(cell => self != :post or layout.piece(cell) == :office)
+    .sorted_by(cell => distance(cell, place))
   cells.first_where(cell => distance(cell, place) < drawn_radius(layout.sites[cell].piece))
     else cells.first_where(cell => distance(cell, place) < reach)
     else hex.under(place)

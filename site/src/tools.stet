@@ -1,7 +1,7 @@
 // The tool in the user's hand, and what it's about to do.
 import shading { Vec2 }
 import widgets/toasts
-import ./aim { Aim, Tool, cell_near }
+import ./aim { Aim, Tool }
 import ./rules/hex { Cell }
 import ./rules/network { Network }
 import ./rules/works { Refusal }
@@ -26,7 +26,9 @@ fn try_out(network: Network, wanted: works.Order?) -> Preview {
 
 pub fn pick_up(chosen: Tool) { (@tool, @dragged_from) = (chosen, none) }
 
-pub fn point_at(place: Vec2, reach: F32) { @hovered = cell_near(@planned.layout, place, reach) }
+pub fn point_at(place: Vec2, reach: F32) {
+  @hovered = @tool.cell_near(@planned.layout, place, reach)
+}
 
 pub fn press() {
   if @hovered is some(cell) and @tool.drags_from(@planned.layout, cell) { @dragged_from = cell }

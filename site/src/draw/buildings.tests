@@ -1,6 +1,6 @@
 import random
 import shading { Camera2d }
-import ../aim
+import ../aim { Tool }
 import ../rules/city
 
 fn Building.hides(self, place: Vec2) -> Bool {
@@ -24,10 +24,10 @@ test "the pointer means a building wherever that's drawn, and a tube wherever it
     if in_cell(network, cell) is some(building) {
       for _ in 0..200 {
         place = building.center + direction(F32(rng.float() * tau)) * F32(rng.float())
-        expect not building.hides(place) or aim.cell_near(layout, place, reach) == cell
+        expect not building.hides(place) or Tool.dig.cell_near(layout, place, reach) == cell
       }
     } else {
-      expect aim.cell_near(layout, hex.center(cell), reach) == cell
+      expect Tool.dig.cell_near(layout, hex.center(cell), reach) == cell
     }
   }
 }
