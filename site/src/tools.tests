@@ -1,4 +1,4 @@
-import shading { direction }
+import shading { direction, vec2 }
 import test_tabs { css, wait }
 import ./rules/city { Office }
 import ./rules/hex
@@ -23,4 +23,17 @@ test "on a phone, a finger posts a letter from anywhere near one office to anywh
     tab.finger_up()
     expect tab.texts(css(".letter")) == ["Your letter for {to.title} waits at {from.title}."]
   }
+}
+
+test "Escape calls off a dig, even if the hand shakes before it lets go" {
+  set_time_limit(20m)
+  tab = open_map()
+  tab.click("Dig up")
+  looking.point(tab, place(9, 6))
+  tab.pointer_down()
+  tab.press("escape")
+  looking.point(tab, place(9, 6) + vec2(0.05, 0))
+  tab.pointer_up()
+  wait(3s)
+  expect tab.texts(css(".controllers b")) == ["Jade", "Cobalt", "Rose"]
 }
