@@ -1,5 +1,6 @@
 import shading { direction, vec2 }
 import test_tabs { css, wait }
+import ./aim { Tool }
 import ./rules/city { Office }
 import ./rules/hex
 import ./looking { open_map, place }
@@ -36,4 +37,32 @@ test "Escape calls off a dig, even if the hand shakes before it lets go" {
   tab.pointer_up()
   wait(3s)
   expect tab.texts(css(".controllers b")) == ["Jade", "Cobalt", "Rose"]
+}
+
+// At an office, each tool leaves a trace at once: a refusal, or a mailbag in the ledger.
+test "whatever the tool, a press that a key has called off does nothing, and the next one works" {
+  set_time_limit(20m)
+  tab = open_map()
+  tab.click("Stop")
+  wait(250ms)
+  (opera, ledger) = (place(15, 9), tab.texts(css(".ledger dd")))
+  for tool in Tool.all {
+    for key in ["escape", "t", "b", "d", "l"] {
+      for slip in [vec2(0, 0), vec2(0.05, 0), place(3, 2) - opera] {
+        tab.click(tool.label)
+        looking.point(tab, opera)
+        tab.pointer_down()
+        tab.press(key)
+        looking.point(tab, opera + slip)
+        tab.pointer_up()
+        expect tab.count(css(".toast")) == 0
+      }
+    }
+  }
+
+  wait(250ms)
+  expect tab.texts(css(".ledger dd")) == ledger
+  tab.click("Dig up")
+  looking.click(tab, opera)
+  expect tab.has_text(css(".toast"), "can be dug up")
 }
