@@ -13,6 +13,9 @@ pub var tool = Tool.lay
 pub var hovered: Cell? = none
 pub var dragged_from: Cell? = none
 
+// Letting go only does something after a press that hasn't been called off.
+var is_pressed = false
+
 // The town changes on every frame and its plan seldom does, so this spares the preview its work.
 live planned = session.town.planned()
 live order = @tool.order(@planned.layout, Aim { at: try @hovered, from: @dragged_from })
@@ -24,17 +27,19 @@ fn try_out(network: Network, wanted: works.Order?) -> Preview {
   })
 }
 
-pub fn pick_up(chosen: Tool) { (@tool, @dragged_from) = (chosen, none) }
+pub fn pick_up(chosen: Tool) { (@tool, @dragged_from, @is_pressed) = (chosen, none, false) }
 
 pub fn point_at(place: Vec2, reach: F32) {
   @hovered = @tool.cell_near(@planned.layout, place, reach)
 }
 
 pub fn press() {
+  @is_pressed = true
   if @hovered is some(cell) and @tool.drags_from(@planned.layout, cell) { @dragged_from = cell }
 }
 
 pub fn release() {
+  if not @is_pressed { return }
   if @order is some(wanted) {
     _ = session.order(wanted) catch refusal { toasts.show(refusal.reason, kind: :warning) }
   } else if @tool == :post and (@dragged_from, @hovered) is (some(from), some(to)) {
@@ -44,4 +49,4 @@ pub fn release() {
   withdraw()
 }
 
-pub fn withdraw() { (@hovered, @dragged_from) = (none, none) }
+pub fn withdraw() { (@hovered, @dragged_from, @is_pressed) = (none, none, false) }
