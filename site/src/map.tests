@@ -1,4 +1,12 @@
-import test_tabs { css, open_tab, wait }
+import random
+import shading
+import test_tabs { BrowserTab, css, open_tab, wait }
+import ./looking
+import ./rules/city { Office }
+import ./rules/hex { Cell }
+import ./rules/sample
+import ./rules/town { Town }
+import ./rules/works
 
 with test_tabs
 
@@ -8,4 +16,118 @@ test "a blower can be put up with the keyboard alone" {
   for key in ["tab", "b", "down", "enter"] { tab.press(key) }
   wait(1s)
   expect tab.texts(css(".controllers b")) == ["Jade", "Cobalt", "Rose", "Lime"]
+}
+
+// The cursor stops at the map's edges, so this leaves it in cell 0.
+fn go_to_corner(tab: BrowserTab) {
+  tab.focus(css("canvas"))
+  for _ in 0..hex.columns { tab.press("left") }
+  for _ in 0..hex.rows { tab.press("up") }
+}
+
+fn steer(tab: BrowserTab, edit cursor: Cell, to: Cell) {
+  right = to % hex.columns - cursor % hex.columns
+  down = to / hex.columns - cursor / hex.columns
+  for _ in 0..right.abs() {
+    tab.press(if right > 0 { "right" } else { "left" })
+  }
+
+  for _ in 0..down.abs() {
+    tab.press(if down > 0 { "down" } else { "up" })
+  }
+
+  cursor = to
+}
+
+// Presses every key for an order but the last Enter. It's false if no pointer could give it either.
+fn line_up(tab: BrowserTab, edit cursor: Cell, order: works.Order, town: Town) -> Bool {
+  layout = town.planned().layout
+  (key, from, to): (Str, Cell?, Cell) = match order {
+    :lay(start, end) if start != end and layout.sites.has(start) => ("t", start, end)
+    :connect(office) if layout.lacks_tube(office) => ("t", office, office)
+    :split(cell) => ("b", none, cell)
+    :dig(cell) if layout.sites.has(cell) => ("d", none, cell)
+    else => return false
+  }
+
+  tab.press(key)
+  if from is some(start) {
+    steer(tab, edit cursor, start)
+    tab.press("enter")
+  }
+
+  steer(tab, edit cursor, to)
+  true
+}
+
+// The clock is stopped, so a twin that's given the same orders knows which ones should be refused.
+test "whatever can be ordered with a pointer can be ordered with keys" {
+  set_time_limit(5m)
+  tab = open_tab("/")
+  tab.set_frame_rate(4)
+  tab.click("Let the city engineer build too")
+  tab.click("Stop")
+  go_to_corner(tab)
+  var twin = Town.under_way(), rng = random.new(each(1, 2)), cursor: Cell = 0
+  for _ in 0..40 {
+    order = sample.any_order(twin.planned(), edit rng)
+    if not line_up(tab, edit cursor, order, twin) { continue }
+    var refusals = List<Text>()
+    _ = twin.order(order) catch refusal { refusals.push(refusal.reason) }
+    expect tab.texts(css(".refused")) == refusals
+    tab.press("enter")
+  }
+
+  tab.click("Steady")
+  wait(6s)
+  network = twin.planned()
+  liveries = network.layout.blowers().filter_map(blower => network.livery(blower))
+  expect tab.texts(css(".controllers b")).sorted()
+    == liveries.map(livery => Text(livery.title)).sorted()
+}
+
+test "keys post a letter or a mailbag, and Escape calls one off" {
+  tab = open_tab("/")
+  tab.set_frame_rate(4)
+  tab.click("Stop")
+  go_to_corner(tab)
+  var cursor: Cell = 0
+  tab.press("l")
+  steer(tab, edit cursor, Office.old_mint.cell())
+  for key in ["enter", "escape"] { tab.press(key) }
+  steer(tab, edit cursor, Office.opera.cell())
+  tab.press("space")
+  steer(tab, edit cursor, Office.gazette.cell())
+  tab.press("space")
+  expect tab.texts(css(".letter")) == ["Your letter for Gazette waits at Opera."]
+
+  // A key that's held down counts once.
+  tab.press("enter")
+  tab.key_down("enter")
+  for _ in 0..4 { tab.key_repeat("enter") }
+  tab.key_up("enter")
+  wait(250ms)
+  expect tab.texts(css(".ledger dd"))[0] == "{Town.under_way().post.posted + 1 + 11}"
+}
+
+test "the cursor shows on open ground, and a zoomed map follows it" {
+  set_time_limit(20m)
+  tab = looking.open_map()
+  ring = looking.place(2, 4) + shading.vec2(0.62, 0)
+  var cursor: Cell = 0
+  go_to_corner(tab)
+  steer(tab, edit cursor, hex.at(2, 4))
+  expect not looking.is_white(looking.color(tab, ring))
+  looking.develop(tab)
+  expect looking.is_white(looking.color(tab, ring))
+
+  for _ in 0..2 { tab.click("Zoom in") }
+  go_to_corner(tab)
+  cursor = 0
+  frame = tab.bounding_box(css("canvas"))
+  for office in [Office.northgate, :east_station, :infirmary] {
+    steer(tab, edit cursor, office.cell())
+    name = tab.bounding_box(css(".names li", text: office.title))
+    expect 0.0 < name.x + name.width / 2.0 < frame.width and 0.0 < name.y < frame.height
+  }
 }
