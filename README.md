@@ -21,6 +21,8 @@ rushes, and a new office opens every half minute, up to 26.
   it. What would go is marked in red first.
 - **Post a letter.** Drag between two offices and follow your capsule, or click one for a mailbag.
 - Zoom, drag the map, and stop, slow or hurry the clock. The dial shows how long letters are taking.
+- **With keys,** Tab to the map and aim with the arrows. Enter is a click, or one end of a drag, and
+  Escape calls a drag off. A zoomed map follows the cursor.
 
 A city engineer connects new offices, joins up any that are cut off, splits busy territories and adds
 shortcuts, so you can also just watch. Switch the engineer off to run the post alone. Nothing is

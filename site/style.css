@@ -19,6 +19,9 @@ main { position: fixed; inset: 0; display: grid; grid-template: 100% / 1fr 320px
 .map { position: relative; overflow: hidden; user-select: none; }
 canvas { position: absolute; inset: 0; width: 100%; height: 100%; touch-action: none; }
 canvas.aiming { cursor: pointer; }
+canvas:focus-visible { outline: 2px solid var(--brass); outline-offset: -2px; }
+canvas:not(:focus-visible) ~ #map-keys { display: none; }
+#map-keys { position: absolute; inset: 2px 2px auto; width: fit-content; margin: 0 auto; padding: 0 10px; background: #170f09e0; font-size: 13px; pointer-events: none; }
 .no-gpu { position: absolute; inset: 45% 0 auto; text-align: center; }
 .names { margin: 0; padding: 0; list-style: none; pointer-events: none; }
 .names li {

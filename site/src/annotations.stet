@@ -22,7 +22,7 @@ fn mark_work(edit marks: Sketch) {
   }
 
   for pointed in [tools.hovered, tools.dragged_from] {
-    if pointed is some(cell) and built.layout.sites.has(cell) {
+    if pointed is some(cell) and (built.layout.sites.has(cell) or cell == tools.cursor) {
       marks.add_ring(Ring { at: hex.center(cell), radius: 0.62, color: white })
     }
   }

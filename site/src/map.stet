@@ -69,6 +69,29 @@ fn aim_tool(event: PointerEvent) {
   tools.point_at(@shown.place_at(event.x, event.y), F32(reach))
 }
 
+// The cursor appears in the middle of the view, and Enter does nothing more until it has.
+fn press_key(event: KeyEvent) {
+  if event.ctrl or event.alt or event.meta { return }
+  match event.key {
+    "ArrowLeft" => move_cursor(-1, 0)
+    "ArrowRight" => move_cursor(1, 0)
+    "ArrowUp" => move_cursor(0, -1)
+    "ArrowDown" => move_cursor(0, 1)
+    "Enter" | " " if tools.cursor is none => move_cursor(0, 0)
+    "Enter" | " " => if not event.repeat { tools.press_key() }
+    else => return
+  }
+
+  event.prevent_default()
+}
+
+fn move_cursor(right: Int, down: Int) {
+  middle = @shown.place_at(@shown.width / 2.0, @shown.height / 2.0)
+  cell = hex.step(tools.cursor else hex.nearest(middle), right, down)
+  tools.move_cursor(cell)
+  @shown.bring_into_view(hex.center(cell))
+}
+
 fn zoom_by(scale: F64) {
   @shown.follow(Motion { x: @shown.width / 2.0, y: @shown.height / 2.0, scale })
 }
@@ -76,10 +99,14 @@ fn zoom_by(scale: F64) {
 pub view MapView() {
   <div class="map">
     <canvas
-      role="img"
+      role="application"
+      tabindex="0"
+      aria-describedby="map-keys"
       aria-label="A brass map of a city, where volleys of capsules rush through glass tubes"
       on.mount={@screen = element}
       class.aiming={tools.preview is :network(_)}
+      on.keydown={press_key(event)}
+      on.blur={tools.hide_cursor()}
       on.pointerdown={press(event)}
       on.pointermove={move(event)}
       on.pointerup={lift(event)}
@@ -91,6 +118,7 @@ pub view MapView() {
       on.wheel.prevent={@shown.follow(gestures.wheel(event, always_zooms: true))}
     ></canvas>
     if @has_gpu == true { <Names/> }
+    <p id="map-keys">"Arrows aim, and Enter clicks. For a drag, press Enter at each end."</p>
     if @has_gpu == false { <p class="no-gpu">"This page needs WebGPU."</p> }
     <buttons.Buttons
       can_zoom_in={@shown.zoom.scale < most_zoom}

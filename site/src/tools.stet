@@ -10,8 +10,12 @@ import ./session
 pub type Preview = nothing | network(Network) | refused(Refusal)
 
 pub var tool = Tool.lay
-pub var hovered: Cell? = none
 pub var dragged_from: Cell? = none
+
+// The tool is aimed by the pointer, or by the keys' cursor, whichever moved last.
+var pointed_at: Cell? = none
+pub var cursor: Cell? = none
+pub live hovered = @cursor else @pointed_at
 
 // Letting go only does something after a press that hasn't been called off.
 var is_pressed = false
@@ -30,12 +34,26 @@ fn try_out(network: Network, wanted: works.Order?) -> Preview {
 pub fn pick_up(chosen: Tool) { (@tool, @dragged_from, @is_pressed) = (chosen, none, false) }
 
 pub fn point_at(place: Vec2, reach: F32) {
-  @hovered = @tool.cell_near(@planned.layout, place, reach)
+  hide_cursor()
+  @pointed_at = @tool.cell_near(@planned.layout, place, reach)
+}
+
+pub fn move_cursor(to: Cell) { @cursor = to }
+
+pub fn hide_cursor() {
+  if @cursor.take() is not none { withdraw() }
 }
 
 pub fn press() {
   @is_pressed = true
   if @hovered is some(cell) and @tool.drags_from(@planned.layout, cell) { @dragged_from = cell }
+}
+
+// A key can't be dragged, so it's pressed once at each end.
+pub fn press_key() {
+  if @dragged_from is not none { return release() }
+  press()
+  if @dragged_from is none { release() }
 }
 
 pub fn release() {
@@ -49,4 +67,6 @@ pub fn release() {
   withdraw()
 }
 
-pub fn withdraw() { (@hovered, @dragged_from, @is_pressed) = (none, none, false) }
+pub fn withdraw() {
+  (@pointed_at, @dragged_from, @is_pressed) = (none, none, false)
+}

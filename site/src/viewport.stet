@@ -48,3 +48,11 @@ pub fn Viewport.follow(edit self, motion: Motion) {
   (across, down) = @extents()
   @zoom.follow(motion, across, down, most_zoom)
 }
+
+// Moves the map just enough that a place is well inside the canvas, or as far as the map will go.
+pub fn Viewport.bring_into_view(edit self, place: Vec2) {
+  (x, y) = @position_of(place)
+  dx = x.clamp(@width * 0.2, @width * 0.8) - x
+  dy = y.clamp(@height * 0.2, @height * 0.8) - y
+  @follow(Motion { x, y, dx, dy })
+}

@@ -32,14 +32,23 @@ pub fn neighbors(cell: Cell) -> List<Cell> {
   steps.filter_map(((right, down)) => find(column + right, row + down))
 }
 
-// The cell that a place is in, unless it's off the map.
-pub fn under(place: Vec2) -> Cell? {
+// The cell that's this many columns and rows on, or the same one if that's off the map.
+pub fn step(cell: Cell, right: Int, down: Int) -> Cell {
+  find(cell % columns + right, cell / columns + down) else cell
+}
+
+pub fn nearest(place: Vec2) -> Cell {
   column = place.x.round().to_int_clamped(0, columns - 1)
   row = (place.y / row_height).round().to_int_clamped(0, rows - 1)
   var near = neighbors(at(column, row))
   near.push(at(column, row))
-  nearest = try near.min_by(cell => (center(cell) - place).length())
-  if (center(nearest) - place).length() < 0.6 { nearest } else { none }
+  near.min_by(cell => (center(cell) - place).length()) else panic("there's at least one")
+}
+
+// The cell that a place is in, unless it's off the map.
+pub fn under(place: Vec2) -> Cell? {
+  cell = nearest(place)
+  if (center(cell) - place).length() < 0.6 { cell } else { none }
 }
 
 // How sharply a tube bends in `cell`: 0 is straight on, 1 is a sixth of a turn, and 3 is back.
