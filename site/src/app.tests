@@ -8,6 +8,7 @@ import ./draw/bend { Bend }
 import ./rules/city
 import ./rules/day
 import ./rules/hex
+import ./rules/layout { Livery }
 import ./rules/town { Town }
 
 with test_tabs
@@ -285,4 +286,29 @@ test "a running blower's fan turns, and the air flickers along its open path alo
   changes = List.filled_by(spots.size, k => color(tab, spots[k]).b - before[k])
   expect changes[0].abs() > 8 and changes[1].abs() <= 1
   expect changes[2..].any(change => change > 8) and changes[2..].any(change => change < -8)
+}
+
+// The waiting capsules that don't show their paint where they should be lying.
+fn unseen_capsules(tab: BrowserTab, twin: Town) -> List<Int> {
+  paints = [Livery.jade, :cobalt, :rose].map(livery => shading.srgb(livery.paint))
+  shells(twin).filter_map((number, shell) => {
+    if twin.post.capsules[number].place is :riding(_, _) { return none }
+    expected =
+      [looking.Hue.green, :blue, :pink][paints.find(shell.paint) else panic("no such paint")]
+    if hue(color(tab, shell.at)) == expected { none } else { number }
+  })
+}
+
+test "starting again with the clock stopped shows the new town's waiting capsules" {
+  set_time_limit(20m)
+  tab = open_map()
+  tab.click("Stop")
+  expect unseen_capsules(tab, looking.twin_town()) == []
+  tab.click("Steady")
+  wait(5s)
+  tab.click("Stop")
+  tab.click("Start again")
+  tab.click("Go back")
+  develop(tab)
+  expect unseen_capsules(tab, Town.under_way()) == []
 }
