@@ -299,11 +299,27 @@ fn unseen_capsules(tab: BrowserTab, twin: Town) -> List<Int> {
   })
 }
 
-test "starting again with the clock stopped shows the new town's waiting capsules" {
+test "whatever happens while the clock is stopped, every waiting capsule is on show" {
   set_time_limit(20m)
   tab = open_map()
+  var twin = looking.twin_town()
   tab.click("Stop")
-  expect unseen_capsules(tab, looking.twin_town()) == []
+  expect unseen_capsules(tab, twin) == []
+
+  tab.click("Post a letter")
+  for office in [city.Office.gazette, :infirmary, :northgate] {
+    looking.click(tab, hex.center(office.cell()))
+    expect twin.send_mailbag(office.cell()) == 11
+  }
+
+  develop(tab)
+  expect unseen_capsules(tab, twin) == []
+
+  tab.lose_gpu(missing_for: 1s)
+  wait(4s)
+  develop(tab)
+  expect unseen_capsules(tab, twin) == []
+
   tab.click("Steady")
   wait(5s)
   tab.click("Stop")
