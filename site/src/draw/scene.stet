@@ -36,9 +36,10 @@ pub fn Scene.draw(
   camera: Camera2d,
   post: Post,
   lag: F32,
+  is_stopped: Bool,
   marks: Sketch,
 ) {
-  @catch_up(post)
+  @catch_up(post, is_stopped)
   var frame = Frame.new(canvas)
   stage = Stage {
     camera,
@@ -85,10 +86,12 @@ fn draw_traffic(edit pass: RenderPass, stage: Stage, all_tubes: [Tube], shells: 
 fn seconds(now: Int) -> F32 { F32(now % (3600 * ticks.per_second)) / F32(ticks.per_second) }
 
 // Moves the things that only the picture keeps track of.
-fn Scene.catch_up(edit self, post: Post) {
+fn Scene.catch_up(edit self, post: Post, is_stopped: Bool) {
   passed = seconds(max(post.air.now - @drawn_at, 0))
   @drawn_at = post.air.now
-  @racks.arrange(post, passed)
+
+  // With no time to slide out in, a capsule would stay hidden under its building.
+  @racks.arrange(post, if is_stopped { 1 } else { passed })
   @ripples.spread(post, passed)
   for blower in post.network.layout.blowers() {
     wind = if post.air.volleys.get(blower) is some(volley) {
