@@ -10,3 +10,11 @@ test "a ripple starts at the office of each delivery, and nowhere else" {
     expect ripples.spreading.map(ripple => ripple.cell) == offices
   }
 }
+
+test "starting again delivers nothing, so it starts no ripple" {
+  var town = Town.under_way(), ripples = Ripples()
+  for _ in 0..600 { town.tick() }
+  ripples.spread(town.post, 1)
+  ripples.spread(Town.under_way().post, 0)
+  expect ripples.spreading.size == 0
+}
