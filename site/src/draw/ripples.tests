@@ -1,11 +1,19 @@
+import random
 import ../rules/town { Town }
 
-test "a ripple starts at the office of each delivery, and nowhere else" {
-  var town = Town.under_way(), ripples = Ripples()
+test "a ripple starts at the office of each delivery, and nowhere else, even after a new start" {
+  first = Town.under_way()
+  var town = copy first, ripples = Ripples(), rng = random.new(each(0..4))
   ripples.spread(town.post, 1)
   for _ in 0..600 {
-    offices =
-      town.tick().filter_map(news => if news is :delivered(_, letter) { letter.to } else { none })
+    var offices = List<Cell>()
+    if rng.chance(0.005) {
+      town = copy first
+    } else {
+      offices =
+        town.tick().filter_map(news => if news is :delivered(_, letter) { letter.to } else { none })
+    }
+
     ripples.spread(town.post, 1)
     expect ripples.spreading.map(ripple => ripple.cell) == offices
   }
