@@ -11,9 +11,11 @@ const lifetime: F32 = 0.9
 
 data Ripple { cell: Cell, first_radius: F32, growth: F32, age: F32 = 0 }
 
-// `bound_for` and `pieces` are as they were in the last frame, to show what has changed since.
+// `delivered`, `bound_for` and `pieces` are as they were in the last frame, to show what has
+// changed since.
 pub type Ripples {
   spreading: List<Ripple> = [],
+  delivered: Int = 0,
   bound_for: Map<Int, Cell> = Map(),
   pieces: Map<Cell, Piece> = Map(),
 }
@@ -24,8 +26,9 @@ pub fn Ripples.spread(edit self, post: Post, seconds: F32) {
   for edit ripple in @spreading { ripple.age += seconds / lifetime }
   @spreading.retain(ripple => ripple.age < 1)
 
+  // Capsules also go when the town starts again, but that delivers none.
   for number, cell in @bound_for {
-    if not post.capsules.has(number) {
+    if post.delivered > @delivered and not post.capsules.has(number) {
       @spreading.push(Ripple { cell, first_radius: 0.55, growth: 1.5 })
     }
   }
@@ -39,6 +42,7 @@ pub fn Ripples.spread(edit self, post: Post, seconds: F32) {
     })
   }
 
+  @delivered = post.delivered
   @bound_for = Map.of_pairs(post.capsules.map((number, capsule) => (number, capsule.letter.to)))
   @pieces = Map.of_pairs(post.network.layout.sites.map((cell, site) => (cell, site.piece)))
 }
