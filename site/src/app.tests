@@ -328,3 +328,11 @@ test "whatever happens while the clock is stopped, every waiting capsule is on s
   develop(tab)
   expect unseen_capsules(tab, Town.under_way()) == []
 }
+
+test "in a square window, the cabinet ends inside the window" {
+  set_time_limit(5m)
+  tab = open_tab("/")
+  tab.resize(800, 800)
+  cabinet = tab.bounding_box(css("aside"))
+  expect cabinet.y + cabinet.height <= 800.0
+}
