@@ -329,10 +329,18 @@ test "whatever happens while the clock is stopped, every waiting capsule is on s
   expect unseen_capsules(tab, Town.under_way()) == []
 }
 
-test "in a square window, the cabinet ends inside the window" {
+test "in a window of any shape, the map and the cabinet are both inside it, with room to use them" {
   set_time_limit(5m)
   tab = open_tab("/")
-  tab.resize(800, 800)
-  cabinet = tab.bounding_box(css("aside"))
-  expect cabinet.y + cabinet.height <= 800.0
+  sizes = [390, 600, 800, 820, 960, 1400]
+  for width in sizes {
+    for height in sizes {
+      tab.resize(width, height)
+      for panel in ["canvas", "aside"] {
+        box = tab.bounding_box(css(panel))
+        expect box.x + box.width <= F64(width) and box.y + box.height <= F64(height)
+        expect min(box.width, box.height) >= 180.0
+      }
+    }
+  }
 }
