@@ -79,6 +79,6 @@ dialog { border: 3px double var(--dull-brass); color: var(--ivory); background: 
 .toast { border: 1px solid var(--dull-brass); color: var(--ivory); background: var(--soot); }
 
 @media (max-aspect-ratio: 1) {
-  main { grid-template: 88vw minmax(180px, 1fr) / 100%; }
+  main { grid-template: minmax(0, 88vw) minmax(180px, 1fr) / 100%; }
   aside { border-left: 0; border-top: 3px double var(--dull-brass); }
 }
