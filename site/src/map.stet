@@ -37,7 +37,14 @@ task draw_frames {
     _ = await Window.next_frame()
     graphics.resize_to_display(canvas)
     @shown.resize(F64(canvas.client_width), F64(canvas.client_height))
-    scene.draw(canvas, @shown.camera(), session.town.post, F32(session.lag), session.speed == :stop, annotations.current())
+    scene.draw(
+      canvas,
+      @shown.camera(),
+      session.town.post,
+      F32(session.lag),
+      session.speed == :stop,
+      annotations.current(),
+    )
   }
 }
 
