@@ -63,8 +63,9 @@ that stands, has a seat in a volley on one of the network's paths, or has been d
 - It stays where it is, and keeps its wait, until it's given a seat or its building is gone.
 - When its ride ends, it waits at the end of that path. It's delivered if that's the office on its
   letter, and in no other way.
-- No tick, order or new letter drops a capsule from the town (`town.stet`). No claim covers the
-  page, whose "Start again" swaps the town for a new one.
+- No tick, order or new letter drops a capsule from the town, or moves one or restarts its wait in
+  any other way (`town.stet`). No claim covers the page, whose "Start again" swaps the town for a
+  new one.
 
 That a capsule with a route does arrive in the end is only tested, and one with no route waits.
 

@@ -238,9 +238,26 @@ pub spec fn Post.is_one_tick_after(self, before: Post) -> Bool {
   }
 }
 
+// Each capsule from `before` that's still in the ledger is in its next place, unless it has just
+// been given a seat, or carried back with its wait from a building that's gone.
+pub spec fn Post.has_moved_on_from(self, before: Post) -> Bool {
+  every number, was in before.capsules {
+    if @capsules.get(number) is some(capsule) {
+      match was.next_place(before.air) {
+        :riding(blower, seat) => capsule.place == :riding(blower, seat)
+        :waiting(cell, since) => capsule.place is :riding(_, _)
+          or capsule.place == :waiting(
+            if @network.layout.is_building(cell) { cell } else { was.letter.from },
+            since,
+          )
+      }
+    }
+  }
+}
+
 // A capsule whose ride ends in the coming tick begins a new wait, at the end of the path that the
 // air is moving toward. Any other keeps its seat, or its building and its wait.
-spec fn Capsule.next_place(self, air: Air) -> Place {
+pub spec fn Capsule.next_place(self, air: Air) -> Place {
   :riding(blower, seat) = @place else return @place
   running = air.volleys.get(blower) else return @place
   if air.now + 1 < running.arrival(seat) { return @place }

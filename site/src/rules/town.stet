@@ -91,6 +91,10 @@ spec fn Town.waits_only_if_it_must(self) -> Bool {
 pub fn Town.tick(edit self) -> ignorable List<News> {
   claim @post.is_one_tick_after(old @post) and @waits_only_if_it_must()
 
+  // No capsule loses its seat, its building or its wait, so one that's passed over does fall
+  // overdue.
+  claim @post.has_moved_on_from(old @post)
+
   // No order is forgotten.
   claim only_opens_offices((old self).planned().layout, @planned().layout)
 
@@ -115,6 +119,10 @@ pub fn Town.tick(edit self) -> ignorable List<News> {
 
 fn Town.deliver(edit self) -> List<News> {
   claim @post.is_one_tick_after(old @post) and identical(@planned(), (old self).planned())
+  claim every number, capsule in @post.capsules {
+    (old @post).capsules.get(number) is some(was)
+      and capsule.place == was.next_place((old @post).air)
+  }
 
   var news = List<News>()
   for number, capsule in @post.tick() {
@@ -222,7 +230,7 @@ pub fn Town.send_mailbag(edit self, from: Cell) -> Int {
 // An office can't open while something else stands on its site, so the next one goes first. But a
 // tube that ends there becomes its tube.
 fn Town.open_office(edit self) -> Office? {
-  claim @post.is_rebuilt_from(old @post)
+  claim identical(@post, old @post)
   claim only_opens_offices((old self).planned().layout, @planned().layout)
 
   var layout = @planned().layout
@@ -234,7 +242,6 @@ fn Town.open_office(edit self) -> Office? {
 
   layout.put(office.cell(), :office)
   @plan = Network(layout)
-  @try_to_build()
   office
 }
 
