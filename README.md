@@ -10,6 +10,22 @@ rushes, and a new office opens every half minute, up to 26.
     stet prove
     stet test    # the tests that look at the picture need Chromium, and take some minutes
 
+## Questions for the owner
+
+The brief doesn't settle these. Each says what happens today, and then the alternative.
+
+1. **Should a network outlive the page?** A reload loses all that was built, with no warning. The
+   tubes could be kept in the browser.
+2. **Should there be an undo?** A dig is final. A double click on a blower merges it, and then digs
+   up the tube that took its place. A finger only sees the red marks while it's down.
+3. **Should letters with no route count toward an office's 40?** They do. So if a territory stays cut
+   off, with the engineer away, every office fills up in about 20 minutes and takes no mail even for
+   its neighbors, until a tube is laid. People could stop writing to where they can't reach.
+4. **Is "the fullest path" counted one way, or both?** It's one way, so 5 to push go before a path
+   with 4 to push and 4 to pull. The two ways could be added up.
+5. **Should an order wait behind one that has nothing to do with it?** It does, for a few seconds, or
+   for as long as the clock is stopped. It could be built at once.
+
 ## What you can do
 
 - **Lay tube.** Drag from a tube to an office or to open ground, or click an office that has no tube.
@@ -74,13 +90,14 @@ that's taken is never forgotten. It only waits while a volley is in a path that 
 an office would close. That no order closes an office is only tested. An office takes a letter for
 another office exactly when fewer than 40 of its own are undelivered.
 
-**Checked as it runs,** with a panic if it's broken: that the tubes make no loop and none gets air
-from two blowers, whenever a network is surveyed. The proof that one blower never blocks another
-rests on that check. That no order sets it off is only tested, with random orders.
+**Checked as it runs,** with a panic if it's broken: that a blower's air can't go round a loop and no
+tube gets air from two blowers, whenever a network is surveyed. The proof that one blower never
+blocks another rests on that check. That no order sets it off is only tested, with random orders.
 
-**Only tested:** what each tool builds, the engineer, when offices open, what mail people write, and
-all that's drawn or shown. Beside the proofs, `recount.tests` works out every capsule's place and
-every volley afresh at each tick, through splits, merges, digs and waiting orders.
+**Only tested:** which orders are refused, what each tool builds, the engineer, when offices open,
+what mail people write, and all that's drawn or shown. Beside the proofs, `recount.tests` works out
+every capsule's place and every volley afresh at each tick, through splits, merges, digs and waiting
+orders.
 
 ### Where the brief was silent
 
@@ -91,6 +108,7 @@ every volley afresh at each tick, through splits, merges, digs and waiting order
   they stay sketched on the map, and the blowers that would lose a path start nothing new.
 - Capsules in a transfer box or a blower that's dug up are carried back to their senders, and keep
   their waits. They stay if another building goes up on that spot in the same rebuild.
+- A merge uses up one transfer box. Any other between the two territories stays until it's dug up.
 - An office takes no more letters while 40 of its own are undelivered. It doesn't open while its
   square is built over, or has a building next to it.
 
