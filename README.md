@@ -10,22 +10,6 @@ rushes, and a new office opens every half minute, up to 26.
     stet prove
     stet test    # the tests that look at the picture need Chromium, and take some minutes
 
-## Questions for the owner
-
-The brief doesn't settle these. Each says what happens today, and then the alternative.
-
-1. **Should a network outlive the page?** A reload loses all that was built, with no warning. The
-   tubes could be kept in the browser.
-2. **Should there be an undo?** A dig is final. A double click on a blower merges it, and then digs
-   up the tube that took its place. A finger only sees the red marks while it's down.
-3. **Should letters with no route count toward an office's 40?** They do. So if a territory stays cut
-   off, with the engineer away, every office fills up in about 20 minutes and takes no mail even for
-   its neighbors, until a tube is laid. People could stop writing to where they can't reach.
-4. **Is "the fullest path" counted one way, or both?** It's one way, so 5 to push go before a path
-   with 4 to push and 4 to pull. The two ways could be added up.
-5. **Should an order wait behind one that has nothing to do with it?** It does, for a few seconds, or
-   for as long as the clock is stopped. It could be built at once.
-
 ## What you can do
 
 - **Lay tube.** Drag from a tube to an office or to open ground, or click an office that has no tube.
@@ -34,15 +18,29 @@ The brief doesn't settle these. Each says what happens today, and then the alter
   There are eight blowers in all.
 - **Dig up.** Take out a branch or a transfer box, or a blower to merge its territory with a
   neighbor's, through a box that has just two tubes. A blower with no neighbor takes its tubes with
-  it. What would go is marked in red first.
+  it. What would go is marked in red first, and there's no undo.
 - **Post a letter.** Drag between two offices and follow your capsule, or click one for a mailbag.
 - Zoom, drag the map, and stop, slow or hurry the clock. The dial shows how long letters are taking.
 - **With keys,** Tab to the map and aim with the arrows. Enter is a click, or one end of a drag, and
   Escape calls a drag off. A zoomed map follows the cursor.
 
 A city engineer connects new offices, joins up any that are cut off, splits busy territories and adds
-shortcuts, so you can also just watch. Switch the engineer off to run the post alone. Nothing is
-saved, so a reload starts again.
+shortcuts, so you can also just watch. Switch the engineer off to run the post alone.
+
+## What's kept
+
+After each change, the browser keeps the tubes, the transfer boxes, the blowers and their colors, the
+open offices and the engineer's switch. That includes the engineer's work, and orders that still wait.
+
+- A reload or a later visit opens on that network, with the waiting orders built. The other offices
+  go on opening.
+- **The mail, the ledger and the clock aren't kept.** The post begins on the first morning, with
+  fresh mail.
+- "Start again" asks first, and then the first three blowers are what's kept.
+- If what was kept can't be read, or isn't a lawful network, the page opens as on a first visit and
+  says so.
+- If the browser won't store anything, the town runs all the same, and the page says so once.
+- **Each tab runs its own town, and only the one that changed last is kept.**
 
 ## Its rules
 
@@ -101,11 +99,13 @@ orders.
 
 ### Where the brief was silent
 
-- Every capsule goes by way of the blower, so pushing and pulling along a path are two queues.
+- Every capsule goes by way of the blower, so pushing and pulling along a path are two queues. The
+  fullest path is counted one way, since a volley goes one way.
 - A route costs its length in cells, and 30 more for each leg. A capsule's wait begins again at each
   building that it reaches.
-- An order that changes a path waits for the volley in it, and later orders wait with it. Meanwhile
-  they stay sketched on the map, and the blowers that would lose a path start nothing new.
+- An order that changes a path waits for the volley in it. Any later order waits behind it, since
+  orders build on each other. Meanwhile they stay sketched on the map, and the blowers that would
+  lose a path start nothing new.
 - Capsules in a transfer box or a blower that's dug up are carried back to their senders, and keep
   their waits. They stay if another building goes up on that spot in the same rebuild.
 - A merge uses up one transfer box. Any other between the two territories stays until it's dug up.
