@@ -260,3 +260,36 @@ test "the journeys that are remembered are the latest hundred" {
 
   expect town.recent_journeys == journeys[journeys.size - 100..]
 }
+
+const rose_boxes = [hex.at(7, 10), hex.at(24, 14)]
+
+// The territories that each of the letters delivered in this time went between.
+fn exchanges(edit town: Town, seconds: Int) -> Set<(layout.Livery?, layout.Livery?)> {
+  var seen = Set<(layout.Livery?, layout.Livery?)>()
+  for _ in 0..seconds * ticks.per_second {
+    for news in town.tick() {
+      :delivered(_, letter) = news else continue
+      seen.add((town.post.network.livery(letter.from), town.post.network.livery(letter.to)))
+    }
+  }
+
+  seen
+}
+
+test "with Rose cut off for half an hour, mail still moves, and a tube frees what was stranded" {
+  set_time_limit(5m)
+  var town = Town.under_way()
+  for box in rose_boxes { town.order(:dig(box)) }
+  run(edit town, 20 * 60)
+  for _ in 0..5 {
+    seen = exchanges(edit town, 2 * 60)
+    expect seen.has((:rose, :rose)) and seen.has((:jade, :cobalt)) and seen.has((:cobalt, :jade))
+  }
+
+  first_twelve = Office.all[..12].map(office => office.cell())
+  stranded = town.post.capsules.filter((_, capsule) => first_twelve.has(capsule.letter.from)).keys()
+  expect stranded.size > 200
+  town.order(:lay(hex.at(19, 20), hex.at(22, 8)))
+  run(edit town, 5 * 60)
+  expect stranded.filter(number => town.post.capsules.has(number)) == []
+}
