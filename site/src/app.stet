@@ -3,7 +3,12 @@ import widgets/toasts
 import ./controls { Controls }
 import ./gauges
 import ./map { MapView }
+import ./rules/post { Post }
+import ./rules/town { Town }
 import ./toolbox { Toolbox }
+
+// An office's limits hold for everyone's letters.
+claim never uses Post.send except [Town.send]
 
 view Page() {
   <main class="dark" on.keydown={controls.press(event)}>

@@ -35,8 +35,33 @@ pub type Town {
   // How many ticks the latest letters took to arrive.
   pub readonly recent_journeys: List<Int> = [],
   rng: Rng,
+  // The numbers of the letters that had no route when they were posted.
+  routeless: ProofOnly<List<Int>> = proof_only([]),
 }
   claim @routes.are_for(@post.network)
+  // Those letters never take up more than 20 of an office's places.
+  claim every office: Cell { places_taken(@routeless, office, @post) <= 20 }
+  claim @routeless.all_distinct(number => number)
+  claim every number in @routeless { number < @post.posted }
+
+// How many of these letters are from this office, and still undelivered.
+spec fn places_taken(numbers: [Int], office: Cell, ledger: Post) -> Int {
+  numbers.count(number => ledger.capsules.get(number)?.letter.from == office)
+}
+
+proof fn are_among_undelivered(numbers: [Int], office: Cell, ledger: Post) {
+  require numbers.all_distinct(number => number)
+  claim places_taken(numbers, office, ledger)
+    <= ledger.capsules.count((_, capsule) => capsule.letter.from == office)
+
+  pigeonhole(
+    numbers.filter(number => ledger.capsules.get(number)?.letter.from == office),
+    number => number,
+    ledger.capsules.entry_list()
+      .filter(entry => entry.value.letter.from == office)
+      .map(entry => entry.key),
+  )
+}
 
 pub fn Town.new(seed: Int) -> Town {
   network = city.first_network()
@@ -197,25 +222,32 @@ fn Town.write(edit self, from: Cell, to: Cell) {
 // Returns the capsule's number, or none if the office won't take the letter.
 pub fn Town.send(edit self, from: Cell, to: Cell) -> Int? {
   spec layout = (old @post).network.layout
+  spec has_route = (old @routes).next_leg(from, to) is not none
   claim (result is not none)
     == (from != to
       and layout.piece(from) == :office
       and layout.piece(to) == :office
-      and (old @post).capsules.count((_, capsule) => capsule.letter.from == from) < 40)
+      and (old @post).capsules.count((_, capsule) => capsule.letter.from == from)
+        < if has_route { 40 } else { 20 })
   claim if result is some(number) {
     @post.capsules.get(number)?.letter == Letter { from, to, posted_at: @now() }
   }
 
+  claim if result is some(number) { @routeless.has(number) == not has_route }
   claim @post.posted == (old @post).posted + Int(result is not none)
   claim @post.has_only_taken_letters_since(old @post) and identical(@plan, old @plan)
 
   undelivered = @post.capsules.count((_, capsule) => capsule.letter.from == from)
   are_open = [from, to].all(cell => @post.network.layout.piece(cell) == :office)
-  if from != to and are_open and undelivered < capsules_per_office {
-    @post.send(from, to)
-  } else {
-    none
+  if from == to or not are_open or undelivered >= capsules_per_office { return none }
+  proof are_among_undelivered(@routeless, from, @post)
+  number = @post.send(from, to)
+  prove every office: Cell {
+    places_taken(@routeless, office, @post) == places_taken(@routeless, office, old @post)
   }
+
+  @routeless = proof_only(if has_route { @routeless } else { @routeless + [number] })
+  number
 }
 
 // Sends a letter to each other office that has a tube, and returns how many were taken.

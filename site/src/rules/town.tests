@@ -293,3 +293,54 @@ test "with Rose cut off for half an hour, mail still moves, and a tube frees wha
   run(edit town, 5 * 60)
   expect stranded.filter(number => town.post.capsules.has(number)) == []
 }
+
+// All that tubes join to a cell, found without the survey or the routes.
+fn joined_to(built: Layout, start: Cell) -> Set<Cell> {
+  var reached = Set<Cell>(), frontier: List<Cell> = [start]
+  while frontier.pop() is some(cell) {
+    if not reached.has(cell) { frontier.extend(built.links(cell)) }
+    reached.add(cell)
+  }
+
+  reached
+}
+
+// Notes which of the letters from number `first` on have no route, and counts their places.
+fn count_places(town: Town, built: Layout, first: Int, edit routeless: Set<Int>) {
+  for number in first..town.post.posted {
+    letter = town.post.capsules[number].letter
+    if not joined_to(built, letter.from).has(letter.to) { routeless.add(number) }
+    own = town.post.capsules.filter((_, capsule) => capsule.letter.from == letter.from).keys()
+    expect own.size <= 40 and own.count(other => routeless.has(other)) <= 20
+  }
+}
+
+test "however the network is cut, and whoever writes, letters with no route get 20 places at most" {
+  set_time_limit(120s)
+  seed = each(0..6)
+  var town = Town(seed), rng = random.new(seed), routeless = Set<Int>()
+  for _ in 0..120 {
+    sites = town.planned().layout.sites
+    order = if rng.chance(0.1) {
+      Order.dig(sites.key_at(rng.below(sites.size)))
+    } else {
+      sample.any_order(town.planned(), edit rng)
+    }
+
+    _ = town.order(order) catch _ {}
+    built = copy town.post.network.layout
+    before = town.post.posted
+    _ = town.send_mailbag(town.any_office())
+    for _ in 0..5 { _ = town.send(town.any_office(), town.any_office()) }
+    count_places(town, built, before, edit routeless)
+
+    // People write at the start of a tick, before any order that waits is built.
+    for _ in 0..30 {
+      (standing, posted) = (copy town.post.network.layout, town.post.posted)
+      town.tick()
+      count_places(town, standing, posted, edit routeless)
+    }
+  }
+
+  expect routeless.size > 40
+}
