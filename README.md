@@ -86,7 +86,9 @@ That a capsule with a route does arrive in the end is only tested, and one with 
 **Orders and letters.** Proved, in `town.stet`: an order that's refused changes nothing, and one
 that's taken is never forgotten. It only waits while a volley is in a path that would change, or if
 an office would close. That no order closes an office is only tested. An office takes a letter for
-another office exactly when fewer than 40 of its own are undelivered.
+another office exactly when fewer than 40 of its own are undelivered, or fewer than 20 if the letter
+has no route in the network that stands. Letters that had no route when they were posted never take
+up more than 20 of an office's places, whoever wrote them.
 
 **Checked as it runs,** with a panic if it's broken: that a blower's air can't go round a loop and no
 tube gets air from two blowers, whenever a network is surveyed. The proof that one blower never
@@ -109,8 +111,11 @@ orders.
 - Capsules in a transfer box or a blower that's dug up are carried back to their senders, and keep
   their waits. They stay if another building goes up on that spot in the same rebuild.
 - A merge uses up one transfer box. Any other between the two territories stays until it's dug up.
-- An office takes no more letters while 40 of its own are undelivered. It doesn't open while its
-  square is built over, or has a building next to it.
+- Letters that were taken stay, however many a dig strands. So an office with 40 stranded by digs
+  takes no more until some are delivered.
+- When your letter is refused and has no route, the message says that no tubes lead there. A mailbag
+  only gets a message if none of it was taken.
+- An office doesn't open while its square is built over, or has a building next to it.
 
 ## The code
 

@@ -7,6 +7,7 @@ import ./rules/hex { Cell }
 import ./rules/sample
 import ./rules/town { Town }
 import ./rules/works
+import ./steering { go_to_corner, steer }
 
 with test_tabs
 
@@ -16,27 +17,6 @@ test "a blower can be put up with the keyboard alone" {
   for key in ["tab", "b", "down", "enter"] { tab.press(key) }
   wait(1s)
   expect tab.texts(css(".controllers b")) == ["Jade", "Cobalt", "Rose", "Lime"]
-}
-
-// The cursor stops at the map's edges, so this leaves it in cell 0.
-fn go_to_corner(tab: BrowserTab) {
-  tab.focus(css("canvas"))
-  for _ in 0..hex.columns { tab.press("left") }
-  for _ in 0..hex.rows { tab.press("up") }
-}
-
-fn steer(tab: BrowserTab, edit cursor: Cell, to: Cell) {
-  right = to % hex.columns - cursor % hex.columns
-  down = to / hex.columns - cursor / hex.columns
-  for _ in 0..right.abs() {
-    tab.press(if right > 0 { "right" } else { "left" })
-  }
-
-  for _ in 0..down.abs() {
-    tab.press(if down > 0 { "down" } else { "up" })
-  }
-
-  cursor = to
 }
 
 // Presses every key for an order but the last Enter. It's false if no pointer could give it either.

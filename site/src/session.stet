@@ -7,6 +7,8 @@ import ./rules/town { News, Town }
 import ./rules/works { Order }
 
 const no_capsules = "That office can't take any more letters just now."
+const no_route = "That letter can't be taken, since no tubes lead there."
+const no_routes = "That mailbag can't be taken, since no tubes lead to any other office."
 
 pub table Speed | label: Str | rate: F64 {
   stop          | "Stop"     | 0.0
@@ -73,12 +75,14 @@ pub fn post_letter(from: Cell, to: Cell) {
   } else if @town.send(from, to) is some(number) {
     @followed = number
   } else {
-    toasts.show(no_capsules, kind: :warning)
+    toasts.show(if @town.has_route(from, to) { no_capsules } else { no_route }, kind: :warning)
   }
 }
 
 pub fn post_mailbag(from: Cell) {
-  if @town.send_mailbag(from) == 0 { toasts.show(no_capsules, kind: :warning) }
+  if @town.send_mailbag(from) > 0 { return }
+  has_a_route = @town.offices.any(office => @town.has_route(from, office.cell()))
+  toasts.show(if has_a_route { no_capsules } else { no_routes }, kind: :warning)
 }
 
 pub fn set_speed(chosen: Speed) { @speed = chosen }

@@ -119,7 +119,7 @@ fn joining(network: Network, from: Cell, to: Cell) -> Job {
   }
 }
 
-// Letters for an office that they can't reach would in time fill every other office. So where no
+// Letters for an office that they can't reach would in time half fill every other. So where no
 // tidy tube has joined its territory to the rest, any will do, from the smallest such island first.
 fn end_isolation(town: Town) -> Job? {
   network = town.post.network

@@ -16,8 +16,10 @@ import ./works { Order }
 pub const ticks_between_openings = 30 * ticks.per_second
 const ticks_between_rush_letters = ticks.per_second * 2 / 3
 
-// An office takes no more letters while this many of its own are undelivered.
+// An office takes no more letters while this many of its own are undelivered. It stops sooner for
+// those that have no route, so that they leave room for mail that can move.
 pub const capsules_per_office = 40
+const capsules_without_route = 20
 
 const morning_letters = 90
 const journeys_remembered = 100
@@ -239,7 +241,8 @@ pub fn Town.send(edit self, from: Cell, to: Cell) -> Int? {
 
   undelivered = @post.capsules.count((_, capsule) => capsule.letter.from == from)
   are_open = [from, to].all(cell => @post.network.layout.piece(cell) == :office)
-  if from == to or not are_open or undelivered >= capsules_per_office { return none }
+  limit = if @has_route(from, to) { capsules_per_office } else { capsules_without_route }
+  if from == to or not are_open or undelivered >= limit { return none }
   proof are_among_undelivered(@routeless, from, @post)
   number = @post.send(from, to)
   prove every office: Cell {
@@ -249,6 +252,9 @@ pub fn Town.send(edit self, from: Cell, to: Cell) -> Int? {
   @routeless = proof_only(if has_route { @routeless } else { @routeless + [number] })
   number
 }
+
+// Whether the tubes that stand lead from a building to an office.
+pub fn Town.has_route(self, from: Cell, to: Cell) -> Bool { @routes.next_leg(from, to) is not none }
 
 // Sends a letter to each other office that has a tube, and returns how many were taken.
 pub fn Town.send_mailbag(edit self, from: Cell) -> Int {

@@ -319,10 +319,10 @@ test "however the network is cut, and whoever writes, letters with no route get 
   set_time_limit(120s)
   seed = each(0..6)
   var town = Town(seed), rng = random.new(seed), routeless = Set<Int>()
-  for _ in 0..120 {
-    sites = town.planned().layout.sites
-    order = if rng.chance(0.1) {
-      Order.dig(sites.key_at(rng.below(sites.size)))
+  for turn in 0..120 {
+    paths = town.planned().paths
+    order = if turn % 30 < 2 {
+      Order.dig(paths[rng.below(paths.size)].cells[1])
     } else {
       sample.any_order(town.planned(), edit rng)
     }
@@ -330,8 +330,8 @@ test "however the network is cut, and whoever writes, letters with no route get 
     _ = town.order(order) catch _ {}
     built = copy town.post.network.layout
     before = town.post.posted
-    _ = town.send_mailbag(town.any_office())
-    for _ in 0..5 { _ = town.send(town.any_office(), town.any_office()) }
+    if rng.chance(0.2) { _ = town.send_mailbag(town.any_office()) }
+    for _ in 0..3 { _ = town.send(town.any_office(), town.any_office()) }
     count_places(town, built, before, edit routeless)
 
     // People write at the start of a tick, before any order that waits is built.
@@ -343,4 +343,36 @@ test "however the network is cut, and whoever writes, letters with no route get 
   }
 
   expect routeless.size > 40
+}
+
+fn undelivered(town: Town, from: Cell) -> Int {
+  town.post.capsules.count((_, capsule) => capsule.letter.from == from)
+}
+
+test "an office stops at twenty letters for where no tubes lead, and at forty for its neighbor" {
+  var town = Town.under_way()
+  for box in rose_boxes { town.order(:dig(box)) }
+  while town.plan is not none { town.tick() }
+  mint = Office.old_mint.cell()
+  while town.send(mint, Office.infirmary.cell()) is not none {}
+  expect undelivered(town, mint) == 20
+
+  // A mailbag's letters are taken for Jade's and Cobalt's seven other offices alone.
+  expect town.send_mailbag(mint) == 7
+  while town.send(mint, Office.northgate.cell()) is not none {}
+  expect undelivered(town, mint) == 40
+}
+
+test "a route counts until its tube is really gone, and all that a dig strands stay" {
+  var town = Town(1)
+  (northgate, opera) = (Office.northgate.cell(), Office.opera.cell())
+  _ = town.send(northgate, opera)
+  town.tick()
+  town.order(:dig(hex.at(4, 4)))
+  while town.send(opera, northgate) is not none {}
+  expect town.plan is not none and undelivered(town, opera) == 40
+
+  run(edit town, 10)
+  expect town.plan is none and undelivered(town, opera) == 40
+  expect town.send(opera, Office.gazette.cell()) is none
 }
