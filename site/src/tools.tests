@@ -1,5 +1,5 @@
 import shading { direction, vec2 }
-import test_tabs { css, wait }
+import test_tabs { BrowserTab, css, wait }
 import ./aim { Tool }
 import ./rules/city { Office }
 import ./rules/hex
@@ -65,4 +65,32 @@ test "whatever the tool, a press that a key has called off does nothing, and the
   tab.click("Dig up")
   looking.click(tab, opera)
   expect tab.has_text(css(".toast"), "can be dug up")
+}
+
+// An office's enamel is the color of its territory, and ivory if it has no tube.
+fn offices_without_tubes(tab: BrowserTab) -> List<Office> {
+  tab.click("Steady")
+  tab.lose_gpu(missing_for: 3s)
+  wait(6s)
+  looking.develop(tab)
+  Office.all[..12].filter(
+    office => looking.hue(looking.color(tab, hex.center(office.cell()) + vec2(0, -0.29))) == :other
+  )
+}
+
+test "a double click on Jade only merges it, and a later click digs up the tube in its place" {
+  set_time_limit(20m)
+  tab = open_map()
+  speed = each("Steady", "Stop")
+  tab.click(speed)
+  tab.click("Dig up")
+  looking.click(tab, place(9, 6))
+  wait(150ms)
+  looking.click(tab, place(9, 6))
+  expect offices_without_tubes(tab) == []
+  expect tab.texts(css(".controllers b")).sorted() == ["Cobalt", "Rose"]
+
+  tab.click(speed)
+  looking.click(tab, place(9, 6))
+  expect offices_without_tubes(tab) == [:northgate, :old_mint]
 }
