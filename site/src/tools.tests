@@ -1,9 +1,13 @@
+import random
 import shading { direction, vec2 }
 import test_tabs { BrowserTab, css, wait }
 import ./aim { Tool }
 import ./rules/city { Office }
 import ./rules/hex
 import ./looking { open_map, place }
+import ./session { Speed }
+import ./steering { enter_at }
+import ./viewport { Viewport }
 
 with test_tabs
 
@@ -93,4 +97,65 @@ test "a double click on Jade only merges it, and a later click digs up the tube 
   tab.click(speed)
   looking.click(tab, place(9, 6))
   expect offices_without_tubes(tab) == [:northgate, :old_mint]
+}
+
+type Hand = mouse | finger | keyboard
+
+fn Hand.click(self, tab: BrowserTab, cell: Cell) {
+  match self {
+    :mouse => looking.click(tab, hex.center(cell))
+    :finger => {
+      (x, y) = looking.position(tab, hex.center(cell))
+      tab.finger_down(css("canvas"), x, y)
+      tab.finger_up()
+    }
+    :keyboard => {
+      // The pointer hides the cursor, and Enter brings it back in the middle of the map.
+      looking.point(tab, hex.center(cell))
+      tab.press_in(css("canvas"), "enter")
+      frame = tab.bounding_box(css("canvas"))
+      shown = Viewport { width: frame.width, height: frame.height }
+      var middle: Cell = hex.nearest(shown.place_at(frame.width / 2.0, frame.height / 2.0))
+      enter_at(tab, edit middle, cell)
+    }
+  }
+}
+
+// These blowers have no tubes, so each goes at once and leaves the others as they were.
+const lone_blowers = [
+  ("Lime", hex.at(11, 12)),
+  ("Violet", hex.at(14, 13)),
+  ("Flame", hex.at(17, 13)),
+  ("Azure", hex.at(17, 16)),
+  ("Pearl", hex.at(20, 15)),
+]
+
+test "by any hand and at any speed, a click digs just if the last dig was half a second ago" {
+  set_time_limit(20m)
+  tab = open_map()
+  tab.lose_gpu(missing_for: 10m)
+  var rng = random.new(1), met = Set<(Hand, Bool)>()
+  for speed in Speed.all {
+    tab.click("Start again")
+    tab.click("Go back")
+    tab.click(speed.label)
+    tab.click("Add blower")
+    for (_, cell) in lone_blowers { looking.click(tab, hex.center(cell)) }
+    tab.click("Dig up")
+
+    var left: List<Text> = ["Jade", "Cobalt", "Rose"], since_dig = 500ms
+    for (name, cell) in lone_blowers {
+      (hand, gap) = (Hand.all[rng.below(3)], [10ms, 250ms, 490ms, 500ms][rng.below(4)])
+      hand.click(tab, cell)
+      met.add((hand, since_dig < 500ms))
+      if since_dig < 500ms { left.push(name) } else { since_dig = 0ms }
+      wait(gap)
+      since_dig += gap
+    }
+
+    wait(500ms)
+    expect tab.texts(css(".controllers b")).sorted() == left.sorted()
+  }
+
+  expect met.size == 6
 }
