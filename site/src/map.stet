@@ -53,7 +53,7 @@ fn press(event: PointerEvent) {
   @pointers.press(event)
   if @pointers.count() > 1 or event.button != 0 { return tools.withdraw() }
   aim_tool(event)
-  tools.press()
+  tools.press(event.time_stamp)
 }
 
 fn move(event: PointerEvent) {
@@ -67,7 +67,7 @@ fn move(event: PointerEvent) {
 
 fn lift(event: PointerEvent) {
   is_tap = @pointers.lift(event) and event.button == 0
-  if is_tap or tools.dragged_from is not none { tools.release() }
+  if is_tap or tools.dragged_from is not none { tools.release(event.time_stamp) }
 }
 
 // On a small screen, a finger covers several cells.
@@ -85,7 +85,7 @@ fn press_key(event: KeyEvent) {
     "ArrowUp" => move_cursor(0, -1)
     "ArrowDown" => move_cursor(0, 1)
     "Enter" | " " if tools.cursor is none => move_cursor(0, 0)
-    "Enter" | " " => if not event.repeat { tools.press_key() }
+    "Enter" | " " => if not event.repeat { tools.press_key(event.time_stamp) }
     else => return
   }
 

@@ -56,6 +56,7 @@ test "whatever can be ordered with a pointer can be ordered with keys" {
     _ = twin.order(order) catch refusal { refusals.push(refusal.reason) }
     expect tab.texts(css(".refused")) == refusals
     tab.press("enter")
+    if order is :dig(_) { wait(500ms) }
   }
 
   tab.click("Steady")

@@ -7,6 +7,9 @@ import ./rules/network { Network }
 import ./rules/works { Refusal }
 import ./session
 
+// A dig is final, so a double click mustn't make two.
+const milliseconds_between_digs = 500.0
+
 pub type Preview = nothing | network(Network) | refused(Refusal)
 
 pub var tool = Tool.lay
@@ -19,6 +22,9 @@ pub live hovered = @cursor else @pointed_at
 
 // Letting go only does something after a press that hasn't been called off.
 var is_pressed = false
+
+// Times here are events' own stamps, so they hold at any speed of the town, and on a busy page.
+var last_dig_time: F64? = none
 
 // The town changes on every frame and its plan seldom does, so this spares the preview its work.
 live planned = session.town.planned()
@@ -44,27 +50,36 @@ pub fn hide_cursor() {
   if @cursor.take() is not none { withdraw() }
 }
 
-pub fn press() {
+pub fn press(time: F64) {
+  if @tool == :dig and @last_dig_time is some(dug) and time - dug < milliseconds_between_digs {
+    return
+  }
+
   @is_pressed = true
   if @hovered is some(cell) and @tool.drags_from(@planned.layout, cell) { @dragged_from = cell }
 }
 
 // A key can't be dragged, so it's pressed once at each end.
-pub fn press_key() {
-  if @dragged_from is not none { return release() }
-  press()
-  if @dragged_from is none { release() }
+pub fn press_key(time: F64) {
+  if @dragged_from is not none { return release(time) }
+  press(time)
+  if @dragged_from is none { release(time) }
 }
 
-pub fn release() {
+pub fn release(time: F64) {
   if not @is_pressed { return }
   if @order is some(wanted) {
-    _ = session.order(wanted) catch refusal { toasts.show(refusal.reason, kind: :warning) }
+    _ = place_order(wanted, time) catch refusal { toasts.show(refusal.reason, kind: :warning) }
   } else if @tool == :post and (@dragged_from, @hovered) is (some(from), some(to)) {
     if from == to { session.post_mailbag(from) } else { session.post_letter(from, to) }
   }
 
   withdraw()
+}
+
+fn place_order(wanted: works.Order, time: F64) {
+  session.order(wanted)
+  if wanted is :dig(_) { @last_dig_time = time }
 }
 
 pub fn withdraw() {

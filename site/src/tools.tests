@@ -121,12 +121,13 @@ fn Hand.click(self, tab: BrowserTab, cell: Cell) {
   }
 }
 
-// These blowers have no tubes, so each goes at once and leaves the others as they were.
+// These blowers have no tubes, so each goes at once and leaves the others as they were. They're
+// clear of the notice that shows while there's no GPU.
 const lone_blowers = [
-  ("Lime", hex.at(11, 12)),
-  ("Violet", hex.at(14, 13)),
-  ("Flame", hex.at(17, 13)),
-  ("Azure", hex.at(17, 16)),
+  ("Lime", hex.at(19, 17)),
+  ("Violet", hex.at(14, 15)),
+  ("Flame", hex.at(17, 15)),
+  ("Azure", hex.at(16, 17)),
   ("Pearl", hex.at(20, 15)),
 ]
 
@@ -158,4 +159,36 @@ test "by any hand and at any speed, a click digs just if the last dig was half a
   }
 
   expect met.size == 6
+}
+
+test "only a dig that was made starts the pause, and it holds up no other tool" {
+  tab = steering.open_town()
+  var at: Cell = 0
+  (lime, violet) = (lone_blowers[0].1, lone_blowers[1].1)
+  tab.press("b")
+  enter_at(tab, edit at, lime)
+  tab.press("d")
+  for cell in [Office.opera.cell(), lime] { enter_at(tab, edit at, cell) }
+  tab.press("b")
+  for cell in [lime, violet] { enter_at(tab, edit at, cell) }
+
+  // Picking the tool up again doesn't end the pause, and a click that's ignored gets no refusal.
+  tab.press("d")
+  for cell in [violet, Office.opera.cell()] { enter_at(tab, edit at, cell) }
+  wait(250ms)
+  expect tab.texts(css(".controllers b")).sorted() == ["Cobalt", "Jade", "Lime", "Rose", "Violet"]
+  expect steering.notices(tab) == ["Only a tube, a transfer box or a blower can be dug up."]
+}
+
+test "the second click of a slow double click is ignored, however late it's let go" {
+  set_time_limit(20m)
+  tab = open_map()
+  tab.click("Dig up")
+  looking.click(tab, place(9, 6))
+  wait(400ms)
+  looking.point(tab, place(9, 6))
+  tab.pointer_down()
+  wait(200ms)
+  tab.pointer_up()
+  expect offices_without_tubes(tab) == []
 }
