@@ -1,4 +1,4 @@
-import test_tabs { css, open_tab, wait }
+import test_tabs { BrowserTab, css, open_tab, wait }
 
 with test_tabs
 
@@ -45,4 +45,18 @@ test "starting again asks first, and then turns the clock back" {
   tab.click("Go back")
   wait(500ms)
   expect tab.texts(css(".clock")) == ["Day 1, 08:30"]
+}
+
+fn pressed_speed(tab: BrowserTab) -> List<Text> { tab.texts(css(".speeds [aria-pressed=true]")) }
+
+test "S goes on at Fast after S, and at Slow after a click on Stop" {
+  tab = open_tab("/")
+  tab.click("Fast")
+  for _ in 0..2 { tab.press("s") }
+  expect pressed_speed(tab) == ["Fast"]
+
+  tab.click("Slow")
+  tab.click("Stop")
+  tab.press("s")
+  expect pressed_speed(tab) == ["Slow"]
 }
