@@ -60,3 +60,26 @@ test "S goes on at Fast after S, and at Slow after a click on Stop" {
   tab.press("s")
   expect pressed_speed(tab) == ["Slow"]
 }
+
+type Step = choose(Speed) | press_s
+type Steps = List<Step> where it.size <= 12
+
+test "however the clock was stopped, S goes on at the speed that it last ran at" (steps: Steps) {
+  tab = open_tab("/")
+  var history: List<Speed> = [:steady]
+  for step in steps {
+    match step {
+      :choose(speed) => tab.click(speed.label)
+      :press_s => tab.press("s")
+    }
+
+    expected: Speed = match step {
+      :choose(speed) => speed
+      :press_s if history.last() != :stop => :stop
+      :press_s => history.last_where(speed => speed != :stop) else panic("it began by running")
+    }
+
+    expect pressed_speed(tab) == [expected.label]
+    history.push(expected)
+  }
+}
