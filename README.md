@@ -21,7 +21,8 @@ rushes, and a new office opens every half minute, up to 26.
   it. What would go is marked in red first, and there's no undo. A click, tap or Enter that begins
   less than half a second after the last dig is ignored, wherever it lands and at any speed.
 - **Post a letter.** Drag between two offices and follow your capsule, or click one for a mailbag.
-- Zoom, drag the map, and stop, slow or hurry the clock. The dial shows how long letters are taking.
+- Zoom, drag the map, and stop, slow or hurry the clock. S stops it, or goes on at the speed that it
+  last ran at. The dial shows how long letters are taking.
 - **With keys,** Tab to the map and aim with the arrows. Enter is a click, or one end of a drag, and
   Escape calls a drag off. A zoomed map follows the cursor.
 

@@ -21,7 +21,7 @@ var listener = shortcuts.Listener()
 pub fn press(event: KeyEvent) {
   match @listener.press(event, commands) else return {
     :pick_up(tool) => tools.pick_up(tool)
-    :stop_or_go => session.set_speed(if session.speed == :stop { :steady } else { :stop })
+    :stop_or_go => session.stop_or_go()
     :cancel_drag => tools.withdraw()
   }
 }

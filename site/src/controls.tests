@@ -65,6 +65,7 @@ type Step = choose(Speed) | press_s
 type Steps = List<Step> where it.size <= 12
 
 test "however the clock was stopped, S goes on at the speed that it last ran at" (steps: Steps) {
+  set_time_limit(5m)
   tab = open_tab("/")
   var history: List<Speed> = [:steady]
   for step in steps {

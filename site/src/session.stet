@@ -19,6 +19,7 @@ pub table Speed | label: Str | rate: F64 {
 
 pub var town = Town.under_way()
 pub var speed = Speed.steady
+var last_running_speed = Speed.steady
 pub var has_engineer = true
 
 // The number of the user's latest letter, until it's delivered.
@@ -85,7 +86,14 @@ pub fn post_mailbag(from: Cell) {
   toasts.show(if has_a_route { no_capsules } else { no_routes }, kind: :warning)
 }
 
-pub fn set_speed(chosen: Speed) { @speed = chosen }
+pub fn set_speed(chosen: Speed) {
+  @speed = chosen
+  if chosen != :stop { @last_running_speed = chosen }
+}
+
+pub fn stop_or_go() {
+  set_speed(if @speed == :stop { @last_running_speed } else { :stop })
+}
 
 pub fn employ_engineer(is_employed: Bool) { @has_engineer = is_employed }
 
