@@ -34,7 +34,7 @@ pub table Office | title: Str     | column: Int | row: Int {
   law_courts     | "Law Courts"   | 34          | 8
 }
 
-const first_offices = 12
+pub const first_offices = 12
 pub const first_blowers = [hex.at(9, 6), hex.at(25, 8), hex.at(15, 20)]
 
 pub fn Office.cell(self) -> Cell { hex.at(@column, @row) }

@@ -55,9 +55,18 @@ pub proof fn territories_are_apart(network: Network, one: Path, other: Path) {
   claim one.is_apart_from(other)
 }
 
-// It's a panic if the tubes make a loop, or join two blowers without a transfer box between.
+// The tubes make a loop, or join two blowers without a transfer box between.
+pub data FedTwice {}
+
+// This is for a layout that the program has made itself.
 pub fn Network.new(take built: Layout) -> Network {
   claim identical(result.layout, old built)
+
+  Network.survey(built) catch _ { panic("a tube is fed twice") }
+}
+
+pub fn Network.survey(take built: Layout) -> Network {
+  claim if succeeds { identical(result.layout, old built) }
 
   var feeds = Map<Cell, Feed>(), paths = List<Path>()
   for blower, site in built.sites {
@@ -82,7 +91,7 @@ spec fn goes_beyond(way: Path, trail: [Cell]) -> Bool {
 }
 
 // Surveys all that lies beyond the last cell of `trail`.
-fn follow(built: Layout, trail: [Cell], edit feeds: Map<Cell, Feed>, edit paths: List<Path>) {
+fn follow(built: Layout, trail: [Cell], edit feeds: Map<Cell, Feed>, edit paths: List<Path>) fails FedTwice {
   require trail.size > 0
   proved require is_trail(trail, built) and is_fed(trail, feeds)
   proved require every cell, _ in feeds { built.piece(cell) == :tube }
@@ -92,7 +101,7 @@ fn follow(built: Layout, trail: [Cell], edit feeds: Map<Cell, Feed>, edit paths:
   claim every cell, feed in old feeds { feeds.get(cell) == feed }
   claim every way in old paths { paths.has(way) }
   claim every way: Path {
-    if follows_tubes(way, built) and goes_beyond(way, trail) { paths.has(way) }
+    if succeeds and follows_tubes(way, built) and goes_beyond(way, trail) { paths.has(way) }
   }
 
   here = trail[trail.size - 1]
@@ -111,7 +120,7 @@ fn follow(built: Layout, trail: [Cell], edit feeds: Map<Cell, Feed>, edit paths:
     }
 
     if feeds.get(here)?.from == next { continue }
-    if feeds.has(next) or built.piece(next) is some(:blower(_)) { panic("a tube is fed twice") }
+    if feeds.has(next) or built.piece(next) is some(:blower(_)) { fail FedTwice {} }
     if built.sites[next].piece != :tube {
       paths.push(Path { cells: trail + [next] })
     } else {

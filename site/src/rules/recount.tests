@@ -126,13 +126,6 @@ fn note_rebuild(before: Post, after: Post, edit met: Set<Case>) {
   }
 }
 
-// A random cell is seldom a blower, so merges get a share of their own.
-fn next_order(town: Town, edit rng: Rng) -> Order {
-  blowers = town.planned().layout.blowers()
-  if blowers.size > 2 and rng.chance(0.1) { return :dig(blowers[rng.below(blowers.size)]) }
-  sample.any_order(town.planned(), edit rng)
-}
-
 test "through splits, merges, digs and waiting orders, every tick agrees with a recount" {
   set_time_limit(120s)
   var met = Set<Case>()
@@ -140,7 +133,7 @@ test "through splits, merges, digs and waiting orders, every tick agrees with a 
     var town = Town.under_way(), rng = random.new(seed)
     for tick in 0..60 * ticks.per_second {
       if tick % 90 == 0 {
-        _ = town.order(next_order(town, edit rng)) catch _ {}
+        _ = town.order(sample.any_order_or_merge(town.planned(), edit rng)) catch _ {}
       }
 
       if tick % 90 == 45 and engineer.advise(town) is some(job) { town.order(job.order) }

@@ -37,6 +37,13 @@ pub fn any_order(network: Network, edit rng: Rng) -> Order {
   }
 }
 
+// A random cell is seldom a blower, so merges get a share of their own.
+pub fn any_order_or_merge(network: Network, edit rng: Rng) -> Order {
+  blowers = network.layout.blowers()
+  if blowers.size > 2 and rng.chance(0.1) { return :dig(blowers[rng.below(blowers.size)]) }
+  any_order(network, edit rng)
+}
+
 // Most of the map is empty, so this favors cells that aren't.
 fn any_cell(network: Network, edit rng: Rng) -> Cell {
   sites = network.layout.sites

@@ -1,0 +1,74 @@
+import random { Rng }
+import ./engineer
+import ./layout { Livery, Piece }
+import ./sample
+import ./ticks
+import ./town { Town }
+
+// Each of these breaks one law, in what is otherwise the first network.
+pub type Fault =
+  | loop_of_tubes
+  | two_blowers_on_one_tube
+  | join_between_strangers
+  | join_across_the_edge
+  | double_join
+  | tube_without_air
+  | two_blowers_of_one_color
+  | office_off_its_square
+  | office_with_two_tubes
+  | office_closed
+  | no_offices
+  | box_with_one_tube
+  | boxes_side_by_side
+
+pub fn Fault.layout(self) -> Layout {
+  var built = copy city.first_network().layout
+  match self {
+    :loop_of_tubes => built.join([hex.at(7, 6), hex.at(7, 7), hex.at(8, 6)])
+    :two_blowers_on_one_tube => built.put(hex.at(17, 6), :tube)
+    :join_between_strangers => built.join([hex.at(7, 6), hex.at(7, 4)])
+    :join_across_the_edge => {
+      built.put(hex.at(35, 16), :blower(:lime))
+      built.join([hex.at(35, 16), hex.at(0, 17)])
+    }
+    :double_join => built.join([hex.at(17, 6), hex.at(16, 6)])
+    :tube_without_air => built.join([hex.at(14, 13), hex.at(15, 13)])
+    :two_blowers_of_one_color => built.put(hex.at(14, 13), :blower(:jade))
+    :office_off_its_square => built.put(hex.at(14, 13), :office)
+    :office_with_two_tubes => {
+      built.put(hex.at(1, 2), :blower(:lime))
+      built.join([hex.at(1, 2), hex.at(2, 2), Office.northgate.cell()])
+    }
+    :office_closed => built.remove(Office.opera.cell())
+    :no_offices => for office in Office.all { built.remove(office.cell()) }
+    :box_with_one_tube => {
+      built.join([hex.at(7, 6), hex.at(7, 5)])
+      built.put(hex.at(7, 5), :transfer_box)
+    }
+    :boxes_side_by_side => built.put(hex.at(16, 6), :transfer_box)
+  }
+
+  built
+}
+
+test "a layout that breaks any one law is refused" {
+  expect inspect(city.first_network().layout) is not none
+  expect Fault.all.filter(fault => inspect(fault.layout()) is not none) == []
+}
+
+test "whatever the user and the engineer build, and whichever offices open, it's lawful" {
+  set_time_limit(5m)
+  seed = each(0..8)
+  var town = Town(seed), rng = random.new(seed)
+  for _ in 0..90 {
+    for _ in 0..3 {
+      _ = town.order(sample.any_order_or_merge(town.planned(), edit rng)) catch _ {}
+      expect inspect(town.planned().layout) is some(network)
+        and network.paths == town.planned().paths
+    }
+
+    for _ in 0..5 * ticks.per_second { town.tick() }
+    if engineer.advise(town) is some(job) { town.order(job.order) }
+    expect inspect(town.planned().layout) is not none
+  }
+}
