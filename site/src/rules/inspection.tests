@@ -1,4 +1,7 @@
 import random { Rng }
+import ../draw/buildings
+import ../draw/tubes
+import ../report { Report }
 import ./engineer
 import ./layout { Livery, Piece }
 import ./sample
@@ -71,4 +74,43 @@ test "whatever the user and the engineer build, and whichever offices open, it's
     if engineer.advise(town) is some(job) { town.order(job.order) }
     expect inspect(town.planned().layout) is not none
   }
+}
+
+// One change by hand, with no regard for the laws.
+fn tamper(edit built: Layout, edit rng: Rng) {
+  cell = built.sites.key_at(rng.below(built.sites.size))
+  near = hex.neighbors(cell)
+  pieces = [Piece.tube, :office, :transfer_box, :blower(Livery.all[rng.below(8)])]
+  match rng.below(6) {
+    0 => built.remove(cell)
+    1 | 2 => built.put(cell, pieces[rng.below(pieces.size)])
+    else => built.join([cell, near[rng.below(near.size)]])
+  }
+}
+
+test "whatever passes inspection can be run, shown and built on, even if no tool would make it" {
+  set_time_limit(5m)
+  var rng = random.new(each(0..12)), passed = city.first_network(), changes = 0
+  while changes < 150 {
+    var built = copy passed.layout
+    for _ in 0..=rng.below(3) { tamper(edit built, edit rng) }
+    passed = inspect(built) else continue
+    changes += 1
+  }
+
+  var town = Town.under_way(passed)
+  expect town.post.network.layout == passed.layout
+  for _ in 0..20 {
+    (network, figures) = (copy town.post.network, Report.of(town))
+    expect figures.posted == figures.waiting + figures.riding + figures.delivered
+    expect tubes.all(network, town.post.air).size + buildings.all(network, Map()).size
+      == network.layout.sites.size
+
+    if engineer.advise(town) is some(job) { town.order(job.order) }
+    _ = town.order(sample.any_order_or_merge(town.planned(), edit rng)) catch _ {}
+    expect inspect(town.planned().layout) is not none
+    for _ in 0..3 * ticks.per_second { town.tick() }
+  }
+
+  expect town.post.delivered > 0
 }

@@ -65,8 +65,11 @@ proof fn are_among_undelivered(numbers: [Int], office: Cell, ledger: Post) {
   )
 }
 
-pub fn Town.new(seed: Int) -> Town {
-  network = city.first_network()
+// It has the city's first network, unless it's given one that was kept.
+pub fn Town.new(seed: Int, kept: Network? = none) -> Town {
+  claim if kept is some(network) { identical(result.planned(), network) }
+
+  network = kept else city.first_network()
   Town {
     post: Post(network),
     routes: Routes(network),
@@ -76,8 +79,8 @@ pub fn Town.new(seed: Int) -> Town {
 }
 
 // A town that has been running for a little while, so that the first picture is a busy one.
-pub fn Town.under_way() -> Town {
-  var town = Town(1)
+pub fn Town.under_way(kept: Network? = none) -> Town {
+  var town = Town(1, kept)
   for _ in 0..morning_letters { town.write(town.any_office(), town.any_office()) }
   for _ in 0..15 * ticks.per_second { town.tick() }
   town

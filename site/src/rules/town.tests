@@ -376,3 +376,14 @@ test "a route counts until its tube is really gone, and all that a dig strands s
   expect town.plan is none and undelivered(town, opera) == 40
   expect town.send(opera, Office.gazette.cell()) is none
 }
+
+test "a town can begin on another network, just as it is, and goes on with the next office" {
+  var earlier = Town(1)
+  run(edit earlier, 30)
+  earlier.order(:connect(Office.cathedral.cell()))
+  var town = Town.under_way(earlier.planned())
+  expect town.post.network.layout == earlier.planned().layout
+  expect town.now() == Town.under_way().now() and town.offices.last() == :cathedral
+  run(edit town, 15)
+  expect town.offices.last() == :tanneries
+}
