@@ -1,4 +1,5 @@
 // What stands in each cell, and which neighbors it's joined to.
+import json { Json }
 import ./hex { Cell }
 
 // Each blower is painted in a livery of its own, which also limits how many there can be.
@@ -18,6 +19,11 @@ pub type Piece = tube | blower(Livery) | office | transfer_box
 pub data Site { piece: Piece, links: List<Cell> = [] }
 
 pub type Layout { pub readonly sites: Map<Cell, Site> = Map() }
+
+pub Layout is Json
+pub Site is Json
+pub Piece is Json
+pub Livery is Json
 
 pub fn Layout.new() -> Layout { Layout {} }
 
