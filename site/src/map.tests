@@ -1,6 +1,7 @@
 import random
 import shading
 import test_tabs { BrowserTab, css, open_tab, wait }
+import ./kept
 import ./looking
 import ./rules/city { Office }
 import ./rules/hex { Cell }
@@ -41,7 +42,7 @@ fn line_up(tab: BrowserTab, edit cursor: Cell, order: works.Order, town: Town) -
 }
 
 // The clock is stopped, so a twin that's given the same orders knows which ones should be refused.
-test "whatever can be ordered with a pointer can be ordered with keys" {
+test "whatever can be ordered with a pointer can be ordered with keys, and is kept at once" {
   set_time_limit(5m)
   tab = open_tab("/")
   tab.set_frame_rate(4)
@@ -56,6 +57,7 @@ test "whatever can be ordered with a pointer can be ordered with keys" {
     _ = twin.order(order) catch refusal { refusals.push(refusal.reason) }
     expect tab.texts(css(".refused")) == refusals
     tab.press("enter")
+    expect tab.stored(:local, "network") == kept.encode(twin.planned(), false)
     if order is :dig(_) { wait(500ms) }
   }
 

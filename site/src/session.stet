@@ -1,10 +1,13 @@
-// The town that's on show, and the passing of its time.
+// The town that's on show, the passing of its time, and the keeping of its network.
 import widgets/toasts
+import ./kept
 import ./rules/engineer
 import ./rules/hex { Cell }
 import ./rules/ticks
 import ./rules/town { News, Town }
 import ./rules/works { Order }
+
+const storage_key = "network"
 
 const no_capsules = "That office can't take any more letters just now."
 const no_route = "That letter can't be taken, since no tubes lead there."
@@ -17,10 +20,14 @@ pub table Speed | label: Str | rate: F64 {
   fast          | "Fast"     | 3.0
 }
 
-pub var town = Town.under_way()
+// Storage is only read as the page opens, so each tab runs its own town.
+var stored = Storage.get(:local, storage_key)
+var restored = kept.decode(try @stored)
+
+pub var town = Town.under_way(@restored?.network)
 pub var speed = Speed.steady
 var last_running_speed = Speed.steady
-pub var has_engineer = true
+pub var has_engineer = @restored?.has_engineer else true
 
 // The number of the user's latest letter, until it's delivered.
 pub var followed: Int? = none
@@ -43,7 +50,11 @@ fn pass_time(seconds: F64) {
   @lag += seconds * @speed.rate * F64(ticks.per_second)
   while @lag >= 1.0 {
     @lag -= 1.0
-    for news in @town.tick() { hear(news) }
+    for news in @town.tick() {
+      if news is :opened(_) { keep() }
+      hear(news)
+    }
+
     if @has_engineer and @town.now() % engineer.ticks_between_visits == 0 { call_engineer() }
   }
 }
@@ -64,11 +75,14 @@ fn hear(news: News) {
 
 fn call_engineer() {
   job = engineer.advise(@town) else return
-  @town.order(job.order) catch _ { panic("the engineer tries each order first") }
+  order(job.order) catch _ { panic("the engineer tries each order first") }
   toasts.show(job.summary)
 }
 
-pub fn order(wanted: Order) { @town.order(wanted) }
+pub fn order(wanted: Order) {
+  @town.order(wanted)
+  keep()
+}
 
 pub fn post_letter(from: Cell, to: Cell) {
   if @town.post.network.layout.piece(to) != :office {
@@ -95,6 +109,17 @@ pub fn stop_or_go() {
   set_speed(if @speed == :stop { @last_running_speed } else { :stop })
 }
 
-pub fn employ_engineer(is_employed: Bool) { @has_engineer = is_employed }
+pub fn employ_engineer(is_employed: Bool) {
+  @has_engineer = is_employed
+  keep()
+}
 
-pub fn start_again() { (@town, @followed) = (Town.under_way(), none) }
+pub fn start_again() {
+  (@town, @followed) = (Town.under_way(), none)
+  keep()
+}
+
+// What's kept is the network as ordered, so an order that's still waiting isn't lost.
+fn keep() {
+  _ = Storage.set(:local, storage_key, kept.encode(@town.planned(), @has_engineer))
+}

@@ -1,7 +1,8 @@
-import test_tabs { BrowserTab, css, wait }
+import test_tabs { BrowserTab, becomes_true, css, open_tab, wait }
+import ./report { Report }
 import ./rules/city { Office }
 import ./rules/hex
-import ./steering { enter_at, notices, open_town }
+import ./steering { enter_at, go_to_corner, notices, open_town }
 
 with test_tabs
 
@@ -53,4 +54,131 @@ test "a mailbag that's refused says whether its office is full or has no route" 
     for _ in 0..2 { tab.press("enter") }
     expect notices(tab) == [refusal]
   }
+}
+
+const engineer_switch = "Let the city engineer build too"
+
+fn blowers(tab: BrowserTab) -> List<Text> { tab.texts(css(".controllers b")) }
+
+// Posts a letter from an office to the Opera, to see whether that office is open and has its tube.
+fn letter_from(tab: BrowserTab, from: Office) -> Text {
+  var cursor: Cell = 0
+  go_to_corner(tab)
+  tab.press("l")
+  for office in [from, :opera] { enter_at(tab, edit cursor, office.cell()) }
+  tab.texts(css(".letter")).join("").replace("Your letter for Opera ", "")
+}
+
+fn stop_during_volley(tab: BrowserTab, office: Office) {
+  loop {
+    tab.click("Stop")
+    wait(250ms)
+    if tab.has_text(css(".controllers"), office.title) { return }
+    tab.click("Steady")
+    wait(500ms)
+  }
+}
+
+test "a reload opens on the network as it was ordered, until the user starts again" {
+  set_time_limit(5m)
+  tab = open_town()
+  var cursor: Cell = 0, twin = Town.under_way()
+  wait(16s)
+  for _ in 0..16 * ticks.per_second { twin.tick() }
+  (cathedral, lime, tube) = (Office.cathedral.cell(), hex.at(30, 8), hex.at(4, 4))
+  for order in [Order.connect(cathedral), :split(lime), :dig(tube)] { twin.order(order) }
+
+  for _ in 0..2 { enter_at(tab, edit cursor, cathedral) }
+  tab.press("b")
+  enter_at(tab, edit cursor, lime)
+  wait(3s)
+  stop_during_volley(tab, :northgate)
+  tab.focus(css("canvas"))
+  go_to_corner(tab)
+  cursor = 0
+  tab.press("d")
+  enter_at(tab, edit cursor, tube)
+  expect letter_from(tab, :northgate) == "waits at Northgate."
+
+  tab.reload()
+  expect tab.stored(:local, storage_key) == kept.encode(twin.planned(), false)
+  expect blowers(tab) == ["Jade", "Cobalt", "Rose", "Lime"] and not tab.is_checked(engineer_switch)
+  expect tab.texts(css(".clock")) == ["Day 1, 08:30"] and notices(tab) == []
+  fresh = Report.of(Town.under_way(twin.planned()))
+  expect tab.texts(css(".ledger dd"))
+    == [
+      fresh.waiting + fresh.riding + fresh.delivered,
+      fresh.waiting,
+      fresh.riding,
+      fresh.delivered,
+    ].map(figure => "{figure}")
+  expect letter_from(tab, :cathedral) == "waits at Cathedral."
+  expect letter_from(tab, :northgate) == "needs a tube onward from Northgate."
+  wait(16s)
+  expect notices(tab) == ["Tanneries has opened, and needs a tube."]
+
+  tab.click("Start again")
+  tab.click("Cancel")
+  tab.reload()
+  expect blowers(tab).size == 4
+
+  tab.click("Start again")
+  tab.click("Go back")
+  tab.reload()
+  expect blowers(tab) == ["Jade", "Cobalt", "Rose"] and not tab.is_checked(engineer_switch)
+  expect tab.stored(:local, storage_key) == kept.encode(city.first_network(), false)
+  wait(16s)
+  expect notices(tab) == ["Cathedral has opened, and needs a tube."]
+}
+
+test "an office that opens and the engineer's work are kept, though the user does nothing" {
+  set_time_limit(5m)
+  tab = open_tab("/")
+  tab.set_frame_rate(4)
+  wait(16s)
+  tab.reload()
+  expect tab.is_checked(engineer_switch)
+  expect letter_from(tab, :cathedral) == "needs a tube onward from Cathedral."
+
+  expect becomes_true(25s, () => tab.is_visible("The engineer has laid a tube to Cathedral."))
+  tab.reload()
+  expect letter_from(tab, :cathedral) == "waits at Cathedral."
+}
+
+test "a city whose blowers have all been dug up comes back that way, and can be built on" {
+  set_time_limit(5m)
+  tab = open_town()
+  var cursor: Cell = 0
+  tab.press("d")
+  for blower in city.first_blowers {
+    enter_at(tab, edit cursor, blower)
+    wait(500ms)
+  }
+
+  tab.reload()
+  expect blowers(tab) == [] and notices(tab) == []
+  for office in Office.all[..12] {
+    if office == :opera { continue }
+    expect letter_from(tab, office) == "needs a tube onward from {office.title}."
+  }
+
+  tab.click(engineer_switch)
+  for key in ["b", "up", "up", "up", "enter"] { tab.press_in(css("canvas"), key) }
+  expect becomes_true(25s, () => tab.is_visible("The engineer has laid a tube to Northgate."))
+}
+
+test "each tab runs its own town, and the one that changed last is kept" {
+  (one, other) = (open_town(), open_town())
+  for key in ["b", "enter", "right", "right", "enter"] { one.press(key) }
+  for key in ["b", "enter"] { other.press(key) }
+  wait(1s)
+  expect (blowers(one).size, blowers(other).size) == (5, 4)
+
+  // Neither opening a tab nor closing one is a change.
+  third = open_tab("/")
+  expect blowers(third).size == 4
+  one.click(engineer_switch)
+  other.close()
+  third.reload()
+  expect blowers(third).size == 5
 }

@@ -91,7 +91,8 @@ spec fn goes_beyond(way: Path, trail: [Cell]) -> Bool {
 }
 
 // Surveys all that lies beyond the last cell of `trail`.
-fn follow(built: Layout, trail: [Cell], edit feeds: Map<Cell, Feed>, edit paths: List<Path>) fails FedTwice {
+fn follow(built: Layout, trail: [Cell], edit feeds: Map<Cell, Feed>, edit paths: List<Path>)
+    fails FedTwice {
   require trail.size > 0
   proved require is_trail(trail, built) and is_fed(trail, feeds)
   proved require every cell, _ in feeds { built.piece(cell) == :tube }
