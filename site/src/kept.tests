@@ -1,4 +1,24 @@
 import ./rules/city
+import ./rules/inspection { Fault }
+
+// The first network, and a blower with no tubes in the cell that has this number.
+fn with_blower_in(cell: Int) -> Text {
+  blower = json.fill(`[?,{"piece":{"blower":"lime"},"links":[]}]`, cell)
+  encode(city.first_network(), false).replace(`"sites":[`, `"sites":[` + blower + ",")
+}
+
+// Each has the engineer switched off, if it gets that far.
+pub fn spoiled_texts() -> List<Text> {
+  unlawful =
+    Fault.all.map(fault => json.encode(Record { layout: fault.layout(), has_engineer: false }))
+  cut_short = encode(city.first_network(), false).first_bytes(2000)
+  unlawful + [cut_short, with_blower_in(1008), with_blower_in(-1), "", "null"]
+}
+
+test "a blower can be in the map's last cell, but not past it, nor in a cell that's taken" {
+  expect decode(with_blower_in(1007)) is not none
+  for cell in [1008, -1, Int(city.first_blowers[0])] { expect decode(with_blower_in(cell)) is none }
+}
 
 test "a network comes back with the same paths, in the same order" {
   first = city.first_network()
@@ -10,4 +30,12 @@ test "a network comes back with the same paths, in the same order" {
 test "text that's cut short anywhere isn't read" {
   text = encode(city.first_network(), true)
   for size in 0..text.size { expect decode(text.first_bytes(size)) is none }
+}
+
+test "a link that leads to nothing, or has none back, isn't read" {
+  text = encode(city.first_network(), true)
+  northgate = `[75,{"piece":"office","links":[111]}]`
+  for spoiled in [`[75,{"piece":"office","links":[74]}]`, `[75,{"piece":"office","links":[]}]`] {
+    expect decode(text.replace(northgate, spoiled)) is none
+  }
 }

@@ -12,6 +12,8 @@ const storage_key = "network"
 const no_capsules = "That office can't take any more letters just now."
 const no_route = "That letter can't be taken, since no tubes lead there."
 const no_routes = "That mailbag can't be taken, since no tubes lead to any other office."
+const not_restored = "The old network couldn't be restored, so the city begins afresh."
+const not_kept = "This browser won't store the network, so nothing is being kept."
 
 pub table Speed | label: Str | rate: F64 {
   stop          | "Stop"     | 0.0
@@ -34,6 +36,14 @@ pub var followed: Int? = none
 
 // The part of a tick that has passed since the last whole one.
 pub var lag = 0.0
+
+var has_warned_of_storage = false
+
+task report_lost_network {
+  if @stored is not none and @restored is none {
+    toasts.show(not_restored, kind: :warning, duration: 10s)
+  }
+}
 
 // The town goes on even while there's no GPU to draw it.
 task keep_time {
@@ -121,5 +131,9 @@ pub fn start_again() {
 
 // What's kept is the network as ordered, so an order that's still waiting isn't lost.
 fn keep() {
-  _ = Storage.set(:local, storage_key, kept.encode(@town.planned(), @has_engineer))
+  is_kept = Storage.set(:local, storage_key, kept.encode(@town.planned(), @has_engineer))
+  if not is_kept and not @has_warned_of_storage {
+    @has_warned_of_storage = true
+    toasts.show(not_kept, kind: :warning, duration: 10s)
+  }
 }

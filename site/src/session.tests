@@ -1,4 +1,4 @@
-import test_tabs { BrowserTab, becomes_true, css, open_tab, wait }
+import test_tabs { BrowserTab, becomes_true, css, open_blank_tab, open_tab, wait }
 import ./report { Report }
 import ./rules/city { Office }
 import ./rules/hex
@@ -181,4 +181,48 @@ test "each tab runs its own town, and the one that changed last is kept" {
   other.close()
   third.reload()
   expect blowers(third).size == 5
+}
+
+fn delivered(tab: BrowserTab) -> Int {
+  tab.texts(css(".ledger dd"))[3].to_int() else panic("that isn't a number")
+}
+
+test "whatever spoiled thing was kept, the page says so, and opens as on a first visit" {
+  set_time_limit(5m)
+  tab = open_tab("/")
+  tab.set_frame_rate(4)
+  first_visit = tab.texts(css("aside"))
+  expect notices(tab) == [] and blowers(tab) == ["Jade", "Cobalt", "Rose"]
+  for text in kept.spoiled_texts() {
+    tab.store(:local, storage_key, text)
+    tab.reload()
+    expect notices(tab) == ["The old network couldn't be restored, so the city begins afresh."]
+    expect tab.texts(css("aside")) == first_visit and tab.is_checked(engineer_switch)
+    before = delivered(tab)
+    wait(5s)
+    expect delivered(tab) > before
+  }
+
+  // The next change takes its place.
+  tab.click(engineer_switch)
+  tab.reload()
+  expect notices(tab) == [] and not tab.is_checked(engineer_switch)
+}
+
+test "if the browser stores nothing, the page says so once, and keeps again when it can" {
+  set_time_limit(5m)
+  tab = open_blank_tab()
+  tab.set_storage_full(true)
+  tab.set_frame_rate(4)
+  tab.visit("/")
+  for key in ["tab", "b", "down", "enter"] { tab.press(key) }
+  tab.click(engineer_switch)
+  expect notices(tab) == ["This browser won't store the network, so nothing is being kept."]
+  wait(16s)
+  expect notices(tab) == ["Cathedral has opened, and needs a tube."] and blowers(tab).size == 4
+
+  tab.set_storage_full(false)
+  tab.click(engineer_switch)
+  tab.reload()
+  expect blowers(tab).size == 4
 }
