@@ -5,10 +5,14 @@ import ./gauges
 import ./map { MapView }
 import ./rules/post { Post }
 import ./rules/town { Town }
+import ./session
 import ./toolbox { Toolbox }
 
 // An office's limits hold for everyone's letters.
 claim never uses Post.send except [Town.send]
+
+// Every order goes by way of the function that keeps what it made.
+claim never uses Town.order except [session.order]
 
 view Page() {
   <main class="dark" on.keydown={controls.press(event)}>

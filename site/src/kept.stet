@@ -16,6 +16,8 @@ pub fn encode(network: Network, has_engineer: Bool) -> Text {
 
 // Returns none if the text can't be read, or isn't a lawful network.
 pub fn decode(text: Str) -> Kept? {
+  claim never panics except ["deep recursion"]
+
   record = try json.try_decode<Record>(text)
   Kept { network: try inspection.inspect(record.layout), has_engineer: record.has_engineer }
 }
@@ -27,4 +29,6 @@ pub proof fn reads_back(network: Network, has_engineer: Bool) {
       identical(found.network.layout, network.layout) and found.has_engineer == has_engineer
     none => inspection.inspect(network.layout) is none
   }
+
+  maps_go_by_entries()
 }

@@ -55,14 +55,14 @@ pub proof fn territories_are_apart(network: Network, one: Path, other: Path) {
   claim one.is_apart_from(other)
 }
 
-// The tubes make a loop, or join two blowers without a transfer box between.
-pub data FedTwice {}
+// A tube is fed twice if it's in a loop, or joins two blowers without a transfer box between.
+pub type Flaw = fed_twice | link_to_nothing
 
 // This is for a layout that the program has made itself.
 pub fn Network.new(take built: Layout) -> Network {
   claim identical(result.layout, old built)
 
-  Network.survey(built) catch _ { panic("a tube is fed twice") }
+  Network.survey(built) catch flaw { panic("the survey found a flaw: {flaw.name}") }
 }
 
 pub fn Network.survey(take built: Layout) -> Network {
@@ -92,7 +92,7 @@ spec fn goes_beyond(way: Path, trail: [Cell]) -> Bool {
 
 // Surveys all that lies beyond the last cell of `trail`.
 fn follow(built: Layout, trail: [Cell], edit feeds: Map<Cell, Feed>, edit paths: List<Path>)
-    fails FedTwice {
+    fails Flaw {
   require trail.size > 0
   proved require is_trail(trail, built) and is_fed(trail, feeds)
   proved require every cell, _ in feeds { built.piece(cell) == :tube }
@@ -106,6 +106,7 @@ fn follow(built: Layout, trail: [Cell], edit feeds: Map<Cell, Feed>, edit paths:
   }
 
   here = trail[trail.size - 1]
+  prove built.sites.has(here)
   links = built.links(here)
   for turn, next in links {
     invariant every cell, _ in feeds { built.piece(cell) == :tube }
@@ -121,8 +122,9 @@ fn follow(built: Layout, trail: [Cell], edit feeds: Map<Cell, Feed>, edit paths:
     }
 
     if feeds.get(here)?.from == next { continue }
-    if feeds.has(next) or built.piece(next) is some(:blower(_)) { fail FedTwice {} }
-    if built.sites[next].piece != :tube {
+    piece = built.piece(next) else fail Flaw.link_to_nothing
+    if feeds.has(next) or piece is :blower(_) { fail Flaw.fed_twice }
+    if piece != :tube {
       paths.push(Path { cells: trail + [next] })
     } else {
       feeds[next] = Feed { blower: trail[0], from: here }
