@@ -344,3 +344,22 @@ test "in a window of any shape, the map and the cabinet are both inside it, with
     }
   }
 }
+
+test "after a reload, the picture has the blower that was added, and not the tube that was dug up" {
+  set_time_limit(20m)
+  tab = open_map()
+  tab.click("Stop")
+  tab.click("Add blower")
+  looking.click(tab, place(30, 8))
+  tab.click("Dig up")
+  looking.click(tab, place(4, 4))
+
+  tab.reload()
+  develop(tab)
+  lime = color(tab, place(30, 8) + vec2(-0.17, -0.65))
+  expect hue(lime) == :green and lime.r > lime.b + 30
+  expect is_brass(color(tab, place(4, 4)))
+  offices = [place(3, 2), place(2, 8)].map(office => hue(color(tab, office + vec2(0, -0.29))))
+  expect offices == [:other, :green]
+  expect tab.count(css(".names li")) == 12
+}
