@@ -40,14 +40,20 @@ open offices and the engineer's switch. That includes the engineer's work, and o
   fresh mail.
 - "Start again" asks first, and then the first three blowers are what's kept.
 - If what was kept can't be read, or isn't a lawful network, the page opens as on a first visit and
-  says so.
-- If the browser won't store anything, the town runs all the same, and the page says so once.
-- **Each tab runs its own town, and only the one that changed last is kept.**
+  says so. The next change takes its place.
+- If the browser won't store anything, the town runs all the same, and the page says so once, at the
+  first change. Whatever was kept before then stays.
+- **Each tab runs its own town, and only the one that changed last is kept.** An office's opening
+  and the engineer's work are changes too, so a second window that's left running can overwrite yours.
+
+In a lawful network, only neighboring cells are joined, and each tube gets air from just one blower,
+by just one way. No two blowers share a color, no two buildings touch, and a transfer box has two
+tubes or more. The first twelve offices stand, and each office is on its square, with one tube at most.
 
 ## Its rules
 
 The proofs are about the simulation, which is kept in whole numbers, and about calls that return.
-None says that the program can't panic, and none is about the picture.
+Only the one on reading what was kept says that there's no panic, and none is about the picture.
 
 **Capsules in one open path never move in opposite directions.** Proved, in `air.stet`,
 `volley.stet` and `post.stet`: no two volleys share a tube, and any two moving capsules whose paths
@@ -80,8 +86,8 @@ that stands, has a seat in a volley on one of the network's paths, or has been d
 - When its ride ends, it waits at the end of that path. It's delivered if that's the office on its
   letter, and in no other way.
 - No tick, order or new letter drops a capsule from the town, or moves one or restarts its wait in
-  any other way (`town.stet`). No claim covers the page, whose "Start again" swaps the town for a
-  new one.
+  any other way (`town.stet`). That doesn't cover a reload or "Start again", which swap the town
+  for a new one.
 
 That a capsule with a route does arrive in the end is only tested, and one with no route waits.
 
@@ -92,14 +98,21 @@ another office exactly when fewer than 40 of its own are undelivered, or fewer t
 has no route in the network that stands. Letters that had no route when they were posted never take
 up more than 20 of an office's places, whoever wrote them.
 
-**Checked as it runs,** with a panic if it's broken: that a blower's air can't go round a loop and no
-tube gets air from two blowers, whenever a network is surveyed. The proof that one blower never
-blocks another rests on that check. That no order sets it off is only tested, with random orders.
+**What's kept.** Proved, in `kept.stet`: a network that passes inspection reads back with just the
+pieces and joins that it was written with, and so does the engineer's switch. No text makes the reading
+panic, short of running out of stack. The proofs above hold for any town, so also for a restored one.
+It's only tested that the inspection passes all that the tools build and refuses what's unlawful,
+that each change is saved, and that the page opens on what was read and then runs without a panic.
 
-**Only tested:** which orders are refused, what each tool builds, the engineer, when offices open,
-what mail people write, and all that's drawn or shown. Beside the proofs, `recount.tests` works out
-every capsule's place and every volley afresh at each tick, through splits, merges, digs and waiting
-orders.
+**Checked as it runs:** that a blower's air can't go round a loop and no tube gets air from two
+blowers, whenever a network is surveyed. A kept network that fails is refused, and for any other it's
+a panic. The proof that one blower never blocks another rests on that check. That no order sets it
+off is only tested, with random orders.
+
+**Only tested:** which orders are refused, what each tool builds, the pause between digs, the clock's
+speed, the engineer, when offices open, what mail people write, and all that's drawn or shown. Beside
+the proofs, `recount.tests` works out every capsule's place and every volley afresh at each tick,
+through splits, merges, digs and waiting orders.
 
 ### Where the brief was silent
 
@@ -127,4 +140,5 @@ from `scene.stet`, and the files beside those two folders are the page.
 The page uses Stet's look, data_table, dialog, toasts, shortcuts and icons. It uses the rules and
 buttons of extra/zoomable, with extra/gestures, but not the `Zoomable` view, since the canvas has to
 be redrawn sharply at each zoom and some drags lay tubes. It has no tooltips, since each tool's hint
-is always on show.
+is always on show. It calls `Storage` itself and has no `storage.slot`, which would follow other tabs.
+The layout's types are saved ones, so run `stet accept` after changing them.
