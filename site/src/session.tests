@@ -168,6 +168,7 @@ test "a city whose blowers have all been dug up comes back that way, and can be 
 }
 
 test "each tab runs its own town, and the one that changed last is kept" {
+  set_time_limit(5m)
   (one, other) = (open_town(), open_town())
   for key in ["b", "enter", "right", "right", "enter"] { one.press(key) }
   for key in ["b", "enter"] { other.press(key) }

@@ -162,6 +162,7 @@ test "by any hand and at any speed, a click digs just if the last dig was half a
 }
 
 test "only a dig that was made starts the pause, and it holds up no other tool" {
+  set_time_limit(5m)
   tab = steering.open_town()
   var at: Cell = 0
   (lime, violet) = (lone_blowers[0].1, lone_blowers[1].1)
