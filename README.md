@@ -13,7 +13,7 @@ rushes, and a new office opens every half minute, up to 26.
 ## What you can do
 
 - **Lay tube.** Drag from a tube to an office or to open ground, or click an office that has no tube.
-  A tube to another territory gets a transfer box. Tubes can't cross or make a loop.
+  A tube to another territory gets a transfer box. It may pass under other tubes, but not make a loop.
 - **Add blower.** Click a tube to split its territory in two, or open ground to begin a new one.
   There are eight blowers in all.
 - **Dig up.** Take out a branch or a transfer box, or a blower to merge its territory with a
@@ -29,10 +29,29 @@ rushes, and a new office opens every half minute, up to 26.
 A city engineer connects new offices, joins up any that are cut off, splits busy territories and adds
 shortcuts, so you can also just watch. Switch the engineer off to run the post alone.
 
+## Crossings
+
+A new tube may pass under any other, even one of its own territory. The engineer's tubes do too.
+
+- A crossing takes one cell. The tube that was there stays on top, and has to be plain in that cell:
+  no fork, dead end, building or other crossing. The new one goes straight through, from one side of
+  it to the other.
+- A tube may make several, even in neighboring cells. Each weighs about as much as five cells of
+  detour, so a tube goes round where that's easy.
+- A crossing is no join, makes no loop and has no switch. Two blowers may drive volleys through it at
+  once, and a path may pass under itself. It counts as one cell of each tube.
+- Nothing is built on one. A blower there is refused, and so is a drag that begins or ends there. A
+  transfer box goes elsewhere along the tube, or there's no room for one.
+- Dig up on a crossing takes the upper tube's branch. Digging either tube takes what it would if the
+  other weren't there, and the one that's left is plain in that cell again.
+- Laying or digging one tube changes none of the other's paths, so the order doesn't wait for a volley
+  in the other, nor hold its blower. Splits and merges keep each crossing, and which tube is on top.
+
 ## What's kept
 
-After each change, the browser keeps the tubes, the transfer boxes, the blowers and their colors, the
-open offices and the engineer's switch. That includes the engineer's work, and orders that still wait.
+After each change, the browser keeps the tubes and which is on top at each crossing, the transfer
+boxes, the blowers and their colors, the open offices and the engineer's switch. That includes the
+engineer's work, and orders that still wait. A network that was kept before tubes could cross still opens.
 
 - A reload or a later visit opens on that network, with the waiting orders built. The other offices
   go on opening.
@@ -49,6 +68,8 @@ open offices and the engineer's switch. That includes the engineer's work, and o
 In a lawful network, only neighboring cells are joined, and each tube gets air from just one blower,
 by just one way. No two blowers share a color, no two buildings touch, and a transfer box has two
 tubes or more. The first twelve offices stand, and each office is on its square, with one tube at most.
+At a crossing, the upper tube is plain, and the lower one goes straight through from one side of it to
+the other.
 
 ## Its rules
 
@@ -125,6 +146,8 @@ through splits, merges, digs and waiting orders.
   lose a path start nothing new.
 - Capsules in a transfer box or a blower that's dug up are carried back to their senders, and keep
   their waits. They stay if another building goes up on that spot in the same rebuild.
+- No tube passes under the sharpest kind of bend, which only clips a corner of its cell. A straight
+  tube through that cell would stay on one side of it.
 - A merge uses up one transfer box. Any other between the two territories stays until it's dug up.
 - Letters that were taken stay, however many a dig strands. So an office with 40 stranded by digs
   takes no more until some are delivered.
