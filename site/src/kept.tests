@@ -39,3 +39,12 @@ test "a link that leads to nothing, or has none back, isn't read" {
     expect decode(text.replace(northgate, spoiled)) is none
   }
 }
+
+// What a first visit kept, with the engineer off, before tubes could cross.
+pub const before_crossings: [u8] = embed "kept_before_crossings.json"
+
+test "the first network is as it was before tubes could cross, and is read as it was kept then" {
+  found = decode(before_crossings.utf8_lossy()) else panic("it wasn't read")
+  first = city.first_network()
+  expect found.network.layout == first.layout and found.network.paths == first.paths
+}

@@ -29,6 +29,25 @@ test "left to the engineer, the whole city is served, and the mail doesn't pile 
   )
 }
 
+test "after half an hour with the engineer, all offices are joined, and letters take a minute at most" {
+  set_time_limit(5m)
+  var town = Town.under_way(), journeys = List<Int>()
+  _ = run(edit town, 10 * 60)
+  for _ in 0..20 * 60 * ticks.per_second {
+    for news in town.tick() {
+      if news is :delivered(_, letter) { journeys.push(town.now() - letter.posted_at) }
+    }
+
+    if town.now() % ticks_between_visits == 0 and advise(town) is some(job) {
+      town.order(job.order)
+    }
+  }
+
+  offices = town.offices.map(office => office.cell())
+  expect offices.size == 26 and offices.all(from => offices.all(to => leads(town, from, to)))
+  expect journeys.size > 5000 and journeys.sum() <= journeys.size * 60 * ticks.per_second
+}
+
 test "a territory that has been cut off is joined to the others again" {
   var town = Town(1)
   for box in [hex.at(17, 6), hex.at(7, 10)] { town.order(:dig(box)) }
