@@ -8,6 +8,7 @@ import ../rules/air { Air }
 import ../rules/hex { Cell }
 import ../rules/layout { Livery }
 import ../rules/network { Feed, Network }
+import ../rules/path { Inlet }
 import ../rules/volley { Volley }
 import ./bend { Bend }
 import ./stage { Stage, alarm, around, brass, ivory, outside_box, over, shadow, soot, toward_light }
@@ -25,11 +26,11 @@ pub data Tube { bend: Bend, paint: Rgb, wind: F32, reach: F32, is_switch: Bool }
 
 pub fn all(network: Network, air: Air) -> List<Tube> {
   network.feeds.map((cell, feed) => {
-    branches = network.branches(cell)
+    (inlet, branches) = (Inlet { from: feed.from, cell }, network.branches(cell))
     Tube {
-      bend: open_bend(air, feed.from, cell, branches),
+      bend: open_bend(air, inlet, branches),
       paint: paint(network, feed.blower),
-      wind: if air.volleys.get(feed.blower) is some(volley) and volley.leg.path.cells.has(cell) {
+      wind: if air.volleys.get(feed.blower) is some(volley) and volley.leg.path.takes(inlet) {
         wind(volley, air.now)
       } else {
         0
@@ -48,9 +49,10 @@ pub fn wind(volley: Volley, now: Int) -> F32 {
 }
 
 // A switch that has never been set, or whose branch has been dug up, rests on its first branch.
-fn open_bend(state: Air, before: Cell, cell: Cell, branches: [Cell]) -> Bend {
+fn open_bend(state: Air, inlet: Inlet, branches: [Cell]) -> Bend {
+  (before, cell) = (inlet.from, inlet.cell)
   resting = Bend.through(before, cell, branches.first())
-  switch = state.switches.get(cell) else return resting
+  switch = state.switches.get(inlet) else return resting
   if not branches.has(switch.toward) { return resting }
   start = if branches.has(switch.from) { Bend.through(before, cell, switch.from) } else { resting }
   progress = smoothstep(F32(air.ticks_to_turn), 4, F32(switch.settles_at - state.now))

@@ -1,19 +1,20 @@
 // The switches, and the volleys that are in the tubes. Other modules can only change them through
 // `launch` and `tick`, so the rules here hold whatever the controllers ask for.
 import ./hex { Cell }
-import ./path { Leg, Path }
+import ./path { Inlet, Leg, Path }
 import ./volley { Volley }
 
 pub const ticks_to_turn = 24
 
 // A switch opens `toward` one neighbor. It's turning, from the neighbor `from`, until `settles_at`.
-// Every cell of a path has one, though it only shows where the tube forks.
+// Each inlet of a path leads to one, though it only shows where the tube forks. So two tubes that
+// cross have none in common.
 pub data Switch { from: Cell, toward: Cell, settles_at: Int }
 
 // `volleys` has the volley of each blower that's running.
 pub type Air {
   pub readonly now: Int = 0,
-  pub readonly switches: Map<Cell, Switch> = Map(),
+  pub readonly switches: Map<Inlet, Switch> = Map(),
   pub readonly volleys: Map<Cell, Volley> = Map(),
 }
   claim every blower, running in @volleys {
@@ -26,9 +27,9 @@ pub type Air {
   // A volley takes the path that the switches open, and they've settled before it leaves.
   claim every _, running in @volleys { is_open(@switches, running.leg.path, running.leaves_at) }
 
-spec fn is_open(switches: Map<Cell, Switch>, way: Path, time: Int) -> Bool {
+spec fn is_open(switches: Map<Inlet, Switch>, way: Path, time: Int) -> Bool {
   every at in 0..way.cells.size - 1 {
-    switches.get(way.cells[at]) is some(switch)
+    switches.get(way.inlet(at)) is some(switch)
       and switch.toward == way.cells[at + 1]
       and switch.settles_at <= time
   }
@@ -58,7 +59,9 @@ pub fn Air.launch(edit self, leg: Leg, size: Int) -> Bool {
   }
 
   claim every _, running in old @volleys {
-    every cell in running.leg.path.cells { @switches.get(cell) == (old @switches).get(cell) }
+    every at in 0..running.leg.path.cells.size {
+      @switches.get(running.leg.path.inlet(at)) == (old @switches).get(running.leg.path.inlet(at))
+    }
   }
 
   if not @is_clear(leg.path) { return false }
@@ -68,22 +71,23 @@ pub fn Air.launch(edit self, leg: Leg, size: Int) -> Bool {
   true
 }
 
-fn open(edit switches: Map<Cell, Switch>, way: Path, settles_at: Int) {
+fn open(edit switches: Map<Inlet, Switch>, way: Path, settles_at: Int) {
   claim is_open(switches, way, settles_at)
-  claim every cell: Cell {
-    way.cells[..way.cells.size - 1].has(cell) or switches.get(cell) == (old switches).get(cell)
+  claim every inlet: Inlet {
+    (any at in 0..way.cells.size - 1 { way.inlet(at) == inlet })
+      or switches.get(inlet) == (old switches).get(inlet)
   }
 
   for at in 0..way.cells.size - 1 {
     invariant every done in 0..at {
-      switches.get(way.cells[done]) is some(switch)
+      switches.get(way.inlet(done)) is some(switch)
         and switch.toward == way.cells[done + 1]
         and switch.settles_at == settles_at
     }
 
-    (cell, toward) = (way.cells[at], way.cells[at + 1])
-    from = switches.get(cell)?.toward else toward
-    switches[cell] = Switch { from, toward, settles_at }
+    (inlet, toward) = (way.inlet(at), way.cells[at + 1])
+    from = switches.get(inlet)?.toward else toward
+    switches[inlet] = Switch { from, toward, settles_at }
   }
 }
 
@@ -129,7 +133,7 @@ pub proof fn switches_rest_under_capsules(air: Air, blower: Cell, seat: Int) {
 
   spec cells = air.volleys[blower].leg.path.cells
   claim every at in 0..cells.size - 1 {
-    air.switches.get(cells[at]) is some(switch)
+    air.switches.get(Inlet.on(cells, at)) is some(switch)
       and switch.toward == cells[at + 1]
       and switch.settles_at <= air.now
   }

@@ -10,12 +10,12 @@ test "a blower can't pull while it pushes, or turn a switch until its last capsu
   for _ in 0..48 {
     expect not air.launch(leg([0, 1, 2], :pull), 1)
     expect not air.launch(leg([0, 1, 37], :push), 1)
-    expect air.switches[1].toward == 2
+    expect air.switches[Inlet { from: 0, cell: 1 }].toward == 2
     air.tick()
   }
 
   expect air.launch(leg([0, 1, 37], :pull), 1)
-  expect air.switches[1] == Switch { from: 2, toward: 37, settles_at: 72 }
+  expect air.switches[Inlet { from: 0, cell: 1 }] == Switch { from: 2, toward: 37, settles_at: 72 }
 }
 
 test "two blowers can work one transfer box at once, but not one tube" {
@@ -24,6 +24,23 @@ test "two blowers can work one transfer box at once, but not one tube" {
   expect not air.launch(leg([4, 3, 2, 1], :push), 1)
   expect not air.launch(leg([2, 1], :push), 1)
   expect air.launch(leg([4, 3, 2], :pull), 1)
+}
+
+test "two blowers can drive volleys through one crossing, and neither opens the way for the other" {
+  var air = Air()
+  expect air.launch(leg([36, 37, 38], :push), 1) and air.launch(leg([1, 37, 74], :pull), 1)
+  expect [36, 1].map(from => air.switches[Inlet { from, cell: 37 }].toward) == [38, 74]
+}
+
+test "one blower can't drive two paths, even if they share no tube" {
+  var air = Air()
+  expect air.launch(leg([1, 2, 3], :push), 1) and not air.launch(leg([1, 37, 74], :push), 1)
+}
+
+test "a path that passes under itself is opened both above and below" {
+  var air = Air()
+  expect air.launch(leg([36, 37, 38, 2, 37, 73], :push), 1)
+  expect [36, 2].map(from => air.switches[Inlet { from, cell: 37 }].toward) == [38, 73]
 }
 
 test "a push carries capsules away from the blower, and a pull toward it" {

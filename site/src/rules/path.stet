@@ -1,33 +1,64 @@
 // The ways that air can take.
 import ./hex { Cell }
 
-// A path runs from a blower, through tubes, to a stop, which is an office or a transfer box.
-pub data Path { cells: List<Cell> } where cells.size >= 2 and has_no_repeats(cells)
+// The side by which a blower's air comes into a cell. That tells apart the two tubes of a crossing,
+// and stays the same for each when the other is laid or dug up. A blower's own is from itself.
+pub data Inlet { from: Cell, cell: Cell }
 
-fn has_no_repeats(cells: [Cell]) -> Bool {
+pub fn Inlet.on(cells: [Cell], at: Int) -> Inlet {
+  Inlet { from: cells[max(at - 1, 0)], cell: cells[at] }
+}
+
+// A side has room for one tube, whichever way its air goes.
+fn Inlet.is_same_side(self, other: Inlet) -> Bool {
+  self == other or (@from == other.cell and @cell == other.from)
+}
+
+// A path runs from a blower, through tubes, to a stop, which is an office or a transfer box. It may
+// pass under itself, and so have a cell twice.
+pub data Path { cells: List<Cell> } where cells.size >= 2 and never_retraces(cells)
+
+fn never_retraces(cells: [Cell]) -> Bool {
   claim result == every later in 0..cells.size {
-    every earlier in 0..later { cells[earlier] != cells[later] }
+    every earlier in 0..later {
+      not Inlet.on(cells, earlier).is_same_side(Inlet.on(cells, later))
+    }
   }
 
-  for at, cell in cells {
-    if cells[..at].has(cell) { return false }
+  for later in 0..cells.size {
+    if has_side(cells[..later], Inlet.on(cells, later)) { return false }
   }
 
   true
 }
 
-pub fn Path.blower(self) -> Cell { @cells[0] }
-pub fn Path.stop(self) -> Cell { @cells[@cells.size - 1] }
+fn has_side(cells: [Cell], side: Inlet) -> Bool {
+  claim result == any at in 0..cells.size { Inlet.on(cells, at).is_same_side(side) }
 
-// Two paths may end at one transfer box, which lets no air through, and still be apart.
-pub fn Path.is_apart_from(self, other: Path) -> Bool {
-  claim result == every here, cell in @cells {
-    every there, other_cell in other.cells {
-      cell != other_cell or (here == @cells.size - 1 and there == other.cells.size - 1)
-    }
+  for at in 0..cells.size {
+    if Inlet.on(cells, at).is_same_side(side) { return true }
   }
 
-  @cells.all(cell => not other.cells.has(cell) or (cell == @stop() and cell == other.stop()))
+  false
+}
+
+pub fn Path.blower(self) -> Cell { @cells[0] }
+pub fn Path.stop(self) -> Cell { @cells[@cells.size - 1] }
+pub fn Path.inlet(self, at: Int) -> Inlet { Inlet.on(@cells, at) }
+pub fn Path.takes(self, inlet: Inlet) -> Bool { has_side(@cells, inlet) }
+
+// They have different blowers, and share no length of tube. They may still cross, or end at one
+// transfer box, since neither lets air from one to the other.
+pub fn Path.is_apart_from(self, other: Path) -> Bool {
+  claim result == every here in 0..@cells.size {
+    every there in 0..other.cells.size { not @inlet(here).is_same_side(other.inlet(there)) }
+  }
+
+  for there in 0..other.cells.size {
+    if @takes(other.inlet(there)) { return false }
+  }
+
+  true
 }
 
 pub type Flow = push | pull

@@ -1,3 +1,4 @@
+import ./path { Inlet }
 import ./sample
 import ./volley
 
@@ -6,7 +7,7 @@ fn run(edit town: Town, seconds: Int) {
 }
 
 // What someone watching a moving capsule would see. `distance` is from the blower.
-data Sighting { blower: Cell, cell: Cell, distance: Int }
+data Sighting { blower: Cell, inlet: Inlet, distance: Int }
 
 fn sightings(town: Town) -> Map<Int, Sighting> {
   var seen = Map<Int, Sighting>()
@@ -15,8 +16,8 @@ fn sightings(town: Town) -> Map<Int, Sighting> {
     running = town.post.air.volleys[blower]
     if not running.is_moving(seat, town.now()) { continue }
     distance = running.distance(seat, town.now())
-    cell = running.leg.path.cells[(distance + volley.ticks_per_cell / 2) / volley.ticks_per_cell]
-    seen[number] = Sighting { blower, cell, distance }
+    inlet = running.leg.path.inlet((distance + volley.ticks_per_cell / 2) / volley.ticks_per_cell)
+    seen[number] = Sighting { blower, inlet, distance }
   }
 
   seen
@@ -30,13 +31,13 @@ fn watch_a_tick(edit town: Town) {
   for number, seen in sightings(town) {
     expect not taken.has((seen.blower, seen.distance))
     taken.add((seen.blower, seen.distance))
-    expect town.post.network.layout.is_building(seen.cell)
-      or town.post.network.owner(seen.cell) == seen.blower
+    expect town.post.network.layout.is_building(seen.inlet.cell)
+      or town.post.network.owner(seen.inlet.cell) == seen.blower
 
     was = before.get(number) else continue
     step = seen.distance - was.distance
     expect step.abs() == 1 and steps.get_or_insert(seen.blower, step) == step
-    expect town.post.air.switches.get(was.cell) == switches.get(was.cell)
+    expect town.post.air.switches.get(was.inlet) == switches.get(was.inlet)
   }
 }
 
