@@ -1,5 +1,7 @@
 import ./rules/city
+import ./rules/hex
 import ./rules/inspection { Fault }
+import ./rules/sample
 
 // The first network, and a blower with no tubes in the cell that has this number.
 fn with_blower_in(cell: Int) -> Text {
@@ -12,7 +14,9 @@ pub fn spoiled_texts() -> List<Text> {
   unlawful =
     Fault.all.map(fault => json.encode(Record { layout: fault.layout(), has_engineer: false }))
   cut_short = encode(city.first_network(), false).first_bytes(2000)
-  unlawful + [cut_short, with_blower_in(1008), with_blower_in(-1), "", "null"]
+  unlawful
+    + with_lower_tube_stopped()
+    + [cut_short, with_blower_in(1008), with_blower_in(-1), "", "null"]
 }
 
 test "a blower can be in the map's last cell, but not past it, nor in a cell that's taken" {
@@ -26,6 +30,31 @@ test "a network comes back with the same paths, in the same order" {
   expect found.network.layout == first.layout and found.network.paths == first.paths
   expect not found.has_engineer
 }
+
+// The first network, with a tube from a blower at (12, 8) that passes under Jade's at (8, 8).
+fn with_crossing() -> Network {
+  var built = copy city.first_network().layout
+  built.put(hex.at(12, 8), :blower(:lime))
+  built.join(sample.along_row(8, 12, 7))
+  Network(built)
+}
+
+test "a crossing comes back with the same tube on top" {
+  found = decode(encode(with_crossing(), false)) else panic("it wasn't read")
+  expect found.network.layout == with_crossing().layout
+  expect found.network.livery(hex.at(8, 8)) == :jade
+}
+
+// In each of these, the lower tube goes no farther than the crossing.
+fn with_lower_tube_stopped() -> List<Text> {
+  (beyond, under) = (`,[295,{"piece":"tube","links":[296]}]`, `"under":[297,295]`)
+  text = encode(with_crossing(), false).replace(beyond, "")
+  [under, `"under":[297]`, `"under":[297,297]`, `"under":[297,296]`].map(
+    spoiled => text.replace(under, spoiled)
+  )
+}
+
+expect with_lower_tube_stopped().all(text => decode(text) is none)
 
 test "text that's cut short anywhere isn't read" {
   text = encode(city.first_network(), true)

@@ -72,7 +72,7 @@ fn livery_of(network: Network, cell: Cell) -> Livery {
 fn stop_name(network: Network, stop: Cell, blower: Cell) -> Text {
   if network.layout.piece(stop) == :office { return building_name(network, stop) }
 
-  beyond = network.layout.links(stop).first_where(link => network.owner(link) != blower)
+  beyond = network.blowers_at(stop).first_where(other => other != blower)
   "{livery_of(network, beyond else blower).title} box"
 }
 

@@ -36,7 +36,7 @@ pub fn in_cell(network: Network, cell: Cell, fan: Fan = Fan {}) -> Building? {
     :transfer_box => :transfer_box
   }
 
-  other_paint = paint(network, network.layout.links(cell).last() else cell)
+  other_paint = paint(network, network.blowers_at(cell).last() else cell)
   Building { kind, center: hex.center(cell), paint: paint(network, cell), other_paint, fan }
 }
 

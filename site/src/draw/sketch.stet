@@ -3,6 +3,7 @@ import gpu
 import graphics { RenderPass }
 import shading { Quad, Rgb, Rgba, Vec2, abs, fract, vec2, white }
 import ../rules/hex { Cell }
+import ../rules/layout { Spot }
 import ../rules/network { Network }
 import ./bend { Bend }
 import ./buildings { Building }
@@ -49,7 +50,8 @@ pub fn Sketch.add_change(edit self, before: Network, after: Network) {
 }
 
 fn Sketch.add_dash(edit self, network: Network, cell: Cell, color: Rgb) {
-  bend = Bend.through(network.feeds[cell].from, cell, network.branches(cell).first())
+  bend =
+    Bend.through(network.feeds[Spot { cell }].from, cell, network.branches(Spot { cell }).first())
   @dashes.push(Dash { bend, color })
 }
 

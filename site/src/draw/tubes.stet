@@ -25,8 +25,8 @@ pub fn paint(network: Network, cell: Cell) -> Rgb {
 pub data Tube { bend: Bend, paint: Rgb, wind: F32, reach: F32, is_switch: Bool }
 
 pub fn all(network: Network, air: Air) -> List<Tube> {
-  network.feeds.map((cell, feed) => {
-    (inlet, branches) = (Inlet { from: feed.from, cell }, network.branches(cell))
+  network.feeds.map((spot, feed) => {
+    (inlet, branches) = (network.inlet(spot), network.branches(spot))
     Tube {
       bend: open_bend(air, inlet, branches),
       paint: paint(network, feed.blower),

@@ -157,10 +157,7 @@ fn start_of_tube(network: Network, starts: [Cell], to: Cell) -> Cell? {
 }
 
 fn share_a_box(network: Network, one: Cell, other: Cell) -> Bool {
-  network.paths.any(
-    way => way.blower() == one
-      and network.layout.links(way.stop()).any(link => network.owner(link) == other)
-  )
+  network.paths.any(way => way.blower() == one and network.blowers_at(way.stop()).has(other))
 }
 
 fn are_connected(town: Town, one: Cell, other: Cell) -> Bool {
@@ -179,12 +176,12 @@ fn narrowest_gap(network: Network, one: Cell, other: Cell) -> (Cell, Cell)? {
 }
 
 fn territory(network: Network, blower: Cell) -> List<Cell> {
-  network.feeds.keys().filter(cell => network.owner(cell) == blower) + [blower]
+  network.open_tubes().filter(cell => network.owner(cell) == blower) + [blower]
 }
 
 // Those of a blower's tubes that have room to be worked on.
 fn tubes_of(network: Network, blower: Cell) -> List<Cell> {
-  network.feeds.keys().filter(
+  network.open_tubes().filter(
     cell => network.owner(cell) == blower
       and not network.layout.is_beside_building(cell)
       and not city.is_near_square(cell)

@@ -135,7 +135,7 @@ fn leads(town: Town, from: Cell, office: Cell) -> Bool {
 // Tries every tube between the territories that reach this office and those that don't.
 fn has_a_way_out(town: Town, office: Cell) -> Bool {
   network = town.post.network
-  cells = network.feeds.keys() + network.layout.blowers()
+  cells = network.feeds.keys().map(spot => spot.cell) + network.layout.blowers()
   inside = cells.filter(cell => network.owner(cell) is some(blower) and leads(town, blower, office))
   outside = cells.filter(cell => not inside.has(cell))
   outside.any(from => inside.any(to => outcome(network, :lay(from, to)) is not none))

@@ -2,7 +2,7 @@
 // tools keep as they build, and that the rest of the program takes for granted.
 import ./city { Office }
 import ./hex { Cell }
-import ./layout { Layout, Site }
+import ./layout { Layout, Site, Spot }
 import ./network { Network }
 
 pub fn inspect(built: Layout) -> Network? {
@@ -15,7 +15,11 @@ pub fn inspect(built: Layout) -> Network? {
   if not is_sound { return none }
 
   surveyed = Network.survey(built) catch _ { return none }
-  has_air = built.sites.all((cell, site) => site.piece != :tube or surveyed.feeds.has(cell))
+  has_air = built.sites.all((cell, site) => {
+    (site.piece != :tube or surveyed.feeds.has(Spot { cell }))
+      and (site.under is none or surveyed.feeds.has(Spot { cell, level: :lower }))
+  })
+
   if has_air { surveyed } else { none }
 }
 
@@ -26,15 +30,16 @@ fn has_first_offices(built: Layout) -> Bool {
 
 // Each link is to a neighbor, which has just one link back.
 fn is_well_joined(built: Layout, cell: Cell, site: Site) -> Bool {
-  site.links.all(link => {
+  site.links_of_both_levels().all(link => {
     hex.neighbors(cell).has(link)
       and built.sites.get(link) is some(other)
-      and other.links.count(back => back == cell) == 1
+      and other.links_of_both_levels().count(back => back == cell) == 1
   })
 }
 
 fn may_stand(built: Layout, cell: Cell, site: Site) -> Bool {
   if built.is_building(cell) and built.is_beside_building(cell) { return false }
+  if site.under is some((before, after)) { return built.has_way_under(before, cell, after) }
   match site.piece {
     :tube => true
     :blower(_) => built.sites.count((_, other) => other.piece == site.piece) == 1

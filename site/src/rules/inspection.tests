@@ -4,7 +4,7 @@ import ../draw/tubes
 import ../report { Report }
 import ./engineer
 import ./layout { Livery, Piece }
-import ./sample
+import ./sample { along_row }
 import ./ticks
 import ./town { Town }
 
@@ -23,6 +23,13 @@ pub type Fault =
   | no_offices
   | box_with_one_tube
   | boxes_side_by_side
+  | lower_tube_without_air
+  | lower_tube_that_bends
+  | lower_tube_on_the_side_of_the_upper
+  | crossing_under_a_fork
+  | crossing_under_a_dead_end
+  | crossing_at_the_sharpest_bend
+  | loop_by_way_of_a_crossing
 
 pub fn Fault.layout(self) -> Layout {
   var built = copy city.first_network().layout
@@ -49,14 +56,44 @@ pub fn Fault.layout(self) -> Layout {
       built.put(hex.at(7, 5), :transfer_box)
     }
     :boxes_side_by_side => built.put(hex.at(16, 6), :transfer_box)
+    :lower_tube_without_air => built.join(along_row(8, 9, 7))
+    :lower_tube_that_bends => add_lime(edit built, along_row(8, 12, 8) + [hex.at(7, 7)])
+    :lower_tube_on_the_side_of_the_upper => built.join([hex.at(8, 7), hex.at(8, 8), hex.at(7, 9)])
+    :crossing_under_a_fork => {
+      add_lime(edit built, along_row(8, 12, 7))
+      built.join([hex.at(8, 8), hex.at(8, 9)])
+    }
+    :crossing_under_a_dead_end => {
+      built.join([hex.at(10, 6), hex.at(10, 7), hex.at(10, 8)])
+      add_lime(edit built, along_row(8, 12, 9))
+    }
+    :crossing_at_the_sharpest_bend => {
+      built.join([hex.at(11, 6), hex.at(11, 7), hex.at(11, 8), hex.at(10, 7)])
+      add_lime(edit built, along_row(8, 13, 10))
+    }
+    :loop_by_way_of_a_crossing =>
+      built.join([hex.at(10, 6), hex.at(9, 7)] + along_row(8, 9, 7) + [hex.at(6, 7), hex.at(7, 6)])
   }
 
   built
 }
 
+fn add_lime(edit built: Layout, cells: [Cell]) {
+  built.put(cells[0], :blower(:lime))
+  built.join(cells)
+}
+
 test "a layout that breaks any one law is refused" {
   expect inspect(city.first_network().layout) is not none
   expect Fault.all.filter(fault => inspect(fault.layout()) is not none) == []
+}
+
+test "a tube may go straight under one that's straight, or that bends gently" {
+  var built = copy city.first_network().layout
+  built.join([hex.at(11, 6), hex.at(10, 7), hex.at(10, 8), hex.at(10, 9)])
+  add_lime(edit built, along_row(8, 12, 7))
+  expect [10, 8].all(column => built.is_crossing(hex.at(column, 8)))
+  expect inspect(built) is not none
 }
 
 test "whatever the user and the engineer build, and whichever offices open, it's lawful" {
@@ -104,7 +141,7 @@ test "whatever passes inspection can be run, shown and built on, even if no tool
     (network, figures) = (copy town.post.network, Report.of(town))
     expect figures.posted == figures.waiting + figures.riding + figures.delivered
     expect tubes.all(network, town.post.air).size + buildings.all(network, Map()).size
-      == network.layout.sites.size
+      == network.layout.sites.size + network.layout.sites.count((_, site) => site.under is not none)
 
     if engineer.advise(town) is some(job) { town.order(job.order) }
     _ = town.order(sample.any_order_or_merge(town.planned(), edit rng)) catch _ {}

@@ -1,6 +1,7 @@
 // What stands in each cell, and which neighbors it's joined to.
 import json { Json }
 import ./hex { Cell }
+import ./path { Inlet }
 
 // Each blower is painted in a livery of its own, which also limits how many there can be.
 pub table Livery | title: Str | paint: u32 {
@@ -16,7 +17,12 @@ pub table Livery | title: Str | paint: u32 {
 
 pub type Piece = tube | blower(Livery) | office | transfer_box
 
-pub data Site { piece: Piece, links: List<Cell> = [] }
+// At a crossing, a second tube passes `under` the piece, between those two neighbors.
+pub data Site { piece: Piece, links: List<Cell> = [], under: (Cell, Cell)? = none }
+
+// Where one length of tube lies. Only a crossing has a lower level.
+pub data Spot { cell: Cell, level: Level = :upper }
+pub type Level = upper | lower
 
 pub type Layout { pub readonly sites: Map<Cell, Site> = Map() }
 
@@ -25,11 +31,45 @@ pub Site is Json
 pub Piece is Json
 pub Livery is Json
 
+// The level at which a tube on that neighbor's side lies.
+pub fn Site.level(self, neighbor: Cell) -> Level {
+  if @under is some((one, other)) and (neighbor == one or neighbor == other) {
+    :lower
+  } else {
+    :upper
+  }
+}
+
+pub fn Site.links_of_both_levels(self) -> List<Cell> {
+  if @under is some((one, other)) { @links + [one, other] } else { @links }
+}
+
 pub fn Layout.new() -> Layout { Layout {} }
 
 pub fn Layout.piece(self, cell: Cell) -> Piece? { @sites.get(cell)?.piece }
 
 pub fn Layout.links(self, cell: Cell) -> [Cell] { @sites[cell].links }
+
+pub fn Layout.is_crossing(self, cell: Cell) -> Bool { @sites.get(cell)?.under is not none }
+
+// The tube that an inlet leads into.
+pub fn Layout.spot(self, inlet: Inlet) -> Spot {
+  site = @sites.get(inlet.cell) else return Spot { cell: inlet.cell }
+  Spot { cell: inlet.cell, level: site.level(inlet.from) }
+}
+
+// Whether a tube from `before` to `after` would go straight through a cell, from one side of the
+// plain tube that's there to the other. The sharpest bend only clips a corner, so it has no far
+// side.
+pub fn Layout.has_way_under(self, before: Cell, cell: Cell, after: Cell) -> Bool {
+  site = @sites.get(cell) else return false
+  [one, other] = site.links else return false
+  site.piece == :tube
+    and not site.links.has(before)
+    and not site.links.has(after)
+    and hex.bend(before, cell, after) == 0
+    and hex.bend(one, cell, other) <= 1
+}
 
 // A capsule can wait anywhere but in a tube.
 pub fn Layout.is_building(self, cell: Cell) -> Bool {
@@ -57,11 +97,18 @@ pub fn Layout.put(edit self, cell: Cell, piece: Piece) {
   @sites.get_or_insert(cell, Site { piece }).piece = piece
 }
 
-// Joins each cell to the next, and puts a tube in those that are empty.
+// Joins each cell to the next, and puts a tube in those that are empty. Between its ends, it passes
+// under any tube that it meets.
 pub fn Layout.join(edit self, cells: [Cell]) {
-  for at in 1..cells.size {
-    @sites.get_or_insert(cells[at - 1], Site { piece: :tube }).links.push(cells[at])
-    @sites.get_or_insert(cells[at], Site { piece: :tube }).links.push(cells[at - 1])
+  for at, cell in cells {
+    (before, after) = (cells.get(at - 1), cells.get(at + 1))
+    if @piece(cell) == :tube and (before, after) is (some(one), some(other)) {
+      @sites[cell].under = (one, other)
+    } else {
+      @sites.get_or_insert(cell, Site { piece: :tube }).links += [before, after].filter_map(
+        link => link
+      )
+    }
   }
 }
 

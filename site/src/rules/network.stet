@@ -1,7 +1,7 @@
 // A layout that has been surveyed, so that it's known where each blower's air can go.
 import ./hex { Cell }
-import ./layout { Layout, Livery }
-import ./path { Path }
+import ./layout { Layout, Level, Livery, Spot }
+import ./path { Inlet, Path }
 
 // A tube gets its air from `blower`, by way of its neighbor `from`.
 pub data Feed { blower: Cell, from: Cell }
@@ -9,30 +9,38 @@ pub data Feed { blower: Cell, from: Cell }
 // A blower's territory is the tubes that it feeds. They form a tree, whose leaves are its stops.
 pub type Network {
   pub readonly layout: Layout,
-  pub readonly feeds: Map<Cell, Feed>,
+  pub readonly feeds: Map<Spot, Feed>,
   pub readonly paths: List<Path>,
 }
   // Its paths are all the ways along the tubes from a blower to a stop, and no others.
   claim every way in @paths { follows_tubes(way, @layout) }
   claim has_every_path(@paths, @layout)
   // Each tube of a path gets its air from that path's blower, so no two blowers' paths share one.
-  claim every way in @paths { is_fed(way.cells[..way.cells.size - 1], @feeds) }
+  claim every way in @paths { is_fed(way.cells[..way.cells.size - 1], @layout, @feeds) }
 
 pub spec fn follows_tubes(way: Path, built: Layout) -> Bool {
   is_trail(way.cells[..way.cells.size - 1], built)
-    and are_joined(way.cells[way.cells.size - 2], way.stop(), built)
+    and leads_to(way.inlet(way.cells.size - 2), way.stop(), built)
     and built.piece(way.stop()) is some(:office | :transfer_box)
 }
 
 // A blower, and then tubes that are each joined to the one before.
 spec fn is_trail(cells: [Cell], built: Layout) -> Bool {
   cells.size > 0 and built.piece(cells[0]) is some(:blower(_)) and every at in 1..cells.size {
-    built.piece(cells[at]) == :tube and are_joined(cells[at - 1], cells[at], built)
+    built.piece(cells[at]) == :tube and leads_to(Inlet.on(cells, at - 1), cells[at], built)
   }
 }
 
-spec fn are_joined(cell: Cell, next: Cell, built: Layout) -> Bool {
-  built.sites.get(cell) is some(site) and site.links.has(next)
+// The tube that an inlet leads into is joined to `next`. The other tube of a crossing doesn't
+// count.
+spec fn leads_to(inlet: Inlet, next: Cell, built: Layout) -> Bool {
+  site = built.sites.get(inlet.cell) else return false
+  (one, other) = site.under else return site.links.has(next)
+  if inlet.from == one or inlet.from == other {
+    next == one or next == other
+  } else {
+    site.links.has(next) and next != one and next != other
+  }
 }
 
 spec fn has_every_path(paths: [Path], built: Layout) -> Bool {
@@ -43,9 +51,9 @@ spec fn has_every_path(paths: [Path], built: Layout) -> Bool {
   }
 }
 
-spec fn is_fed(trail: [Cell], feeds: Map<Cell, Feed>) -> Bool {
+spec fn is_fed(trail: [Cell], built: Layout, feeds: Map<Spot, Feed>) -> Bool {
   every at in 1..trail.size {
-    feeds.get(trail[at]) == Feed { blower: trail[0], from: trail[at - 1] }
+    feeds.get(built.spot(Inlet.on(trail, at))) == Feed { blower: trail[0], from: trail[at - 1] }
   }
 }
 
@@ -68,10 +76,10 @@ pub fn Network.new(take built: Layout) -> Network {
 pub fn Network.survey(take built: Layout) -> Network {
   claim if succeeds { identical(result.layout, old built) }
 
-  var feeds = Map<Cell, Feed>(), paths = List<Path>()
+  var feeds = Map<Spot, Feed>(), paths = List<Path>()
   for blower, site in built.sites {
     invariant every way in paths { is_surveyed(way, built, feeds) }
-    invariant every cell, _ in feeds { built.piece(cell) == :tube }
+    invariant every spot, _ in feeds { built.piece(spot.cell) == :tube }
     invariant every way: Path {
       if follows_tubes(way, built) and not _rest.has(way.blower()) { paths.has(way) }
     }
@@ -82,8 +90,8 @@ pub fn Network.survey(take built: Layout) -> Network {
   Network { layout: built, feeds, paths }
 }
 
-spec fn is_surveyed(way: Path, built: Layout, feeds: Map<Cell, Feed>) -> Bool {
-  follows_tubes(way, built) and is_fed(way.cells[..way.cells.size - 1], feeds)
+spec fn is_surveyed(way: Path, built: Layout, feeds: Map<Spot, Feed>) -> Bool {
+  follows_tubes(way, built) and is_fed(way.cells[..way.cells.size - 1], built, feeds)
 }
 
 spec fn goes_beyond(way: Path, trail: [Cell]) -> Bool {
@@ -91,27 +99,27 @@ spec fn goes_beyond(way: Path, trail: [Cell]) -> Bool {
 }
 
 // Surveys all that lies beyond the last cell of `trail`.
-fn follow(built: Layout, trail: [Cell], edit feeds: Map<Cell, Feed>, edit paths: List<Path>)
+fn follow(built: Layout, trail: [Cell], edit feeds: Map<Spot, Feed>, edit paths: List<Path>)
     fails Flaw {
   require trail.size > 0
-  proved require is_trail(trail, built) and is_fed(trail, feeds)
-  proved require every cell, _ in feeds { built.piece(cell) == :tube }
+  proved require is_trail(trail, built) and is_fed(trail, built, feeds)
+  proved require every spot, _ in feeds { built.piece(spot.cell) == :tube }
   proved require every way in paths { is_surveyed(way, built, feeds) }
-  claim every cell, _ in feeds { built.piece(cell) == :tube }
+  claim every spot, _ in feeds { built.piece(spot.cell) == :tube }
   claim every way in paths { is_surveyed(way, built, feeds) }
-  claim every cell, feed in old feeds { feeds.get(cell) == feed }
+  claim every spot, feed in old feeds { feeds.get(spot) == feed }
   claim every way in old paths { paths.has(way) }
   claim every way: Path {
     if succeeds and follows_tubes(way, built) and goes_beyond(way, trail) { paths.has(way) }
   }
 
-  here = trail[trail.size - 1]
-  prove built.sites.has(here)
-  links = built.links(here)
+  inlet = Inlet.on(trail, trail.size - 1)
+  prove built.sites.has(inlet.cell)
+  links = ways_on(built, inlet)
   for turn, next in links {
-    invariant every cell, _ in feeds { built.piece(cell) == :tube }
+    invariant every spot, _ in feeds { built.piece(spot.cell) == :tube }
     invariant every way in paths { is_surveyed(way, built, feeds) }
-    invariant every cell, feed in old feeds { feeds.get(cell) == feed }
+    invariant every spot, feed in old feeds { feeds.get(spot) == feed }
     invariant every way in old paths { paths.has(way) }
     invariant every way: Path {
       if follows_tubes(way, built)
@@ -121,21 +129,48 @@ fn follow(built: Layout, trail: [Cell], edit feeds: Map<Cell, Feed>, edit paths:
       }
     }
 
-    if feeds.get(here)?.from == next { continue }
     piece = built.piece(next) else fail Flaw.link_to_nothing
-    if feeds.has(next) or piece is :blower(_) { fail Flaw.fed_twice }
+    spot = built.spot(Inlet { from: inlet.cell, cell: next })
+    if feeds.has(spot) or piece is :blower(_) { fail Flaw.fed_twice }
     if piece != :tube {
       paths.push(Path { cells: trail + [next] })
     } else {
-      feeds[next] = Feed { blower: trail[0], from: here }
+      feeds[spot] = Feed { blower: trail[0], from: inlet.cell }
       follow(built, trail + [next], edit feeds, edit paths)
     }
   }
 }
 
+// The neighbors that air can go on to. A tube with several is a switch.
+fn ways_on(built: Layout, inlet: Inlet) -> List<Cell> {
+  require built.sites.has(inlet.cell)
+  claim every next: Cell {
+    result.has(next) == (leads_to(inlet, next, built) and next != inlet.from)
+  }
+
+  site = built.sites[inlet.cell]
+  site.links_of_both_levels()
+    .filter(next => next != inlet.from and site.level(next) == site.level(inlet.from))
+}
+
+pub fn Network.inlet(self, spot: Spot) -> Inlet {
+  Inlet { from: @feeds.get(spot)?.from else spot.cell, cell: spot.cell }
+}
+
+pub fn Network.branches(self, spot: Spot) -> List<Cell> { ways_on(@layout, @inlet(spot)) }
+
 // The blower whose air is in a tube or a blower. A stop belongs to none.
-pub fn Network.owner(self, cell: Cell) -> Cell? {
-  if @layout.piece(cell) is some(:blower(_)) { cell } else { @feeds.get(cell)?.blower }
+pub fn Network.owner(self, cell: Cell, level: Level = :upper) -> Cell? {
+  if @layout.piece(cell) is some(:blower(_)) {
+    cell
+  } else {
+    @feeds.get(Spot { cell, level })?.blower
+  }
+}
+
+// The blower of each tube that's joined to a piece. That may be the lower tube of a crossing.
+pub fn Network.blowers_at(self, cell: Cell) -> List<Cell> {
+  @layout.links(cell).filter_map(link => @owner(link, level: @layout.sites[link].level(cell)))
 }
 
 // The livery of the blower that serves a cell. At a transfer box, it's the first tube's.
@@ -143,21 +178,21 @@ pub fn Network.livery(self, cell: Cell) -> Livery? {
   match try @layout.piece(cell) {
     :blower(livery) => livery
     :tube => @livery(try @owner(cell))
-    :office | :transfer_box => @livery(try @layout.links(cell).first())
+    :office | :transfer_box => @livery(try @blowers_at(cell).first())
   }
 }
 
-// The neighbors that air from the blower can go on to. A cell with several is a switch.
-pub fn Network.branches(self, cell: Cell) -> List<Cell> {
-  @layout.links(cell).filter(link => @feeds.get(cell)?.from != link)
+// The cells with a tube that can be built on, which leaves out the crossings.
+pub fn Network.open_tubes(self) -> List<Cell> {
+  @feeds.filter_map((spot, _) => if @layout.is_crossing(spot.cell) { none } else { spot.cell })
 }
 
 // The tubes that lead from this one back to its blower, beginning with itself.
 pub fn Network.upstream(self, cell: Cell) -> List<Cell> {
-  var cells = List<Cell>(), here = cell
+  var cells = List<Cell>(), here = Spot { cell }
   while @feeds.get(here) is some(feed) {
-    cells.push(here)
-    here = feed.from
+    cells.push(here.cell)
+    here = @layout.spot(Inlet { from: here.cell, cell: feed.from })
   }
 
   cells

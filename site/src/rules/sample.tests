@@ -53,3 +53,8 @@ fn any_cell(network: Network, edit rng: Rng) -> Cell {
     sites.key_at(rng.below(sites.size))
   }
 }
+
+// The cells of a row, westward from one column to another.
+pub fn along_row(row: Int, from: Int, to: Int) -> List<Cell> {
+  List.filled_by(from - to + 1, k => hex.at(from - k, row))
+}

@@ -31,8 +31,9 @@ fn watch_a_tick(edit town: Town) {
   for number, seen in sightings(town) {
     expect not taken.has((seen.blower, seen.distance))
     taken.add((seen.blower, seen.distance))
-    expect town.post.network.layout.is_building(seen.inlet.cell)
-      or town.post.network.owner(seen.inlet.cell) == seen.blower
+    spot = town.post.network.layout.spot(seen.inlet)
+    expect town.post.network.layout.is_building(spot.cell)
+      or town.post.network.feeds[spot].blower == seen.blower
 
     was = before.get(number) else continue
     step = seen.distance - was.distance
@@ -135,7 +136,7 @@ test "a tube with a volley in it is dug up as soon as the volley is through" {
   running = copy town.post.air.volleys.value_at(0)
   tube = running.leg.path.cells[1]
   town.order(:dig(tube))
-  while town.post.network.feeds.has(tube) { town.tick() }
+  while town.post.network.layout.sites.has(tube) { town.tick() }
   expect town.now() == running.ends_at()
 }
 
@@ -201,9 +202,9 @@ test "an order that's waiting when an office opens is still carried out" {
     town.post.air.volleys.values().max_by(running => running.ends_at()) else panic("all are idle")
   tube = running.leg.path.cells[1]
   town.order(:dig(tube))
-  expect town.tick().has(:opened(:cathedral)) and town.post.network.feeds.has(tube)
+  expect town.tick().has(:opened(:cathedral)) and town.post.network.layout.sites.has(tube)
   run(edit town, 5)
-  expect town.offices.last() == :cathedral and not town.post.network.feeds.has(tube)
+  expect town.offices.last() == :cathedral and not town.post.network.layout.sites.has(tube)
 }
 
 test "nobody writes to an office that has no tube, though it writes to others" {

@@ -1,6 +1,7 @@
 // Finds a course for a new tube, through empty cells.
 import ./city
 import ./hex { Cell }
+import ./layout { Spot }
 import ./network { Network }
 
 // These costs favor long straight runs, with some room around them, and leave the squares free for
@@ -24,7 +25,8 @@ pub fn find(network: Network, starts: [Cell], goal: Cell) -> List<Cell>? {
   steps = steps_to(network, goal)
   var attempts = Heap<Attempt>(), reached = Map<Tip, Tip?>()
   for cell in starts {
-    (tip, cost) = (Tip { cell, before: network.feeds.get(cell)?.from }, crowding(network, cell))
+    (tip, cost) =
+      (Tip { cell, before: network.feeds.get(Spot { cell })?.from }, crowding(network, cell))
     estimate = cost + (steps.get(cell) else continue) * cost_of_cell
     attempts.push(Attempt { tip, previous: none, cost, estimate }, is_cheaper)
   }

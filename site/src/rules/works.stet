@@ -25,7 +25,7 @@ pub fn carry_out(network: Network, order: Order) -> Network {
     :lay(from, to) if network.owner(from) is not none => lay(network, [from], to)
     :lay(from, to) if network.owner(to) is not none => lay(network, [to], from)
     :lay(_, _) => fail Refusal.no_air
-    :connect(office) => lay(network, network.feeds.keys() + network.layout.blowers(), office)
+    :connect(office) => lay(network, network.open_tubes() + network.layout.blowers(), office)
     :split(cell) => split(network, cell)
     :dig(cell) => dig(network, cell)
   })
@@ -46,7 +46,7 @@ fn lay(network: Network, starts: [Cell], goal: Cell) -> Layout {
 fn check_goal(network: Network, goal: Cell, blower: Cell?) {
   site = network.layout.sites.get(goal) else return
   if site.piece == :office and not site.links.is_empty() { fail Refusal.office_taken }
-  if network.owner(goal) == blower or site.links.any(link => network.owner(link) == blower) {
+  if network.owner(goal) == blower or network.blowers_at(goal).any(other => other == blower) {
     fail Refusal.would_loop
   }
 }
@@ -99,7 +99,7 @@ fn dig(network: Network, cell: Cell) -> Layout {
 
   fed = Network(layout).feeds
   for tube, _ in network.feeds {
-    if not fed.has(tube) { layout.remove(tube) }
+    if tube.level == :upper and not fed.has(tube) { layout.remove(tube.cell) }
   }
 
   trim_loose_ends(edit layout, network.layout)
@@ -108,15 +108,12 @@ fn dig(network: Network, cell: Cell) -> Layout {
 
 fn box_to_neighbor(network: Network, blower: Cell) -> Cell? {
   stops = network.paths.filter(way => way.blower() == blower).map(way => way.stop())
-  stops.first_where(stop => {
-    network.layout.links(stop) is [one, other] and network.owner(one) != network.owner(other)
-  })
+  stops.first_where(stop => network.blowers_at(stop) is [one, other] and one != other)
 }
 
 fn borders_another(network: Network, blower: Cell) -> Bool {
   network.paths.any(
-    way => way.blower() == blower
-      and network.layout.links(way.stop()).any(link => network.owner(link) != blower)
+    way => way.blower() == blower and network.blowers_at(way.stop()).any(other => other != blower)
   )
 }
 

@@ -1,4 +1,5 @@
 import random { Rng }
+import ./layout { Spot }
 import ./routes { Routes }
 import ./sample { box, cobalt, east, fork, island, jade, south, west }
 
@@ -64,7 +65,8 @@ test "a blower whose only transfer box is a three-way one can't be merged" {
 
 test "digging up a tube takes its whole branch, back to the fork" {
   network = after([:dig(hex.at(5, 6))])
-  expect stops(network, jade) == [west, box] and network.branches(fork) == [hex.at(5, 4)]
+  expect stops(network, jade) == [west, box]
+    and network.branches(Spot { cell: fork }) == [hex.at(5, 4)]
 }
 
 test "digging leaves a half-laid tube alone" {
@@ -74,7 +76,8 @@ test "digging leaves a half-laid tube alone" {
 
 test "a transfer box goes when only one tube is left to it" {
   network = after([:dig(hex.at(13, 4))])
-  expect network.layout.piece(box) is none and network.branches(cobalt) == [hex.at(19, 4)]
+  expect network.layout.piece(box) is none
+    and network.branches(Spot { cell: cobalt }) == [hex.at(19, 4)]
 }
 
 expect after([:split(hex.at(11, 4))]) fails Refusal.no_room_for_blower
@@ -93,7 +96,7 @@ test "whatever is ordered, each tube has one blower and the offices stay" {
           and network.layout.links(link).count(back => back == cell) == 1
       )
       match site.piece {
-        :tube => expect network.feeds.has(cell)
+        :tube => expect network.feeds.has(Spot { cell })
         :office => expect site.links.size <= 1
         :transfer_box => expect site.links.size >= 2
         :blower(_) => expect site.links.all(link => (network.owner(link) else cell) == cell)
@@ -149,7 +152,7 @@ fn tangle(edit rng: Rng) -> Network {
     network = carry_out(network, :split(blower)) catch _ { continue }
     for _ in 0..2 {
       stop = network.paths[rng.below(network.paths.size)].stop()
-      goals = [island, stop, stop, network.feeds.key_at(rng.below(network.feeds.size))]
+      goals = [island, stop, stop, network.feeds.key_at(rng.below(network.feeds.size)).cell]
       network = carry_out(network, :lay(blower, goals[rng.below(goals.size)])) catch _ { continue }
     }
   }
