@@ -112,7 +112,19 @@ pub fn Layout.join(edit self, cells: [Cell]) {
   }
 }
 
+// Takes out a piece. If that's the upper tube of a crossing, the lower one is left as a plain tube.
 pub fn Layout.remove(edit self, cell: Cell) {
   site = @sites.swap_remove(cell) else return
-  for neighbor in site.links { @sites[neighbor].links.retain(link => link != cell) }
+  if site.under is some((one, other)) { @sites[cell] = Site { piece: :tube, links: [one, other] } }
+  for neighbor in site.links { @unlink(neighbor, from: cell) }
+}
+
+// A tube can't end under another, so it's cut back past any crossings.
+fn Layout.unlink(edit self, cell: Cell, from: Cell) {
+  if @sites[cell].under is some((one, other)) and (from == one or from == other) {
+    @sites[cell].under = none
+    @unlink(if from == one { other } else { one }, from: cell)
+  } else {
+    @sites[cell].links.retain(link => link != from)
+  }
 }

@@ -97,6 +97,7 @@ fn dig(network: Network, cell: Cell) -> Layout {
     layout.remove(cell)
   }
 
+  // A lower tube goes with the tubes at its ends.
   fed = Network(layout).feeds
   for tube, _ in network.feeds {
     if tube.level == :upper and not fed.has(tube) { layout.remove(tube.cell) }

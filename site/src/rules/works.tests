@@ -1,5 +1,5 @@
 import random { Rng }
-import ./layout { Spot }
+import ./layout { Site, Spot }
 import ./routes { Routes }
 import ./sample { box, cobalt, east, fork, island, jade, south, west }
 
@@ -187,3 +187,46 @@ test "however territories are joined, digging up a blower that has a neighbor pa
 
 // The first three territories make a ring around the middle of the city.
 expect carry_out(city.first_network(), :lay(hex.at(4, 4), hex.at(15, 14))) fails Refusal.no_way
+
+const rose = hex.at(9, 5)
+const crossings = [hex.at(7, 5), hex.at(6, 5), hex.at(5, 5)]
+
+// Rose's tube runs west along row 5, and under three of Jade's in a row. The first two are spurs.
+fn under_three() -> Network {
+  var layout = sample.two_territories()
+  for column in [7, 8] {
+    layout.join([hex.at(column, 4), hex.at(column - 1, 5), hex.at(column - 1, 6)])
+  }
+
+  layout.put(rose, :blower(:rose))
+  layout.put(hex.at(2, 5), :office)
+  layout.join(sample.along_row(5, 9, 2))
+  Network(layout)
+}
+
+test "a dig on a crossing takes the upper tube's branch, and leaves the lower one plain" {
+  (before, crossing) = (under_three(), each(crossings))
+  network = carry_out(before, :dig(crossing))
+  expect network.layout.sites[crossing]
+    == Site { piece: :tube, links: [crossing + 1, crossing - 1] }
+  expect network.owner(crossing) == rose and not network.layout.sites.has(crossing + hex.columns)
+  expect network.paths.last() == before.paths.last()
+  expect crossings.count(cell => network.layout.is_crossing(cell)) == 2
+}
+
+test "a dig on either side takes the lower tube from under them all, and leaves the upper ones" {
+  network = carry_out(under_three(), :dig(hex.at(each(8, 4, 3), 5)))
+  expect network.layout.links(rose).is_empty() and network.layout.lacks_tube(hex.at(2, 5))
+  expect network.paths == after([]).paths
+  expect crossings.all(cell => network.owner(cell) == jade and network.open_tubes().has(cell))
+}
+
+test "a blower that takes its tubes with it leaves those that they crossed" {
+  without_rose = carry_out(under_three(), :dig(rose))
+  expect without_rose.paths == after([]).paths
+    and without_rose.feeds.size == after([]).feeds.size + 4
+
+  var network = under_three()
+  for cell in [box, jade] { network = carry_out(network, :dig(cell)) }
+  expect network.paths == under_three().paths[4..] and network.open_tubes().size == 6 + 3
+}
