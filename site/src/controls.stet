@@ -76,6 +76,11 @@ view Help(on.close) {
       " hand capsules across. A capsule is painted like the territory that it's bound for."
     </p>
     <p>
+      "A new tube may pass under a plain stretch of any other. Such a " <b>"crossing"</b>
+      " is no join, so both tubes can run at once. Nothing can be built on one, and digging there takes "
+      "the upper tube."
+    </p>
+    <p>
       "A controller serves its " <b>"fullest"</b> " path, unless a capsule has waited 25 seconds. "
       "That one is " <b class="overdue">"overdue"</b> ", glows red, and goes first."
     </p>

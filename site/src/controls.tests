@@ -32,6 +32,7 @@ test "the help opens and closes" {
   tab = open_tab("/")
   tab.click("How it works")
   expect tab.has_text(css("dialog"), "unless a capsule has waited 25 seconds")
+  expect tab.has_text(css("dialog"), "Such a crossing is no join")
   tab.click("Close")
   expect tab.count(css("dialog")) == 0
 }

@@ -1,4 +1,6 @@
 import ./rules/city { Office }
+import ./rules/sample
+import ./rules/works
 
 test "a report says what each blower is doing, and accounts for every capsule" {
   var town = Town(1)
@@ -43,4 +45,11 @@ test "a letter is followed from one territory to the next" {
     == "waits at Opera. is flying to the Jade blower. waits at the Jade blower. "
       + "is flying to a transfer box. waits at a transfer box. is flying to the Cobalt blower. "
       + "waits at the Cobalt blower. is flying to Gazette."
+}
+
+test "a transfer box is named for the territory beyond it, and not for one that crosses above that" {
+  violet = hex.at(4, 8)
+  network = sample.city_after(sample.crossing_orders + [works.Order.split(violet)])
+  expect [violet, sample.lime].map(blower => stop_name(network, hex.at(7, 8), blower))
+    == ["Lime box", "Violet box"]
 }

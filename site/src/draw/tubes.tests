@@ -17,7 +17,14 @@ test "as drawn, each moving capsule is inside its tube and goes with the air, ev
     drawn = all(town.post.network, town.post.air)
     for _, shell in capsules.all(town.post, racks, 0) {
       if not shell.is_moving { continue }
-      tube = drawn.first_where(tube => (tube.bend.center - shell.at).length() < 0.49) else continue
+
+      // At a crossing, its tube is the one that it's in line with.
+      tube = drawn
+          .filter(tube => (tube.bend.center - shell.at).length() < 0.49)
+          .min_by(
+            tube => abs(tube.bend.heading_at(tube.bend.locate(shell.at).0).cross(shell.heading))
+          )
+        else continue
       (along, across) = tube.bend.locate(shell.at)
       expect abs(across) < 0.01 and tube.wind * tube.bend.heading_at(along).dot(shell.heading) > 0
       if tube.is_switch { at_switches += 1 }

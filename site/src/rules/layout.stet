@@ -52,6 +52,11 @@ pub fn Layout.links(self, cell: Cell) -> [Cell] { @sites[cell].links }
 
 pub fn Layout.is_crossing(self, cell: Cell) -> Bool { @sites.get(cell)?.under is not none }
 
+// No fork, dead end or crossing.
+pub fn Layout.is_plain_tube(self, cell: Cell) -> Bool {
+  @piece(cell) == :tube and @links(cell).size == 2 and not @is_crossing(cell)
+}
+
 // The tube that an inlet leads into.
 pub fn Layout.spot(self, inlet: Inlet) -> Spot {
   site = @sites.get(inlet.cell) else return Spot { cell: inlet.cell }

@@ -2,6 +2,7 @@
 // blower, a transfer box, the cobalt blower and the office `east`. The fork also leads to the
 // office `south`, and no tube reaches the office `island`.
 import random { Rng }
+import ./city
 import ./hex { Cell }
 import ./layout { Layout }
 import ./network { Network }
@@ -57,4 +58,21 @@ fn any_cell(network: Network, edit rng: Rng) -> Cell {
 // The cells of a row, westward from one column to another.
 pub fn along_row(row: Int, from: Int, to: Int) -> List<Cell> {
   List.filled_by(from - to + 1, k => hex.at(from - k, row))
+}
+
+// The ticket's crossing, in the first network: Lime's tube to Old Mint passes under Jade's.
+pub const lime = hex.at(12, 8)
+pub const crossing = hex.at(8, 8)
+pub const crossing_orders: List<Order> = [:dig(hex.at(3, 6)), :split(lime), :lay(lime, hex.at(2, 8))]
+
+// After those, this joins Lime to Rose.
+pub const joining_order = Order.lay(lime, hex.at(12, 18))
+
+// Or else these hand Lime's tube to Jade, whose path then passes under itself.
+pub const merging_orders: List<Order> = [:lay(lime, hex.at(7, 9)), :dig(lime)]
+
+pub fn city_after(orders: [Order]) -> Network {
+  var network = city.first_network()
+  for order in orders { network = works.carry_out(network, order) }
+  network
 }

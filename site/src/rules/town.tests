@@ -298,13 +298,19 @@ test "with Rose cut off for half an hour, mail still moves, and a tube frees wha
 
 // All that tubes join to a cell, found without the survey or the routes.
 fn joined_to(built: Layout, start: Cell) -> Set<Cell> {
-  var reached = Set<Cell>(), frontier: List<Cell> = [start]
-  while frontier.pop() is some(cell) {
-    if not reached.has(cell) { frontier.extend(built.links(cell)) }
-    reached.add(cell)
+  var taken = Set<(Cell, Cell)>(), frontier: List<(Cell, Cell)> = [(start, start)]
+  while frontier.pop() is some((from, cell)) {
+    if taken.has((from, cell)) { continue }
+    taken.add((from, cell))
+    onward = match built.sites[cell].under {
+      some((one, other)) if from == one or from == other => [one, other].list()
+      else => built.links(cell).list()
+    }
+
+    for next in onward { frontier.push((cell, next)) }
   }
 
-  reached
+  Set.of(taken.keys().map(((_, cell)) => cell))
 }
 
 // Notes which of the letters from number `first` on have no route, and counts their places.

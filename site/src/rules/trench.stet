@@ -1,7 +1,7 @@
-// Finds a course for a new tube, through empty cells.
+// Finds a course for a new tube, through empty cells and under other tubes.
 import ./city
 import ./hex { Cell }
-import ./layout { Spot }
+import ./layout { Layout, Spot }
 import ./network { Network }
 
 // These costs favor long straight runs, with some room around them, and leave the squares free for
@@ -11,6 +11,7 @@ const cost_of_bend = [0, 7, 45, 45]
 const cost_beside_tube = 4
 const cost_beside_building = 14
 const cost_of_crossing_square = 80
+const cost_of_passing_under = 5 * cost_of_cell
 
 // The end of a trench. The cell before it matters too, since that says how sharp the next bend is.
 data Tip { cell: Cell, before: Cell? }
@@ -38,9 +39,14 @@ pub fn find(network: Network, starts: [Cell], goal: Cell) -> List<Cell>? {
     if best.tip.cell == goal { return course }
     for next in hex.neighbors(best.tip.cell) {
       tip = Tip { cell: next, before: best.tip.cell }
-      is_free = next == goal or not network.layout.sites.has(next)
-      if not is_free or course.has(next) or reached.has(tip) { continue }
-      cost = best.cost + cost_of_step(network, best.tip, next)
+      if course.has(next) or reached.has(tip) or not may_go_on(network.layout, course, next) {
+        continue
+      }
+
+      is_under = next != goal and network.layout.sites.has(next)
+      if is_under and not may_dip(network.layout, best.tip.cell, next) { continue }
+      cost =
+        best.cost + cost_of_step(network, best.tip, next) + Int(is_under) * cost_of_passing_under
       estimate = cost + (steps.get(next) else continue) * cost_of_cell
       attempts.push(Attempt { tip, previous: best.tip, cost, estimate }, is_cheaper)
     }
@@ -49,7 +55,18 @@ pub fn find(network: Network, starts: [Cell], goal: Cell) -> List<Cell>? {
   none
 }
 
-// The fewest steps to the goal through empty cells, from each cell that isn't walled off from it.
+// Once a course is under a tube, there's only one way on.
+fn may_go_on(built: Layout, course: [Cell], next: Cell) -> Bool {
+  [.., before, last] = course else return true
+  not built.sites.has(last) or built.has_way_under(before, last, next)
+}
+
+// A side of a cell has room for one tube.
+fn may_dip(built: Layout, from: Cell, cell: Cell) -> Bool {
+  built.is_plain_tube(cell) and not built.links(cell).has(from)
+}
+
+// The fewest steps to the goal, from each cell that isn't walled off from it.
 fn steps_to(network: Network, goal: Cell) -> Map<Cell, Int> {
   var steps = Map<Cell, Int>(), frontier = Deque<Cell>()
   steps[goal] = 0
@@ -58,7 +75,9 @@ fn steps_to(network: Network, goal: Cell) -> Map<Cell, Int> {
     for next in hex.neighbors(cell) {
       if steps.has(next) { continue }
       steps[next] = steps[cell] + 1
-      if not network.layout.sites.has(next) { frontier.push_back(next) }
+      if not network.layout.sites.has(next) or network.layout.is_plain_tube(next) {
+        frontier.push_back(next)
+      }
     }
   }
 

@@ -8,9 +8,18 @@ import ./trench
 // `connect` lays a tube to an office from whichever tube is nearest.
 pub type Order = lay(from: Cell, to: Cell) | connect(office: Cell) | split(at: Cell) | dig(at: Cell)
 
+fn Order.builds_on(self) -> List<Cell> {
+  match self {
+    :lay(from, to) => [from, to]
+    :connect(cell) | :split(cell) => [cell]
+    :dig(_) => []
+  }
+}
+
 pub table Refusal    | reason: Str {
   no_air             | "A tube has to begin or end at a blower or another tube."
-  no_way             | "Tubes can't cross, and there's no clear way through to there."
+  no_way             | "There's no clear way through to there."
+  on_crossing        | "That's a crossing, and nothing can be built on one."
   would_loop         | "That would make a loop, where air could go both ways."
   office_taken       | "That office already has its tube."
   no_room_for_box    | "There's no room on the way for a transfer box."
@@ -21,6 +30,7 @@ pub table Refusal    | reason: Str {
 }
 
 pub fn carry_out(network: Network, order: Order) -> Network {
+  if order.builds_on().any(cell => network.layout.is_crossing(cell)) { fail Refusal.on_crossing }
   Network(match order {
     :lay(from, to) if network.owner(from) is not none => lay(network, [from], to)
     :lay(from, to) if network.owner(to) is not none => lay(network, [to], from)
@@ -35,11 +45,10 @@ pub fn carry_out(network: Network, order: Order) -> Network {
 fn lay(network: Network, starts: [Cell], goal: Cell) -> Layout {
   course = trench.find(network, starts, goal) else fail Refusal.no_way
   check_goal(network, goal, network.owner(course[0]))
-  box = if network.owner(goal) is none { none } else { place_for_box(network.layout, course) }
 
   var layout = copy network.layout
   layout.join(course)
-  if box is some(cell) { layout.put(cell, :transfer_box) }
+  if network.owner(goal) is not none { layout.put(place_for_box(layout, course), :transfer_box) }
   layout
 }
 
@@ -51,13 +60,14 @@ fn check_goal(network: Network, goal: Cell, blower: Cell?) {
   }
 }
 
-// The cell nearest the middle of a course that's neither one of its ends, a fork, nor crowded.
-// It's only beside an office's square if it has to be.
+// The cell nearest the middle of a course that's neither one of its ends, a fork, a crossing, nor
+// crowded. It's only beside an office's square if it has to be.
 fn place_for_box(layout: Layout, course: [Cell]) -> Cell {
   var suitable = List<Int>()
   for at in 1..course.size - 1 {
-    is_fork = layout.sites.get(course[at]) is some(site) and site.links.size > 2
-    if not is_fork and not layout.is_beside_building(course[at]) { suitable.push(at) }
+    if layout.is_plain_tube(course[at]) and not layout.is_beside_building(course[at]) {
+      suitable.push(at)
+    }
   }
 
   best = suitable.min_by(at => (city.is_near_square(course[at]), (2 * at + 1 - course.size).abs()))

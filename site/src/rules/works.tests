@@ -91,15 +91,16 @@ test "whatever is ordered, each tube has one blower and the offices stay" {
     network = carry_out(network, sample.any_order(network, edit rng)) catch _ { continue }
     for office in [west, east, south, island] { expect network.layout.piece(office) == :office }
     for cell, site in network.layout.sites {
-      expect site.links.all(
+      expect site.links_of_both_levels().all(
         link => hex.neighbors(cell).has(link)
-          and network.layout.links(link).count(back => back == cell) == 1
+          and network.layout.sites[link].links_of_both_levels().count(back => back == cell) == 1
       )
+      expect network.feeds.has(Spot { cell, level: :lower }) == (site.under is not none)
       match site.piece {
         :tube => expect network.feeds.has(Spot { cell })
         :office => expect site.links.size <= 1
         :transfer_box => expect site.links.size >= 2
-        :blower(_) => expect site.links.all(link => (network.owner(link) else cell) == cell)
+        :blower(_) => expect network.blowers_at(cell).all(blower => blower == cell)
       }
     }
   }
@@ -185,8 +186,12 @@ test "however territories are joined, digging up a blower that has a neighbor pa
   }
 }
 
-// The first three territories make a ring around the middle of the city.
-expect carry_out(city.first_network(), :lay(hex.at(4, 4), hex.at(15, 14))) fails Refusal.no_way
+// A dead end and a blower close off the corner of the map.
+expect after([
+  :lay(fork, hex.at(0, 1)),
+  :split(hex.at(1, 0)),
+  :lay(jade, hex.at(0, 0)),
+]) fails Refusal.no_way
 
 const rose = hex.at(9, 5)
 const crossings = [hex.at(7, 5), hex.at(6, 5), hex.at(5, 5)]
