@@ -1,5 +1,5 @@
-import shading { direction, vec2 }
-import test_tabs { BrowserTab, becomes_true, css, open_tab, wait }
+import shading { Vec2, direction, vec2 }
+import test_tabs { BrowserTab, TestColor, becomes_true, css, open_tab, wait }
 import ./looking { color, develop, develop_when, hue, is_brass, is_red, is_white, open_map, place }
 
 import ./draw/capsules { Shell }
@@ -9,6 +9,7 @@ import ./rules/city
 import ./rules/day
 import ./rules/hex
 import ./rules/layout { Livery }
+import ./rules/sample
 import ./rules/town { Town }
 
 with test_tabs
@@ -362,4 +363,37 @@ test "after a reload, the picture has the blower that was added, and not the tub
   offices = [place(3, 2), place(2, 8)].map(office => hue(color(tab, office + vec2(0, -0.29))))
   expect offices == [:other, :green]
   expect tab.count(css(".names li")) == 12
+}
+
+fn is_lime(seen: TestColor) -> Bool { hue(seen) == :green and seen.r > seen.b + 20 }
+fn is_jade(seen: TestColor) -> Bool { hue(seen) == :green and seen.b > seen.r }
+
+fn nearby(town: Town, spot: Vec2, reach: F32) -> List<Shell> {
+  shells(town).values().filter(shell => shell.is_moving and (shell.at - spot).length() < reach)
+}
+
+test "Lime's tube dips between collars, and its capsules go out of sight under Jade's" {
+  set_time_limit(20m)
+  network = sample.city_after(sample.crossing_orders + [sample.joining_order])
+  tab = looking.open_map_on(network)
+  var twin = looking.twin_town(network)
+  middle = place(8, 8)
+  develop_when(tab, edit twin, town => nearby(town, middle, 2).is_empty())
+  expect is_jade(color(tab, middle)) and is_lime(color(tab, place(7, 8)))
+  for side in [F32(-1), 1] {
+    expect is_brass(color(tab, middle + vec2(0.5 * side, -0.1)))
+
+    // A switch's wheel would be here.
+    expect color(tab, middle + vec2(0.26, 0.29) * side).r < 60
+  }
+
+  for is_below in [true, false] {
+    develop_when(tab, edit twin, town => {
+      close = nearby(town, middle, 0.6)
+      close.any(shell => (shell.at - middle).length() < 0.1)
+        and close.all(shell => (shell.heading.y.abs() < 0.01) == is_below)
+    })
+
+    expect if is_below { is_jade(color(tab, middle)) } else { is_white(color(tab, middle)) }
+  }
 }

@@ -1,7 +1,9 @@
 // Helpers for the tests that look at the picture.
 import shading { Vec2 }
 import test_tabs { BrowserTab, TestColor, css, open_blank_tab, wait }
+import ./kept
 import ./rules/hex
+import ./rules/network { Network }
 import ./rules/town { Town }
 import ./viewport { Viewport }
 
@@ -15,6 +17,15 @@ pub fn open_map() -> BrowserTab {
   tab.set_gpu_drawing(false)
   tab.visit("/")
   tab.click("Let the city engineer build too")
+  develop(tab)
+  tab
+}
+
+// The same, on a network that was kept. Its twin is `twin_town(network)`.
+pub fn open_map_on(network: Network) -> BrowserTab {
+  tab = open_map()
+  tab.store(:local, "network", kept.encode(network, false))
+  tab.reload()
   develop(tab)
   tab
 }
@@ -53,8 +64,8 @@ pub fn hue(seen: TestColor) -> Hue {
 
 // The page's town always runs the same way, so a twin says what ought to be in the picture. This
 // one is as `open_map` leaves it, one frame on.
-pub fn twin_town() -> Town {
-  var twin = Town.under_way()
+pub fn twin_town(network: Network? = none) -> Town {
+  var twin = Town.under_way(network)
   for _ in 0..3 { twin.tick() }
   twin
 }

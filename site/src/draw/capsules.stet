@@ -6,21 +6,33 @@ import ../rules/hex
 import ../rules/post { Capsule, Post }
 import ../rules/volley { Volley, ticks_per_cell }
 import ./bend { Bend }
+import ./cover { Cover }
 import ./racks { Racks }
 import ./stage { Stage, alarm, brass, ivory, outside_box, over, soot }
 import ./tubes { paint }
 
-pub data Shell { at: Vec2, heading: Vec2, paint: Rgb, is_moving: Bool, is_overdue: Bool }
+// A capsule can reach into two cells, so it has the `covers` of both.
+pub data Shell {
+  at: Vec2,
+  heading: Vec2,
+  covers: (Cover, Cover),
+  paint: Rgb,
+  is_moving: Bool,
+  is_overdue: Bool,
+}
+
+data Flight { at: Vec2, heading: Vec2, covers: (Cover, Cover) }
 
 // `lag` is the part of a tick that has passed, which keeps slow motion smooth.
 pub fn all(post: Post, racks: Racks, lag: F32) -> Map<Int, Shell> {
   var shells = Map<Int, Shell>()
   for number, capsule in post.capsules {
     flight = in_flight(post, capsule, lag)
-    (at, heading) = flight else racks.pose(number)
+    (at, heading) = flight.map(flying => (flying.at, flying.heading)) else racks.pose(number)
     shells[number] = Shell {
       at,
       heading,
+      covers: flight?.covers else (Cover(), Cover()),
       paint: paint(post.network, capsule.letter.to),
       is_moving: flight is not none,
       is_overdue: capsule.is_overdue(post.air.now),
@@ -30,7 +42,7 @@ pub fn all(post: Post, racks: Racks, lag: F32) -> Map<Int, Shell> {
   shells
 }
 
-fn in_flight(post: Post, capsule: Capsule, lag: F32) -> (Vec2, Vec2)? {
+fn in_flight(post: Post, capsule: Capsule, lag: F32) -> Flight? {
   :riding(blower, seat) = capsule.place else return none
   volley = post.air.volleys[blower]
   if not volley.is_moving(seat, post.air.now) { return none }
@@ -41,7 +53,20 @@ fn in_flight(post: Post, capsule: Capsule, lag: F32) -> (Vec2, Vec2)? {
   along = (F32(volley.distance(seat, post.air.now)) + lag * outward) / ticks_per_cell + 0.5
   at = along.to_int_clamped(0, cells.size - 1)
   bend = Bend.through(cells.get(at - 1), cells[at], cells.get(at + 1))
-  (bend.point(along - F32(at)), bend.heading_at(along - F32(at)) * outward)
+  joint = (along + 0.5).to_int_clamped(1, cells.size - 1)
+  Flight {
+    at: bend.point(along - F32(at)),
+    heading: bend.heading_at(along - F32(at)) * outward,
+    covers: (cover_at(post, volley, joint - 1), cover_at(post, volley, joint)),
+  }
+}
+
+fn cover_at(post: Post, volley: Volley, at: Int) -> Cover {
+  Cover.over(post.network.layout, post.network.layout.spot(volley.leg.path.inlet(at)))
+}
+
+pub fn Shell.light_at(self, place: Vec2) -> F32 {
+  @covers.0.light_at(place) * @covers.1.light_at(place)
 }
 
 pub fn draw(edit pass: RenderPass, stage: Stage, shells: [Shell]) {
@@ -77,6 +102,8 @@ fn Shell.color_at(self, stage: Stage, offset: Vec2) -> Rgba {
     stage.polish(ivory, tilt) * 1.3
   }
 
-  color = body.mix(cap, stage.cover(half_size.x - 0.085 - abs(local.x)))
+  place = @at + offset
+  color = body.mix(cap, stage.cover(half_size.x - 0.085 - abs(local.x))) * @light_at(place)
   over(color.opaque() * stage.cover(outside), soot.opaque() * stage.cover(outside - 0.032))
+    * (@covers.0.sight_of(stage, place) * @covers.1.sight_of(stage, place))
 }

@@ -46,9 +46,11 @@ pub fn under_streets(stage: Stage, tubes: [Tube], shells: [Shell]) -> List<Glow>
 
 // The small glows that are drawn over the tubes.
 pub fn halos(shells: [Shell]) -> List<Glow> {
-  shells
-    .filter(shell => shell.is_moving)
-    .map(shell => Glow { at: shell.at, radius: 0.95, color: shell.paint * 0.55 })
+  shells.filter(shell => shell.is_moving).map(shell => Glow {
+    at: shell.at,
+    radius: 0.95,
+    color: shell.paint * (0.55 * shell.light_at(shell.at)),
+  })
 }
 
 pub fn draw(edit pass: RenderPass, glows: [Glow]) {

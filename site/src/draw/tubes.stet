@@ -11,9 +11,10 @@ import ../rules/network { Feed, Network }
 import ../rules/path { Inlet }
 import ../rules/volley { Volley }
 import ./bend { Bend }
+import ./cover { Cover }
 import ./stage { Stage, alarm, around, brass, ivory, outside_box, over, shadow, soot, toward_light }
 
-const radius: F32 = 0.21
+pub const radius: F32 = 0.21
 const paints: List<Rgb> = Livery.all.map(livery => srgb(livery.paint))
 
 // The color of the territory that a cell is in, or ivory if it's in none.
@@ -22,7 +23,15 @@ pub fn paint(network: Network, cell: Cell) -> Rgb {
 }
 
 // `wind` runs from -1.0 for a pull to 1.0 for a push. A dead end has a `reach` of half its cell.
-pub data Tube { bend: Bend, paint: Rgb, wind: F32, reach: F32, is_switch: Bool }
+// The lower tube of a crossing has the `cover` that it passes under.
+pub data Tube {
+  bend: Bend,
+  paint: Rgb,
+  wind: F32,
+  reach: F32,
+  is_switch: Bool,
+  cover: Cover = Cover(),
+}
 
 pub fn all(network: Network, air: Air) -> List<Tube> {
   network.feeds.map((spot, feed) => {
@@ -37,6 +46,7 @@ pub fn all(network: Network, air: Air) -> List<Tube> {
       },
       reach: if branches.is_empty() { 0.5 } else { 1 },
       is_switch: branches.size > 1,
+      cover: Cover.over(network.layout, spot),
     }
   })
 }
@@ -67,7 +77,15 @@ pub fn draw(edit pass: RenderPass, stage: Stage, tubes: [Tube]) {
     (pixel, tube) => turntable(stage, pixel.position_2d() - tube.bend.center, tube.bend.turn),
   )
   pass.draw_quads(
-    gpu.Buffer.of(tubes),
+    gpu.Buffer.of(tubes.filter(tube => tube.cover.is_there())),
+    :premultiplied,
+    tube => Quad.square(tube.bend.center, 0.85),
+    (pixel, tube) => pit(stage, tube.bend, pixel.position_2d()),
+  )
+
+  // Lower tubes are drawn first.
+  pass.draw_quads(
+    gpu.Buffer.of(tubes.sorted_by(tube => not tube.cover.is_there())),
     :premultiplied,
     tube => Quad.square(tube.bend.center, 0.72),
     (pixel, tube) => tube.glass(stage, pixel.position_2d()),
@@ -87,7 +105,8 @@ fn Tube.glass(self, stage: Stage, at: Vec2) -> Rgba? {
     @paint * (depth.powi(2) * (0.17 + stage.night * 0.1 + abs(@wind) * (0.1 + chevron * 0.55)))
   glint = exp(-((across / radius - sign(lightward) * 0.6) * 7).powi(2))
     * (0.08 + abs(lightward) * 0.18) * (1 - stage.night * 0.7)
-  body = (soot + inside + ivory * glint).opaque() * stage.cover(abs(across) - radius)
+  body = (soot + (inside + ivory * glint) * @cover.light_at(at)).opaque()
+    * stage.cover(abs(across) - radius)
   over(body, shadow(abs(across + lightward * 0.06) - radius))
 }
 
@@ -101,19 +120,40 @@ fn turntable(stage: Stage, at: Vec2, turn: F32) -> Rgba {
   over(stage.bezel(brass, at, 0.35, 0.035), over(wheel, over(well, shadow(at.length() - 0.53))))
 }
 
+// The slot in the plate that a lower tube dips into. It's square, where a switch's well is round.
+fn pit(stage: Stage, bend: Bend, at: Vec2) -> Rgba {
+  (along, across) = bend.locate(at)
+  outside = outside_box(vec2(along - 0.5, across), vec2(0.66, 0.36), 0.06)
+  rim = stage.polish(brass, toward_light * 0.3).opaque() * stage.line(outside - 0.02, 0.02)
+  over(rim, soot.opaque() * stage.cover(outside))
+}
+
+data Collar { at: Vec2, heading: Vec2, half_size: Vec2 }
+
+// A collar covers each joint, and a tube that dips has a heavier one on either side.
+fn collars(tubes: [Tube]) -> List<Collar> {
+  joints = tubes.map(tube => tube.collar(tube.reach, vec2(0.045, radius + 0.025)))
+  dips = tubes.filter(tube => tube.cover.is_there())
+  joints
+    + dips.flat_map(tube => [F32(0), 1].map(along => tube.collar(along, vec2(0.09, radius + 0.08))))
+}
+
+fn Tube.collar(self, along: F32, half_size: Vec2) -> Collar {
+  Collar { at: @bend.point(along), heading: @bend.heading_at(along), half_size }
+}
+
 // Collars are drawn after the capsules, which pass under them.
 pub fn draw_collars(edit pass: RenderPass, stage: Stage, tubes: [Tube]) {
   pass.draw_quads(
-    gpu.Buffer.of(
-      tubes.map(tube => (tube.bend.point(tube.reach), tube.bend.heading_at(tube.reach)))
-    ),
+    gpu.Buffer.of(collars(tubes)),
     :premultiplied,
-    collar => Quad.square(collar.0, 0.3),
+    collar => Quad.square(collar.at, collar.half_size.y + 0.065),
     (pixel, collar) => {
-      (at, heading) = (pixel.position_2d() - collar.0, collar.1)
+      (at, heading) = (pixel.position_2d() - collar.at, collar.heading)
       local = vec2(at.dot(heading), heading.cross(at))
-      outside = outside_box(local, vec2(0.045, radius + 0.025), 0.025)
-      metal = stage.polish(brass, heading.perpendicular() * local.y * 4 + heading * local.x * 8)
+      outside = outside_box(local, collar.half_size, 0.025)
+      tilt = local / collar.half_size * vec2(0.36, 0.94)
+      metal = stage.polish(brass, heading.perpendicular() * tilt.y + heading * tilt.x)
       over(
         metal.opaque() * stage.cover(outside),
         soot.opaque() * (0.7 * stage.cover(outside - 0.02)),

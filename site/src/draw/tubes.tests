@@ -1,4 +1,5 @@
 import random
+import ../rules/path
 import ../rules/sample
 import ../rules/town { Town }
 import ./capsules
@@ -52,4 +53,36 @@ test "the chevrons drift away from the blower in a push, and toward it in a pull
     expect tube.glass(Stage { ..earlier, time: 0.04 }, at + vec2(0.1 * blowing, 0)) is some(now)
       and abs(now.r - was.r) < 0.01
   }
+}
+
+test "at a crossing, each tube has its own paint and its own wind, and neither is a switch" {
+  var town = Town(1, sample.city_after(sample.crossing_orders + [sample.joining_order]))
+  var winds = Set<List<Bool>>()
+  for _ in 0..3600 {
+    town.tick()
+    both = all(town.post.network, town.post.air)
+      .filter(tube => tube.bend.center == hex.center(sample.crossing))
+      .sorted_by(tube => tube.cover.is_there())
+    expect both.map(tube => (tube.paint, tube.cover.is_there(), tube.is_switch))
+      == [(paints[Int(Livery.jade)], false, false), (paints[Int(Livery.lime)], true, false)]
+    expected = [hex.at(9, 6), sample.lime].map(blower => {
+      running = town.post.air.volleys.get(blower) else return F32(0)
+      if running.leg.path.cells.has(sample.crossing) { wind(running, town.now()) } else { 0 }
+    })
+
+    expect both.map(tube => tube.wind) == expected.list()
+    winds.add(both.map(tube => tube.wind != 0))
+  }
+
+  expect winds.size == 4
+}
+
+test "where a territory crosses itself, a volley in the upper tube puts no wind in the lower" {
+  network = sample.city_after(sample.crossing_orders + sample.merging_orders)
+  var state = Air()
+  way = network.paths.first_where(way => way.stop() == hex.at(7, 10)) else panic("there's no box")
+  expect state.launch(path.Leg { path: way, flow: :push }, 1)
+  for _ in 0..air.ticks_to_turn { state.tick() }
+  both = all(network, state).filter(tube => tube.bend.center == hex.center(sample.crossing))
+  expect both.map(tube => (tube.cover.is_there(), tube.wind)) == [(false, 1), (true, 0)]
 }

@@ -5,7 +5,8 @@ import ./city
 pub data Uncrossed { layout: Layout, homes: Map<Cell, Cell> }
 
 pub fn Uncrossed.new(crossed: Layout) -> Uncrossed {
-  var spare = List.filled_by(hex.columns * hex.rows, k => Cell(k))
+  var spare = List
+    .filled_by(hex.columns * hex.rows, k => Cell(k))
     .filter(cell => not crossed.sites.has(cell) and city.office_at(cell) is none)
   var moved = Map<Cell, Cell>(), homes = Map<Cell, Cell>()
   for cell, site in crossed.sites {
@@ -18,7 +19,10 @@ pub fn Uncrossed.new(crossed: Layout) -> Uncrossed {
   for cell, site in crossed.sites {
     sites[cell] = Site { piece: site.piece, links: relinked(crossed, moved, cell, site.links) }
     if site.under is some((one, other)) {
-      sites[moved[cell]] = Site { piece: :tube, links: relinked(crossed, moved, cell, [one, other]) }
+      sites[moved[cell]] = Site {
+        piece: :tube,
+        links: relinked(crossed, moved, cell, [one, other]),
+      }
     }
   }
 

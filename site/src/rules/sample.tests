@@ -63,7 +63,12 @@ pub fn along_row(row: Int, from: Int, to: Int) -> List<Cell> {
 // The ticket's crossing, in the first network: Lime's tube to Old Mint passes under Jade's.
 pub const lime = hex.at(12, 8)
 pub const crossing = hex.at(8, 8)
-pub const crossing_orders: List<Order> = [:dig(hex.at(3, 6)), :split(lime), :lay(lime, hex.at(2, 8))]
+
+pub const crossing_orders: List<Order> = [
+  :dig(hex.at(3, 6)),
+  :split(lime),
+  :lay(lime, hex.at(2, 8)),
+]
 
 // After those, this joins Lime to Rose.
 pub const joining_order = Order.lay(lime, hex.at(12, 18))
