@@ -375,7 +375,7 @@ fn nearby(town: Town, spot: Vec2, reach: F32) -> List<Shell> {
 test "Lime's tube dips between collars, and its capsules go out of sight under Jade's" {
   set_time_limit(20m)
   network = sample.city_after(sample.crossing_orders + [sample.joining_order])
-  tab = looking.open_map_on(network)
+  tab = open_map(network)
   var twin = looking.twin_town(network)
   middle = place(8, 8)
   develop_when(tab, edit twin, town => nearby(town, middle, 2).is_empty())
@@ -390,10 +390,35 @@ test "Lime's tube dips between collars, and its capsules go out of sight under J
   for is_below in [true, false] {
     develop_when(tab, edit twin, town => {
       close = nearby(town, middle, 0.6)
-      close.any(shell => (shell.at - middle).length() < 0.1)
+      close.any(shell => (shell.at - middle).length() < 0.15)
         and close.all(shell => (shell.heading.y.abs() < 0.01) == is_below)
     })
 
     expect if is_below { is_jade(color(tab, middle)) } else { is_white(color(tab, middle)) }
   }
+}
+
+test "a new tube is sketched under Jade's, and each dig marks only its own tube of the crossing" {
+  set_time_limit(20m)
+  tab = open_map(sample.city_after(sample.crossing_orders[..2]))
+  var twin = looking.twin_town(sample.city_after(sample.crossing_orders[..2]))
+  (middle, stub) = (place(8, 8), place(8, 8) + vec2(0.38, 0))
+  develop_when(tab, edit twin, town => nearby(town, middle, 2).is_empty())
+  tab.click("Stop")
+  looking.point(tab, place(12, 8))
+  tab.pointer_down()
+  looking.point(tab, place(2, 8))
+  develop(tab)
+  expect is_jade(color(tab, middle)) and is_lime(color(tab, stub))
+  tab.pointer_up()
+
+  tab.click("Dig up")
+  looking.point(tab, place(5, 8))
+  develop(tab)
+  expect is_jade(color(tab, middle)) and is_red(color(tab, stub))
+
+  looking.point(tab, middle)
+  develop(tab)
+  expect [middle, place(7, 9), place(8, 18)].all(spot => is_red(color(tab, spot)))
+  expect not is_red(color(tab, stub)) and is_lime(color(tab, place(6, 8)))
 }

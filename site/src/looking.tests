@@ -9,23 +9,15 @@ import ./viewport { Viewport }
 
 // A GPU that's done in software is slow, so nothing is drawn until `develop` is called.
 // The engineer is sent home, so that only the test changes the tubes.
-pub fn open_map() -> BrowserTab {
+pub fn open_map(network: Network? = none) -> BrowserTab {
   tab = open_blank_tab()
   tab.add_gpu()
   tab.resize(1200, 640)
   tab.set_frame_rate(20)
   tab.set_gpu_drawing(false)
+  if network is some(built) { tab.store(:local, "network", kept.encode(built, true)) }
   tab.visit("/")
   tab.click("Let the city engineer build too")
-  develop(tab)
-  tab
-}
-
-// The same, on a network that was kept. Its twin is `twin_town(network)`.
-pub fn open_map_on(network: Network) -> BrowserTab {
-  tab = open_map()
-  tab.store(:local, "network", kept.encode(network, false))
-  tab.reload()
   develop(tab)
   tab
 }

@@ -3,17 +3,18 @@ import gpu
 import graphics { RenderPass }
 import shading { Quad, Rgb, Rgba, Vec2, abs, fract, vec2, white }
 import ../rules/hex { Cell }
-import ../rules/layout { Spot }
+import ../rules/layout { Layout, Level, Spot }
 import ../rules/network { Network }
 import ./bend { Bend }
 import ./buildings { Building }
 import ./capsules { Shell }
+import ./cover { Cover }
 import ./stage { Stage, alarm, outside_box, over, soot }
 import ./tubes { paint }
 
 pub data Ring { at: Vec2, radius: F32, color: Rgb, opacity: F32 = 1 }
 
-data Dash { bend: Bend, color: Rgb }
+data Dash { bend: Bend, cover: Cover, color: Rgb }
 
 // The capsule whose number is `followed` gets a ring wherever it goes.
 pub type Sketch {
@@ -29,30 +30,47 @@ pub fn Sketch.add_ring(edit self, ring: Ring) { @rings.push(ring) }
 
 // What would go is marked in red, and what would be built or repainted in its new color.
 pub fn Sketch.add_change(edit self, before: Network, after: Network) {
-  for cell, site in before.layout.sites {
-    if site.piece == :tube {
-      if not after.layout.sites.has(cell) { @add_dash(before, cell, alarm) }
-    } else if not after.layout.is_building(cell) {
+  for spot, _ in before.feeds {
+    if counterpart(spot, before.layout, after.layout) is none { @add_dash(before, spot, alarm) }
+  }
+
+  for spot, feed in after.feeds {
+    if counterpart(spot, after.layout, before.layout) is some(level)
+        and before.owner(spot.cell, level: level) == feed.blower {
+      continue
+    }
+
+    @add_dash(after, spot, paint(after, feed.blower).mix(white, 0.1))
+  }
+
+  for cell, _ in before.layout.sites {
+    if before.layout.is_building(cell) and not after.layout.is_building(cell) {
       @add_ring(Ring { at: hex.center(cell), radius: 1, color: alarm })
     }
   }
 
-  for cell, site in after.layout.sites {
-    if site.piece == :tube {
-      if after.owner(cell) != before.owner(cell) {
-        @add_dash(after, cell, paint(after, cell).mix(white, 0.1))
-      }
-    } else if not before.layout.is_building(cell)
-        and buildings.in_cell(after, cell) is some(building) {
+  for cell, _ in after.layout.sites {
+    if not before.layout.is_building(cell) and buildings.in_cell(after, cell) is some(building) {
       @buildings.push(building)
     }
   }
 }
 
-fn Sketch.add_dash(edit self, network: Network, cell: Cell, color: Rgb) {
-  bend =
-    Bend.through(network.feeds[Spot { cell }].from, cell, network.branches(Spot { cell }).first())
-  @dashes.push(Dash { bend, color })
+// The level that a tube is at in another layout, if it's there at all. At a crossing it's known by
+// its links, though it may have gained or lost a branch.
+fn counterpart(spot: Spot, own: Layout, other: Layout) -> Level? {
+  site = try other.sites.get(spot.cell)
+  if not own.is_crossing(spot.cell) and not other.is_crossing(spot.cell) { return :upper }
+  links = own.sites[spot.cell].links_at(spot.level)
+  Level.all.first_where(level => {
+    theirs = site.links_at(level)
+    not theirs.is_empty() and links.count(link => theirs.has(link)) == min(links.size, theirs.size)
+  })
+}
+
+fn Sketch.add_dash(edit self, network: Network, spot: Spot, color: Rgb) {
+  bend = Bend.through(network.feeds[spot].from, spot.cell, network.branches(spot).first())
+  @dashes.push(Dash { bend, cover: Cover.over(network.layout, spot), color })
 }
 
 pub fn Sketch.draw(self, edit pass: RenderPass, stage: Stage, shells: Map<Int, Shell>) {
@@ -84,8 +102,12 @@ pub fn draw_rings(edit pass: RenderPass, stage: Stage, rings: [Ring]) {
 
 fn Dash.color_at(self, stage: Stage, at: Vec2) -> Rgba {
   (along, across) = @bend.locate(at)
-  outside = outside_box(vec2(along - 0.5, across), vec2(0.36, 0.12), 0.1)
+
+  // A lower tube's dash is longer, so that it shows on both sides of the upper tube.
+  half_length: F32 = if @cover.is_there() { 0.52 } else { 0.36 }
+  outside = outside_box(vec2(along - 0.5, across), vec2(half_length, 0.12), 0.1)
   over(@color.opaque() * stage.cover(outside), soot.opaque() * stage.cover(outside - 0.05))
+    * @cover.sight_of(stage, at)
 }
 
 fn Ring.color_at(self, stage: Stage, at: Vec2) -> Rgba {

@@ -44,6 +44,10 @@ pub fn Site.links_of_both_levels(self) -> List<Cell> {
   if @under is some((one, other)) { @links + [one, other] } else { @links }
 }
 
+pub fn Site.links_at(self, level: Level) -> List<Cell> {
+  @links_of_both_levels().filter(link => @level(link) == level)
+}
+
 pub fn Layout.new() -> Layout { Layout {} }
 
 pub fn Layout.piece(self, cell: Cell) -> Piece? { @sites.get(cell)?.piece }

@@ -149,8 +149,7 @@ fn ways_on(built: Layout, inlet: Inlet) -> List<Cell> {
   }
 
   site = built.sites[inlet.cell]
-  site.links_of_both_levels()
-    .filter(next => next != inlet.from and site.level(next) == site.level(inlet.from))
+  site.links_at(site.level(inlet.from)).filter(next => next != inlet.from)
 }
 
 pub fn Network.inlet(self, spot: Spot) -> Inlet {
