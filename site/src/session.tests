@@ -2,6 +2,7 @@ import test_tabs { BrowserTab, becomes_true, css, open_blank_tab, open_tab, wait
 import ./report { Report }
 import ./rules/city { Office }
 import ./rules/hex
+import ./rules/sample
 import ./steering { enter_at, go_to_corner, notices, open_town }
 
 with test_tabs
@@ -226,4 +227,65 @@ test "if the browser stores nothing, the page says so once, and keeps again when
   tab.click(engineer_switch)
   tab.reload()
   expect blowers(tab).size == 4
+}
+
+// Makes the ticket's crossing by keys, and leaves Lay tube in hand.
+fn make_crossing(tab: BrowserTab, edit cursor: Cell) {
+  tab.press("d")
+  enter_at(tab, edit cursor, hex.at(3, 6))
+  tab.press("b")
+  enter_at(tab, edit cursor, sample.lime)
+  tab.press("t")
+  for cell in [sample.lime, Office.old_mint.cell()] { enter_at(tab, edit cursor, cell) }
+}
+
+test "a blower on a crossing is refused, and so is a drag to one or from one" {
+  set_time_limit(5m)
+  tab = open_town()
+  var cursor: Cell = 0
+  tab.press("s")
+  make_crossing(tab, edit cursor)
+  for (key, cells) in [
+    ("b", [sample.crossing].list()),
+    ("t", [sample.lime, sample.crossing].list()),
+    ("t", [sample.crossing, hex.at(10, 10)].list()),
+  ] {
+    tab.press(key)
+    for cell in cells { enter_at(tab, edit cursor, cell) }
+    expect notices(tab) == ["That's a crossing, and nothing can be built on one."]
+    wait(6s)
+  }
+
+  expect tab.stored(:local, storage_key)
+    == kept.encode(sample.city_after(sample.crossing_orders), false)
+}
+
+test "a reload gives back a crossing with the same tube on top, also once a merge has joined the two" {
+  set_time_limit(5m)
+  tab = open_town()
+  var cursor: Cell = 0
+  is_merged = each(false, true)
+  make_crossing(tab, edit cursor)
+  goal = if is_merged { hex.at(7, 9) } else { hex.at(12, 18) }
+  for cell in [sample.lime, goal] { enter_at(tab, edit cursor, cell) }
+  wait(500ms)
+  tab.press("d")
+  if is_merged { enter_at(tab, edit cursor, sample.lime) }
+
+  tab.reload()
+  expect notices(tab) == [] and blowers(tab).size == if is_merged { 3 } else { 4 }
+  expect letter_from(tab, :old_mint) == "waits at Old Mint."
+
+  // The switch is a change, so the page writes out the network that it opened on.
+  tab.click(engineer_switch)
+  later = if is_merged { sample.merging_orders } else { [sample.joining_order] }
+  expect tab.stored(:local, storage_key)
+    == kept.encode(sample.city_after(sample.crossing_orders + later), true)
+}
+
+test "a network that was kept before tubes could cross opens with no message" {
+  tab = open_tab("/")
+  tab.store(:local, storage_key, kept.before_crossings.utf8_lossy())
+  tab.reload()
+  expect notices(tab) == [] and not tab.is_checked(engineer_switch)
 }
