@@ -66,14 +66,22 @@ aside button[aria-pressed="true"] {
 .dial circle { fill: #c4963f; stroke: var(--soot); }
 @media (max-height: 740px) { .dial { display: none; } }
 .controllers { border: 0; border-radius: 0; background: none; }
+/* The table gives way, so that the buttons under it stay in view. */
+aside > .controllers { flex: 0 1 auto; min-height: 84px; overflow-y: auto; scrollbar-width: thin; scrollbar-color: var(--dull-brass) transparent; }
 .controllers table { width: 100%; min-width: 0; table-layout: fixed; font-size: 13px; }
 .controllers :is(th, td) { height: 27px; padding: 0; border-color: #6d502466; background: none; white-space: nowrap; }
+.controllers th { position: static; }
+/* With no blowers, the table's message stands alone, without its icon. */
+.controllers .table-message { min-height: 0; padding: 10px 0 0; }
+.controllers .table-icon { display: none; }
+.controllers strong { color: #cdbb94; font: italic 15px/1.35 var(--font-sans); }
 .controllers th:first-child { width: 48px; }
 .controllers th:last-child { width: 42px; }
 .controllers small { color: #a8966f; font-size: 12px; font-style: italic; }
 aside > div.speeds { display: grid; grid-template-columns: repeat(4, 1fr); gap: 6px; margin-top: auto; }
 dialog { border: 3px double var(--dull-brass); color: var(--ivory); background: var(--soot); }
 .help :is(h2, b) { color: var(--brass); }
+.help h2 { outline: none; }
 .help p { color: inherit; }
 .toasts { --toasts-inset: auto auto 12px 12px; }
 .toast { border: 1px solid var(--dull-brass); color: var(--ivory); background: var(--soot); }
@@ -81,4 +89,5 @@ dialog { border: 3px double var(--dull-brass); color: var(--ivory); background: 
 @media (max-aspect-ratio: 1) {
   main { grid-template: minmax(0, 88vw) minmax(180px, 1fr) / 100%; }
   aside { border-left: 0; border-top: 3px double var(--dull-brass); }
+  aside > .controllers { flex: none; }
 }

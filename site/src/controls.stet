@@ -65,7 +65,8 @@ pub view Controls() {
 
 view Help(on.close) {
   <dialog.Dialog class="help" aria-label="How it works" on.close={on.close()}>
-    <h2>"How it works"</h2>
+    // The focus begins here, so that a short window shows the top of the text.
+    <h2 tabindex="-1" autofocus>"How it works"</h2>
     <p>
       "A " <b>"blower"</b> " drives only the one path that its toothed " <b>"switches"</b>
       " have opened. It pulls a volley of up to twelve capsules in, or pushes one out, and no switch "

@@ -58,7 +58,13 @@ pub view Controllers() {
   ]
   live table = data_table.table(@latest.blowers, row => row.name, @columns)
 
-  <data_table.Table table={@table} label="Controllers" cards={false} class="controllers">
+  <data_table.Table
+    table={@table}
+    label="Controllers"
+    empty="There are no blowers. Add one to get the mail moving."
+    cards={false}
+    class="controllers"
+  >
     view cell(row, field) {
       match field {
         "name" => <b style.color="rgb({row.paint >> 16} {(row.paint >> 8) & 255} {row.paint & 255})">

@@ -1,5 +1,12 @@
-import test_tabs { css, open_tab, wait }
+import test_tabs { BrowserTab, css, open_blank_tab, open_tab, wait }
+import ./kept
+import ./rules/city
+import ./rules/hex
+import ./rules/network { Network }
+import ./rules/sample
 import ./rules/town { Town }
+import ./rules/works { Order }
+import ./steering
 
 with test_tabs
 
@@ -30,4 +37,69 @@ test "the clock runs at the chosen speed, and announces a rush" {
   tab.click("Fast")
   wait(4s)
   expect tab.is_visible("Day 1, 09:40") and tab.is_visible("Orders pour in to the Exchange.")
+}
+
+// The first network, with this many blowers in all.
+fn with_blowers(count: Int) -> Network {
+  if count == 0 {
+    return sample.city_after(city.first_blowers.map(blower => Order.dig(blower)))
+  }
+
+  sample.city_after(List.filled_by(count - 3, k => Order.split(hex.at(26 + 2 * k, 18))))
+}
+
+fn open_on(network: Network) -> BrowserTab {
+  tab = open_blank_tab()
+  tab.set_frame_rate(4)
+  tab.store(:local, "network", kept.encode(network, false))
+  tab.visit("/")
+  tab
+}
+
+fn bottom(tab: BrowserTab, selector: Str, text: Str) -> F64 {
+  box = tab.bounding_box(css(selector, text: text))
+  box.y + box.height
+}
+
+test "with any number of blowers, and a letter on show, the buttons stay in view" {
+  set_time_limit(5m)
+  tab = open_on(with_blowers(each(0, 3, 8)))
+  var cursor: hex.Cell = 0
+  steering.go_to_corner(tab)
+  for key in ["s", "l"] { tab.press(key) }
+  for office in [city.Office.northgate, :opera] {
+    steering.enter_at(tab, edit cursor, office.cell())
+  }
+
+  expect tab.count(css(".letter")) == 1
+
+  // The dial comes back at 741 pixels.
+  for height in [640, 741, 900] {
+    tab.resize(1200, height)
+    for label in ["Stop", "How it works", "Start again"] {
+      expect bottom(tab, "button", label) <= F64(height)
+    }
+  }
+}
+
+test "where eight blowers don't fit, the table scrolls to the last" {
+  set_time_limit(5m)
+  tab = open_on(with_blowers(8))
+  tab.resize(1200, 640)
+  table = tab.bounding_box(css(".controllers"))
+  expect bottom(tab, ".controllers b", "Pearl") > table.y + table.height
+  tab.scroll_by(css(".controllers"), 0.0, 200.0)
+  wait(500ms)
+  expect bottom(tab, ".controllers b", "Pearl") <= table.y + table.height
+}
+
+test "with no blowers, the table says to add one" {
+  set_time_limit(5m)
+  tab = open_on(with_blowers(0))
+  tab.resize(1200, 640)
+  expect tab.texts(css(".controllers strong"))
+    == ["There are no blowers. Add one to get the mail moving."]
+  (table, message) =
+    (tab.bounding_box(css(".controllers")), tab.bounding_box(css(".controllers strong")))
+  expect message.y + message.height <= table.y + table.height
 }
