@@ -24,11 +24,17 @@ pub fn decode(text: Str) -> Kept? {
 
 // A lawful network comes back with all its pieces and links, in the order that they were in.
 pub proof fn reads_back(network: Network, has_engineer: Bool) {
-  claim match decode(encode(network, has_engineer)) {
-    some(found) =>
-      identical(found.network.layout, network.layout) and found.has_engineer == has_engineer
-    none => inspection.inspect(network.layout) is none
+  claim if decode(encode(network, has_engineer)) returns decoded {
+    match decoded {
+      some(found) =>
+        identical(found.network.layout, network.layout) and found.has_engineer == has_engineer
+      none => inspection.inspect(network.layout) is none
+    }
   }
 
   maps_go_by_entries()
+  prove identical(
+    json.try_decode<Record>(encode(network, has_engineer)),
+    some(Record { layout: network.layout, has_engineer }),
+  )
 }

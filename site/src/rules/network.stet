@@ -63,6 +63,78 @@ pub proof fn territories_are_apart(network: Network, one: Path, other: Path) {
   claim one.is_apart_from(other)
 }
 
+// Where two paths have a cell in common, or one has it twice, both end there, or it's one tube with
+// one blower's air coming in by one side, or it's a crossing with one above and the other below.
+pub proof fn paths_meet_only_at_crossings(
+  network: Network,
+  one: Path,
+  here: Int,
+  other: Path,
+  there: Int,
+) {
+  require network.paths.has(one) and 0 <= here < one.cells.size
+  require network.paths.has(other) and 0 <= there < other.cells.size
+  require one.cells[here] == other.cells[there]
+
+  spec built = network.layout
+  claim if built.piece(one.cells[here]) is some(:office | :transfer_box) {
+    here == one.cells.size - 1 and there == other.cells.size - 1
+  } else if built.piece(one.cells[here]) != :tube
+      or built.spot(one.inlet(here)) == built.spot(other.inlet(there)) {
+    one.blower() == other.blower() and one.inlet(here) == other.inlet(there)
+  } else {
+    built.is_crossing(one.cells[here])
+  }
+}
+
+// A path leaves a crossing by the lower tube just if it came in by it, and then at its other end.
+pub proof fn no_air_changes_tubes(network: Network, way: Path, at: Int) {
+  require network.paths.has(way) and 0 < at < way.cells.size - 1
+
+  spec (before, after) = (way.cells[at - 1], way.cells[at + 1])
+  claim if network.layout.sites.get(way.cells[at])?.under is some((one, other)) {
+    (before == one and after == other)
+      or (before == other and after == one)
+      or (before != one and before != other and after != one and after != other)
+  }
+}
+
+// A path lasts as long as its own pieces and joins do, whatever is laid or dug over or under it.
+pub proof fn only_its_own_tubes_count(before: Network, after: Network, way: Path) {
+  require before.paths.has(way)
+  require every cell in way.cells { after.layout.piece(cell) == before.layout.piece(cell) }
+  require every at in 0..way.cells.size - 1 {
+    own_links(after.layout, way.inlet(at)) == own_links(before.layout, way.inlet(at))
+  }
+
+  claim after.paths.has(way)
+
+  prove every at in 0..way.cells.size - 1 {
+    own_links(before.layout, way.inlet(at)).has(way.cells[at + 1])
+  }
+
+  prove every at in 0..way.cells.size - 1 {
+    leads_to(way.inlet(at), way.cells[at + 1], after.layout)
+  }
+
+  prove follows_tubes(way, after.layout)
+}
+
+// The links of the tube that an inlet leads into, at whichever level that lies.
+spec fn own_links(built: Layout, inlet: Inlet) -> [Cell] {
+  opaque
+
+  claim every next: Cell { result.has(next) == leads_to(inlet, next, built) }
+
+  site = built.sites.get(inlet.cell) else return []
+  (one, other) = site.under else return site.links
+  if inlet.from == one or inlet.from == other {
+    [one, other]
+  } else {
+    site.links.filter(link => link != one and link != other)
+  }
+}
+
 // A tube is fed twice if it's in a loop, or joins two blowers without a transfer box between.
 pub type Flaw = fed_twice | link_to_nothing
 

@@ -327,17 +327,22 @@ fn Post.can_change_to(self, network: Network) -> Bool {
     and @capsules.all((_, capsule) => capsule.letter.is_between_offices(network))
 }
 
-// Two capsules whose paths have a cell in common, other than the stop where both end, are in one
-// volley and five ticks or more apart. So they can't run into each other.
-pub proof fn capsules_never_collide(post: Post, one: Int, other: Int, cell: Cell) {
+// Two capsules whose paths have a tube or a blower in common are in one volley and five ticks or
+// more apart, and their path has that tube just once. So they can't run into each other. The two
+// tubes of a crossing are in one cell, but at different spots.
+pub proof fn capsules_never_collide(post: Post, one: Int, other: Int, here: Size, there: Size) {
   require one != other and post.capsules.has(one) and post.capsules.has(other)
 
+  spec built = post.network.layout
   claim if post.capsules[one].place is :riding(blower, seat)
       and post.capsules[other].place is :riding(other_blower, other_seat)
       and post.air.volleys.get(blower) is some(a)
       and post.air.volleys.get(other_blower) is some(b)
-      and a.leg.path.cells[..a.leg.path.cells.size - 1].has(cell)
-      and b.leg.path.cells.has(cell) {
-    a == b and (a.distance(seat, post.air.now) - b.distance(other_seat, post.air.now)).abs() >= 5
+      and here < a.leg.path.cells.size - 1
+      and there < b.leg.path.cells.size
+      and built.spot(a.leg.path.inlet(here)) == built.spot(b.leg.path.inlet(there)) {
+    a == b
+      and here == there
+      and (a.distance(seat, post.air.now) - b.distance(other_seat, post.air.now)).abs() >= 5
   }
 }
