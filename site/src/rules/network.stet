@@ -110,10 +110,6 @@ pub proof fn only_its_own_tubes_count(before: Network, after: Network, way: Path
   claim after.paths.has(way)
 
   prove every at in 0..way.cells.size - 1 {
-    own_links(before.layout, way.inlet(at)).has(way.cells[at + 1])
-  }
-
-  prove every at in 0..way.cells.size - 1 {
     leads_to(way.inlet(at), way.cells[at + 1], after.layout)
   }
 
