@@ -24,7 +24,7 @@ fn is_cheaper(a: Attempt, b: Attempt) -> Bool { a.estimate < b.estimate }
 // The cheapest course from any of `starts` to `goal`, with both of its ends. This is A* search.
 pub fn find(network: Network, starts: [Cell], goal: Cell) -> List<Cell>? {
   steps = steps_to(network, goal)
-  var attempts = Heap<Attempt>(), reached = Map<Tip, Tip?>()
+  var attempts = Heap<Attempt>(), reached = Map<Tip, Tip?>(), prices = Map<Cell, Int>()
   for cell in starts {
     (tip, cost) =
       (Tip { cell, before: network.feeds.get(Spot { cell })?.from }, crowding(network, cell))
@@ -45,8 +45,9 @@ pub fn find(network: Network, starts: [Cell], goal: Cell) -> List<Cell>? {
 
       is_under = next != goal and network.layout.sites.has(next)
       if is_under and not may_dip(network.layout, best.tip.cell, next) { continue }
-      cost =
-        best.cost + cost_of_step(network, best.tip, next) + Int(is_under) * cost_of_passing_under
+      if not prices.has(next) { prices[next] = price(network, next, is_under) }
+      bend = best.tip.before.map(before => hex.bend(before, best.tip.cell, next)) else 0
+      cost = best.cost + prices[next] + cost_of_bend[bend]
       estimate = cost + (steps.get(next) else continue) * cost_of_cell
       attempts.push(Attempt { tip, previous: best.tip, cost, estimate }, is_cheaper)
     }
@@ -84,10 +85,10 @@ fn steps_to(network: Network, goal: Cell) -> Map<Cell, Int> {
   steps
 }
 
-fn cost_of_step(network: Network, tip: Tip, next: Cell) -> Int {
-  bend = tip.before.map(before => hex.bend(before, tip.cell, next)) else 0
-  square = if city.office_at(next) is none { 0 } else { cost_of_crossing_square }
-  cost_of_cell + cost_of_bend[bend] + crowding(network, next) + square
+// What a cell costs from any side. A search comes to each many times, so it keeps these.
+fn price(network: Network, cell: Cell, is_under: Bool) -> Int {
+  square = if city.office_at(cell) is none { 0 } else { cost_of_crossing_square }
+  cost_of_cell + crowding(network, cell) + square + Int(is_under) * cost_of_passing_under
 }
 
 fn crowding(network: Network, cell: Cell) -> Int {
