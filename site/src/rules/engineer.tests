@@ -45,7 +45,15 @@ test "after half an hour with the engineer, all offices are joined, and letters 
 
   offices = town.offices.map(office => office.cell())
   expect offices.size == 26 and offices.all(from => offices.all(to => leads(town, from, to)))
+  expect town.planned().layout.sites.any((_, site) => site.under is not none)
   expect journeys.size > 5000 and journeys.sum() <= journeys.size * 60 * ticks.per_second
+}
+
+test "a territory that only crosses the others is joined to them" {
+  var town = Town(1, sample.city_after(sample.crossing_orders))
+  _ = run(edit town, 10)
+  expect town.has_route(Office.old_mint.cell(), Office.northgate.cell())
+  expect town.planned().layout.is_crossing(sample.crossing)
 }
 
 test "a territory that has been cut off is joined to the others again" {

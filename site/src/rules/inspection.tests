@@ -125,12 +125,21 @@ fn tamper(edit built: Layout, edit rng: Rng) {
   }
 }
 
+// This can leave links that don't match, which only the inspection has to cope with. So it comes
+// last.
+fn tunnel(edit built: Layout, edit rng: Rng) {
+  cell = built.sites.key_at(rng.below(built.sites.size))
+  near = hex.neighbors(cell)
+  built.join([near[rng.below(near.size)], cell, near[rng.below(near.size)]])
+}
+
 test "whatever passes inspection can be run, shown and built on, even if no tool would make it" {
   set_time_limit(5m)
   var rng = random.new(each(0..12)), passed = city.first_network(), changes = 0
   while changes < 150 {
     var built = copy passed.layout
     for _ in 0..=rng.below(3) { tamper(edit built, edit rng) }
+    if rng.chance(0.5) { tunnel(edit built, edit rng) }
     passed = inspect(built) else continue
     changes += 1
   }

@@ -98,3 +98,11 @@ test "a split's transfer box is on no crossing, and knows the lower tube as its 
   expect network.layout.piece(hex.at(7, 8)) == :transfer_box
   expect network.blowers_at(hex.at(7, 8)) == [lime, hex.at(4, 8)]
 }
+
+test "a blower in the middle of the city can reach each of the later offices' squares" {
+  middle = hex.at(16, 14)
+  network = city_after([:split(middle)])
+  for office in city.Office.all[city.first_offices..] {
+    expect works.carry_out(network, :lay(middle, office.cell())).owner(office.cell()) == middle
+  }
+}
