@@ -114,9 +114,8 @@ pub fn Layout.join(edit self, cells: [Cell]) {
     if @piece(cell) == :tube and (before, after) is (some(one), some(other)) {
       @sites[cell].under = (one, other)
     } else {
-      @sites.get_or_insert(cell, Site { piece: :tube }).links += [before, after].filter_map(
-        link => link
-      )
+      links = [before, after].filter_map(link => link)
+      @sites.get_or_insert(cell, Site { piece: :tube }).links.extend(links)
     }
   }
 }
