@@ -77,8 +77,9 @@ The proofs are about the simulation, which is kept in whole numbers, and about c
 Only the one on reading what was kept says that there's no panic, and none is about the picture.
 
 **Capsules in one open path never move in opposite directions.** Proved, in `air.stet`,
-`volley.stet` and `post.stet`: no two volleys share a tube, and any two moving capsules whose paths
-do share one go the same way at the same speed. No two have the same seat, so they can't collide.
+`volley.stet` and `post.stet`: no two volleys share a tube, no path has one twice, and any two moving
+capsules whose paths do share one go the same way at the same speed. No two have the same seat, so
+they can't collide.
 
 **A switch never turns with a capsule inside it.** Proved, in `air.stet`: every switch on a volley's
 path opens that path, has come to rest before the first capsule leaves, and isn't touched until the
@@ -87,6 +88,17 @@ last has arrived.
 Both of those rules are about paths. Proved, in `network.stet`: a network's paths are just the ways
 along joined tubes from a blower to an office or a transfer box, with none left out. That the tools
 only join cells that are neighbors is only tested.
+
+**Tubes that cross stay separate.** Proved, in `network.stet`:
+
+- A path that comes into a crossing by one tube leaves by that tube.
+- Two paths only have a cell in common where both end, where one is above the other at a crossing, or
+  where they share one blower's tube, and so its switch. So one blower's volley never blocks another's.
+- A path lasts as long as its own pieces and joins do, whatever lies over or under them.
+
+Routes and volleys go by paths alone, and every proof here holds with crossings too. It's only tested
+that laying or digging one tube leaves the other's joins alone. `crossings.tests` runs and digs random
+tangles beside copies in which no tubes touch.
 
 **Each blower serves the fullest waiting path unless another is overdue.** Proved, in
 `dispatch.stet` and `town.stet`, of the capsules in the ledger, as `fairness.stet` spells out:
@@ -120,8 +132,9 @@ has no route in the network that stands. Letters that had no route when they wer
 up more than 20 of an office's places, whoever wrote them.
 
 **What's kept.** Proved, in `kept.stet`: a network that passes inspection reads back with just the
-pieces and joins that it was written with, and so does the engineer's switch. No text makes the reading
-panic, short of running out of stack. The proofs above hold for any town, so also for a restored one.
+pieces, joins and crossings that it was written with, and so does the engineer's switch. No text makes
+the reading panic, short of running out of stack. The proofs above hold for any town, so also for a
+restored one.
 It's only tested that the inspection passes all that the tools build and refuses what's unlawful,
 that each change is saved, and that the page opens on what was read and then runs without a panic.
 
@@ -130,8 +143,8 @@ blowers, whenever a network is surveyed. A kept network that fails is refused, a
 a panic. The proof that one blower never blocks another rests on that check. That no order sets it
 off is only tested, with random orders.
 
-**Only tested:** which orders are refused, what each tool builds, the pause between digs, the clock's
-speed, the engineer, when offices open, what mail people write, and all that's drawn or shown. Beside
+**Only tested:** which orders are refused, what each tool builds and digs, the pause between digs, the
+clock's speed, the engineer, when offices open, what mail people write, and all that's drawn or shown. Beside
 the proofs, `recount.tests` works out every capsule's place and every volley afresh at each tick,
 through splits, merges, digs and waiting orders.
 
@@ -157,8 +170,9 @@ through splits, merges, digs and waiting orders.
 
 ## The code
 
-It's in `site/src`. `rules/` is the simulation, so start at `town.stet`. `draw/` has the shaders,
-from `scene.stet`, and the files beside those two folders are the page.
+It's in `site/src`. `rules/` is the simulation, so start at `town.stet`. A crossing's cell has two
+tubes, so one is named by its `Spot` in a layout, and by its `Inlet` on a path. `draw/` has the
+shaders, from `scene.stet`, and the files beside those two folders are the page.
 
 The page uses Stet's look, data_table, dialog, toasts, shortcuts and icons. It uses the rules and
 buttons of extra/zoomable, with extra/gestures, but not the `Zoomable` view, since the canvas has to
