@@ -18,8 +18,9 @@ rushes, and a new office opens every half minute, up to 26.
   There are eight blowers in all.
 - **Dig up.** Take out a branch or a transfer box, or a blower to merge its territory with a
   neighbor's, through a box that has just two tubes. A blower with no neighbor takes its tubes with
-  it. What would go is marked in red first, and there's no undo. A click, tap or Enter that begins
-  less than half a second after the last dig is ignored, wherever it lands and at any speed.
+  it. What would go is marked in red first. A click, tap or Enter that begins less than half a second
+  after the last dig is ignored, wherever it lands and at any speed.
+- **Undo,** or Ctrl+Z (Command+Z on a Mac), takes back your last order.
 - **Post a letter.** Drag between two offices and follow your capsule, or click one for a mailbag.
 - Zoom, drag the map, and stop, slow or hurry the clock. S stops it, or goes on at the speed that it
   last ran at. The dial shows how long letters are taking.
@@ -28,6 +29,27 @@ rushes, and a new office opens every half minute, up to 26.
 
 A city engineer connects new offices, joins up any that are cut off, splits busy territories and adds
 shortcuts, so you can also just watch. Switch the engineer off to run the post alone.
+
+## Undo
+
+Undo puts the tubes, transfer boxes and blowers back as they were just before your last order, whether
+that laid a tube, added a blower or dug something up. Each tube is in its cells, each blower has its
+color, and the same tube is on top at each crossing.
+
+- Whatever the engineer has built since goes too. The engineer's work alone gives you nothing to undo.
+- An order that's still waiting is called off, and earlier ones stand. Like an order, an undo waits
+  for any volley in a path that it changes, and is sketched and kept meanwhile.
+- It goes back one step, and there's no redo. A refused order or a posted letter isn't a step.
+- It's on offer for 60 seconds of the town's time, which is 20 at Fast and 240 at Slow, and stopping
+  the clock keeps it. A reload or "Start again" ends the offer. With none, the button is grayed out
+  and the key does nothing.
+- It doesn't turn back the clock, the ledger, the speed, the engineer's switch or the tool in your
+  hand. Letters that a dig sent back set out again from their senders.
+- The pause between digs doesn't hold up Undo, and Undo doesn't end that pause.
+- **No office closes.** One that has opened since your order stays. It has a tube only if one ended on
+  its square before the order.
+- So while Undo is on offer, an office doesn't open where Undo would build over its square, or put a
+  building next to it. The next office goes first, as it would have without your order.
 
 ## Crossings
 
@@ -51,7 +73,8 @@ A new tube may pass under any other, even one of its own territory. The engineer
 
 After each change, the browser keeps the tubes and which is on top at each crossing, the transfer
 boxes, the blowers and their colors, the open offices and the engineer's switch. That includes the
-engineer's work, and orders that still wait. A network that was kept before tubes could cross still opens.
+engineer's work, an undo, and orders that still wait. A network that was kept before tubes could cross
+still opens.
 
 - A reload or a later visit opens on that network, with the waiting orders built. The other offices
   go on opening.
