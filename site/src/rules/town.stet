@@ -15,6 +15,7 @@ import ./works { Order }
 
 pub const ticks_between_openings = 30 * ticks.per_second
 const ticks_between_rush_letters = ticks.per_second * 2 / 3
+const ticks_to_undo = 60 * ticks.per_second
 
 // An office takes no more letters while this many of its own are undelivered. It stops sooner for
 // those that have no route, so that they leave room for mail that can move.
@@ -26,6 +27,10 @@ const journeys_remembered = 100
 
 pub type News = delivered(number: Int, letter: Letter) | opened(office: Office)
 
+// What Undo would go back to: the layout before the user's last order, with the offices that have
+// opened since.
+data Offer { layout: Layout, ordered_at: Int }
+
 pub type Town {
   pub readonly post: Post,
   pub readonly routes: Routes,
@@ -36,6 +41,7 @@ pub type Town {
   pub readonly served: Map<Cell, Backlog> = Map(),
   // How many ticks the latest letters took to arrive.
   pub readonly recent_journeys: List<Int> = [],
+  offer: Offer? = none,
   rng: Rng,
   // The numbers of the letters that had no route when they were posted.
   routeless: ProofOnly<List<Int>> = proof_only([]),
@@ -91,7 +97,8 @@ pub fn Town.now(self) -> Int { @post.air.now }
 // The network as it will be once every order has been carried out.
 pub fn Town.planned(self) -> read Network { @plan else @post.network }
 
-pub fn Town.order(edit self, order: Order) {
+// The user's orders can be undone, and the engineer's can't.
+pub fn Town.order(edit self, order: Order, can_be_undone: Bool = false) {
   claim if fails { identical(self, old self) } else { @waits_only_if_it_must() }
   claim if succeeds {
     identical(@planned(), works.carry_out((old self).planned(), order))
@@ -99,8 +106,21 @@ pub fn Town.order(edit self, order: Order) {
 
   claim @post.is_rebuilt_from(old @post)
 
-  @plan = works.carry_out(@planned(), order)
+  ordered = works.carry_out(@planned(), order)
+  if can_be_undone { @offer = Offer { layout: @planned().layout, ordered_at: @now() } }
+  @plan = ordered
   @try_to_build()
+}
+
+pub fn Town.can_undo(self) -> Bool { @offer is not none }
+
+// Takes back the user's last order, and the engineer's work since. Like an order, that waits for
+// any volley in a path that it changes. Returns false if there's nothing to take back.
+pub fn Town.undo(edit self) -> Bool {
+  offer = @offer.take() else return false
+  @plan = Network(offer.layout)
+  @try_to_build()
+  true
 }
 
 fn Town.try_to_build(edit self) {
@@ -138,6 +158,7 @@ pub fn Town.tick(edit self) -> ignorable List<News> {
 
   @write_letters()
   var news = @deliver()
+  if @offer is some(offer) and @now() - offer.ordered_at >= ticks_to_undo { @offer = none }
   if @now() % ticks_between_openings == 0 and @open_office() is some(office) {
     news.push(:opened(office))
   }
