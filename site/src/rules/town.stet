@@ -107,7 +107,10 @@ pub fn Town.order(edit self, order: Order, can_be_undone: Bool = false) {
   claim @post.is_rebuilt_from(old @post)
 
   ordered = works.carry_out(@planned(), order)
-  if can_be_undone { @offer = Offer { layout: @planned().layout, ordered_at: @now() } }
+  if can_be_undone {
+    @offer = Offer { layout: @planned().layout, ordered_at: @now() }
+  }
+
   @plan = ordered
   @try_to_build()
 }
@@ -289,22 +292,28 @@ pub fn Town.send_mailbag(edit self, from: Cell) -> Int {
   @post.posted - before
 }
 
-// An office can't open while something else stands on its site, so the next one goes first. But a
-// tube that ends there becomes its tube.
+// An office can't open while something else stands on its site, so the next one goes first. No
+// office ever closes, so it also needs room in the layout that Undo would go back to.
 fn Town.open_office(edit self) -> Office? {
   claim identical(@post, old @post)
   claim only_opens_offices((old self).planned().layout, @planned().layout)
 
   var layout = @planned().layout
   office = try Office.all.first_where(office => {
-    is_taken =
-      layout.sites.get(office.cell()) is some(site) and (site.piece != :tube or site.links.size > 1)
-    not is_taken and not layout.is_beside_building(office.cell())
+    has_room(layout, office) and (@offer.map(offer => has_room(offer.layout, office)) else true)
   })
 
   layout.put(office.cell(), :office)
+  if edit @offer is some(offer) { offer.layout.put(office.cell(), :office) }
   @plan = Network(layout)
   office
+}
+
+// A tube that ends on an office's square becomes its tube.
+fn has_room(layout: Layout, office: Office) -> Bool {
+  is_taken =
+    layout.sites.get(office.cell()) is some(site) and (site.piece != :tube or site.links.size > 1)
+  not is_taken and not layout.is_beside_building(office.cell())
 }
 
 // The only change is that an office may stand on open ground, or on the end of a tube.

@@ -1,7 +1,10 @@
 // Tests of taking back an order. The cases are those of the ticket for Undo.
+import random
 import ./city { Office }
+import ./engineer
 import ./hex { Cell }
-import ./layout { Livery }
+import ./inspection
+import ./layout { Layout, Livery, Site }
 import ./network { Network }
 import ./sample
 import ./ticks
@@ -144,4 +147,143 @@ test "the offer lasts just 60 seconds from the user's last order, whatever else 
   expect town.can_undo()
   town.tick()
   expect not town.can_undo() and not town.undo()
+}
+
+const cathedral = Office.cathedral.cell()
+const tube_to_cathedral = Order.lay(hex.at(26, 10), cathedral)
+
+test "an office that has opened since the order stays, and so do its letters" {
+  var town = Town(1)
+  give(edit town, tube_to_cathedral)
+  run(edit town, 30)
+  number = town.send(Office.opera.cell(), cathedral) else panic("the letter was refused")
+  expect town.has_route(Office.opera.cell(), cathedral) and town.undo()
+  run(edit town, 5)
+  expect town.plan is none and town.post.capsules.has(number)
+  expect town.offices.last() == :cathedral and town.post.network.layout.lacks_tube(cathedral)
+}
+
+test "a tube that ended on an empty square comes back to the office that has opened there" {
+  var town = Town(1)
+  give(edit town, tube_to_cathedral)
+  give(edit town, :dig(cathedral))
+  run(edit town, 30)
+  expect town.post.network.layout.lacks_tube(cathedral) and town.undo()
+  expect town.has_route(Office.opera.cell(), cathedral)
+}
+
+// What each of these builds keeps the Cathedral from opening, until its cell is dug up.
+const obstacles: List<(List<Order>, Cell)> = [
+  ([:split(cathedral)], cathedral),
+  ([:split(hex.at(29, 14))], hex.at(29, 14)),
+  ([tube_to_cathedral, :lay(cathedral, hex.at(28, 18))], cathedral),
+]
+
+test "an office is passed by while Undo would build on its square or next to it" {
+  for (orders, obstacle) in obstacles {
+    var town = Town(1, sample.city_after(orders))
+    give(edit town, :dig(obstacle))
+    run(edit town, 30)
+    expect town.offices[12..] == [:tanneries] and town.undo()
+    var expected = sample.city_after(orders).layout
+    expected.put(Office.tanneries.cell(), :office)
+    expect town.planned().layout == expected
+  }
+}
+
+test "the office that was passed by opens once the offer has run out" {
+  for (orders, obstacle) in obstacles {
+    var town = Town(1, sample.city_after(orders))
+    give(edit town, :dig(obstacle))
+    run(edit town, 60)
+    expect town.offices[12..] == [:cathedral, :tanneries]
+  }
+}
+
+// The cases that the random runs have to meet to mean much.
+type Case =
+  | nothing_to_undo
+  | ran_out
+  | called_off
+  | has_to_wait
+  | engineer_built
+  | office_opened
+  | square_was_freed
+  | crossing_comes_back
+
+// What a user who watched would remember of their last order.
+data Memory { before: Layout, tick: Int, has_engineer_built: Bool = false }
+
+// Half of these are at the next office's square, where an undo and an opening could clash.
+fn any_order(network: Network, edit rng: random.Rng) -> Order {
+  next = Office.all.first_where(office => network.layout.piece(office.cell()) != :office)
+  square = next?.cell() else return sample.any_order_or_merge(network, edit rng)
+  spots = hex.neighbors(square) + [square]
+  if rng.chance(0.5) { return sample.any_order_or_merge(network, edit rng) }
+  if spots.first_where(spot => network.layout.sites.has(spot)) is some(spot) { return :dig(spot) }
+  if rng.chance(0.5) { :split(spots[rng.below(spots.size)]) } else { :connect(square) }
+}
+
+fn check_an_undo(edit town: Town, last: Memory?, edit met: Set<Case>) {
+  (planned, had_plan) = (copy town.planned().layout, town.plan is not none)
+  is_in_time = last is some(memory) and town.now() - memory.tick < 3600
+  expect town.undo() == is_in_time
+  memory = last else return met.add(:nothing_to_undo)
+  if not is_in_time { return met.add(:ran_out) }
+
+  // Each office takes the place of nothing, or of a dead end.
+  var expected = copy memory.before.sites
+  for cell, site in planned.sites {
+    if site.piece != :office or memory.before.piece(cell) == :office { continue }
+    was = expected.get(cell) else Site { piece: :tube }
+    expect was.piece == :tube and was.links.size <= 1
+    expected[cell] = Site { ..was, piece: :office }
+    met.add(:office_opened)
+  }
+
+  restored = town.planned().layout
+  expect restored.sites == expected and inspection.inspect(restored) == town.planned()
+  if had_plan and town.plan is none { met.add(:called_off) }
+  if not had_plan and town.plan is not none { met.add(:has_to_wait) }
+  if memory.has_engineer_built { met.add(:engineer_built) }
+  if restored.sites.any((cell, site) => site.under is not none and not planned.is_crossing(cell)) {
+    met.add(:crossing_comes_back)
+  }
+
+  if memory.tick / 1800 < town.now() / 1800 and Office.all.any(office => {
+    restored.is_beside_building(office.cell()) and not planned.is_beside_building(office.cell())
+  }) {
+    met.add(:square_was_freed)
+  }
+}
+
+test "among random orders, openings and the engineer's work, each undo gives back what was there" {
+  set_time_limit(120s)
+  var met = Set<Case>()
+  for seed in 1..=12 {
+    var town = Town.under_way(), rng = random.new(seed), last: Memory? = none
+    for _ in 0..30 {
+      for _ in 0..rng.below(4) {
+        before = copy town.planned().layout
+        give(edit town, any_order(town.planned(), edit rng)) catch _ { continue }
+        last = Memory { before, tick: town.now() }
+      }
+
+      for _ in 0..[0, 0, 0, 1, 1, 3, 6, 20, 61][rng.below(9)] * ticks.per_second {
+        town.tick()
+        if town.now() % engineer.ticks_between_visits == 0 and engineer.advise(town) is some(job) {
+          town.order(job.order)
+          if edit last is some(memory) { memory.has_engineer_built = true }
+        }
+      }
+
+      if rng.chance(0.6) { check_an_undo(edit town, last.take(), edit met) }
+    }
+
+    // No undo is left waiting for good.
+    run(edit town, 15)
+    expect town.plan is none
+  }
+
+  expect Case.all.filter(case => not met.has(case)) == []
 }
