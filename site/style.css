@@ -39,11 +39,12 @@ aside > :not(dialog) { flex: none; margin: 0; }
 h1 { margin: 0; color: var(--brass); font-size: 25px; font-variant: small-caps; letter-spacing: 0.02em; }
 aside > header { text-align: center; }
 aside button { border: 1px solid var(--dull-brass); color: var(--ivory); background: #21150b; }
-aside button:hover { border-color: var(--brass); }
+aside button:enabled:hover { border-color: var(--brass); }
 aside button[aria-pressed="true"] {
   color: var(--soot); background: linear-gradient(170deg, #f6dc9a, #cf9f48 55%, #a87a2c);
 }
 .pairs { display: grid; grid-template-columns: 1fr 1fr; gap: 6px; }
+aside > button.undo { margin-top: -4px; }
 .hint { min-height: 2.7em; color: #cdbb94; font-style: italic; line-height: 1.35; text-align: center; }
 .letter { display: grid; place-items: center; min-height: 3.4em; padding: 5px 10px; border-radius: 2px; color: var(--soot); background: #bfd0de; line-height: 1.3; text-align: center; }
 .refused { color: #ff9a80; }
@@ -67,7 +68,7 @@ aside button[aria-pressed="true"] {
 @media (max-height: 740px) { .dial { display: none; } }
 .controllers { border: 0; border-radius: 0; background: none; }
 /* The table gives way, so that the buttons under it stay in view. */
-aside > .controllers { flex: 0 1 auto; min-height: 84px; overflow-y: auto; scrollbar-width: thin; scrollbar-color: var(--dull-brass) transparent; }
+aside > .controllers { flex: 0 1 auto; min-height: 57px; overflow-y: auto; scrollbar-width: thin; scrollbar-color: var(--dull-brass) transparent; }
 .controllers table { width: 100%; min-width: 0; table-layout: fixed; font-size: 13px; }
 .controllers :is(th, td) { height: 27px; padding: 0; border-color: #6d502466; background: none; white-space: nowrap; }
 .controllers th { position: static; }

@@ -5,13 +5,14 @@ import ./aim { Tool }
 import ./session { Speed }
 import ./tools
 
-type Action = pick_up(Tool) | stop_or_go | cancel_drag
+type Action = pick_up(Tool) | undo | stop_or_go | cancel_drag
 
 const commands: List<Command<Action>> = [
   Command { id: :pick_up(:lay), label: Tool.lay.label, keys: "t" },
   Command { id: :pick_up(:split), label: Tool.split.label, keys: "b" },
   Command { id: :pick_up(:dig), label: Tool.dig.label, keys: "d" },
   Command { id: :pick_up(:post), label: Tool.post.label, keys: "l" },
+  Command { id: :undo, label: "Undo your last order", keys: "mod+z" },
   Command { id: :stop_or_go, label: "Stop, or go on", keys: "s" },
   Command { id: :cancel_drag, label: "Cancel a drag", keys: "escape" },
 ]
@@ -21,6 +22,7 @@ var listener = shortcuts.Listener()
 pub fn press(event: KeyEvent) {
   match @listener.press(event, commands) else return {
     :pick_up(tool) => tools.pick_up(tool)
+    :undo => session.undo()
     :stop_or_go => session.stop_or_go()
     :cancel_drag => tools.withdraw()
   }
@@ -88,6 +90,12 @@ view Help(on.close) {
     <p>
       "New offices keep opening. Where capsules crowd around a blower, split its territory or lay a "
       "shortcut past it, and see how quick you can make the post."
+    </p>
+    <p>
+      <b>"Undo"</b>
+      " takes back your last order, and whatever the engineer has built since. It goes "
+      "back one step, and is on offer for 60 seconds at Steady, or for as long as the clock is stopped. "
+      "The clock and the mail aren't turned back, and new offices stay open."
     </p>
     <shortcuts.Sheet commands={commands}/>
     <button on.click={on.close()}>"Close"</button>

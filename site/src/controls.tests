@@ -33,6 +33,8 @@ test "the help opens and closes" {
   tab.click("How it works")
   expect tab.has_text(css("dialog"), "unless a capsule has waited 25 seconds")
   expect tab.has_text(css("dialog"), "Such a crossing is no join")
+  expect tab.has_text(css("dialog"), "Undo takes back your last order")
+  expect tab.has_text(css("dialog dl"), "Undo your last order")
   tab.click("Close")
   expect tab.count(css("dialog")) == 0
 }

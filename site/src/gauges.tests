@@ -76,7 +76,7 @@ test "with any number of blowers, and a letter on show, the buttons stay in view
   // The dial comes back at 741 pixels.
   for height in [640, 741, 900] {
     tab.resize(1200, height)
-    for label in ["Stop", "How it works", "Start again"] {
+    for label in ["Undo", "Stop", "How it works", "Start again"] {
       expect bottom(tab, "button", label) <= F64(height)
     }
   }

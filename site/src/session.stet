@@ -85,13 +85,19 @@ fn hear(news: News) {
 
 fn call_engineer() {
   job = engineer.advise(@town) else return
-  order(job.order) catch _ { panic("the engineer tries each order first") }
+  order(job.order, can_be_undone: false) catch _ { panic("the engineer tries each order first") }
   toasts.show(job.summary)
 }
 
-pub fn order(wanted: Order) {
-  @town.order(wanted)
+pub fn order(wanted: Order, can_be_undone: Bool) {
+  @town.order(wanted, can_be_undone: can_be_undone)
   keep()
+}
+
+pub fn undo() {
+  if not @town.undo() { return }
+  keep()
+  toasts.show("Your last order has been taken back.")
 }
 
 pub fn post_letter(from: Cell, to: Cell) {

@@ -1,4 +1,4 @@
-// The buttons that choose a tool, and a line about what it will do.
+// The buttons that choose a tool or take back an order, and a line about what the tool will do.
 import icons { Icon }
 import ./aim { Tool }
 import ./report
@@ -19,6 +19,9 @@ pub view Toolbox() {
       </button>
     }
   </div>
+  <button class="undo" disabled={not session.town.can_undo()} on.click={session.undo()}>
+    <Icon name={icons.undo_2}/>"Undo"
+  </button>
   if tools.preview is :refused(refusal) {
     <p class="hint refused">{refusal.reason}</p>
   } else {

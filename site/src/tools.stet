@@ -7,7 +7,7 @@ import ./rules/network { Network }
 import ./rules/works { Refusal }
 import ./session
 
-// A dig is final, so a double click mustn't make two.
+// Only the last dig can be taken back, so a double click mustn't make two.
 const milliseconds_between_digs = 500.0
 
 pub type Preview = nothing | network(Network) | refused(Refusal)
@@ -78,7 +78,7 @@ pub fn release(time: F64) {
 }
 
 fn place_order(wanted: works.Order, time: F64) {
-  session.order(wanted)
+  session.order(wanted, can_be_undone: true)
   if wanted is :dig(_) { @last_dig_time = time }
 }
 
