@@ -422,3 +422,51 @@ test "a new tube is sketched under Jade's, and each dig marks only its own tube 
   expect [middle, place(7, 9), place(8, 18)].all(spot => is_red(color(tab, spot)))
   expect not is_red(color(tab, stub)) and is_lime(color(tab, place(6, 8)))
 }
+
+test "an undo takes away the sketch of the blower that waits, and leaves the dig's red marks" {
+  set_time_limit(20m)
+  tab = open_map()
+  (tube, blower) = (place(3, 6), place(12, 14) + vec2(-0.17, -0.65))
+  tab.click("Stop")
+  bare = color(tab, blower)
+  tab.click("Dig up")
+  looking.click(tab, tube)
+  tab.click("Add blower")
+  looking.click(tab, place(12, 14))
+  develop(tab)
+  marks = red_marks(tab)
+  expect is_lime(color(tab, blower)) and marks.size >= 3
+
+  tab.click("Undo")
+  develop(tab)
+  expect color(tab, blower) == bare and red_marks(tab) == marks
+}
+
+// The cells of the branch to Old Mint that are marked in red.
+fn red_marks(tab: BrowserTab) -> List<hex.Cell> {
+  dug = sample.city_after([:dig(hex.at(3, 6))]).layout
+  city.first_network().layout.sites
+    .keys()
+    .filter(cell => not dug.sites.has(cell) and is_red(color(tab, hex.center(cell))))
+}
+
+test "after Lime is dug up and the dig is undone, its tube is drawn under Jade's again" {
+  set_time_limit(20m)
+  network = sample.city_after(sample.crossing_orders)
+  tab = open_map(network)
+  var twin = looking.twin_town(network)
+  develop_when(tab, edit twin, town => {
+    nearby(town, place(8, 8), 3).is_empty() and not town.post.air.volleys.has(sample.lime)
+  })
+
+  tab.click("Stop")
+  tab.click("Dig up")
+  looking.click(tab, place(12, 8))
+  develop(tab)
+  expect not is_lime(color(tab, place(7, 8)))
+
+  tab.press("ctrl+z")
+  develop(tab)
+  expect is_jade(color(tab, place(8, 8))) and is_lime(color(tab, place(7, 8)))
+  expect is_lime(color(tab, place(12, 8) + vec2(-0.17, -0.65)))
+}
