@@ -11,8 +11,9 @@ import ./toolbox { Toolbox }
 // An office's limits hold for everyone's letters.
 claim never uses Post.send except [Town.send]
 
-// Every order goes by way of the function that keeps what it made.
+// Every order and every undo goes by way of a function that keeps what it made.
 claim never uses Town.order except [session.order]
+claim never uses Town.undo except [session.undo]
 
 view Page() {
   <main class="dark" on.keydown={controls.press(event)}>

@@ -95,6 +95,8 @@ pub fn order(wanted: Order, can_be_undone: Bool) {
 }
 
 pub fn undo() {
+  claim after Town.undo returned true { keep called }
+
   if not @town.undo() { return }
   keep()
   toasts.show("Your last order has been taken back.")

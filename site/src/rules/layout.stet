@@ -95,6 +95,12 @@ pub fn Layout.lacks_tube(self, cell: Cell) -> Bool {
   @piece(cell) == :office and @links(cell).is_empty()
 }
 
+pub spec fn Layout.has_offices_of(self, other: Layout) -> Bool {
+  every cell: Cell {
+    if other.piece(cell) == :office { @piece(cell) == :office }
+  }
+}
+
 pub fn Layout.blowers(self) -> List<Cell> {
   claim every cell: Cell { result.has(cell) == (@piece(cell) is some(:blower(_))) }
 
@@ -109,6 +115,8 @@ pub fn Layout.put(edit self, cell: Cell, piece: Piece) {
 // Joins each cell to the next, and puts a tube in those that are empty. Between its ends, it passes
 // under any tube that it meets.
 pub fn Layout.join(edit self, cells: [Cell]) {
+  claim (old self).has_offices_of(self)
+
   for at, cell in cells {
     (before, after) = (cells.get(at - 1), cells.get(at + 1))
     if @piece(cell) == :tube and (before, after) is (some(one), some(other)) {
@@ -122,6 +130,8 @@ pub fn Layout.join(edit self, cells: [Cell]) {
 
 // Takes out a piece. If that's the upper tube of a crossing, the lower one is left as a plain tube.
 pub fn Layout.remove(edit self, cell: Cell) {
+  claim (old self).has_offices_of(self)
+
   site = @sites.swap_remove(cell) else return
   if site.under is some((one, other)) { @sites[cell] = Site { piece: :tube, links: [one, other] } }
   for neighbor in site.links { @unlink(neighbor, from: cell) }
@@ -129,6 +139,8 @@ pub fn Layout.remove(edit self, cell: Cell) {
 
 // A tube can't end under another, so it's cut back past any crossings.
 fn Layout.unlink(edit self, cell: Cell, from: Cell) {
+  claim every any_cell: Cell { @piece(any_cell) == (old self).piece(any_cell) }
+
   if @sites[cell].under is some((one, other)) and (from == one or from == other) {
     @sites[cell].under = none
     @unlink(if from == one { other } else { one }, from: cell)

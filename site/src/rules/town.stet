@@ -51,6 +51,10 @@ pub type Town {
   claim every office: Cell { places_taken(@routeless, office, @post) <= 20 }
   claim @routeless.all_distinct(number => number)
   claim every number in @routeless { number < @post.posted }
+  // What Undo would go back to has every office that's open.
+  claim if @offer is some(offer) {
+    offer.layout.has_offices_of((@plan else @post.network).layout)
+  }
 
 // How many of these letters are from this office, and still undelivered.
 spec fn places_taken(numbers: [Int], office: Cell, ledger: Post) -> Int {
@@ -105,6 +109,11 @@ pub fn Town.order(edit self, order: Order, can_be_undone: Bool = false) {
   }
 
   claim @post.is_rebuilt_from(old @post)
+  claim if succeeds and can_be_undone {
+    identical(@offer, some(Offer { layout: (old self).planned().layout, ordered_at: @now() }))
+  } else {
+    identical(@offer, old @offer)
+  }
 
   ordered = works.carry_out(@planned(), order)
   if can_be_undone {
@@ -120,6 +129,16 @@ pub fn Town.can_undo(self) -> Bool { @offer is not none }
 // Takes back the user's last order, and the engineer's work since. Like an order, that waits for
 // any volley in a path that it changes. Returns false if there's nothing to take back.
 pub fn Town.undo(edit self) -> Bool {
+  claim result == (old self).can_undo() and not @can_undo()
+  claim match old @offer {
+    some(offer) => identical(@planned().layout, offer.layout) and @waits_only_if_it_must()
+    none => identical(self, old self)
+  }
+
+  // It closes no office, turns back no clock and loses no capsule.
+  claim @planned().layout.has_offices_of((old self).planned().layout)
+  claim @post.is_rebuilt_from(old @post)
+
   offer = @offer.take() else return false
   @plan = Network(offer.layout)
   @try_to_build()
@@ -128,7 +147,7 @@ pub fn Town.undo(edit self) -> Bool {
 
 fn Town.try_to_build(edit self) {
   claim @waits_only_if_it_must() and identical(@planned(), (old self).planned())
-  claim @post.is_rebuilt_from(old @post)
+  claim @post.is_rebuilt_from(old @post) and identical(@offer, old @offer)
 
   if @plan is some(plan) and @post.rebuild(plan) {
     @routes = Routes(@post.network)
@@ -150,6 +169,10 @@ pub fn Town.tick(edit self) -> ignorable List<News> {
 
   // No order is forgotten.
   claim only_opens_offices((old self).planned().layout, @planned().layout)
+
+  // Undo stays on offer for 60 seconds, and all that changes in it is that offices open.
+  claim @can_undo() == (old @offer is some(was) and @now() - was.ordered_at < 60 * ticks.per_second)
+  claim @offer_only_gains_offices_since(old self)
 
   // Only the controllers start a volley, so each one is fair.
   claim never uses Post.blow except [Town.run_controllers]
@@ -173,6 +196,7 @@ pub fn Town.tick(edit self) -> ignorable List<News> {
 
 fn Town.deliver(edit self) -> List<News> {
   claim @post.is_one_tick_after(old @post) and identical(@planned(), (old self).planned())
+  claim identical(@offer, old @offer)
   claim every number, capsule in @post.capsules {
     (old @post).capsules.get(number) is some(was)
       and capsule.place == was.next_place((old @post).air)
@@ -202,6 +226,7 @@ fn Town.run_controllers(edit self) {
   claim if (old self).waits_only_if_it_must() { @waits_only_if_it_must() }
   claim @post.has_only_boarded_since(old @post)
   claim identical(@plan, old @plan) and identical(@routes, old @routes)
+  claim identical(@offer, old @offer)
 
   free = @post.network.layout.blowers().filter(blower => not @is_held(blower))
   prove every blower: Cell {
@@ -231,6 +256,7 @@ fn Town.is_held(self, blower: Cell) -> Bool {
 
 fn Town.write_letters(edit self) {
   claim @post.has_only_taken_letters_since(old @post) and identical(@plan, old @plan)
+  claim identical(@offer, old @offer)
 
   // The mail grows with the city, but more slowly, so that eight blowers can cope with it.
   letters_a_minute = 108 + @offices.size * 6
@@ -265,6 +291,7 @@ pub fn Town.send(edit self, from: Cell, to: Cell) -> Int? {
   claim if result is some(number) { @routeless.has(number) == not has_route }
   claim @post.posted == (old @post).posted + Int(result is not none)
   claim @post.has_only_taken_letters_since(old @post) and identical(@plan, old @plan)
+  claim identical(@offer, old @offer)
 
   undelivered = @post.capsules.count((_, capsule) => capsule.letter.from == from)
   are_open = [from, to].all(cell => @post.network.layout.piece(cell) == :office)
@@ -286,6 +313,7 @@ pub fn Town.has_route(self, from: Cell, to: Cell) -> Bool { @routes.next_leg(fro
 // Sends a letter to each other office that has a tube, and returns how many were taken.
 pub fn Town.send_mailbag(edit self, from: Cell) -> Int {
   claim @post.has_only_taken_letters_since(old @post) and identical(@plan, old @plan)
+  claim identical(@offer, old @offer)
 
   before = @post.posted
   for office in copy @offices { @write(from, office.cell()) }
@@ -296,6 +324,7 @@ pub fn Town.send_mailbag(edit self, from: Cell) -> Int {
 // office ever closes, so it also needs room in the layout that Undo would go back to.
 fn Town.open_office(edit self) -> Office? {
   claim identical(@post, old @post)
+  claim @can_undo() == (old self).can_undo() and @offer_only_gains_offices_since(old self)
   claim only_opens_offices((old self).planned().layout, @planned().layout)
 
   var layout = @planned().layout
@@ -303,17 +332,41 @@ fn Town.open_office(edit self) -> Office? {
     has_room(layout, office) and (@offer.map(offer => has_room(offer.layout, office)) else true)
   })
 
-  layout.put(office.cell(), :office)
-  if edit @offer is some(offer) { offer.layout.put(office.cell(), :office) }
+  put_office(edit layout, office)
+  if edit @offer is some(offer) { put_office(edit offer.layout, office) }
   @plan = Network(layout)
   office
 }
 
 // A tube that ends on an office's square becomes its tube.
+fn put_office(edit layout: Layout, office: Office) {
+  proved require has_room(layout, office)
+  claim only_opens_offices(old layout, layout)
+  claim every cell: Cell {
+    (layout.piece(cell) == :office)
+      == (cell == office.cell() or (old layout).piece(cell) == :office)
+  }
+
+  layout.put(office.cell(), :office)
+}
+
 fn has_room(layout: Layout, office: Office) -> Bool {
   is_taken =
     layout.sites.get(office.cell()) is some(site) and (site.piece != :tube or site.links.size > 1)
   not is_taken and not layout.is_beside_building(office.cell())
+}
+
+// The layout that Undo would go back to has only changed where an office has really opened.
+spec fn Town.offer_only_gains_offices_since(self, before: Town) -> Bool {
+  if @offer is some(offer) {
+    before.offer is some(was)
+      and offer.ordered_at == was.ordered_at
+      and only_opens_offices(was.layout, offer.layout)
+      and every cell: Cell {
+        offer.layout.piece(cell) == was.layout.piece(cell)
+          or @planned().layout.piece(cell) == :office
+      }
+  }
 }
 
 // The only change is that an office may stand on open ground, or on the end of a tube.

@@ -30,6 +30,9 @@ pub table Refusal    | reason: Str {
 }
 
 pub fn carry_out(network: Network, order: Order) -> Network {
+  // No order opens an office.
+  claim if succeeds { network.layout.has_offices_of(result.layout) }
+
   if order.builds_on().any(cell => network.layout.is_crossing(cell)) { fail Refusal.on_crossing }
   Network(match order {
     :lay(from, to) if network.owner(from) is not none => lay(network, [from], to)
@@ -43,6 +46,8 @@ pub fn carry_out(network: Network, order: Order) -> Network {
 
 // A tube that runs into another territory gets a transfer box halfway.
 fn lay(network: Network, starts: [Cell], goal: Cell) -> Layout {
+  claim if succeeds { network.layout.has_offices_of(result) }
+
   course = trench.find(network, starts, goal) else fail Refusal.no_way
   check_goal(network, goal, network.owner(course[0]))
 
@@ -77,6 +82,8 @@ fn place_for_box(layout: Layout, course: [Cell]) -> Cell {
 // Puts up a blower. If that's on a tube, a transfer box is cut in halfway back to the old blower,
 // and all that lies beyond the box becomes the new blower's territory.
 fn split(network: Network, cell: Cell) -> Layout {
+  claim if succeeds { network.layout.has_offices_of(result) }
+
   var layout = copy network.layout
   if layout.is_building(cell) or layout.is_beside_building(cell) { fail Refusal.no_room_for_blower }
   livery = spare_livery(layout) else fail Refusal.no_blower_left
@@ -96,6 +103,8 @@ fn spare_livery(layout: Layout) -> Livery? {
 // territory to a neighbor, through a transfer box that the two have to themselves. Only one that
 // has no neighbor takes its tubes with it.
 fn dig(network: Network, cell: Cell) -> Layout {
+  claim if succeeds { network.layout.has_offices_of(result) }
+
   var layout = copy network.layout
   if layout.piece(cell) is none | some(:office) { fail Refusal.nothing_to_dig }
   if box_to_neighbor(network, cell) is some(box) {
@@ -130,6 +139,8 @@ fn borders_another(network: Network, blower: Cell) -> Bool {
 
 // A dead end that was already there is left alone, since it may be a tube that's half laid.
 fn trim_loose_ends(edit layout: Layout, before: Layout) {
+  claim (old layout).has_offices_of(layout)
+
   loop {
     loose = layout.sites.filter((cell, site) => {
       site.piece is :tube | :transfer_box and site.links.size < 2 and before.sites.get(cell) != site
