@@ -128,14 +128,17 @@ fn note_rebuild(before: Post, after: Post, edit met: Set<Case>) {
 
 test "through splits, merges, digs and waiting orders, every tick agrees with a recount" {
   set_time_limit(120s)
+  has_undos = each(false, true)
   var met = Set<Case>()
   for seed in 1..=8 {
     var town = Town.under_way(), rng = random.new(seed)
     for tick in 0..60 * ticks.per_second {
       if tick % 90 == 0 {
-        _ = town.order(sample.any_order_or_merge(town.planned(), edit rng)) catch _ {}
+        order = sample.any_order_or_merge(town.planned(), edit rng)
+        _ = town.order(order, can_be_undone: has_undos) catch _ {}
       }
 
+      if has_undos and rng.below(300) == 0 { _ = town.undo() }
       if tick % 90 == 45 and engineer.advise(town) is some(job) { town.order(job.order) }
       recount_a_tick(edit town, edit met)
     }
