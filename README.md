@@ -141,18 +141,30 @@ that stands, has a seat in a volley on one of the network's paths, or has been d
 - It stays where it is, and keeps its wait, until it's given a seat or its building is gone.
 - When its ride ends, it waits at the end of that path. It's delivered if that's the office on its
   letter, and in no other way.
-- No tick, order or new letter drops a capsule from the town, or moves one or restarts its wait in
-  any other way (`town.stet`). That doesn't cover a reload or "Start again", which swap the town
+- No tick, order, undo or new letter drops a capsule from the town, or moves one or restarts its wait
+  in any other way (`town.stet`). That doesn't cover a reload or "Start again", which swap the town
   for a new one.
 
 That a capsule with a route does arrive in the end is only tested, and one with no route waits.
 
 **Orders and letters.** Proved, in `town.stet`: an order that's refused changes nothing, and one
-that's taken is never forgotten. It only waits while a volley is in a path that would change, or if
-an office would close. That no order closes an office is only tested. An office takes a letter for
-another office exactly when fewer than 40 of its own are undelivered, or fewer than 20 if the letter
-has no route in the network that stands. Letters that had no route when they were posted never take
-up more than 20 of an office's places, whoever wrote them.
+that's taken is never forgotten, unless it's undone. It only waits while a volley is in a path that
+would change, or if an office would close. That no order closes an office is only tested. An office
+takes a letter for another office exactly when fewer than 40 of its own are undelivered, or fewer than
+20 if the letter has no route in the network that stands. Letters that had no route when they were
+posted never take up more than 20 of an office's places, whoever wrote them.
+
+**What comes back is just what you had.** Proved, in `town.stet`:
+
+- An undo orders the very pieces, colors, joins and crossings that had been ordered before your last
+  order. The only difference is an office that has opened since, on open ground or on a tube's end.
+- It closes no office, leaves the clock alone, and only waits as an order would.
+- The offer lasts for just 60 seconds of the town's time, or until it's used or you give another
+  order. No refusal, letter or work of the engineer's begins, ends or changes it.
+
+The page saves after each undo, which is proved in `session.stet`. It's only tested that what's saved
+then passes inspection and opens after a reload, that the page tells your orders from the engineer's,
+that a reload or "Start again" ends the offer, and that the button and the key work.
 
 **What's kept.** Proved, in `kept.stet`: a network that passes inspection reads back with just the
 pieces, joins and crossings that it was written with, and so does the engineer's switch. No text makes
@@ -169,7 +181,7 @@ off is only tested, with random orders.
 **Only tested:** which orders are refused, what each tool builds and digs, the pause between digs, the
 clock's speed, the engineer, when offices open, what mail people write, and all that's drawn or shown. Beside
 the proofs, `recount.tests` works out every capsule's place and every volley afresh at each tick,
-through splits, merges, digs and waiting orders.
+through splits, merges, digs, undos and waiting orders.
 
 ### Where the brief was silent
 
@@ -189,7 +201,8 @@ through splits, merges, digs and waiting orders.
   takes no more until some are delivered.
 - When your letter is refused and has no route, the message says that no tubes lead there. A mailbag
   only gets a message if none of it was taken.
-- An office doesn't open while its square is built over, or has a building next to it.
+- An office doesn't open while its square is built over, or has a building next to it, or would after
+  an undo.
 
 ## The code
 
