@@ -96,13 +96,16 @@ the other.
 
 ## Its rules
 
-The proofs are about the simulation, which is kept in whole numbers, and about calls that return.
-Only the one on reading what was kept says that there's no panic, and none is about the picture.
+The proofs are about the simulation. That the page gives it the order you meant, and shows what it
+does, is only tested. Nor do the proofs rule out a panic or a hang, except where one says so below.
+
+A *path* runs from a blower to an office or a transfer box, and a *leg* is one way along it. The
+capsules that wait for one leg are a *queue*. An *order* lays a tube, adds a blower or digs something
+up. Times are the town's own, and a *tick* is a sixtieth of a second.
 
 **Capsules in one open path never move in opposite directions.** Proved, in `air.stet`,
-`volley.stet` and `post.stet`: no two volleys share a tube, no path has one twice, and any two moving
-capsules whose paths do share one go the same way at the same speed. No two have the same seat, so
-they can't collide.
+`volley.stet` and `post.stet`: no two volleys share a tube, and no path goes through a tube twice. The
+capsules in a volley go the same way at the same speed, each in its own seat, so they can't collide.
 
 **A switch never turns with a capsule inside it.** Proved, in `air.stet`: every switch on a volley's
 path opens that path, has come to rest before the first capsule leaves, and isn't touched until the
@@ -115,20 +118,19 @@ only join cells that are neighbors is only tested.
 **Tubes that cross stay separate.** Proved, in `network.stet`:
 
 - A path that comes into a crossing by one tube leaves by that tube.
-- Two paths only have a cell in common where both end, where one is above the other at a crossing, or
-  where they share one blower's tube, and so its switch. So one blower's volley never blocks another's.
+- Two blowers' paths only meet where both end, or where one passes under the other. So one blower's
+  volley never blocks another's.
 - A path lasts as long as its own pieces and joins do, whatever lies over or under them.
 
-Routes and volleys go by paths alone, and every proof here holds with crossings too. It's only tested
-that laying or digging one tube leaves the other's joins alone. `crossings.tests` runs and digs random
-tangles beside copies in which no tubes touch.
+Every proof here holds with crossings too. It's only tested that laying or digging one tube leaves the
+other's joins alone, by comparing random tangles with copies in which no tubes touch.
 
 **Each blower serves the fullest waiting path unless another is overdue.** Proved, in
-`dispatch.stet` and `town.stet`, of the capsules in the ledger, as `fairness.stet` spells out:
+`dispatch.stet` and `town.stet`, as `fairness.stet` spells out:
 
-- A new volley takes the queue of the blower's longest-waiting capsule if that has waited 25
-  seconds, and otherwise its fullest queue. It seats twelve, or the whole queue if that's fewer, and
-  leaves behind none of that queue that has waited longer than a rider.
+- If any of a blower's capsules has waited 25 seconds, its next volley takes the queue of the one that
+  has waited longest. Otherwise it takes the fullest queue.
+- A volley seats the twelve in that queue that have waited longest, or all of them if there are fewer.
 - At the end of each tick, no blower is idle while a capsule waits for it, unless a waiting order
   would change one of that blower's own paths. No volley starts in such a path.
 - A capsule is in a queue whenever it waits where some route leads to its office. Each leg brings it
@@ -138,50 +140,62 @@ tangles beside copies in which no tubes touch.
 **No capsule is lost.** Proved, in `post.stet`: every capsule that was posted is waiting in a building
 that stands, has a seat in a volley on one of the network's paths, or has been delivered.
 
-- It stays where it is, and keeps its wait, until it's given a seat or its building is gone.
+- It stays where it is, and keeps its wait, until it's given a seat. If its building is taken out, it
+  goes back to its sender, and still keeps its wait.
 - When its ride ends, it waits at the end of that path. It's delivered if that's the office on its
   letter, and in no other way.
 - No tick, order, undo or new letter drops a capsule from the town, or moves one or restarts its wait
   in any other way (`town.stet`). That doesn't cover a reload or "Start again", which swap the town
   for a new one.
 
-That a capsule with a route does arrive in the end is only tested, and one with no route waits.
+That a capsule with a route does arrive in the end is only tested. One with no route waits until it
+has one, which may be never.
 
-**Orders and letters.** Proved, in `town.stet`: an order that's refused changes nothing, and one
-that's taken is never forgotten, unless it's undone. It only waits while a volley is in a path that
-would change, or if an office would close. That no order closes an office is only tested. An office
-takes a letter for another office exactly when fewer than 40 of its own are undelivered, or fewer than
-20 if the letter has no route in the network that stands. Letters that had no route when they were
-posted never take up more than 20 of an office's places, whoever wrote them.
+**Orders.** Proved, in `town.stet`:
+
+- An order that's refused changes nothing. One that's taken is never forgotten, unless it's undone.
+- Orders that wait are built together, as soon as no volley is in a path that any of them would change.
+  They could also be held up by one that closed an office, and it's only tested that none does.
+
+**Letters.** Proved, in `town.stet`:
+
+- An office takes a letter for another office exactly when fewer than 40 of its own are undelivered.
+  If the tubes that stand give the letter no route, the limit is 20.
+- So letters that had no route when they were posted never take up more than 20 of those 40 places.
 
 **What comes back is just what you had.** Proved, in `town.stet`:
 
-- An undo orders the very pieces, colors, joins and crossings that had been ordered before your last
-  order. The only difference is an office that has opened since, on open ground or on a tube's end.
+- An undo gives back the very pieces, colors, joins and crossings that you had before your last order,
+  counting earlier orders that were still waiting. The only difference is any office that has opened
+  since, on open ground or on a tube's end.
 - It closes no office, leaves the clock alone, and only waits as an order would.
-- The offer lasts for just 60 seconds of the town's time, or until it's used or you give another
-  order. No refusal, letter or work of the engineer's begins, ends or changes it.
+- The offer lasts just 60 seconds, unless you use it, or give another order, which begins a new one.
+  No refusal, letter or work of the engineer's begins, ends or changes it.
 
-The page saves after each undo, which is proved in `session.stet`. It's only tested that what's saved
-then passes inspection and opens after a reload, that the page tells your orders from the engineer's,
-that a reload or "Start again" ends the offer, and that the button and the key work.
+It's only tested that the page tells your orders from the engineer's, and that a reload or "Start
+again" ends the offer.
 
-**What's kept.** Proved, in `kept.stet`: a network that passes inspection reads back with just the
-pieces, joins and crossings that it was written with, and so does the engineer's switch. No text makes
-the reading panic, short of running out of stack. The proofs above hold for any town, so also for a
-restored one.
-It's only tested that the inspection passes all that the tools build and refuses what's unlawful,
-that each change is saved, and that the page opens on what was read and then runs without a panic.
+**A reload opens on the network that you had.** Only the step from a network to text and back is
+proved, in `kept.stet`:
 
-**Checked as it runs:** that a blower's air can't go round a loop and no tube gets air from two
-blowers, whenever a network is surveyed. A kept network that fails is refused, and for any other it's
-a panic. The proof that one blower never blocks another rests on that check. That no order sets it
-off is only tested, with random orders.
+- If the page finds a network lawful, it reads back with just the pieces, joins and crossings that it
+  was written with, and so does the engineer's switch.
+- No text makes the reading panic, short of running out of stack.
+
+The rest is only tested: that the right network is stored after each change or undo, that the page
+finds all that the tools build lawful and refuses what isn't, and that it opens on what it read.
+`session.stet` proves that each undo calls the function that saves, but nothing about what that stores.
+The proofs above hold for a restored town too.
+
+**Checked as it runs,** whenever a network is built or read: that a blower's air can't go round a
+loop, and that no tube gets air from two blowers. A kept network that fails is refused, and for any
+other it's a panic. The proof that one blower never blocks another rests on that check. That no order
+sets it off is only tested, with random orders.
 
 **Only tested:** which orders are refused, what each tool builds and digs, the pause between digs, the
-clock's speed, the engineer, when offices open, what mail people write, and all that's drawn or shown. Beside
-the proofs, `recount.tests` works out every capsule's place and every volley afresh at each tick,
-through splits, merges, digs, undos and waiting orders.
+clock's speed, the engineer, when offices open, and what mail people write. Beside the proofs,
+`recount.tests` works out every capsule's place and every volley afresh at each tick, through splits,
+merges, digs, undos and waiting orders.
 
 ### Where the brief was silent
 
@@ -189,9 +203,9 @@ through splits, merges, digs, undos and waiting orders.
   fullest path is counted one way, since a volley goes one way.
 - A route costs its length in cells, and 30 more for each leg. A capsule's wait begins again at each
   building that it reaches.
-- An order that changes a path waits for the volley in it. Any later order waits behind it, since
-  orders build on each other. Meanwhile they stay sketched on the map, and the blowers that would
-  lose a path start nothing new.
+- An order that changes a path waits for the volley in it. Any later order waits with it, since
+  orders build on each other, and may hold it up longer. Meanwhile they stay sketched on the map, and
+  the blowers that would lose a path start nothing new.
 - Capsules in a transfer box or a blower that's dug up are carried back to their senders, and keep
   their waits. They stay if another building goes up on that spot in the same rebuild.
 - No tube passes under the sharpest kind of bend, which only clips a corner of its cell. A straight
