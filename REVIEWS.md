@@ -65,3 +65,61 @@ Each of these is known or deliberate, but could hurt a user. I saw each one.
   go over the cabinet, a phone's layout, and 300 random steps.
 
 I had no real GPU, and no browser but Chromium.
+
+## 2027-01-08, a second review, at 425584c
+
+One more bug, which loses no data. The code hasn't changed since the review above, so its bugs and
+gaps stand too. I saw the bug and each gap on the built page, in Chromium.
+
+### Bug
+
+**The engineer can keep an office from ever opening.** From a first visit, with the engineer on:
+
+1. Stop the clock at once. Add a blower at (2, 16), which is Lime, and drag from it to (2, 22).
+2. Run at Fast, and do nothing more.
+
+All 26 offices should open, as README.md says, since nothing that the user built is on a square or
+next to one. With the engineer off they do, and the Waterworks opens after 55 seconds. But with the
+engineer on, it says "The engineer has joined Rose to Lime" after 4 seconds, and that tube has its
+transfer box at (3, 14), next to the Waterworks' square. Five of the town's days later there are
+still 25 offices, and nothing has said why. README.md does say that a building next to a square keeps
+its office shut, but here the user didn't put it there.
+
+It's rare. In the rules alone, it came of 6 in 3,600 random tries at a blower and one tube, and in 6 of
+150 towns with 60 random orders and undos each. It also shut out the Cathedral, the Barracks, the
+Ropewalk and the Law Courts. For the Ropewalk, add a blower at (19, 25) and drag to (25, 27). There
+it's the engineer's tube to the Foundry that does it.
+
+### For the owner to decide
+
+- **While a merge waits, a second click on the blower digs up the tube that will replace it.** Stop
+  at once, and click Jade with Dig up. The merge is sketched, but Jade is still on the map and in the
+  table, and no words say that the order is waiting. Click Jade again a few seconds later. That takes
+  out 27 cells and cuts off Northgate and Old Mint, and Undo gives back only the merged network. Should
+  a click on a building that's already going be ignored?
+- **The time that a letter takes stays good when no mail moves at all.** With the engineer off, dig up
+  all three blowers. Three of the town's minutes later, with 100 letters overdue, the cabinet still
+  says "A letter takes about 16 s". The ticket for Undo has the owner judging changes by that figure.
+- **On a zoomed map, a drag that's let go over the cabinet lays a tube to a place that's out of
+  sight.** At 1200 by 640, zoom in once, and drag from Cobalt to the middle of the cabinet. The tube
+  runs to (31, 16), though the map on show ends near column 27. Should that call the drag off?
+- **An office that's joined straight to a passing tube has no branch to dig up.** Dig up (14, 9), lay a
+  tube from (15, 6) to (14, 9), and click the Opera. It's joined at (15, 8), a cell of that tube, and
+  Dig up on the Opera is refused. So it can't be moved to another territory without cutting that tube.
+- **On a phone held sideways, the zoom buttons can cover the Foundry.** At 844 by 350, a tap on it
+  posts no mailbag. At 844 by 390 it does.
+- **Holding S down stops and starts the clock at each repeat,** so it may be left either way.
+
+### What else I tried, and found nothing in
+
+- The largest networks, on the page at Fast, without drawing: one blower with paths of up to 442
+  cells, and maps with up to 1,138 cells of tube and their transfer boxes dug up. Each opened within a
+  second. The longest pause was 0.55 seconds, and on one full map such pauses came every two seconds.
+- 900 towns with one to four orders, given while the engineer worked. Ten minutes later, each open
+  office had a tube and a route. And a blower in each cell that can take one, as the only order: the
+  engineer then shut no office out.
+- The cabinet's words and the lists of what to draw, through those 150 towns: none panicked.
+- Keys after a click on Undo has grayed it out, with Caps Lock, and Ctrl+Z on a Russian layout. A
+  double click on "Start again" can't land on "Go back", in any of 11 window sizes.
+
+I too had no real GPU, and no browser but Chromium.
