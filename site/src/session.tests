@@ -185,6 +185,40 @@ test "each tab runs its own town, and the one that changed last is kept" {
   expect blowers(third).size == 5
 }
 
+fn kept_offices(tab: BrowserTab) -> List<Office> {
+  found = kept.decode(tab.stored(:local, storage_key) else "") else panic("nothing is kept")
+  city.offices_in(found.network)
+}
+
+test "a tab that's only watched leaves another's undo alone, and keeps again once it's worked in" {
+  set_time_limit(5m)
+  first = open_town()
+  var cursor: Cell = 0
+  for key in ["s", "d"] { first.press(key) }
+  enter_at(first, edit cursor, hex.at(4, 4))
+  second = open_tab("/")
+  second.set_frame_rate(4)
+  first.click("Undo")
+  for office in ["Cathedral", "Tanneries"] {
+    expect becomes_true(31s, () => notices(second) == ["{office} has opened, and needs a tube."])
+  }
+
+  wait(15s)
+  first.reload()
+  first.click("Stop")
+  expect first.stored(:local, storage_key) == kept.encode(city.first_network(), false)
+  expect letter_from(first, :northgate) == "waits at Northgate."
+
+  cursor = 0
+  go_to_corner(second)
+  second.press("b")
+  enter_at(second, edit cursor, hex.at(12, 14))
+  expect becomes_true(31s, () => notices(second) == ["Arsenal has opened, and needs a tube."])
+  third = open_tab("/")
+  expect blowers(third).size == 4 and kept_offices(third) == Office.all[..15]
+  expect letter_from(third, :northgate) == "needs a tube onward from Northgate."
+}
+
 fn delivered(tab: BrowserTab) -> Int {
   tab.texts(css(".ledger dd"))[3].to_int() else panic("that isn't a number")
 }
