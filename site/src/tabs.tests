@@ -1,0 +1,121 @@
+// Several tabs take turns at random, and a plain model says what the browser should be keeping.
+import random
+import test_tabs { BrowserTab, open_blank_tab, wait }
+import ./kept
+import ./rules/engineer
+import ./rules/hex { Cell }
+import ./rules/ticks
+import ./rules/town { Town }
+import ./steering { enter_at, go_to_corner }
+
+with test_tabs
+
+const engineer_switch = "Let the city engineer build too"
+const spot = hex.at(12, 14)
+
+// A tab's town runs the same way as its twin. `is_behind` says that another tab has kept something
+// since this one opened or last kept its own.
+data Twin { town: Town, has_engineer: Bool, is_behind: Bool = false }
+
+data Model { twins: List<Twin> = [], text: Text? = none }
+
+fn Model.opened(self) -> Twin {
+  found = kept.decode(@text else "")
+  Twin { town: Town.under_way(found?.network), has_engineer: found?.has_engineer else true }
+}
+
+fn Model.keep(edit self, at: Int) {
+  @text = kept.encode(@twins[at].town.planned(), @twins[at].has_engineer)
+  for other, edit twin in @twins { twin.is_behind = other != at }
+}
+
+// Half a minute of the town's time, in which one office opens.
+fn Model.watch(edit self, at: Int) {
+  edit twin = @twins[at]
+  for _ in 0..30 * ticks.per_second {
+    twin.town.tick()
+    is_visit = twin.has_engineer and twin.town.now() % engineer.ticks_between_visits == 0
+    if is_visit and engineer.advise(twin.town) is some(job) { twin.town.order(job.order) }
+  }
+
+  if not twin.is_behind { @keep(at) }
+}
+
+type Step = watch | add_blower | undo | switch_engineer | start_again | reload
+
+fn load(tab: BrowserTab) {
+  tab.visit("/")
+  for key in ["s", "b"] { tab.press(key) }
+}
+
+fn take_step(tab: BrowserTab, step: Step, edit model: Model, at: Int) {
+  edit twin = model.twins[at]
+  match step {
+    :watch => {
+      tab.click("Fast")
+      wait(10s)
+      tab.click("Stop")
+      model.watch(at)
+    }
+    :add_blower => {
+      var cursor: Cell = 0
+      go_to_corner(tab)
+      enter_at(tab, edit cursor, spot)
+      twin.town.order(:split(spot), can_be_undone: true) catch _ { return }
+      model.keep(at)
+    }
+    :undo => {
+      tab.press("ctrl+z")
+      if twin.town.undo() { model.keep(at) }
+    }
+    :switch_engineer => {
+      tab.click(engineer_switch)
+      twin.has_engineer = not twin.has_engineer
+      model.keep(at)
+    }
+    :start_again => {
+      tab.click("Start again")
+      tab.click("Go back")
+      twin.town = Town.under_way()
+      model.keep(at)
+    }
+    :reload => {
+      load(tab)
+      model.twins[at] = model.opened()
+    }
+  }
+}
+
+// Returns the steps up to the first that left the wrong thing kept, if any did.
+fn first_mistake(steps: [(Int, Step)]) -> List<(Int, Step)>? {
+  var model = Model {}
+  tabs = List.filled_by(3, _ => open_blank_tab())
+  for tab in tabs {
+    tab.set_frame_rate(4)
+    load(tab)
+    model.twins.push(model.opened())
+  }
+
+  for turn, (at, step) in steps {
+    take_step(tabs[at], step, edit model, at)
+    if tabs[at].stored(:local, "network") != model.text { return steps[..=turn].list() }
+  }
+
+  none
+}
+
+test "the user's work is always kept, and a town's own only if no other tab has kept any since" {
+  set_time_limit(10m)
+  var rng = random.new(each(1, 2, 3))
+  choices = Step.all.list() + [:watch, :watch, :add_blower, :undo]
+  steps = List.filled_by(30, _ => (rng.below(3), choices[rng.below(choices.size)]))
+  expect first_mistake(steps) is none
+}
+
+test "work that leaves the same network kept is still work that a watched tab leaves alone" {
+  set_time_limit(10m)
+  work: List<Step> =
+    each([:add_blower, :undo], [:switch_engineer, :switch_engineer], [:start_again])
+  before: List<(Int, Step)> = [(0, :start_again), (1, :reload)]
+  expect first_mistake(before + work.map(step => (0, step)) + [(1, :watch), (0, :watch)]) is none
+}
