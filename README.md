@@ -85,8 +85,12 @@ still opens.
   says so. The next change takes its place.
 - If the browser won't store anything, the town runs all the same, and the page says so once, at the
   first change. Whatever was kept before then stays.
-- **Each tab runs its own town, and only the one that changed last is kept.** An office's opening
-  and the engineer's work are changes too, so a second window that's left running can overwrite yours.
+- **Each tab runs its own town, and only one is kept.** Your own order, undo, "Start again" or turn
+  of the engineer's switch is always kept, in whichever tab. So if you work in two tabs, your later
+  work wins, and takes the place of all that you did in the other.
+- An opening or the engineer's work is kept only if no other tab has kept anything since this one
+  opened or last kept its own. So a tab in which you've done nothing never saves over what you did in
+  another. A browser has no lock for this, so it can miss a save of the last few milliseconds.
 
 In a lawful network, only neighboring cells are joined, and each tube gets air from just one blower,
 by just one way. No two blowers share a color, no two buildings touch, and a transfer box has two
@@ -185,6 +189,8 @@ proved, in `kept.stet`:
 The rest is only tested: that the right network is stored after each change or undo, that the page
 finds all that the tools build lawful and refuses what isn't, and that it opens on what it read.
 `session.stet` proves that each undo calls the function that saves, but nothing about what that stores.
+It also proves that an opening or the engineer's work is only saved after a look for another tab's
+work has found none. That the look finds it is only tested, with three tabs that take turns at random.
 The proofs above hold for a restored town too.
 
 **Checked as it runs,** whenever a network is built or read: that a blower's air can't go round a

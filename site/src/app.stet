@@ -11,8 +11,8 @@ import ./toolbox { Toolbox }
 // An office's limits hold for everyone's letters.
 claim never uses Post.send except [Town.send]
 
-// Every order and every undo goes by way of a function that keeps what it made.
-claim never uses Town.order except [session.order]
+// Every order and every undo goes by way of a function that sees to keeping what it made.
+claim never uses Town.order except [session.order, session.call_engineer]
 claim never uses Town.undo except [session.undo]
 
 view Page() {

@@ -8,6 +8,7 @@ import ./rules/town { News, Town }
 import ./rules/works { Order }
 
 const storage_key = "network"
+const saves_key = "saves"
 
 const no_capsules = "That office can't take any more letters just now."
 const no_route = "That letter can't be taken, since no tubes lead there."
@@ -22,8 +23,11 @@ pub table Speed | label: Str | rate: F64 {
   fast          | "Fast"     | 3.0
 }
 
-// Storage is only read as the page opens, so each tab runs its own town.
+// What the browser held when this tab opened, or last kept its own.
 var stored = Storage.get(:local, storage_key)
+var saves_seen = saves()
+
+// A network is only restored as the page opens, so each tab runs its own town.
 var restored = kept.decode(try @stored)
 
 pub var town = Town.under_way(@restored?.network)
@@ -57,11 +61,14 @@ task keep_time {
 }
 
 fn pass_time(seconds: F64) {
+  // Nothing that a town does by itself is saved without first looking for another tab's work.
+  claim before keep() { last is_overtaken() returned false }
+
   @lag += seconds * @speed.rate * F64(ticks.per_second)
   while @lag >= 1.0 {
     @lag -= 1.0
     for news in @town.tick() {
-      if news is :opened(_) { keep() }
+      if news is :opened(_) and not is_overtaken() { keep() }
       hear(news)
     }
 
@@ -85,12 +92,13 @@ fn hear(news: News) {
 
 fn call_engineer() {
   job = engineer.advise(@town) else return
-  order(job.order, can_be_undone: false) catch _ { panic("the engineer tries each order first") }
+  @town.order(job.order) catch _ { panic("the engineer tries each order first") }
+  if not is_overtaken() { keep() }
   toasts.show(job.summary)
 }
 
-pub fn order(wanted: Order, can_be_undone: Bool) {
-  @town.order(wanted, can_be_undone: can_be_undone)
+pub fn order(wanted: Order) {
+  @town.order(wanted, can_be_undone: true)
   keep()
 }
 
@@ -139,9 +147,22 @@ pub fn start_again() {
 
 // What's kept is the network as ordered, so an order that's still waiting isn't lost.
 fn keep() {
-  is_kept = Storage.set(:local, storage_key, kept.encode(@town.planned(), @has_engineer))
-  if not is_kept and not @has_warned_of_storage {
+  text = kept.encode(@town.planned(), @has_engineer)
+  if Storage.set(:local, storage_key, text) {
+    _ = Storage.set(:local, saves_key, "{saves() +% 1}")
+    (@stored, @saves_seen) = (text, saves())
+  } else if not @has_warned_of_storage {
     @has_warned_of_storage = true
     toasts.show(not_kept, kind: :warning, duration: 10s)
   }
 }
+
+// Whether the browser holds something that another tab has kept since this one opened, or last kept
+// its own. The text alone can't tell, since an order and its undo leave it as it was. Nor can the
+// count, which a full browser or a tab with an older page doesn't raise.
+fn is_overtaken() -> Bool {
+  Storage.get(:local, storage_key) is some(text) and (text != @stored or saves() != @saves_seen)
+}
+
+// All the tabs count their saves together. It only matters whether the count has changed.
+fn saves() -> u32 { u32.wrap(Storage.get(:local, saves_key)?.to_int() else 0) }

@@ -168,7 +168,7 @@ test "a city whose blowers have all been dug up comes back that way, and can be 
   expect becomes_true(25s, () => tab.is_visible("The engineer has laid a tube to Northgate."))
 }
 
-test "each tab runs its own town, and the one that changed last is kept" {
+test "each tab runs its own town, and the one that was worked in last is kept" {
   set_time_limit(5m)
   (one, other) = (open_town(), open_town())
   for key in ["b", "enter", "right", "right", "enter"] { one.press(key) }
@@ -217,6 +217,19 @@ test "a tab that's only watched leaves another's undo alone, and keeps again onc
   third = open_tab("/")
   expect blowers(third).size == 4 and kept_offices(third) == Office.all[..15]
   expect letter_from(third, :northgate) == "needs a tube onward from Northgate."
+}
+
+test "a watched tab leaves what an older page has kept, and keeps again once that's cleared" {
+  set_time_limit(5m)
+  tab = open_town()
+  other = kept.encode(sample.city_after(sample.crossing_orders), false)
+  tab.store(:local, storage_key, other)
+  wait(16s)
+  expect tab.stored(:local, storage_key) == other
+
+  for key in tab.stored_keys(:local) { tab.store(:local, key, none) }
+  wait(30s)
+  expect kept_offices(tab) == Office.all[..14]
 }
 
 fn delivered(tab: BrowserTab) -> Int {

@@ -78,7 +78,7 @@ pub fn release(time: F64) {
 }
 
 fn place_order(wanted: works.Order, time: F64) {
-  session.order(wanted, can_be_undone: true)
+  session.order(wanted)
   if wanted is :dig(_) { @last_dig_time = time }
 }
 
