@@ -3,7 +3,10 @@ import shading { direction, vec2 }
 import test_tabs { BrowserTab, css, wait }
 import ./aim { Tool }
 import ./rules/city { Office }
+import ./kept
 import ./rules/hex
+import ./rules/sample
+import ./rules/works { Order }
 import ./looking { open_map, place }
 import ./session { Speed }
 import ./steering { enter_at }
@@ -192,4 +195,35 @@ test "the second click of a slow double click is ignored, however late it's let 
   wait(200ms)
   tab.pointer_up()
   expect offices_without_tubes(tab) == []
+}
+
+const already_going = "That's already going, and is waiting for a volley."
+
+fn kept_text(tab: BrowserTab) -> Text? { tab.stored(:local, "network") }
+
+fn keeps(tab: BrowserTab, orders: [Order]) -> Bool {
+  kept_text(tab) == kept.encode(sample.city_after(orders), false)
+}
+
+// Stops the clock, and orders a merge that has to wait for a volley.
+fn merge_jade(tab: BrowserTab) {
+  tab.click("Stop")
+  tab.click("Dig up")
+  looking.click(tab, place(9, 6))
+  wait(1s)
+}
+
+test "while Jade's merge waits, a dig on Jade or on its box is refused, and Undo brings Jade back" {
+  set_time_limit(20m)
+  tab = open_map()
+  merge_jade(tab)
+  for spot in [place(9, 6), place(9, 6) - vec2(0.85, 0), place(17, 6)] {
+    looking.click(tab, spot)
+    expect keeps(tab, [:dig(hex.at(9, 6))]) and steering.notices(tab).last() == already_going
+    wait(1s)
+  }
+
+  tab.click("Undo")
+  wait(250ms)
+  expect keeps(tab, []) and tab.texts(css(".controllers b")) == ["Jade", "Cobalt", "Rose"]
 }
