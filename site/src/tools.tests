@@ -1,11 +1,12 @@
 import random
 import shading { direction, vec2 }
-import test_tabs { BrowserTab, css, wait }
+import test_tabs { BrowserTab, becomes_true, css, wait }
 import ./aim { Tool }
 import ./rules/city { Office }
 import ./kept
 import ./rules/hex
 import ./rules/sample
+import ./rules/town { Town }
 import ./rules/works { Order }
 import ./looking { open_map, place }
 import ./session { Speed }
@@ -226,4 +227,82 @@ test "while Jade's merge waits, a dig on Jade or on its box is refused, and Undo
   tab.click("Undo")
   wait(250ms)
   expect keeps(tab, []) and tab.texts(css(".controllers b")) == ["Jade", "Cobalt", "Rose"]
+}
+
+type Removal = merge | box | lone_blower | undone_split
+
+// Stops the clock with that waiting and Dig up in hand, and returns the buildings that it takes
+// out.
+fn Removal.leave_waiting(self, tab: BrowserTab, edit twin: Town) -> List<Cell> {
+  // A volley holds up the first dig, and so any after it.
+  digs: List<Cell> = match self {
+    :merge => [hex.at(9, 6)]
+    :box => [hex.at(3, 6), hex.at(24, 14)]
+    :lone_blower => [hex.at(3, 6), hex.at(12, 14)]
+    :undone_split => []
+  }
+
+  if self == :undone_split {
+    tab.click("Add blower")
+    looking.click(tab, place(30, 8))
+    twin.order(:split(hex.at(30, 8)), can_be_undone: true)
+    looking.develop_when(tab, edit twin, town => town.post.air.volleys.has(hex.at(30, 8)))
+    tab.click("Undo")
+    _ = twin.undo()
+  }
+
+  tab.click("Stop")
+  tab.click("Dig up")
+  for cell in digs {
+    looking.click(tab, hex.center(cell))
+    twin.order(:dig(cell))
+    wait(500ms)
+  }
+
+  built = twin.post.network.layout
+  built.sites.keys()
+    .filter(cell => built.is_building(cell) and not twin.planned().layout.is_building(cell))
+}
+
+test "whatever is to take a building out, no hand digs anything by way of any part of it" {
+  set_time_limit(20m)
+  network = sample.city_after([:split(hex.at(12, 14))])
+  tab = open_map(network)
+  var twin = looking.twin_town(network), rng = random.new(1)
+  going = each(Removal.all).leave_waiting(tab, edit twin)
+  ordered = kept.encode(twin.planned(), false)
+  expect going.size > 0 and kept_text(tab) == ordered
+  for cell in going {
+    rim: F32 = if twin.post.network.layout.piece(cell) == :transfer_box { 0.62 } else { 0.88 }
+    for turn in 0..12 {
+      spot = hex.center(cell) + direction(F32(turn) * 0.52) * rim * F32(rng.float()).sqrt().sqrt()
+
+      // The pointer may have come there with another tool.
+      tab.press("t")
+      looking.point(tab, spot)
+      tab.press("d")
+      expect tab.texts(css(".hint")) == [already_going]
+      looking.click(tab, spot)
+    }
+
+    for hand in Hand.all {
+      wait(6s)
+      hand.click(tab, cell)
+      expect steering.notices(tab) == [already_going]
+    }
+
+    expect kept_text(tab) == ordered
+  }
+}
+
+test "a press that begins on a building that's going digs nothing, though it has gone by the end" {
+  set_time_limit(20m)
+  tab = open_map()
+  merge_jade(tab)
+  looking.point(tab, place(9, 6))
+  tab.pointer_down()
+  tab.press("s")
+  expect becomes_true(5s, () => tab.count(css(".controllers b")) == 2)
+  tab.pointer_up()
+  expect keeps(tab, [:dig(hex.at(9, 6))]) and steering.notices(tab) == [already_going]
 }

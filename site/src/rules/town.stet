@@ -115,6 +115,11 @@ pub fn Town.order(edit self, order: Order, can_be_undone: Bool = false) {
     identical(@offer, old @offer)
   }
 
+  // A dig at a building that stands is a dig of that building, and never of what's to replace it.
+  claim if succeeds and order is :dig(cell) and (old @post).network.layout.is_building(cell) {
+    (old self).planned().layout.piece(cell) == (old @post).network.layout.piece(cell)
+  }
+
   ordered = works.carry_out(@planned(), order)
   if can_be_undone {
     @offer = Offer { layout: @planned().layout, ordered_at: @now() }
