@@ -19,7 +19,9 @@ rushes, and a new office opens every half minute, up to 26.
 - **Dig up.** Take out a branch or a transfer box, or a blower to merge its territory with a
   neighbor's, through a box that has just two tubes. A blower with no neighbor takes its tubes with
   it. What would go is marked in red first. A click, tap or Enter that begins less than half a second
-  after the last dig is ignored, wherever it lands and at any speed.
+  after the last dig is ignored, wherever it lands and at any speed. While a waiting order or undo is
+  to take out a blower or a transfer box, a dig that begins anywhere on that building is refused as
+  already going. Once it has gone, a click there digs whatever has taken its place.
 - **Undo,** or Ctrl+Z (Command+Z on a Mac), takes back your last order.
 - **Post a letter.** Drag between two offices and follow your capsule, or click one for a mailbag.
 - Zoom, drag the map, and stop, slow or hurry the clock. S stops it, or goes on at the speed that it
@@ -158,6 +160,8 @@ has one, which may be never.
 **Orders.** Proved, in `town.stet`:
 
 - An order that's refused changes nothing. One that's taken is never forgotten, unless it's undone.
+- A dig in the cell of a building that stands is only taken if the waiting orders leave that building
+  there. That a click anywhere on the building means its cell is only tested.
 - Orders that wait are built together, as soon as no volley is in a path that any of them would change.
   They could also be held up by one that closed an office, and it's only tested that none does.
 

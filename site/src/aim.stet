@@ -1,7 +1,7 @@
 // What a pointer means, with each tool.
 import shading { Vec2 }
 import ./rules/hex { Cell }
-import ./rules/layout { Layout, Piece }
+import ./rules/layout { Layout, Piece, Site }
 import ./rules/works { Order }
 
 pub table Tool | label: Str      | hint: Str {
@@ -23,6 +23,11 @@ pub fn Tool.cell_near(self, layout: Layout, place: Vec2, reach: F32) -> Cell? {
   cells.first_where(cell => distance(cell, place) < drawn_radius(layout.sites[cell].piece))
     else cells.first_where(cell => distance(cell, place) < reach)
     else hex.under(place)
+}
+
+// The one of these buildings that's drawn over a place.
+pub fn building_over(buildings: Map<Cell, Site>, place: Vec2) -> Cell? {
+  buildings.keys().first_where(cell => distance(cell, place) < drawn_radius(buildings[cell].piece))
 }
 
 fn distance(cell: Cell, place: Vec2) -> F32 { (hex.center(cell) - place).length() }

@@ -218,15 +218,40 @@ test "while Jade's merge waits, a dig on Jade or on its box is refused, and Undo
   set_time_limit(20m)
   tab = open_map()
   merge_jade(tab)
-  for spot in [place(9, 6), place(9, 6) - vec2(0.85, 0), place(17, 6)] {
+  for turn, spot in [place(9, 6), place(9, 6) - vec2(0.85, 0), place(17, 6)] {
     looking.click(tab, spot)
-    expect keeps(tab, [:dig(hex.at(9, 6))]) and steering.notices(tab).last() == already_going
+    expect keeps(tab, [:dig(hex.at(9, 6))])
+    expect steering.notices(tab) == List<Text>.filled(turn + 1, already_going)
     wait(1s)
   }
 
   tab.click("Undo")
   wait(250ms)
   expect keeps(tab, []) and tab.texts(css(".controllers b")) == ["Jade", "Cobalt", "Rose"]
+}
+
+test "once Jade has gone, all the offices have tubes, and a click there digs up the one in its place" {
+  set_time_limit(20m)
+  tab = open_map()
+  merge_jade(tab)
+  expect offices_without_tubes(tab) == []
+  looking.click(tab, place(9, 6))
+  expect offices_without_tubes(tab) == [:northgate, :old_mint]
+}
+
+test "a building that's going gets no more red marks from Dig up than its order gave it" {
+  set_time_limit(20m)
+  tab = open_map()
+  merge_jade(tab)
+  branch = place(4, 5)
+  looking.point(tab, place(9, 6) - vec2(0.85, 0))
+  looking.develop(tab)
+  expect not looking.is_red(looking.color(tab, branch))
+
+  // Just beyond the rim is a tube, which may be dug up.
+  looking.point(tab, place(8, 6))
+  looking.develop(tab)
+  expect looking.is_red(looking.color(tab, branch))
 }
 
 type Removal = merge | box | lone_blower | undone_split
@@ -264,15 +289,23 @@ fn Removal.leave_waiting(self, tab: BrowserTab, edit twin: Town) -> List<Cell> {
     .filter(cell => built.is_building(cell) and not twin.planned().layout.is_building(cell))
 }
 
+// The message is left to fade, so that it covers none of the map.
+fn expect_refusal(tab: BrowserTab) {
+  expect steering.notices(tab) == [already_going]
+  wait(6s)
+}
+
 test "whatever is to take a building out, no hand digs anything by way of any part of it" {
   set_time_limit(20m)
   network = sample.city_after([:split(hex.at(12, 14))])
   tab = open_map(network)
   var twin = looking.twin_town(network), rng = random.new(1)
-  going = each(Removal.all).leave_waiting(tab, edit twin)
+  doomed = each(Removal.all).leave_waiting(tab, edit twin)
   ordered = kept.encode(twin.planned(), false)
-  expect going.size > 0 and kept_text(tab) == ordered
-  for cell in going {
+  expect doomed.size > 0 and kept_text(tab) == ordered
+  tab.set_frame_rate(1)
+  wait(6s)
+  for cell in doomed {
     rim: F32 = if twin.post.network.layout.piece(cell) == :transfer_box { 0.62 } else { 0.88 }
     for turn in 0..12 {
       spot = hex.center(cell) + direction(F32(turn) * 0.52) * rim * F32(rng.float()).sqrt().sqrt()
@@ -283,12 +316,12 @@ test "whatever is to take a building out, no hand digs anything by way of any pa
       tab.press("d")
       expect tab.texts(css(".hint")) == [already_going]
       looking.click(tab, spot)
+      expect_refusal(tab)
     }
 
     for hand in Hand.all {
-      wait(6s)
       hand.click(tab, cell)
-      expect steering.notices(tab) == [already_going]
+      expect_refusal(tab)
     }
 
     expect kept_text(tab) == ordered

@@ -11,7 +11,7 @@ import ./network { Network }
 import ./post { Letter, Post }
 import ./routes { Routes }
 import ./ticks
-import ./works { Order }
+import ./works { Order, Refusal }
 
 pub const ticks_between_openings = 30 * ticks.per_second
 const ticks_between_rush_letters = ticks.per_second * 2 / 3
@@ -101,6 +101,14 @@ pub fn Town.now(self) -> Int { @post.air.now }
 // The network as it will be once every order has been carried out.
 pub fn Town.planned(self) -> read Network { @plan else @post.network }
 
+// The buildings that still stand, but that a waiting order or undo is to take out.
+pub fn Town.going(self) -> Map<Cell, Site> {
+  plan = @plan else return Map()
+  @post.network.layout.sites.filter(
+    (cell, site) => site.piece != :tube and plan.layout.piece(cell) != site.piece
+  )
+}
+
 // The user's orders can be undone, and the engineer's can't.
 pub fn Town.order(edit self, order: Order, can_be_undone: Bool = false) {
   claim if fails { identical(self, old self) } else { @waits_only_if_it_must() }
@@ -120,6 +128,7 @@ pub fn Town.order(edit self, order: Order, can_be_undone: Bool = false) {
     (old self).planned().layout.piece(cell) == (old @post).network.layout.piece(cell)
   }
 
+  if order is :dig(cell) and @going().has(cell) { fail Refusal.already_going }
   ordered = works.carry_out(@planned(), order)
   if can_be_undone {
     @offer = Offer { layout: @planned().layout, ordered_at: @now() }

@@ -161,6 +161,16 @@ test "while an order waits, only the blower that would lose a path is stopped" {
   expect town.now() == ends_at and town.plan is none
 }
 
+test "a blower and a box that a merge is to take out can't be dug up until they've gone" {
+  var town = Town.under_way()
+  (jade, box) = (city.first_blowers[0], hex.at(17, 6))
+  town.order(:dig(jade))
+  expect town.going().keys() == [jade, box]
+  for cell in [jade, box] { expect town.order(:dig(cell)) fails :already_going }
+  while town.plan is not none { town.tick() }
+  expect town.going().is_empty() and town.order(:dig(jade)) succeeds
+}
+
 test "a new office opens with no tube, and its letters wait for one" {
   var town = Town(1)
   cathedral = Office.cathedral.cell()

@@ -27,6 +27,7 @@ pub table Refusal    | reason: Str {
   no_blower_left     | "All eight blowers are in use."
   nothing_to_dig     | "Only a tube, a transfer box or a blower can be dug up."
   no_box_to_merge_by | "Territories only merge through a transfer box that has just two tubes."
+  already_going | "That's already going, and is waiting for a volley."
 }
 
 pub fn carry_out(network: Network, order: Order) -> Network {
