@@ -81,6 +81,29 @@ test "an office that tubes have fenced into a corner gets its tube from the fenc
   expect town.routes.next_leg(Office.opera.cell(), Office.northgate.cell()) is not none
 }
 
+test "the Opera gets a tube within a minute, though its letters are stranded in a blower" {
+  set_time_limit(5m)
+  var town = Town.under_way()
+  (opera, northgate, pearl) = (Office.opera.cell(), Office.northgate.cell(), hex.at(13, 11))
+  _ = run(edit town, 480)
+  town.order(:dig(hex.at(14, 9)))
+  _ = town.send_mailbag(opera)
+  for _ in 0..60 * ticks.per_second { town.tick() }
+  for order in [Order.split(pearl), :lay(pearl, opera), :lay(pearl, hex.at(15, 5))] {
+    town.order(order)
+  }
+
+  for _ in 0..each(4, 5, 6) * ticks.per_second / 2 { town.tick() }
+  for tube in [hex.at(14, 11), hex.at(14, 12)] { town.order(:dig(tube)) }
+  expect town.planned().livery(pearl) == :pearl and town.planned().layout.lacks_tube(opera)
+
+  _ = run(edit town, 60)
+  expect not town.post.network.layout.lacks_tube(opera)
+  number = town.send(opera, northgate) else panic("the letter was refused")
+  _ = run(edit town, 240)
+  expect not town.post.capsules.has(number)
+}
+
 test "the engineer only orders what can be built, whatever the user has done" {
   set_time_limit(120s)
   var town = Town(1), rng = random.new(each(1, 2, 3))
