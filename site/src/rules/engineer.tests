@@ -171,3 +171,59 @@ fn has_a_way_out(town: Town, office: Cell) -> Bool {
   outside = cells.filter(cell => not inside.has(cell))
   outside.any(from => inside.any(to => outcome(network, :lay(from, to)) is not none))
 }
+
+// With no tube at any office, nobody has anyone to write to, so no new letter calls the engineer.
+type Cut = some_offices | all_with_mail_under_way | all_before_any_mail
+
+fn Cut.town(self, edit rng: random.Rng) -> Town {
+  var town = meddled_with(edit rng)
+  if self != :all_before_any_mail {
+    for _ in 0..rng.below(40 * ticks.per_second) { town.tick() }
+  }
+
+  for office in copy town.offices {
+    tube = town.planned().layout.links(office.cell()).first() else continue
+    if self != :some_offices or rng.chance(0.3) { town.order(:dig(tube)) }
+  }
+
+  town
+}
+
+fn without_tubes(network: Network) -> List<Cell> {
+  network.layout.sites.keys().filter(cell => network.layout.lacks_tube(cell))
+}
+
+fn can_be_reached(network: Network, office: Cell) -> Bool {
+  _ = works.carry_out(network, :connect(office)) catch _ { return false }
+  true
+}
+
+test "wherever its letters are, no office waits for a tube while the engineer does something else" {
+  set_time_limit(5m)
+  var rng = random.new(each(0..4))
+  var town = each(Cut.all).town(edit rng)
+  var since = Map<Cell, Int>(), opened_at = Map<Cell, Int>()
+  for _ in 0..180 * ticks.per_second {
+    for news in town.tick() {
+      if news is :opened(office) { opened_at[office.cell()] = town.now() }
+    }
+
+    if town.now() % ticks_between_visits != 0 or town.plan is not none { continue }
+    before = copy town.post.network
+    since = Map.of(without_tubes(before), office => (office, since.get(office) else town.now()))
+    if advise(town) is some(job) { town.order(job.order) }
+    served = without_tubes(before).filter(office => not town.planned().layout.lacks_tube(office))
+    overdue = since.filter((_, tick) => town.now() - tick >= 50 * ticks.per_second).keys()
+    expect served.size == 1 or not overdue.any(office => can_be_reached(before, office))
+
+    // A new office is left for the user at first.
+    expect opened_at.all(
+      (office, tick) => not served.has(office) or town.now() - tick >= 15 * ticks.per_second
+    )
+  }
+
+  expect city.Office.all[..12].all(office => {
+    not town.planned().layout.lacks_tube(office.cell())
+      or not can_be_reached(town.planned(), office.cell())
+  })
+}
