@@ -32,6 +32,10 @@ rushes, and a new office opens every half minute, up to 26.
 A city engineer connects new offices, joins up any that are cut off, splits busy territories and adds
 shortcuts, so you can also just watch. Switch the engineer off to run the post alone.
 
+- An office that has no tube is left for you until a letter has waited in it for 15 seconds, or until
+  it has been without one for 40, wherever its letters are. The engineer does one job every 5 seconds,
+  and those offices come first.
+
 ## Undo
 
 Undo puts the tubes, transfer boxes and blowers back as they were just before your last order, whether

@@ -13,6 +13,9 @@ pub const ticks_between_visits = 5 * ticks.per_second
 // The engineer leaves a new office for this long after its first letter, to give the user a turn.
 const patience = 15 * ticks.per_second
 
+// An office's letters may all be elsewhere, or never written, so none is left for longer than this.
+const longest_without_tube = 40 * ticks.per_second
+
 // A territory is split once it has more paths than the most, if both halves would have the fewest.
 const most_paths = 6
 const fewest_paths = 4
@@ -52,6 +55,7 @@ fn connect_office(town: Town) -> Job? {
 }
 
 fn is_impatient(town: Town, office: Office) -> Bool {
+  if town.now() - town.tubeless_since[office.cell()] >= longest_without_tube { return true }
   town.post.capsules.any((_, capsule) => {
     capsule.place is :waiting(cell, since)
       and cell == office.cell()

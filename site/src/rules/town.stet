@@ -37,6 +37,8 @@ pub type Town {
   // The network that has been ordered, while it waits for tubes to empty.
   pub readonly plan: Network? = none,
   pub readonly offices: List<Office>,
+  // When each office that has no tube opened, or lost the one that it had.
+  pub readonly tubeless_since: Map<Cell, Int>,
   // What each blower's last volley was taken from.
   pub readonly served: Map<Cell, Backlog> = Map(),
   // How many ticks the latest letters took to arrive.
@@ -84,6 +86,7 @@ pub fn Town.new(seed: Int, kept: Network? = none) -> Town {
     post: Post(network),
     routes: Routes(network),
     offices: city.offices_in(network),
+    tubeless_since: note_tubeless(network.layout, Map(), 0),
     rng: random.new(seed),
   }
 }
@@ -166,8 +169,14 @@ fn Town.try_to_build(edit self) {
   if @plan is some(plan) and @post.rebuild(plan) {
     @routes = Routes(@post.network)
     @offices = city.offices_in(@post.network)
+    @tubeless_since = note_tubeless(@post.network.layout, @tubeless_since, @now())
     @plan = none
   }
+}
+
+fn note_tubeless(built: Layout, earlier: Map<Cell, Int>, now: Int) -> Map<Cell, Int> {
+  offices = built.sites.keys().filter(cell => built.lacks_tube(cell))
+  Map.of(offices, cell => (cell, earlier.get(cell) else now))
 }
 
 spec fn Town.waits_only_if_it_must(self) -> Bool {
