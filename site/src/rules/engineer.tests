@@ -227,3 +227,19 @@ test "wherever its letters are, no office waits for a tube while the engineer do
       or not can_be_reached(town.planned(), office.cell())
   })
 }
+
+test "after a blower and a tube near an empty square, all 26 offices still open and are joined" {
+  set_time_limit(5m)
+  var town = Town.under_way()
+  (blower, end) = each(
+    (hex.at(2, 16), hex.at(2, 22)),
+    (hex.at(19, 25), hex.at(25, 27)),
+    (hex.at(19, 5), hex.at(9, 2)),
+    (hex.at(18, 5), hex.at(13, 4)),
+  )
+  for order in [Order.split(blower), :lay(blower, end)] { town.order(order, can_be_undone: true) }
+  _ = run(edit town, 20 * 60)
+  expect town.offices.size == 26
+  offices = town.offices.map(office => office.cell())
+  expect offices.all(from => offices.all(to => leads(town, from, to)))
+}
