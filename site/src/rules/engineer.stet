@@ -4,7 +4,7 @@ import ./dispatch
 import ./hex { Cell }
 import ./network { Network }
 import ./ticks
-import ./town { Town }
+import ./town { Town, has_room }
 import ./trench
 import ./works { Order }
 
@@ -24,6 +24,13 @@ const longest_shortcut: F32 = 9
 pub data Job { order: Order, summary: Text }
 
 pub fn advise(town: Town) -> Job? {
+  // Each office that could have opened before a job still can after it.
+  claim if result is some(job) and works.carry_out(town.planned(), job.order) returns after {
+    every office: Office {
+      if has_room(town.planned().layout, office) { has_room(after.layout, office) }
+    }
+  }
+
   if town.plan is not none { return none }
   connect_office(town)
     else relieve_blower(town)

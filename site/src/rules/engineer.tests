@@ -243,3 +243,60 @@ test "after a blower and a tube near an empty square, all 26 offices still open 
   offices = town.offices.map(office => office.cell())
   expect offices.all(from => offices.all(to => leads(town, from, to)))
 }
+
+fn empty_squares(network: Network) -> List<Cell> {
+  Office.all.map(office => office.cell()).filter(cell => network.layout.piece(cell) != :office)
+}
+
+fn near_a_square(network: Network, edit rng: random.Rng) -> Cell {
+  squares = empty_squares(network)
+  var cell: Cell = squares[rng.below(squares.size)]
+  for _ in 0..rng.below(5) {
+    around = hex.neighbors(cell)
+    cell = around[rng.below(around.size)]
+  }
+
+  cell
+}
+
+// Some of the later offices are open, and the user has built on and around the others' squares.
+fn crowded_squares(edit rng: random.Rng) -> Town {
+  var layout = city.first_network().layout
+  for office in Office.all[city.first_offices..25] {
+    if rng.chance(0.5) { layout.put(office.cell(), :office) }
+  }
+
+  var town = Town(1, Network(layout))
+  for _ in 0..3 {
+    blower = near_a_square(town.planned(), edit rng)
+    _ = town.order(:split(blower)) catch _ {}
+    for _ in 0..rng.below(3) {
+      _ = town.order(:lay(blower, near_a_square(town.planned(), edit rng))) catch _ {}
+    }
+  }
+
+  town
+}
+
+// Whether an office would find its square no worse, even after the user had dug up what's theirs. A
+// blower's only tube goes with it, or is left as a dead end.
+fn spares_squares(before: Network, after: Network) -> Bool {
+  empty_squares(before).all(square => {
+    (was, now) = (before.layout.sites.get(square), after.layout.sites.get(square))
+    (now == was or (was?.links.size == 0 and now?.links.size == 1))
+      and hex.neighbors(square)
+        .all(cell => after.layout.is_building(cell) == before.layout.is_building(cell))
+  })
+}
+
+test "however the user crowds the empty squares, the engineer adds nothing that's in an office's way" {
+  set_time_limit(5m)
+  var rng = random.new(each(0..120))
+  var town = crowded_squares(edit rng)
+  for _ in 0..24 {
+    before = copy town.planned()
+    if advise(town) is some(job) { town.order(job.order) }
+    expect spares_squares(before, town.planned())
+    for _ in 0..ticks_between_visits { town.tick() }
+  }
+}

@@ -373,7 +373,7 @@ fn put_office(edit layout: Layout, office: Office) {
   layout.put(office.cell(), :office)
 }
 
-fn has_room(layout: Layout, office: Office) -> Bool {
+pub fn has_room(layout: Layout, office: Office) -> Bool {
   is_taken =
     layout.sites.get(office.cell()) is some(site) and (site.piece != :tube or site.links.size > 1)
   not is_taken and not layout.is_beside_building(office.cell())
