@@ -35,6 +35,9 @@ shortcuts, so you can also just watch. Switch the engineer off to run the post a
 - An office that has no tube is left for you until a letter has waited in it for 15 seconds, or until
   it has been without one for 40, wherever its letters are. The engineer does one job every 5 seconds,
   and those offices come first.
+- The engineer never gets in the way of an office that has yet to open: no tube goes over or under its
+  square, and no building on it or next to it. The job is done another way, or left. A blower that
+  you've put on such a square gets one tube at most from the engineer.
 
 ## Undo
 
@@ -201,13 +204,19 @@ It also proves that an opening or the engineer's work is only saved after a look
 work has found none. That the look finds it is only tested, with three tabs that take turns at random.
 The proofs above hold for a restored town too.
 
+**The engineer's work never keeps an office from opening.** Proved, in `engineer.stet`: each office that
+had room to open before a job that the engineer advises still has room after it. That holds because
+each job is tried first, and dropped if it's in the way. It's only tested that the engineer also keeps
+off a square that you've blocked, finds another way where there is one, and in the end gives a tube to
+every open office that can be reached.
+
 **Checked as it runs,** whenever a network is built or read: that a blower's air can't go round a
 loop, and that no tube gets air from two blowers. A kept network that fails is refused, and for any
 other it's a panic. The proof that one blower never blocks another rests on that check. That no order
 sets it off is only tested, with random orders.
 
 **Only tested:** which orders are refused, what each tool builds and digs, the pause between digs, the
-clock's speed, the engineer, when offices open, and what mail people write. Beside the proofs,
+clock's speed, the rest of the engineer's work, when offices open, and what mail people write. Beside the proofs,
 `recount.tests` works out every capsule's place and every volley afresh at each tick, through splits,
 merges, digs, undos and waiting orders.
 
@@ -231,6 +240,8 @@ merges, digs, undos and waiting orders.
   only gets a message if none of it was taken.
 - An office doesn't open while its square is built over, or has a building next to it, or would after
   an undo.
+- The engineer keeps off a square even while you've blocked it, since you may yet make way. So if the
+  only way to an open office is over an empty square, that office is left for you.
 
 ## The code
 

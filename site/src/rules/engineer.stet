@@ -2,6 +2,7 @@
 import ./city { Office }
 import ./dispatch
 import ./hex { Cell }
+import ./layout { Layout }
 import ./network { Network }
 import ./ticks
 import ./town { Town, has_room }
@@ -23,13 +24,17 @@ const longest_shortcut: F32 = 9
 
 pub data Job { order: Order, summary: Text }
 
-pub fn advise(town: Town) -> Job? {
-  // Each office that could have opened before a job still can after it.
-  claim if result is some(job) and works.carry_out(town.planned(), job.order) returns after {
+// Each office that could have opened before an order still can after it.
+spec fn leaves_room(network: Network, order: Order) -> Bool {
+  if works.carry_out(network, order) returns after {
     every office: Office {
-      if has_room(town.planned().layout, office) { has_room(after.layout, office) }
+      if has_room(network.layout, office) { has_room(after.layout, office) }
     }
   }
+}
+
+pub fn advise(town: Town) -> Job? {
+  claim if result is some(job) { leaves_room(town.planned(), job.order) }
 
   if town.plan is not none { return none }
   connect_office(town)
@@ -40,6 +45,8 @@ pub fn advise(town: Town) -> Job? {
 
 // A short tube is best, but a longer one is worth laying to reach a blower that has less to do.
 fn connect_office(town: Town) -> Job? {
+  claim if result is some(job) { leaves_room(town.post.network, job.order) }
+
   network = town.post.network
   for office in town.offices {
     if not network.layout.lacks_tube(office.cell()) or not is_impatient(town, office) { continue }
@@ -47,15 +54,18 @@ fn connect_office(town: Town) -> Job? {
       start = tubes_of(network, blower)
           .min_by(cell => hex.distance(cell, office.cell()) + hex.distance(cell, blower) / 2)
         else blower
-      after = try outcome(network, :lay(start, office.cell()))
+      after = try outcome(network, :skirt(start, office.cell()))
       (workload(after, blower) + 9 * (after.feeds.size - network.feeds.size), start)
     })
 
     // If all of those are blocked, any tube will do.
-    order = offers.min().map(((_, start)) => Order.lay(start, office.cell()))
-      else Order.connect(office.cell())
-    if outcome(network, order) is none { continue }
-    return Job { order, summary: "The engineer has laid a tube to {office.title}." }
+    from = offers.min().map(((_, start)) => start)
+      else start_of_tube(network, network.open_tubes() + network.layout.blowers(), office.cell())
+      else continue
+    return Job {
+      order: :skirt(from, office.cell()),
+      summary: "The engineer has laid a tube to {office.title}.",
+    }
   }
 
   none
@@ -72,6 +82,8 @@ fn is_impatient(town: Town, office: Office) -> Bool {
 
 // Splits a territory that's large and running late, as evenly as it can be split.
 fn relieve_blower(town: Town) -> Job? {
+  claim if result is some(job) { leaves_room(town.post.network, job.order) }
+
   network = town.post.network
 
   // Two blowers for each seven offices makes them last, and leaves one of the eight for the user.
@@ -107,6 +119,8 @@ fn workload(network: Network, blower: Cell) -> Int {
 
 // Adds a transfer box where two territories come close, or where no route leads between them.
 fn join_territories(town: Town) -> Job? {
+  claim if result is some(job) { leaves_room(town.post.network, job.order) }
+
   network = town.post.network
   blowers = network.layout.blowers()
   for at, one in blowers {
@@ -114,7 +128,7 @@ fn join_territories(town: Town) -> Job? {
       if share_a_box(network, one, other) { continue }
       (from, to) = narrowest_gap(network, one, other) else continue
       if hex.distance(from, to) > longest_shortcut and are_connected(town, one, other) { continue }
-      after = outcome(network, :lay(from, to)) else continue
+      after = outcome(network, :skirt(from, to)) else continue
       if F32(after.feeds.size - network.feeds.size) > hex.distance(from, to) * 2 { continue }
       return joining(network, from, to)
     }
@@ -125,7 +139,7 @@ fn join_territories(town: Town) -> Job? {
 
 fn joining(network: Network, from: Cell, to: Cell) -> Job {
   Job {
-    order: :lay(from, to),
+    order: :skirt(from, to),
     summary: "The engineer has joined {title(network, from)} to {title(network, to)}.",
   }
 }
@@ -133,6 +147,8 @@ fn joining(network: Network, from: Cell, to: Cell) -> Job {
 // Letters for an office that they can't reach would in time half fill every other. So where no
 // tidy tube has joined its territory to the rest, any will do, from the smallest such island first.
 fn end_isolation(town: Town) -> Job? {
+  claim if result is some(job) { leaves_room(town.post.network, job.order) }
+
   network = town.post.network
   blowers = network.layout.blowers()
   offices_with_tubes = town.offices.count(office => not network.layout.lacks_tube(office.cell()))
@@ -159,10 +175,13 @@ fn offices_reached(town: Town, blower: Cell) -> Int {
 
 // The best of `starts` to lay a tube from. The nearest may leave no room for a transfer box.
 fn start_of_tube(network: Network, starts: [Cell], to: Cell) -> Cell? {
+  claim if result is some(from) { leaves_room(network, :skirt(from, to)) }
+
   var tried = Set<Cell>()
+  barred = city.reserved_squares(network.layout)
   loop {
-    course = try trench.find(network, starts.filter(start => not tried.has(start)), to)
-    if outcome(network, :lay(course[0], to)) is not none { return course[0] }
+    course = try trench.find(network, starts.filter(start => not tried.has(start)), to, barred)
+    if outcome(network, :skirt(course[0], to)) is not none { return course[0] }
     tried.add(course[0])
   }
 }
@@ -199,8 +218,26 @@ fn tubes_of(network: Network, blower: Cell) -> List<Cell> {
   )
 }
 
+// What an order would make, unless it's refused or would be in the way of an office.
 fn outcome(network: Network, order: Order) -> Network? {
-  works.carry_out(network, order) catch _ { return none }
+  claim if result is not none { leaves_room(network, order) }
+
+  after = works.carry_out(network, order) catch _ { return none }
+  if Office.all.any(office => crowds(network.layout, after.layout, office)) { return none }
+  after
+}
+
+// This goes for a square that the user has blocked too, since the user may yet make way.
+fn crowds(before: Layout, after: Layout, office: Office) -> Bool {
+  claim if has_room(before, office) and not has_room(after, office) { result }
+
+  square = office.cell()
+  (hex.neighbors(square) + [square]).any(
+    cell => after.is_building(cell) and not before.is_building(cell)
+  )
+    or (after.sites.get(square)?.links.size else 0)
+      > max(before.sites.get(square)?.links.size else 0, 1)
+    or after.is_crossing(square) != before.is_crossing(square)
 }
 
 fn title(network: Network, cell: Cell) -> Text {

@@ -151,7 +151,7 @@ test "whatever the user has done, the engineer only rests once no tube would rea
   offices = town.offices.map(office => office.cell())
   served = offices.filter(office => not network.layout.lacks_tube(office))
   for office in offices {
-    expect served.has(office) or outcome(network, :connect(office)) is none
+    expect served.has(office) or not can_be_built(network, :connect(office))
   }
 
   for office in served {
@@ -169,7 +169,7 @@ fn has_a_way_out(town: Town, office: Cell) -> Bool {
   cells = network.feeds.keys().map(spot => spot.cell) + network.layout.blowers()
   inside = cells.filter(cell => network.owner(cell) is some(blower) and leads(town, blower, office))
   outside = cells.filter(cell => not inside.has(cell))
-  outside.any(from => inside.any(to => outcome(network, :lay(from, to)) is not none))
+  outside.any(from => inside.any(to => can_be_built(network, :lay(from, to))))
 }
 
 // With no tube at any office, nobody has anyone to write to, so no new letter calls the engineer.
@@ -193,8 +193,8 @@ fn without_tubes(network: Network) -> List<Cell> {
   network.layout.sites.keys().filter(cell => network.layout.lacks_tube(cell))
 }
 
-fn can_be_reached(network: Network, office: Cell) -> Bool {
-  _ = works.carry_out(network, :connect(office)) catch _ { return false }
+fn can_be_built(network: Network, order: Order) -> Bool {
+  _ = works.carry_out(network, order) catch _ { return false }
   true
 }
 
@@ -214,7 +214,7 @@ test "wherever its letters are, no office waits for a tube while the engineer do
     if advise(town) is some(job) { town.order(job.order) }
     served = without_tubes(before).filter(office => not town.planned().layout.lacks_tube(office))
     overdue = since.filter((_, tick) => town.now() - tick >= 50 * ticks.per_second).keys()
-    expect served.size == 1 or not overdue.any(office => can_be_reached(before, office))
+    expect served.size == 1 or not overdue.any(office => can_be_built(before, :connect(office)))
 
     // A new office is left for the user at first.
     expect opened_at.all(
@@ -224,7 +224,7 @@ test "wherever its letters are, no office waits for a tube while the engineer do
 
   expect city.Office.all[..12].all(office => {
     not town.planned().layout.lacks_tube(office.cell())
-      or not can_be_reached(town.planned(), office.cell())
+      or not can_be_built(town.planned(), :connect(office.cell()))
   })
 }
 

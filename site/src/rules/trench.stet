@@ -21,9 +21,11 @@ data Attempt { tip: Tip, previous: Tip?, cost: Int, estimate: Int }
 
 fn is_cheaper(a: Attempt, b: Attempt) -> Bool { a.estimate < b.estimate }
 
-// The cheapest course from any of `starts` to `goal`, with both of its ends. This is A* search.
-pub fn find(network: Network, starts: [Cell], goal: Cell) -> List<Cell>? {
-  steps = steps_to(network, goal)
+// The cheapest course from any of `starts` to `goal`, with both of its ends, that has none of the
+// `barred` cells. This is A* search.
+pub fn find(network: Network, starts: [Cell], goal: Cell, barred: [Cell]) -> List<Cell>? {
+  if barred.has(goal) { return none }
+  steps = steps_to(network, goal, barred)
   var attempts = Heap<Attempt>(), reached = Map<Tip, Tip?>(), prices = Map<Cell, Int>()
   for cell in starts {
     (tip, cost) =
@@ -67,14 +69,14 @@ fn may_dip(built: Layout, from: Cell, cell: Cell) -> Bool {
   built.is_plain_tube(cell) and not built.links(cell).has(from)
 }
 
-// The fewest steps to the goal, from each cell that isn't walled off from it.
-fn steps_to(network: Network, goal: Cell) -> Map<Cell, Int> {
+// The fewest steps to the goal, from each cell that's neither barred nor walled off from it.
+fn steps_to(network: Network, goal: Cell, barred: [Cell]) -> Map<Cell, Int> {
   var steps = Map<Cell, Int>(), frontier = Deque<Cell>()
   steps[goal] = 0
   frontier.push_back(goal)
   while frontier.pop_front() is some(cell) {
     for next in hex.neighbors(cell) {
-      if steps.has(next) { continue }
+      if steps.has(next) or barred.has(next) { continue }
       steps[next] = steps[cell] + 1
       if not network.layout.sites.has(next) or network.layout.is_plain_tube(next) {
         frontier.push_back(next)

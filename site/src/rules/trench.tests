@@ -106,3 +106,35 @@ test "a blower in the middle of the city can reach each of the later offices' sq
     expect works.carry_out(network, :lay(middle, office.cell())).owner(office.cell()) == middle
   }
 }
+
+const square = city.Office.cathedral.cell()
+
+// A wall of buildings runs along the Cathedral's row, from the east edge to this column, and its
+// only gap is the empty square. Jade stands to the north.
+fn walled(end: Int) -> Network {
+  var built = Layout()
+  built.put(hex.at(28, 10), :blower(:jade))
+  for cell in along_row(14, hex.columns - 1, end) {
+    if cell != square { built.put(cell, :transfer_box) }
+  }
+
+  Network(built)
+}
+
+test "the engineer's tube goes round an empty square however far that is, or isn't laid" {
+  (jade, goal) = (hex.at(28, 10), hex.at(28, 18))
+  expect works.carry_out(walled(1), :lay(jade, goal)).upstream(goal).has(square)
+  expect works.carry_out(walled(1), :skirt(jade, goal)).upstream(goal).has(hex.at(0, 14))
+  expect works.carry_out(walled(0), :skirt(jade, goal)) fails Refusal.no_way
+}
+
+test "the engineer's tube neither begins nor ends on an empty square" {
+  spur = hex.at(26, 10)
+  expect works.carry_out(city.first_network(), :skirt(spur, square)) fails Refusal.no_way
+  expect city_after([:lay(spur, square), :skirt(square, hex.at(28, 18))]) fails Refusal.no_way
+}
+
+test "a blower on an empty square gets no more than one tube from the engineer" {
+  network = city_after([:split(square), :skirt(square, hex.at(28, 18))])
+  expect works.carry_out(network, :skirt(square, hex.at(32, 15))) fails Refusal.no_way
+}

@@ -5,12 +5,18 @@ import ./layout { Layout, Livery }
 import ./network { Network }
 import ./trench
 
-// `connect` lays a tube to an office from whichever tube is nearest.
-pub type Order = lay(from: Cell, to: Cell) | connect(office: Cell) | split(at: Cell) | dig(at: Cell)
+// `connect` lays a tube to an office from whichever tube is nearest. `skirt` is the engineer's way
+// to lay one, which keeps off the squares of the offices that have yet to open.
+pub type Order =
+  | lay(from: Cell, to: Cell)
+  | skirt(from: Cell, to: Cell)
+  | connect(office: Cell)
+  | split(at: Cell)
+  | dig(at: Cell)
 
 fn Order.builds_on(self) -> List<Cell> {
   match self {
-    :lay(from, to) => [from, to]
+    :lay(from, to) | :skirt(from, to) => [from, to]
     :connect(cell) | :split(cell) => [cell]
     :dig(_) => []
   }
@@ -27,7 +33,7 @@ pub table Refusal    | reason: Str {
   no_blower_left     | "All eight blowers are in use."
   nothing_to_dig     | "Only a tube, a transfer box or a blower can be dug up."
   no_box_to_merge_by | "Territories only merge through a transfer box that has just two tubes."
-  already_going | "That's already going, and is waiting for a volley."
+  already_going      | "That's already going, and is waiting for a volley."
 }
 
 pub fn carry_out(network: Network, order: Order) -> Network {
@@ -38,7 +44,9 @@ pub fn carry_out(network: Network, order: Order) -> Network {
   Network(match order {
     :lay(from, to) if network.owner(from) is not none => lay(network, [from], to)
     :lay(from, to) if network.owner(to) is not none => lay(network, [to], from)
-    :lay(_, _) => fail Refusal.no_air
+    :skirt(from, to) if network.owner(from) is not none =>
+      lay(network, [from], to, barred: city.reserved_squares(network.layout))
+    :lay(_, _) | :skirt(_, _) => fail Refusal.no_air
     :connect(office) => lay(network, network.open_tubes() + network.layout.blowers(), office)
     :split(cell) => split(network, cell)
     :dig(cell) => dig(network, cell)
@@ -46,10 +54,10 @@ pub fn carry_out(network: Network, order: Order) -> Network {
 }
 
 // A tube that runs into another territory gets a transfer box halfway.
-fn lay(network: Network, starts: [Cell], goal: Cell) -> Layout {
+fn lay(network: Network, starts: [Cell], goal: Cell, barred: [Cell] = []) -> Layout {
   claim if succeeds { network.layout.has_offices_of(result) }
 
-  course = trench.find(network, starts, goal) else fail Refusal.no_way
+  course = trench.find(network, starts, goal, barred) else fail Refusal.no_way
   check_goal(network, goal, network.owner(course[0]))
 
   var layout = copy network.layout
