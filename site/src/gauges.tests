@@ -48,8 +48,9 @@ fn with_blowers(count: Int) -> Network {
   sample.city_after(List.filled_by(count - 3, k => Order.split(hex.at(26 + 2 * k, 18))))
 }
 
-fn open_on(network: Network) -> BrowserTab {
+fn open_on(network: Network, has_touch: Bool = false) -> BrowserTab {
   tab = open_blank_tab()
+  if has_touch { tab.add_touch_screen() }
   tab.set_frame_rate(4)
   tab.store(:local, "network", kept.encode(network, false))
   tab.visit("/")
@@ -64,14 +65,8 @@ fn bottom(tab: BrowserTab, selector: Str, text: Str) -> F64 {
 test "with any number of blowers, and a letter on show, the buttons stay in view" {
   set_time_limit(5m)
   tab = open_on(with_blowers(each(0, 3, 8)))
-  var cursor: hex.Cell = 0
-  steering.go_to_corner(tab)
-  for key in ["s", "l"] { tab.press(key) }
-  for office in [city.Office.northgate, :opera] {
-    steering.enter_at(tab, edit cursor, office.cell())
-  }
-
-  expect tab.count(css(".letter")) == 1
+  tab.click("Stop")
+  post_letter(tab, :northgate, :opera)
 
   // The dial comes back at 741 pixels.
   for height in [640, 741, 900] {
@@ -79,6 +74,39 @@ test "with any number of blowers, and a letter on show, the buttons stay in view
     for label in ["Undo", "Stop", "How it works", "Start again"] {
       expect bottom(tab, "button", label) <= F64(height)
     }
+  }
+}
+
+fn post_letter(tab: BrowserTab, from: city.Office, to: city.Office) {
+  var cursor: hex.Cell = 0
+  steering.go_to_corner(tab)
+  tab.press("l")
+  for office in [from, to] { steering.enter_at(tab, edit cursor, office.cell()) }
+  expect tab.count(css(".letter")) == 1
+}
+
+// The labels of the cabinet's buttons that aren't wholly in a window of this height.
+fn cut_off(tab: BrowserTab, height: Int) -> List<Text> {
+  labels = tab.texts(css("aside button"))
+  expect labels.size == 11
+  var hidden = List<Text>()
+  for at, box in tab.bounding_boxes(css("aside button")) {
+    if box.y < 0.0 or box.y + box.height > F64(height) { hidden.push(labels[at]) }
+  }
+
+  hidden
+}
+
+test "on a touch screen at 1200 by 640, with a letter on show, each button is in view and 44 high" {
+  set_time_limit(5m)
+  tab = open_on(with_blowers(each(3, 8)), has_touch: true)
+  tab.resize(1200, 640)
+  tab.click("Stop")
+  post_letter(tab, :northgate, :opera)
+  for key in ["t", "b", "d", "l"] {
+    tab.press(key)
+    expect cut_off(tab, 640) == []
+    expect tab.bounding_boxes(css("aside button")).all(box => box.height == 44.0)
   }
 }
 
