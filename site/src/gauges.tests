@@ -1,6 +1,8 @@
+import random
 import test_tabs { BrowserTab, css, open_blank_tab, open_tab, wait }
 import ./kept
 import ./rules/city
+import ./rules/day
 import ./rules/hex
 import ./rules/network { Network }
 import ./rules/sample
@@ -108,6 +110,34 @@ test "on a touch screen at 1200 by 640, with a letter on show, each button is in
     expect cut_off(tab, 640) == []
     expect tab.bounding_boxes(css("aside button")).all(box => box.height == 44.0)
   }
+}
+
+test "through a day of news, hints and refusals, no button is cut off at 640 pixels or more" {
+  set_time_limit(10m)
+
+  // East Station has no tube, so the letter stays on show, in its longest words.
+  network = works.carry_out(with_blowers(8), :dig(hex.at(30, 8)))
+  tab = open_on(network, has_touch: each(false, true))
+  post_letter(tab, :east_station, :fish_market)
+  tab.click("Fast")
+  var said = Set<Text>(), rng = random.new(1)
+  var cursor: hex.Cell = city.Office.fish_market.cell()
+  tab.focus(css("canvas"))
+  for turn in 0..20 {
+    wait(4s)
+    tab.press(["t", "b", "d", "l"][turn % 4])
+    steering.steer(tab, edit cursor, hex.step(cursor, rng.below(3) - 1, rng.below(3) - 1))
+    for words in tab.texts(css(".rush, .hint")) { said.add(words) }
+
+    // The dial comes back at 741 pixels.
+    for height in [640, 741, 640 + rng.below(260)] {
+      tab.resize(1200, height)
+      expect cut_off(tab, height) == []
+    }
+  }
+
+  expect day.Rush.all.all(rush => said.has(rush.news))
+  expect works.Refusal.all.any(refusal => said.has(refusal.reason))
 }
 
 test "where eight blowers don't fit, the table scrolls to the last" {
