@@ -29,6 +29,9 @@ rushes, and a new office opens every half minute, up to 26.
 - **With keys,** Tab to the map and aim with the arrows. Enter is a click, or one end of a drag, and
   Escape calls a drag off. A zoomed map follows the cursor.
 
+In a wide window that's 640 pixels high or more, all the cabinet's buttons stay in view, with or without
+a touch screen. The table of blowers gives way, and scrolls.
+
 A city engineer connects new offices, joins up any that are cut off, splits busy territories and adds
 shortcuts, so you can also just watch. Switch the engineer off to run the post alone.
 

@@ -87,6 +87,18 @@ dialog { border: 3px double var(--dull-brass); color: var(--ivory); background: 
 .toasts { --toasts-inset: auto auto 12px 12px; }
 .toast { border: 1px solid var(--dull-brass); color: var(--ivory); background: var(--soot); }
 
+/* From 640 pixels up, the table gives way altogether before a button is pushed out of view. */
+@media (orientation: landscape) and (min-height: 640px) {
+  aside > .controllers { min-height: 0; }
+}
+
+/* A touch screen's buttons are taller, so the words close up to leave the table some rows. */
+@media (orientation: landscape) and (min-height: 640px) and (max-height: 800px) {
+  aside { gap: 6px; padding-block: 8px; }
+  aside > button.undo { margin-top: 0; }
+  aside > label { margin-block: 4px; }
+}
+
 @media (max-aspect-ratio: 1) {
   main { grid-template: minmax(0, 88vw) minmax(180px, 1fr) / 100%; }
   aside { border-left: 0; border-top: 3px double var(--dull-brass); }
