@@ -85,8 +85,8 @@ A new tube may pass under any other, even one of its own territory. The engineer
 
 After each change, the browser keeps the tubes and which is on top at each crossing, the transfer
 boxes, the blowers and their colors, the open offices and the engineer's switch. That includes the
-engineer's work, an undo, and orders that still wait. A network that was kept before tubes could cross
-still opens.
+engineer's work, an undo, and orders that still wait. With several tabs, see the last two points below.
+A network that was kept before tubes could cross still opens.
 
 - A reload or a later visit opens on that network, with the waiting orders built. The other offices
   go on opening.
@@ -171,7 +171,7 @@ has one, which may be never.
 
 - An order that's refused changes nothing. One that's taken is never forgotten, unless it's undone.
 - A dig in the cell of a building that stands is only taken if the waiting orders leave that building
-  there. That a click anywhere on the building means its cell is only tested.
+  there. That a click anywhere on one that's going is refused is only tested.
 - Orders that wait are built together, as soon as no volley is in a path that any of them would change.
   They could also be held up by one that closed an office, and it's only tested that none does.
 
@@ -219,9 +219,9 @@ other it's a panic. The proof that one blower never blocks another rests on that
 sets it off is only tested, with random orders.
 
 **Only tested:** which orders are refused, what each tool builds and digs, the pause between digs, the
-clock's speed, the rest of the engineer's work, when offices open, and what mail people write. Beside the proofs,
-`recount.tests` works out every capsule's place and every volley afresh at each tick, through splits,
-merges, digs, undos and waiting orders.
+clock's speed, the rest of the engineer's work, when offices open, and what mail people write. Beside
+the proofs, `recount.tests` works out every capsule's place and every volley afresh at each tick,
+through splits, merges, digs, undos and waiting orders.
 
 ### Where the brief was silent
 
