@@ -1,5 +1,6 @@
 import shading { Vec2, direction, vec2 }
-import test_tabs { BrowserTab, TestColor, becomes_true, css, open_tab, wait }
+import test_tabs { BrowserTab, TestColor, becomes_true, css, wait }
+import ./browsing { open_page, confirm_start_again }
 import ./looking { color, develop, develop_when, hue, is_brass, is_red, is_white, open_map, place }
 
 import ./draw/capsules { Shell }
@@ -15,7 +16,7 @@ import ./rules/town { Town }
 with test_tabs
 
 test "without a GPU, the page says what it needs" {
-  expect open_tab("/").is_visible("This page needs WebGPU.")
+  expect open_page().is_visible("This page needs WebGPU.")
 }
 
 test "the first picture has the city, its tubes and its buildings" {
@@ -324,15 +325,14 @@ test "whatever happens while the clock is stopped, every waiting capsule is on s
   tab.click("Steady")
   wait(5s)
   tab.click("Stop")
-  tab.click("Start again")
-  tab.click("Go back")
+  confirm_start_again(tab)
   develop(tab)
   expect unseen_capsules(tab, Town.under_way()) == []
 }
 
 test "in a window of any shape, the map and the cabinet are both inside it, with room to use them" {
   set_time_limit(5m)
-  tab = open_tab("/")
+  tab = open_page()
   sizes = [390, 600, 800, 820, 960, 1400]
   for width in sizes {
     for height in sizes {

@@ -1,12 +1,11 @@
-import test_tabs { BrowserTab, css, open_tab, wait }
+import test_tabs { BrowserTab, css, wait }
+import ./browsing { engineer_switch, open_page, open_town, pressed }
 
 with test_tabs
 
 test "a new office is announced, and gets its tube only if the engineer is at work" {
   set_time_limit(5m)
-  tab = open_tab("/")
-  tab.set_frame_rate(4)
-  tab.click("Let the city engineer build too")
+  tab = open_town()
   wait(16s)
   expect tab.is_visible("Cathedral has opened, and needs a tube.")
   for _ in 0..10 {
@@ -14,22 +13,22 @@ test "a new office is announced, and gets its tube only if the engineer is at wo
     expect not tab.is_visible("The engineer has laid a tube to Cathedral.")
   }
 
-  tab.click("Let the city engineer build too")
+  tab.click(engineer_switch)
   wait(5s)
   expect tab.is_visible("The engineer has laid a tube to Cathedral.")
 }
 
 test "keys choose a tool and stop the clock" {
-  tab = open_tab("/")
+  tab = open_page()
   tab.press("b")
   tab.press("s")
-  expect tab.texts(css("aside [aria-pressed=true]")) == ["Add blower", "Stop"]
+  expect pressed(tab) == ["Add blower", "Stop"]
   tab.press("s")
-  expect tab.texts(css("aside [aria-pressed=true]")) == ["Add blower", "Steady"]
+  expect pressed(tab) == ["Add blower", "Steady"]
 }
 
 test "the help opens and closes" {
-  tab = open_tab("/")
+  tab = open_page()
   tab.click("How it works")
   expect tab.has_text(css("dialog"), "unless a capsule has waited 25 seconds")
   expect tab.has_text(css("dialog"), "Such a crossing is no join")
@@ -40,8 +39,7 @@ test "the help opens and closes" {
 }
 
 test "starting again asks first, and then turns the clock back" {
-  tab = open_tab("/")
-  tab.set_frame_rate(4)
+  tab = open_page()
   wait(6s)
   tab.click("Start again")
   expect tab.texts(css(".clock")) == ["Day 1, 09:00"]
@@ -53,7 +51,7 @@ test "starting again asks first, and then turns the clock back" {
 fn pressed_speed(tab: BrowserTab) -> List<Text> { tab.texts(css(".speeds [aria-pressed=true]")) }
 
 test "S goes on at Fast after S, and at Slow after a click on Stop" {
-  tab = open_tab("/")
+  tab = open_page()
   tab.click("Fast")
   for _ in 0..2 { tab.press("s") }
   expect pressed_speed(tab) == ["Fast"]
@@ -69,7 +67,7 @@ type Steps = List<Step> where it.size <= 12
 
 test "however the clock was stopped, S goes on at the speed that it last ran at" (steps: Steps) {
   set_time_limit(5m)
-  tab = open_tab("/")
+  tab = open_page()
   var history: List<Speed> = [:steady]
   for step in steps {
     match step {

@@ -1,5 +1,6 @@
 import random
-import test_tabs { BrowserTab, css, open_blank_tab, open_tab, wait }
+import test_tabs { BrowserTab, css, wait }
+import ./browsing { Feature, ledger, open_page }
 import ./kept
 import ./rules/city
 import ./rules/day
@@ -13,12 +14,11 @@ import ./steering
 with test_tabs
 
 test "the cabinet shows the town's own figures, each under its own heading" {
-  tab = open_tab("/")
+  tab = open_page()
   tab.resize(1400, 900)
   expected = Report.of(Town.under_way())
   expect tab.texts(css(".ledger dt")) == ["Posted", "Waiting", "In volleys", "Delivered"]
-  figures = [expected.posted, expected.waiting, expected.riding, expected.delivered]
-  expect tab.texts(css(".ledger dd")) == figures.map(figure => "{figure}")
+  expect ledger(tab) == [expected.posted, expected.waiting, expected.riding, expected.delivered]
   expect tab.texts(css(".service"))
     == ["A letter takes about {expected.journey_seconds else 0} s. 0 overdue."]
   expect tab.attribute(css(".needle"), "style") is some(style)
@@ -31,8 +31,7 @@ test "the cabinet shows the town's own figures, each under its own heading" {
 }
 
 test "the clock runs at the chosen speed, and announces a rush" {
-  tab = open_tab("/")
-  tab.set_frame_rate(10)
+  tab = open_page(frame_rate: 10)
   tab.click("Stop")
   wait(5s)
   expect tab.is_visible("Day 1, 08:30")
@@ -50,15 +49,6 @@ fn with_blowers(count: Int) -> Network {
   sample.city_after(List.filled_by(count - 3, k => Order.split(hex.at(26 + 2 * k, 18))))
 }
 
-fn open_on(network: Network, has_touch: Bool = false) -> BrowserTab {
-  tab = open_blank_tab()
-  if has_touch { tab.add_touch_screen() }
-  tab.set_frame_rate(4)
-  tab.store(:local, "network", kept.encode(network, false))
-  tab.visit("/")
-  tab
-}
-
 fn bottom(tab: BrowserTab, selector: Str, text: Str) -> F64 {
   box = tab.bounding_box(css(selector, text: text))
   box.y + box.height
@@ -66,7 +56,7 @@ fn bottom(tab: BrowserTab, selector: Str, text: Str) -> F64 {
 
 test "with any number of blowers, and a letter on show, the buttons stay in view" {
   set_time_limit(5m)
-  tab = open_on(with_blowers(each(0, 3, 8)))
+  tab = open_page(kept.encode(with_blowers(each(0, 3, 8)), false))
   tab.click("Stop")
   post_letter(tab, :northgate, :opera)
 
@@ -101,7 +91,7 @@ fn cut_off(tab: BrowserTab, height: Int) -> List<Text> {
 
 test "on a touch screen at 1200 by 640, with a letter on show, each button is in view and 44 high" {
   set_time_limit(5m)
-  tab = open_on(with_blowers(each(3, 8)), has_touch: true)
+  tab = open_page(kept.encode(with_blowers(each(3, 8)), false), features: [:touch_screen])
   tab.resize(1200, 640)
   tab.click("Stop")
   post_letter(tab, :northgate, :opera)
@@ -117,7 +107,8 @@ test "through a day of news, hints and refusals, no button is cut off at 640 pix
 
   // East Station has no tube, so the letter stays on show, in its longest words.
   network = works.carry_out(with_blowers(8), :dig(hex.at(30, 8)))
-  tab = open_on(network, has_touch: each(false, true))
+  features: List<Feature> = each([], [:touch_screen])
+  tab = open_page(kept.encode(network, false), features: features)
   post_letter(tab, :east_station, :fish_market)
   tab.click("Fast")
   var said = Set<Text>(), rng = random.new(1)
@@ -142,7 +133,7 @@ test "through a day of news, hints and refusals, no button is cut off at 640 pix
 
 test "where eight blowers don't fit, the table scrolls to the last" {
   set_time_limit(5m)
-  tab = open_on(with_blowers(8))
+  tab = open_page(kept.encode(with_blowers(8), false))
   tab.resize(1200, 640)
   table = tab.bounding_box(css(".controllers"))
   expect bottom(tab, ".controllers b", "Pearl") > table.y + table.height
@@ -153,7 +144,7 @@ test "where eight blowers don't fit, the table scrolls to the last" {
 
 test "with no blowers, the table says to add one" {
   set_time_limit(5m)
-  tab = open_on(with_blowers(0))
+  tab = open_page(kept.encode(with_blowers(0), false))
   tab.resize(1200, 640)
   expect tab.texts(css(".controllers strong"))
     == ["There are no blowers. Add one to get the mail moving."]

@@ -1,6 +1,7 @@
 // Helpers for the tests that look at the picture.
 import shading { Vec2 }
-import test_tabs { BrowserTab, TestColor, css, open_blank_tab, wait }
+import test_tabs { BrowserTab, TestColor, css, wait }
+import ./browsing { engineer_switch, open_page }
 import ./kept
 import ./rules/hex
 import ./rules/network { Network }
@@ -10,14 +11,9 @@ import ./viewport { Viewport }
 // A GPU that's done in software is slow, so nothing is drawn until `develop` is called.
 // The engineer is sent home, so that only the test changes the tubes.
 pub fn open_map(network: Network? = none) -> BrowserTab {
-  tab = open_blank_tab()
-  tab.add_gpu()
-  tab.resize(1200, 640)
-  tab.set_frame_rate(20)
-  tab.set_gpu_drawing(false)
-  if network is some(built) { tab.store(:local, "network", kept.encode(built, true)) }
-  tab.visit("/")
-  tab.click("Let the city engineer build too")
+  stored = network.map(built => kept.encode(built, true))
+  tab = open_page(stored, features: [:gpu], frame_rate: 20)
+  tab.click(engineer_switch)
   develop(tab)
   tab
 }

@@ -1,6 +1,7 @@
 import random
 import shading
-import test_tabs { BrowserTab, css, open_tab, wait }
+import test_tabs { BrowserTab, css, wait }
+import ./browsing { blowers, kept_text, ledger, open_page, open_stopped, wait_for_gauges }
 import ./kept
 import ./looking
 import ./rules/city { Office }
@@ -13,11 +14,10 @@ import ./steering { go_to_corner, steer }
 with test_tabs
 
 test "a blower can be put up with the keyboard alone" {
-  tab = open_tab("/")
-  tab.set_frame_rate(4)
+  tab = open_page()
   for key in ["tab", "b", "down", "enter"] { tab.press(key) }
   wait(1s)
-  expect tab.texts(css(".controllers b")) == ["Jade", "Cobalt", "Rose", "Lime"]
+  expect blowers(tab) == ["Jade", "Cobalt", "Rose", "Lime"]
 }
 
 // Presses every key for an order but the last Enter. It's false if no pointer could give it either.
@@ -44,10 +44,7 @@ fn line_up(tab: BrowserTab, edit cursor: Cell, order: works.Order, town: Town) -
 // The clock is stopped, so a twin that's given the same orders knows which ones should be refused.
 test "whatever can be ordered with a pointer can be ordered with keys, and is kept at once" {
   set_time_limit(5m)
-  tab = open_tab("/")
-  tab.set_frame_rate(4)
-  tab.click("Let the city engineer build too")
-  tab.click("Stop")
+  tab = open_stopped()
   go_to_corner(tab)
   var twin = Town.under_way(), rng = random.new(each(1, 2)), cursor: Cell = 0
   for _ in 0..40 {
@@ -57,7 +54,7 @@ test "whatever can be ordered with a pointer can be ordered with keys, and is ke
     _ = twin.order(order) catch refusal { refusals.push(refusal.reason) }
     expect tab.texts(css(".refused")) == refusals
     tab.press("enter")
-    expect tab.stored(:local, "network") == kept.encode(twin.planned(), false)
+    expect kept_text(tab) == kept.encode(twin.planned(), false)
     if order is :dig(_) { wait(500ms) }
   }
 
@@ -65,13 +62,11 @@ test "whatever can be ordered with a pointer can be ordered with keys, and is ke
   wait(6s)
   network = twin.planned()
   liveries = network.layout.blowers().filter_map(blower => network.livery(blower))
-  expect tab.texts(css(".controllers b")).sorted()
-    == liveries.map(livery => Text(livery.title)).sorted()
+  expect blowers(tab).sorted() == liveries.map(livery => Text(livery.title)).sorted()
 }
 
 test "keys post a letter or a mailbag, and Escape calls one off" {
-  tab = open_tab("/")
-  tab.set_frame_rate(4)
+  tab = open_page()
   tab.click("Stop")
   go_to_corner(tab)
   var cursor: Cell = 0
@@ -89,8 +84,8 @@ test "keys post a letter or a mailbag, and Escape calls one off" {
   tab.key_down("enter")
   for _ in 0..4 { tab.key_repeat("enter") }
   tab.key_up("enter")
-  wait(250ms)
-  expect tab.texts(css(".ledger dd"))[0] == "{Town.under_way().post.posted + 1 + 11}"
+  wait_for_gauges()
+  expect ledger(tab)[0] == Town.under_way().post.posted + 1 + 11
 }
 
 test "the cursor shows on open ground, and a zoomed map follows it" {

@@ -1,15 +1,19 @@
-import test_tabs { BrowserTab, becomes_true, css, open_blank_tab, open_tab, wait }
+import test_tabs { BrowserTab, becomes_true, css, wait }
+import ./browsing {
+  blowers, engineer_switch, keeps, kept_offices, kept_text, ledger, network_key, notices, open_page,
+  open_town, confirm_start_again, wait_for_gauges,
+}
 import ./report { Report }
 import ./rules/city { Office }
 import ./rules/hex
 import ./rules/sample
-import ./steering { enter_at, go_to_corner, notices, open_town }
+import ./steering { enter_at, go_to_corner }
 
 with test_tabs
 
 fn posted(tab: BrowserTab) -> Int {
-  wait(250ms)
-  tab.texts(css(".ledger dd"))[0].to_int() else panic("that isn't a number")
+  wait_for_gauges()
+  ledger(tab)[0]
 }
 
 // Returns how many letters were taken, and what was said of the first that wasn't.
@@ -26,6 +30,7 @@ fn post_until_refused(tab: BrowserTab, edit cursor: Cell, from: Office, to: Offi
 test "a letter that's refused for lack of a route says so, and leaves room for twenty that have one" {
   set_time_limit(5m)
   tab = open_town()
+  go_to_corner(tab)
   var cursor: Cell = 0
   tab.press("d")
   for box in [hex.at(7, 10), hex.at(24, 14)] {
@@ -43,6 +48,7 @@ test "a letter that's refused for lack of a route says so, and leaves room for t
 test "a mailbag that's refused says whether its office is full or has no route" {
   set_time_limit(5m)
   tab = open_town()
+  go_to_corner(tab)
   var cursor: Cell = 0
   wait(16s)
   for key in ["s", "l"] { tab.press(key) }
@@ -57,10 +63,6 @@ test "a mailbag that's refused says whether its office is full or has no route" 
   }
 }
 
-const engineer_switch = "Let the city engineer build too"
-
-fn blowers(tab: BrowserTab) -> List<Text> { tab.texts(css(".controllers b")) }
-
 // Posts a letter from an office to the Opera, to see whether that office is open and has its tube.
 fn letter_from(tab: BrowserTab, from: Office) -> Text {
   var cursor: Cell = 0
@@ -73,7 +75,7 @@ fn letter_from(tab: BrowserTab, from: Office) -> Text {
 fn stop_during_volley(tab: BrowserTab, office: Office) {
   loop {
     tab.click("Stop")
-    wait(250ms)
+    wait_for_gauges()
     if tab.has_text(css(".controllers"), office.title) { return }
     tab.click("Steady")
     wait(500ms)
@@ -83,6 +85,7 @@ fn stop_during_volley(tab: BrowserTab, office: Office) {
 test "a reload opens on the network as it was ordered, until the user starts again" {
   set_time_limit(5m)
   tab = open_town()
+  go_to_corner(tab)
   var cursor: Cell = 0, twin = Town.under_way()
   wait(16s)
   for _ in 0..16 * ticks.per_second { twin.tick() }
@@ -102,17 +105,12 @@ test "a reload opens on the network as it was ordered, until the user starts aga
   expect letter_from(tab, :northgate) == "waits at Northgate."
 
   tab.reload()
-  expect tab.stored(:local, storage_key) == kept.encode(twin.planned(), false)
+  expect kept_text(tab) == kept.encode(twin.planned(), false)
   expect blowers(tab) == ["Jade", "Cobalt", "Rose", "Lime"] and not tab.is_checked(engineer_switch)
   expect tab.texts(css(".clock")) == ["Day 1, 08:30"] and notices(tab) == []
   fresh = Report.of(Town.under_way(twin.planned()))
-  expect tab.texts(css(".ledger dd"))
-    == [
-      fresh.waiting + fresh.riding + fresh.delivered,
-      fresh.waiting,
-      fresh.riding,
-      fresh.delivered,
-    ].map(figure => "{figure}")
+  total = fresh.waiting + fresh.riding + fresh.delivered
+  expect ledger(tab) == [total, fresh.waiting, fresh.riding, fresh.delivered]
   expect letter_from(tab, :cathedral) == "waits at Cathedral."
   expect letter_from(tab, :northgate) == "needs a tube onward from Northgate."
   wait(16s)
@@ -123,19 +121,17 @@ test "a reload opens on the network as it was ordered, until the user starts aga
   tab.reload()
   expect blowers(tab).size == 4
 
-  tab.click("Start again")
-  tab.click("Go back")
+  confirm_start_again(tab)
   tab.reload()
   expect blowers(tab) == ["Jade", "Cobalt", "Rose"] and not tab.is_checked(engineer_switch)
-  expect tab.stored(:local, storage_key) == kept.encode(city.first_network(), false)
+  expect keeps(tab, [])
   wait(16s)
   expect notices(tab) == ["Cathedral has opened, and needs a tube."]
 }
 
 test "an office that opens and the engineer's work are kept, though the user does nothing" {
   set_time_limit(5m)
-  tab = open_tab("/")
-  tab.set_frame_rate(4)
+  tab = open_page()
   wait(16s)
   tab.reload()
   expect tab.is_checked(engineer_switch)
@@ -149,6 +145,7 @@ test "an office that opens and the engineer's work are kept, though the user doe
 test "a city whose blowers have all been dug up comes back that way, and can be built on" {
   set_time_limit(5m)
   tab = open_town()
+  go_to_corner(tab)
   var cursor: Cell = 0
   tab.press("d")
   for blower in city.first_blowers {
@@ -171,13 +168,14 @@ test "a city whose blowers have all been dug up comes back that way, and can be 
 test "each tab runs its own town, and the one that was worked in last is kept" {
   set_time_limit(5m)
   (one, other) = (open_town(), open_town())
+  for tab in [one, other] { go_to_corner(tab) }
   for key in ["b", "enter", "right", "right", "enter"] { one.press(key) }
   for key in ["b", "enter"] { other.press(key) }
   wait(1s)
   expect (blowers(one).size, blowers(other).size) == (5, 4)
 
   // Neither opening a tab nor closing one is a change.
-  third = open_tab("/")
+  third = open_page()
   expect blowers(third).size == 4
   one.click(engineer_switch)
   other.close()
@@ -185,19 +183,14 @@ test "each tab runs its own town, and the one that was worked in last is kept" {
   expect blowers(third).size == 5
 }
 
-fn kept_offices(tab: BrowserTab) -> List<Office> {
-  found = kept.decode(tab.stored(:local, storage_key) else "") else panic("nothing is kept")
-  city.offices_in(found.network)
-}
-
 test "a tab that's only watched leaves another's undo alone, and keeps again once it's worked in" {
   set_time_limit(5m)
   first = open_town()
+  go_to_corner(first)
   var cursor: Cell = 0
   for key in ["s", "d"] { first.press(key) }
   enter_at(first, edit cursor, hex.at(4, 4))
-  second = open_tab("/")
-  second.set_frame_rate(4)
+  second = open_page()
   first.click("Undo")
   for office in ["Cathedral", "Tanneries"] {
     expect becomes_true(31s, () => notices(second) == ["{office} has opened, and needs a tube."])
@@ -206,7 +199,7 @@ test "a tab that's only watched leaves another's undo alone, and keeps again onc
   wait(15s)
   first.reload()
   first.click("Stop")
-  expect first.stored(:local, storage_key) == kept.encode(city.first_network(), false)
+  expect keeps(first, [])
   expect letter_from(first, :northgate) == "waits at Northgate."
 
   cursor = 0
@@ -214,7 +207,7 @@ test "a tab that's only watched leaves another's undo alone, and keeps again onc
   second.press("b")
   enter_at(second, edit cursor, hex.at(12, 14))
   expect becomes_true(31s, () => notices(second) == ["Arsenal has opened, and needs a tube."])
-  third = open_tab("/")
+  third = open_page()
   expect blowers(third).size == 4 and kept_offices(third) == Office.all[..15]
   expect letter_from(third, :northgate) == "needs a tube onward from Northgate."
 }
@@ -223,33 +216,28 @@ test "a watched tab leaves what an older page has kept, and keeps again once tha
   set_time_limit(5m)
   tab = open_town()
   other = kept.encode(sample.city_after(sample.crossing_orders), false)
-  tab.store(:local, storage_key, other)
+  tab.store(:local, network_key, other)
   wait(16s)
-  expect tab.stored(:local, storage_key) == other
+  expect kept_text(tab) == other
 
   for key in tab.stored_keys(:local) { tab.store(:local, key, none) }
   wait(30s)
   expect kept_offices(tab) == Office.all[..14]
 }
 
-fn delivered(tab: BrowserTab) -> Int {
-  tab.texts(css(".ledger dd"))[3].to_int() else panic("that isn't a number")
-}
-
 test "whatever spoiled thing was kept, the page says so, and opens as on a first visit" {
   set_time_limit(5m)
-  tab = open_tab("/")
-  tab.set_frame_rate(4)
+  tab = open_page()
   first_visit = tab.texts(css("aside"))
   expect notices(tab) == [] and blowers(tab) == ["Jade", "Cobalt", "Rose"]
   for text in kept.spoiled_texts() {
-    tab.store(:local, storage_key, text)
+    tab.store(:local, network_key, text)
     tab.reload()
     expect notices(tab) == ["The old network couldn't be restored, so the city begins afresh."]
     expect tab.texts(css("aside")) == first_visit and tab.is_checked(engineer_switch)
-    before = delivered(tab)
+    before = ledger(tab)[3]
     wait(5s)
-    expect delivered(tab) > before
+    expect ledger(tab)[3] > before
   }
 
   // The next change takes its place.
@@ -260,10 +248,7 @@ test "whatever spoiled thing was kept, the page says so, and opens as on a first
 
 test "if the browser stores nothing, the page says so once, and keeps again when it can" {
   set_time_limit(5m)
-  tab = open_blank_tab()
-  tab.set_storage_full(true)
-  tab.set_frame_rate(4)
-  tab.visit("/")
+  tab = open_page(features: [:full_storage])
   for key in ["tab", "b", "down", "enter"] { tab.press(key) }
   tab.click(engineer_switch)
   expect notices(tab) == ["This browser won't store the network, so nothing is being kept."]
@@ -289,6 +274,7 @@ fn make_crossing(tab: BrowserTab, edit cursor: Cell) {
 test "a blower on a crossing is refused, and so is a drag to one or from one" {
   set_time_limit(5m)
   tab = open_town()
+  go_to_corner(tab)
   var cursor: Cell = 0
   tab.press("s")
   make_crossing(tab, edit cursor)
@@ -303,13 +289,13 @@ test "a blower on a crossing is refused, and so is a drag to one or from one" {
     wait(6s)
   }
 
-  expect tab.stored(:local, storage_key)
-    == kept.encode(sample.city_after(sample.crossing_orders), false)
+  expect keeps(tab, sample.crossing_orders)
 }
 
 test "a reload gives back a crossing with the same tube on top, also once a merge has joined the two" {
   set_time_limit(5m)
   tab = open_town()
+  go_to_corner(tab)
   var cursor: Cell = 0
   is_merged = each(false, true)
   make_crossing(tab, edit cursor)
@@ -326,13 +312,10 @@ test "a reload gives back a crossing with the same tube on top, also once a merg
   // The switch is a change, so the page writes out the network that it opened on.
   tab.click(engineer_switch)
   later = if is_merged { sample.merging_orders } else { [sample.joining_order] }
-  expect tab.stored(:local, storage_key)
-    == kept.encode(sample.city_after(sample.crossing_orders + later), true)
+  expect keeps(tab, sample.crossing_orders + later, has_engineer: true)
 }
 
 test "a network that was kept before tubes could cross opens with no message" {
-  tab = open_tab("/")
-  tab.store(:local, storage_key, kept.before_crossings.utf8_lossy())
-  tab.reload()
+  tab = open_page(kept.before_crossings.utf8_lossy())
   expect notices(tab) == [] and not tab.is_checked(engineer_switch)
 }

@@ -1,15 +1,6 @@
 // Helpers for the tests that work the map by keys, which needs no GPU.
-import test_tabs { BrowserTab, css, open_tab }
+import test_tabs { BrowserTab, css }
 import ./rules/hex { Cell }
-
-// A first visit, with the engineer sent home and the cursor in cell 0.
-pub fn open_town() -> BrowserTab {
-  tab = open_tab("/")
-  tab.set_frame_rate(4)
-  tab.click("Let the city engineer build too")
-  go_to_corner(tab)
-  tab
-}
 
 // The cursor stops at the map's edges, so this leaves it in cell 0.
 pub fn go_to_corner(tab: BrowserTab) {
@@ -35,8 +26,4 @@ pub fn steer(tab: BrowserTab, edit cursor: Cell, to: Cell) {
 pub fn enter_at(tab: BrowserTab, edit cursor: Cell, cell: Cell) {
   steer(tab, edit cursor, cell)
   tab.press("enter")
-}
-
-pub fn notices(tab: BrowserTab) -> List<Text> {
-  tab.texts(css(".toast")).map(text => text.replace(" ×", ""))
 }

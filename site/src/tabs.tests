@@ -1,6 +1,7 @@
 // Several tabs take turns at random, and a plain model says what the browser should be keeping.
 import random
-import test_tabs { BrowserTab, open_blank_tab, wait }
+import test_tabs { BrowserTab }
+import ./browsing { engineer_switch, kept_text, open_page, run, confirm_start_again }
 import ./kept
 import ./rules/engineer
 import ./rules/hex { Cell }
@@ -10,7 +11,6 @@ import ./steering { enter_at, go_to_corner }
 
 with test_tabs
 
-const engineer_switch = "Let the city engineer build too"
 const spot = hex.at(12, 14)
 
 // A tab's town runs the same way as its twin. `is_behind` says that another tab has kept something
@@ -43,8 +43,7 @@ fn Model.watch(edit self, at: Int) {
 
 type Step = watch | add_blower | undo | switch_engineer | start_again | reload
 
-fn load(tab: BrowserTab) {
-  tab.visit("/")
+fn stop_with_blower_in_hand(tab: BrowserTab) {
   for key in ["s", "b"] { tab.press(key) }
 }
 
@@ -52,9 +51,7 @@ fn take_step(tab: BrowserTab, step: Step, edit model: Model, at: Int) {
   edit twin = model.twins[at]
   match step {
     :watch => {
-      tab.click("Fast")
-      wait(10s)
-      tab.click("Stop")
+      run(tab, "Fast", 10s)
       model.watch(at)
     }
     :add_blower => {
@@ -74,13 +71,13 @@ fn take_step(tab: BrowserTab, step: Step, edit model: Model, at: Int) {
       model.keep(at)
     }
     :start_again => {
-      tab.click("Start again")
-      tab.click("Go back")
+      confirm_start_again(tab)
       twin.town = Town.under_way()
       model.keep(at)
     }
     :reload => {
-      load(tab)
+      tab.reload()
+      stop_with_blower_in_hand(tab)
       model.twins[at] = model.opened()
     }
   }
@@ -89,16 +86,15 @@ fn take_step(tab: BrowserTab, step: Step, edit model: Model, at: Int) {
 // Returns the steps up to the first that left the wrong thing kept, if any did.
 fn first_mistake(steps: [(Int, Step)]) -> List<(Int, Step)>? {
   var model = Model {}
-  tabs = List.filled_by(3, _ => open_blank_tab())
+  tabs = List.filled_by(3, _ => open_page())
   for tab in tabs {
-    tab.set_frame_rate(4)
-    load(tab)
+    stop_with_blower_in_hand(tab)
     model.twins.push(model.opened())
   }
 
   for turn, (at, step) in steps {
     take_step(tabs[at], step, edit model, at)
-    if tabs[at].stored(:local, "network") != model.text { return steps[..=turn].list() }
+    if kept_text(tabs[at]) != model.text { return steps[..=turn].list() }
   }
 
   none

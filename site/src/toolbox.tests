@@ -1,23 +1,18 @@
 // Undo, as it's worked on the page. rules/undo.tests looks at the paths and the capsules.
-import test_tabs { BrowserTab, becomes_true, css, open_tab, wait }
-import ./kept
+import test_tabs { BrowserTab, becomes_true, css, wait }
+import ./browsing {
+  blowers, engineer_switch, keeps, kept_offices, ledger, notices, open_page, open_stopped,
+  open_town, pressed, run, confirm_start_again, wait_for_gauges,
+}
 import ./rules/city { Office }
 import ./rules/hex { Cell }
 import ./rules/sample
-import ./rules/works { Order }
-import ./steering { enter_at, go_to_corner, notices, open_town }
+import ./steering { enter_at, go_to_corner }
 
 with test_tabs
 
 const taken_back = "Your last order has been taken back."
-const engineer_switch = "Let the city engineer build too"
 const northgate_tube = hex.at(4, 4)
-
-fn open_stopped() -> BrowserTab {
-  tab = open_town()
-  tab.press("s")
-  tab
-}
 
 // Picks up a tool by its key, and presses Enter at each cell.
 fn use(tab: BrowserTab, key: Str, cells: [Cell]) {
@@ -25,22 +20,6 @@ fn use(tab: BrowserTab, key: Str, cells: [Cell]) {
   go_to_corner(tab)
   tab.press(key)
   for cell in cells { enter_at(tab, edit cursor, cell) }
-}
-
-fn run(tab: BrowserTab, speed: Str, time: Duration) {
-  tab.click(speed)
-  wait(time)
-  tab.click("Stop")
-}
-
-fn keeps(tab: BrowserTab, orders: [Order]) -> Bool {
-  tab.stored(:local, "network") == kept.encode(sample.city_after(orders), false)
-}
-
-// The gauges are read four times a second.
-fn gauges(tab: BrowserTab, selector: Str) -> List<Text> {
-  wait(250ms)
-  tab.texts(css(selector))
 }
 
 test "Ctrl+Z or Command+Z takes back a dig at once, and does nothing while Undo is grayed out" {
@@ -71,15 +50,18 @@ test "Undo takes Violet alone, past a refusal and a letter, and leaves the rest 
   use(tab, "b", [hex.at(12, 14), hex.at(17, 12), hex.at(10, 6)])
   expect notices(tab) == ["A blower needs a spot that's clear of other buildings."]
   use(tab, "l", [Office.northgate.cell(), Office.opera.cell()])
-  expect gauges(tab, ".controllers b")[3..] == ["Lime", "Violet"]
-  ledger = gauges(tab, ".ledger dd")
+  wait_for_gauges()
+  expect blowers(tab)[3..] == ["Lime", "Violet"]
+  figures = ledger(tab)
 
   tab.click("Undo")
-  expect gauges(tab, ".controllers b")[3..] == ["Lime"] and gauges(tab, ".ledger dd") == ledger
+  wait_for_gauges()
+  expect blowers(tab)[3..] == ["Lime"] and ledger(tab) == figures
   expect tab.texts(css(".letter")) == ["Your letter for Opera waits at Northgate."]
-  expect tab.texts(css("aside [aria-pressed=true]")) == ["Post a letter", "Stop"]
+  expect pressed(tab) == ["Post a letter", "Stop"]
   use(tab, "b", [hex.at(30, 18)])
-  expect gauges(tab, ".controllers b")[3..] == ["Lime", "Violet"]
+  wait_for_gauges()
+  expect blowers(tab)[3..] == ["Lime", "Violet"]
 }
 
 test "Undo calls off the blower that waits, and the dig before it is carried out" {
@@ -89,7 +71,8 @@ test "Undo calls off the blower that waits, and the dig before it is carried out
   use(tab, "b", [hex.at(12, 14)])
   tab.click("Undo")
   run(tab, "Steady", 5s)
-  expect gauges(tab, ".controllers b").size == 3 and keeps(tab, [:dig(hex.at(3, 6))])
+  wait_for_gauges()
+  expect blowers(tab).size == 3 and keeps(tab, [:dig(hex.at(3, 6))])
   use(tab, "l", [Office.old_mint.cell(), Office.opera.cell()])
   expect tab.has_text(css(".letter"), "needs a tube onward from Old Mint")
 }
@@ -121,17 +104,18 @@ test "digging up a full box and undoing that leaves the ledger as it was" {
   set_time_limit(5m)
   tab = open_town()
   run(tab, "Steady", 7s)
-  (clock, ledger) = (gauges(tab, ".clock"), gauges(tab, ".ledger dd"))
+  wait_for_gauges()
+  (clock, figures) = (tab.texts(css(".clock")), ledger(tab))
   use(tab, "d", [hex.at(17, 6)])
   expect keeps(tab, [:dig(hex.at(17, 6))])
   tab.click("Undo")
-  expect keeps(tab, []) and gauges(tab, ".ledger dd") == ledger and gauges(tab, ".clock") == clock
+  wait_for_gauges()
+  expect keeps(tab, []) and ledger(tab) == figures and tab.texts(css(".clock")) == clock
 }
 
 test "the tube that the engineer has laid since goes too, and the engineer stays on" {
   set_time_limit(5m)
-  tab = open_tab("/")
-  tab.set_frame_rate(4)
+  tab = open_page()
   use(tab, "d", [northgate_tube])
   wait(500ms)
   use(tab, "d", [hex.at(30, 8)])
@@ -139,19 +123,16 @@ test "the tube that the engineer has laid since goes too, and the engineer stays
   tab.click("Stop")
   tab.click("Undo")
   expect tab.is_checked(engineer_switch)
-  expect tab.stored(:local, "network")
-    == kept.encode(sample.city_after([:dig(northgate_tube)]), true)
+  expect keeps(tab, [:dig(northgate_tube)], has_engineer: true)
 }
 
 test "the engineer grows the whole city with nothing to undo, and a stopped clock keeps an offer" {
   set_time_limit(10m)
-  tab = open_tab("/")
-  tab.set_frame_rate(4)
+  tab = open_page()
   tab.click("Fast")
   expect becomes_true(10m, () => {
     expect tab.is_disabled("Undo")
-    kept.decode(tab.stored(:local, "network") else "") is some(found)
-      and city.offices_in(found.network).size == 26
+    kept_offices(tab).size == 26
   })
 
   tab.click(engineer_switch)
@@ -181,8 +162,7 @@ test "a reload ends the offer, and so does starting again, unless that's decline
   tab.click("Start again")
   tab.click("Cancel")
   expect tab.is_enabled("Undo")
-  tab.click("Start again")
-  tab.click("Go back")
+  confirm_start_again(tab)
   expect tab.is_disabled("Undo")
 
   wait(500ms)
@@ -222,5 +202,5 @@ test "Undo is just under the tools, and keys work with the focus on it or on the
   use(tab, "b", [hex.at(12, 14)])
   tab.click("Undo")
   tab.press("d")
-  expect tab.texts(css("aside [aria-pressed=true]")) == ["Dig up", "Stop"] and keeps(tab, [])
+  expect pressed(tab) == ["Dig up", "Stop"] and keeps(tab, [])
 }

@@ -1,13 +1,15 @@
 import random
 import shading { direction, vec2 }
 import test_tabs { BrowserTab, becomes_true, css, wait }
+import ./browsing {
+  blowers, keeps, kept_text, ledger, notices, open_town, confirm_start_again, wait_for_gauges,
+}
 import ./aim { Tool }
 import ./rules/city { Office }
 import ./kept
 import ./rules/hex
 import ./rules/sample
 import ./rules/town { Town }
-import ./rules/works { Order }
 import ./looking { open_map, place }
 import ./session { Speed }
 import ./steering { enter_at }
@@ -44,7 +46,7 @@ test "Escape calls off a dig, even if the hand shakes before it lets go" {
   looking.point(tab, place(9, 6) + vec2(0.05, 0))
   tab.pointer_up()
   wait(3s)
-  expect tab.texts(css(".controllers b")) == ["Jade", "Cobalt", "Rose"]
+  expect blowers(tab) == ["Jade", "Cobalt", "Rose"]
 }
 
 // At an office, each tool leaves a trace at once: a refusal, or a mailbag in the ledger.
@@ -52,8 +54,8 @@ test "whatever the tool, a press that a key has called off does nothing, and the
   set_time_limit(20m)
   tab = open_map()
   tab.click("Stop")
-  wait(250ms)
-  (opera, ledger) = (place(15, 9), tab.texts(css(".ledger dd")))
+  wait_for_gauges()
+  (opera, figures) = (place(15, 9), ledger(tab))
   for tool in Tool.all {
     for key in ["escape", "t", "b", "d", "l"] {
       for slip in [vec2(0, 0), vec2(0.05, 0), place(3, 2) - opera] {
@@ -68,8 +70,8 @@ test "whatever the tool, a press that a key has called off does nothing, and the
     }
   }
 
-  wait(250ms)
-  expect tab.texts(css(".ledger dd")) == ledger
+  wait_for_gauges()
+  expect ledger(tab) == figures
   tab.click("Dig up")
   looking.click(tab, opera)
   expect tab.has_text(css(".toast"), "can be dug up")
@@ -96,7 +98,7 @@ test "a double click on Jade only merges it, and a later click digs up the tube 
   wait(150ms)
   looking.click(tab, place(9, 6))
   expect offices_without_tubes(tab) == []
-  expect tab.texts(css(".controllers b")).sorted() == ["Cobalt", "Rose"]
+  expect blowers(tab).sorted() == ["Cobalt", "Rose"]
 
   tab.click(speed)
   looking.click(tab, place(9, 6))
@@ -141,8 +143,7 @@ test "by any hand and at any speed, a click digs just if the last dig was half a
   tab.lose_gpu(missing_for: 10m)
   var rng = random.new(1), met = Set<(Hand, Bool)>()
   for speed in Speed.all {
-    tab.click("Start again")
-    tab.click("Go back")
+    confirm_start_again(tab)
     tab.click(speed.label)
     tab.click("Add blower")
     for (_, cell) in lone_blowers { looking.click(tab, hex.center(cell)) }
@@ -159,7 +160,7 @@ test "by any hand and at any speed, a click digs just if the last dig was half a
     }
 
     wait(500ms)
-    expect tab.texts(css(".controllers b")).sorted() == left.sorted()
+    expect blowers(tab).sorted() == left.sorted()
   }
 
   expect met.size == 6
@@ -167,7 +168,8 @@ test "by any hand and at any speed, a click digs just if the last dig was half a
 
 test "only a dig that was made starts the pause, and it holds up no other tool" {
   set_time_limit(5m)
-  tab = steering.open_town()
+  tab = open_town()
+  steering.go_to_corner(tab)
   var at: Cell = 0
   (lime, violet) = (lone_blowers[0].1, lone_blowers[1].1)
   tab.press("b")
@@ -180,9 +182,9 @@ test "only a dig that was made starts the pause, and it holds up no other tool" 
   // Picking the tool up again doesn't end the pause, and a click that's ignored gets no refusal.
   tab.press("d")
   for cell in [violet, Office.opera.cell()] { enter_at(tab, edit at, cell) }
-  wait(250ms)
-  expect tab.texts(css(".controllers b")).sorted() == ["Cobalt", "Jade", "Lime", "Rose", "Violet"]
-  expect steering.notices(tab) == ["Only a tube, a transfer box or a blower can be dug up."]
+  wait_for_gauges()
+  expect blowers(tab).sorted() == ["Cobalt", "Jade", "Lime", "Rose", "Violet"]
+  expect notices(tab) == ["Only a tube, a transfer box or a blower can be dug up."]
 }
 
 test "the second click of a slow double click is ignored, however late it's let go" {
@@ -200,12 +202,6 @@ test "the second click of a slow double click is ignored, however late it's let 
 
 const already_going = "That's already going, and is waiting for a volley."
 
-fn kept_text(tab: BrowserTab) -> Text? { tab.stored(:local, "network") }
-
-fn keeps(tab: BrowserTab, orders: [Order]) -> Bool {
-  kept_text(tab) == kept.encode(sample.city_after(orders), false)
-}
-
 // Stops the clock, and orders a merge that has to wait for a volley.
 fn merge_jade(tab: BrowserTab) {
   tab.click("Stop")
@@ -221,13 +217,13 @@ test "while Jade's merge waits, a dig on Jade or on its box is refused, and Undo
   for turn, spot in [place(9, 6), place(9, 6) - vec2(0.85, 0), place(17, 6)] {
     looking.click(tab, spot)
     expect keeps(tab, [:dig(hex.at(9, 6))])
-    expect steering.notices(tab) == List<Text>.filled(turn + 1, already_going)
+    expect notices(tab) == List<Text>.filled(turn + 1, already_going)
     wait(1s)
   }
 
   tab.click("Undo")
-  wait(250ms)
-  expect keeps(tab, []) and tab.texts(css(".controllers b")) == ["Jade", "Cobalt", "Rose"]
+  wait_for_gauges()
+  expect keeps(tab, []) and blowers(tab) == ["Jade", "Cobalt", "Rose"]
 }
 
 test "once Jade has gone, all the offices have tubes, and a click there digs up the one in its place" {
@@ -291,7 +287,7 @@ fn Removal.leave_waiting(self, tab: BrowserTab, edit twin: Town) -> List<Cell> {
 
 // The message is left to fade, so that it covers none of the map.
 fn expect_refusal(tab: BrowserTab) {
-  expect steering.notices(tab) == [already_going]
+  expect notices(tab) == [already_going]
   wait(6s)
 }
 
@@ -335,7 +331,7 @@ test "a press that begins on a building that's going digs nothing, though it has
   looking.point(tab, place(9, 6))
   tab.pointer_down()
   tab.press("s")
-  expect becomes_true(5s, () => tab.count(css(".controllers b")) == 2)
+  expect becomes_true(5s, () => blowers(tab).size == 2)
   tab.pointer_up()
-  expect keeps(tab, [:dig(hex.at(9, 6))]) and steering.notices(tab) == [already_going]
+  expect keeps(tab, [:dig(hex.at(9, 6))]) and notices(tab) == [already_going]
 }
