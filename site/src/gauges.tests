@@ -1,5 +1,6 @@
 import random
 import test_tabs { BrowserTab, css, wait }
+import ./aim { Tool }
 import ./browsing { Feature, ledger, open_page }
 import ./kept
 import ./rules/city
@@ -9,7 +10,7 @@ import ./rules/network { Network }
 import ./rules/sample
 import ./rules/town { Town }
 import ./rules/works { Order }
-import ./steering
+import ./steering { key_of, send_letter, steer }
 
 with test_tabs
 
@@ -58,7 +59,7 @@ test "with any number of blowers, and a letter on show, the buttons stay in view
   set_time_limit(5m)
   tab = open_page(kept.encode(with_blowers(each(0, 3, 8)), false))
   tab.click("Stop")
-  post_letter(tab, :northgate, :opera)
+  send_letter(tab, :northgate, :opera)
 
   // The dial comes back at 741 pixels.
   for height in [640, 741, 900] {
@@ -67,14 +68,6 @@ test "with any number of blowers, and a letter on show, the buttons stay in view
       expect bottom(tab, "button", label) <= F64(height)
     }
   }
-}
-
-fn post_letter(tab: BrowserTab, from: city.Office, to: city.Office) {
-  var cursor: hex.Cell = 0
-  steering.go_to_corner(tab)
-  tab.press("l")
-  for office in [from, to] { steering.enter_at(tab, edit cursor, office.cell()) }
-  expect tab.count(css(".letter")) == 1
 }
 
 // The labels of the cabinet's buttons that aren't wholly in a window of this height.
@@ -94,9 +87,9 @@ test "on a touch screen at 1200 by 640, with a letter on show, each button is in
   tab = open_page(kept.encode(with_blowers(each(3, 8)), false), features: [:touch_screen])
   tab.resize(1200, 640)
   tab.click("Stop")
-  post_letter(tab, :northgate, :opera)
-  for key in ["t", "b", "d", "l"] {
-    tab.press(key)
+  send_letter(tab, :northgate, :opera)
+  for tool in Tool.all {
+    tab.press(key_of(tool))
     expect cut_off(tab, 640) == []
     expect tab.bounding_boxes(css("aside button")).all(box => box.height == 44.0)
   }
@@ -109,15 +102,17 @@ test "through a day of news, hints and refusals, no button is cut off at 640 pix
   network = works.carry_out(with_blowers(8), :dig(hex.at(30, 8)))
   features: List<Feature> = each([], [:touch_screen])
   tab = open_page(kept.encode(network, false), features: features)
-  post_letter(tab, :east_station, :fish_market)
+  send_letter(tab, :east_station, :fish_market)
   tab.click("Fast")
   var said = Set<Text>(), rng = random.new(1)
-  var cursor: hex.Cell = city.Office.fish_market.cell()
-  tab.focus(css("canvas"))
+  var here: hex.Cell = city.Office.fish_market.cell()
+  steering.go_to(tab, here)
   for turn in 0..20 {
     wait(4s)
-    tab.press(["t", "b", "d", "l"][turn % 4])
-    steering.steer(tab, edit cursor, hex.step(cursor, rng.below(3) - 1, rng.below(3) - 1))
+    tab.press(key_of(Tool.all[turn % 4]))
+    next = hex.step(here, rng.below(3) - 1, rng.below(3) - 1)
+    steer(tab, here, next)
+    here = next
     for words in tab.texts(css(".rush, .hint")) { said.add(words) }
 
     // The dial comes back at 741 pixels.

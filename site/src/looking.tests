@@ -24,10 +24,13 @@ pub fn develop(tab: BrowserTab) {
   tab.set_gpu_drawing(false)
 }
 
-pub fn position(tab: BrowserTab, place: Vec2) -> (F64, F64) {
+// The whole map, as a canvas of this tab's size shows it.
+pub fn shown(tab: BrowserTab) -> Viewport {
   frame = tab.bounding_box(css("canvas"))
-  Viewport { width: frame.width, height: frame.height }.position_of(place)
+  Viewport { width: frame.width, height: frame.height }
 }
+
+pub fn position(tab: BrowserTab, place: Vec2) -> (F64, F64) { shown(tab).position_of(place) }
 
 pub fn color(tab: BrowserTab, place: Vec2) -> TestColor {
   (x, y) = position(tab, place)

@@ -1,6 +1,7 @@
 import random
 import shading
 import test_tabs { BrowserTab, css, wait }
+import ./aim { Tool }
 import ./browsing { blowers, kept_text, ledger, open_page, open_stopped, wait_for_gauges }
 import ./kept
 import ./looking
@@ -9,7 +10,7 @@ import ./rules/hex { Cell }
 import ./rules/sample
 import ./rules/town { Town }
 import ./rules/works
-import ./steering { go_to_corner, steer }
+import ./steering { go_to, line_up, steer }
 
 with test_tabs
 
@@ -20,36 +21,28 @@ test "a blower can be put up with the keyboard alone" {
   expect blowers(tab) == ["Jade", "Cobalt", "Rose", "Lime"]
 }
 
-// Presses every key for an order but the last Enter. It's false if no pointer could give it either.
-fn line_up(tab: BrowserTab, edit cursor: Cell, order: works.Order, town: Town) -> Bool {
+// The tool that gives an order, and where it's pressed. It's none if no pointer could give it
+// either.
+fn strokes(order: works.Order, town: Town) -> (Tool, List<Cell>)? {
   layout = town.planned().layout
-  (key, from, to): (Str, Cell?, Cell) = match order {
-    :lay(start, end) if start != end and layout.sites.has(start) => ("t", start, end)
-    :connect(office) if layout.lacks_tube(office) => ("t", office, office)
-    :split(cell) => ("b", none, cell)
-    :dig(cell) if layout.sites.has(cell) => ("d", none, cell)
-    else => return false
+  match order {
+    :lay(start, end) if start != end and layout.sites.has(start) => (:lay, [start, end])
+    :connect(office) if layout.lacks_tube(office) => (:lay, [office, office])
+    :split(cell) => (:split, [cell])
+    :dig(cell) if layout.sites.has(cell) => (:dig, [cell])
+    else => none
   }
-
-  tab.press(key)
-  if from is some(start) {
-    steer(tab, edit cursor, start)
-    tab.press("enter")
-  }
-
-  steer(tab, edit cursor, to)
-  true
 }
 
 // The clock is stopped, so a twin that's given the same orders knows which ones should be refused.
 test "whatever can be ordered with a pointer can be ordered with keys, and is kept at once" {
   set_time_limit(5m)
   tab = open_stopped()
-  go_to_corner(tab)
-  var twin = Town.under_way(), rng = random.new(each(1, 2)), cursor: Cell = 0
+  var twin = Town.under_way(), rng = random.new(each(1, 2))
   for _ in 0..40 {
     order = sample.any_order(twin.planned(), edit rng)
-    if not line_up(tab, edit cursor, order, twin) { continue }
+    (tool, cells) = strokes(order, twin) else continue
+    line_up(tab, tool, cells)
     var refusals = List<Text>()
     _ = twin.order(order) catch refusal { refusals.push(refusal.reason) }
     expect tab.texts(css(".refused")) == refusals
@@ -68,14 +61,11 @@ test "whatever can be ordered with a pointer can be ordered with keys, and is ke
 test "keys post a letter or a mailbag, and Escape calls one off" {
   tab = open_page()
   tab.click("Stop")
-  go_to_corner(tab)
-  var cursor: Cell = 0
-  tab.press("l")
-  steer(tab, edit cursor, Office.old_mint.cell())
+  line_up(tab, :post, [Office.old_mint.cell()])
   for key in ["enter", "escape"] { tab.press(key) }
-  steer(tab, edit cursor, Office.opera.cell())
+  steer(tab, Office.old_mint.cell(), Office.opera.cell())
   tab.press("space")
-  steer(tab, edit cursor, Office.gazette.cell())
+  steer(tab, Office.opera.cell(), Office.gazette.cell())
   tab.press("space")
   expect tab.texts(css(".letter")) == ["Your letter for Gazette waits at Opera."]
 
@@ -92,19 +82,21 @@ test "the cursor shows on open ground, and a zoomed map follows it" {
   set_time_limit(20m)
   tab = looking.open_map()
   ring = looking.place(2, 4) + shading.vec2(0.62, 0)
-  var cursor: Cell = 0
-  go_to_corner(tab)
-  steer(tab, edit cursor, hex.at(2, 4))
+  go_to(tab, hex.at(2, 4), shown: looking.shown(tab))
   expect not looking.is_white(looking.color(tab, ring))
   looking.develop(tab)
   expect looking.is_white(looking.color(tab, ring))
 
   for _ in 0..2 { tab.click("Zoom in") }
-  go_to_corner(tab)
-  cursor = 0
+
+  // The cursor stops at the map's edges, so this leaves it in the first cell.
+  tab.focus(css("canvas"))
+  for _ in 0..hex.columns { tab.press("left") }
+  for _ in 0..hex.rows { tab.press("up") }
   frame = tab.bounding_box(css("canvas"))
-  for office in [Office.northgate, :east_station, :infirmary] {
-    steer(tab, edit cursor, office.cell())
+  tour = [Office.northgate, :east_station, :infirmary]
+  for at, office in tour {
+    steer(tab, tour.get(at - 1)?.cell() else hex.at(0, 0), office.cell())
     name = tab.bounding_box(css(".names li", text: office.title))
     expect 0.0 < name.x + name.width / 2.0 < frame.width and 0.0 < name.y < frame.height
   }

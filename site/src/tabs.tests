@@ -4,10 +4,10 @@ import test_tabs { BrowserTab }
 import ./browsing { engineer_switch, kept_text, open_page, run, confirm_start_again }
 import ./kept
 import ./rules/engineer
-import ./rules/hex { Cell }
+import ./rules/hex
 import ./rules/ticks
 import ./rules/town { Town }
-import ./steering { enter_at, go_to_corner }
+import ./steering { use }
 
 with test_tabs
 
@@ -43,10 +43,6 @@ fn Model.watch(edit self, at: Int) {
 
 type Step = watch | add_blower | undo | switch_engineer | start_again | reload
 
-fn stop_with_blower_in_hand(tab: BrowserTab) {
-  for key in ["s", "b"] { tab.press(key) }
-}
-
 fn take_step(tab: BrowserTab, step: Step, edit model: Model, at: Int) {
   edit twin = model.twins[at]
   match step {
@@ -55,9 +51,7 @@ fn take_step(tab: BrowserTab, step: Step, edit model: Model, at: Int) {
       model.watch(at)
     }
     :add_blower => {
-      var cursor: Cell = 0
-      go_to_corner(tab)
-      enter_at(tab, edit cursor, spot)
+      use(tab, :split, [spot])
       twin.town.order(:split(spot), can_be_undone: true) catch _ { return }
       model.keep(at)
     }
@@ -77,7 +71,7 @@ fn take_step(tab: BrowserTab, step: Step, edit model: Model, at: Int) {
     }
     :reload => {
       tab.reload()
-      stop_with_blower_in_hand(tab)
+      tab.press("s")
       model.twins[at] = model.opened()
     }
   }
@@ -88,7 +82,7 @@ fn first_mistake(steps: [(Int, Step)]) -> List<(Int, Step)>? {
   var model = Model {}
   tabs = List.filled_by(3, _ => open_page())
   for tab in tabs {
-    stop_with_blower_in_hand(tab)
+    tab.press("s")
     model.twins.push(model.opened())
   }
 

@@ -5,22 +5,14 @@ import ./browsing {
   open_town, pressed, run, confirm_start_again, wait_for_gauges,
 }
 import ./rules/city { Office }
-import ./rules/hex { Cell }
+import ./rules/hex
 import ./rules/sample
-import ./steering { enter_at, go_to_corner }
+import ./steering { send_letter, use }
 
 with test_tabs
 
 const taken_back = "Your last order has been taken back."
 const northgate_tube = hex.at(4, 4)
-
-// Picks up a tool by its key, and presses Enter at each cell.
-fn use(tab: BrowserTab, key: Str, cells: [Cell]) {
-  var cursor: Cell = 0
-  go_to_corner(tab)
-  tab.press(key)
-  for cell in cells { enter_at(tab, edit cursor, cell) }
-}
 
 test "Ctrl+Z or Command+Z takes back a dig at once, and does nothing while Undo is grayed out" {
   set_time_limit(5m)
@@ -29,7 +21,7 @@ test "Ctrl+Z or Command+Z takes back a dig at once, and does nothing while Undo 
   tab.press(key)
   expect tab.is_disabled("Undo") and notices(tab) == [] and keeps(tab, [])
 
-  use(tab, "d", [northgate_tube])
+  use(tab, :dig, [northgate_tube])
   for other in ["z", "ctrl+shift+z"] { tab.press(other) }
   expect tab.is_enabled("Undo") and keeps(tab, [:dig(northgate_tube)])
   tab.press(key)
@@ -47,9 +39,9 @@ test "Ctrl+Z or Command+Z takes back a dig at once, and does nothing while Undo 
 test "Undo takes Violet alone, past a refusal and a letter, and leaves the rest as it is" {
   set_time_limit(5m)
   tab = open_stopped()
-  use(tab, "b", [hex.at(12, 14), hex.at(17, 12), hex.at(10, 6)])
+  use(tab, :split, [hex.at(12, 14), hex.at(17, 12), hex.at(10, 6)])
   expect notices(tab) == ["A blower needs a spot that's clear of other buildings."]
-  use(tab, "l", [Office.northgate.cell(), Office.opera.cell()])
+  send_letter(tab, :northgate, :opera)
   wait_for_gauges()
   expect blowers(tab)[3..] == ["Lime", "Violet"]
   figures = ledger(tab)
@@ -59,7 +51,7 @@ test "Undo takes Violet alone, past a refusal and a letter, and leaves the rest 
   expect blowers(tab)[3..] == ["Lime"] and ledger(tab) == figures
   expect tab.texts(css(".letter")) == ["Your letter for Opera waits at Northgate."]
   expect pressed(tab) == ["Post a letter", "Stop"]
-  use(tab, "b", [hex.at(30, 18)])
+  use(tab, :split, [hex.at(30, 18)])
   wait_for_gauges()
   expect blowers(tab)[3..] == ["Lime", "Violet"]
 }
@@ -67,26 +59,25 @@ test "Undo takes Violet alone, past a refusal and a letter, and leaves the rest 
 test "Undo calls off the blower that waits, and the dig before it is carried out" {
   set_time_limit(5m)
   tab = open_stopped()
-  use(tab, "d", [hex.at(3, 6)])
-  use(tab, "b", [hex.at(12, 14)])
+  use(tab, :dig, [hex.at(3, 6)])
+  use(tab, :split, [hex.at(12, 14)])
   tab.click("Undo")
   run(tab, "Steady", 5s)
   wait_for_gauges()
   expect blowers(tab).size == 3 and keeps(tab, [:dig(hex.at(3, 6))])
-  use(tab, "l", [Office.old_mint.cell(), Office.opera.cell()])
-  expect tab.has_text(css(".letter"), "needs a tube onward from Old Mint")
+  expect send_letter(tab, :old_mint, :opera) == "needs a tube onward from Old Mint."
 }
 
 test "a crossing comes back as it was, and a reload opens on it with nothing to undo" {
   set_time_limit(5m)
   tab = open_stopped()
-  use(tab, "d", [hex.at(3, 6)])
+  use(tab, :dig, [hex.at(3, 6)])
   run(tab, "Steady", 3s)
-  use(tab, "b", [sample.lime])
-  use(tab, "t", [sample.lime, Office.old_mint.cell()])
+  use(tab, :split, [sample.lime])
+  use(tab, :lay, [sample.lime, Office.old_mint.cell()])
   for cell in [sample.lime, sample.crossing] {
     wait(500ms)
-    use(tab, "d", [cell])
+    use(tab, :dig, [cell])
     expect keeps(tab, sample.crossing_orders + [:dig(cell)])
     tab.click("Undo")
     expect keeps(tab, sample.crossing_orders)
@@ -106,7 +97,7 @@ test "digging up a full box and undoing that leaves the ledger as it was" {
   run(tab, "Steady", 7s)
   wait_for_gauges()
   (clock, figures) = (tab.texts(css(".clock")), ledger(tab))
-  use(tab, "d", [hex.at(17, 6)])
+  use(tab, :dig, [hex.at(17, 6)])
   expect keeps(tab, [:dig(hex.at(17, 6))])
   tab.click("Undo")
   wait_for_gauges()
@@ -116,9 +107,9 @@ test "digging up a full box and undoing that leaves the ledger as it was" {
 test "the tube that the engineer has laid since goes too, and the engineer stays on" {
   set_time_limit(5m)
   tab = open_page()
-  use(tab, "d", [northgate_tube])
+  use(tab, :dig, [northgate_tube])
   wait(500ms)
-  use(tab, "d", [hex.at(30, 8)])
+  use(tab, :dig, [hex.at(30, 8)])
   expect becomes_true(10s, () => tab.is_visible("The engineer has laid a tube to Northgate."))
   tab.click("Stop")
   tab.click("Undo")
@@ -136,7 +127,7 @@ test "the engineer grows the whole city with nothing to undo, and a stopped cloc
   })
 
   tab.click(engineer_switch)
-  use(tab, "d", [northgate_tube])
+  use(tab, :dig, [northgate_tube])
   run(tab, "Steady", 59s)
   wait(2m)
   expect tab.is_enabled("Undo")
@@ -147,7 +138,7 @@ test "the engineer grows the whole city with nothing to undo, and a stopped cloc
 test "at Fast, the offer lasts 20 seconds" {
   set_time_limit(5m)
   tab = open_stopped()
-  use(tab, "d", [northgate_tube])
+  use(tab, :dig, [northgate_tube])
   run(tab, "Fast", 19500ms)
   expect tab.is_enabled("Undo")
   run(tab, "Fast", 1s)
@@ -158,7 +149,7 @@ test "at Fast, the offer lasts 20 seconds" {
 test "a reload ends the offer, and so does starting again, unless that's declined" {
   set_time_limit(5m)
   tab = open_stopped()
-  use(tab, "d", [northgate_tube])
+  use(tab, :dig, [northgate_tube])
   tab.click("Start again")
   tab.click("Cancel")
   expect tab.is_enabled("Undo")
@@ -166,7 +157,7 @@ test "a reload ends the offer, and so does starting again, unless that's decline
   expect tab.is_disabled("Undo")
 
   wait(500ms)
-  use(tab, "d", [northgate_tube])
+  use(tab, :dig, [northgate_tube])
   expect tab.is_enabled("Undo")
   tab.reload()
   tab.press("ctrl+z")
@@ -176,17 +167,12 @@ test "a reload ends the offer, and so does starting again, unless that's decline
 test "an office that opened before an undo is still there after a reload" {
   set_time_limit(5m)
   tab = open_town()
-  use(tab, "d", [northgate_tube])
+  use(tab, :dig, [northgate_tube])
   wait(16s)
   tab.click("Undo")
   tab.reload()
-  for (office, news) in [
-    (Office.northgate, "waits at Northgate"),
-    (:cathedral, "needs a tube onward from Cathedral"),
-  ] {
-    use(tab, "l", [office.cell(), Office.opera.cell()])
-    expect tab.has_text(css(".letter"), news)
-  }
+  expect send_letter(tab, :northgate, :opera) == "waits at Northgate."
+  expect send_letter(tab, :cathedral, :opera) == "needs a tube onward from Cathedral."
 }
 
 test "Undo is just under the tools, and keys work with the focus on it or on the switch" {
@@ -195,11 +181,11 @@ test "Undo is just under the tools, and keys work with the focus on it or on the
   (dig, undo) = (tab.bounding_box("Dig up"), tab.bounding_box("Undo"))
   expect undo.x == dig.x and 0.0 < undo.y - (dig.y + dig.height) <= 10.0
 
-  use(tab, "b", [hex.at(12, 14)])
+  use(tab, :split, [hex.at(12, 14)])
   tab.press_in(engineer_switch, "ctrl+z")
   expect keeps(tab, [])
 
-  use(tab, "b", [hex.at(12, 14)])
+  use(tab, :split, [hex.at(12, 14)])
   tab.click("Undo")
   tab.press("d")
   expect pressed(tab) == ["Dig up", "Stop"] and keeps(tab, [])

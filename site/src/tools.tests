@@ -12,8 +12,7 @@ import ./rules/sample
 import ./rules/town { Town }
 import ./looking { open_map, place }
 import ./session { Speed }
-import ./steering { enter_at }
-import ./viewport { Viewport }
+import ./steering { go_to, use }
 
 with test_tabs
 
@@ -116,13 +115,8 @@ fn Hand.click(self, tab: BrowserTab, cell: Cell) {
       tab.finger_up()
     }
     :keyboard => {
-      // The pointer hides the cursor, and Enter brings it back in the middle of the map.
-      looking.point(tab, hex.center(cell))
-      tab.press_in(css("canvas"), "enter")
-      frame = tab.bounding_box(css("canvas"))
-      shown = Viewport { width: frame.width, height: frame.height }
-      var middle: Cell = hex.nearest(shown.place_at(frame.width / 2.0, frame.height / 2.0))
-      enter_at(tab, edit middle, cell)
+      go_to(tab, cell, shown: looking.shown(tab))
+      tab.press("enter")
     }
   }
 }
@@ -169,19 +163,13 @@ test "by any hand and at any speed, a click digs just if the last dig was half a
 test "only a dig that was made starts the pause, and it holds up no other tool" {
   set_time_limit(5m)
   tab = open_town()
-  steering.go_to_corner(tab)
-  var at: Cell = 0
   (lime, violet) = (lone_blowers[0].1, lone_blowers[1].1)
-  tab.press("b")
-  enter_at(tab, edit at, lime)
-  tab.press("d")
-  for cell in [Office.opera.cell(), lime] { enter_at(tab, edit at, cell) }
-  tab.press("b")
-  for cell in [lime, violet] { enter_at(tab, edit at, cell) }
+  use(tab, :split, [lime])
+  use(tab, :dig, [Office.opera.cell(), lime])
+  use(tab, :split, [lime, violet])
 
   // Picking the tool up again doesn't end the pause, and a click that's ignored gets no refusal.
-  tab.press("d")
-  for cell in [violet, Office.opera.cell()] { enter_at(tab, edit at, cell) }
+  use(tab, :dig, [violet, Office.opera.cell()])
   wait_for_gauges()
   expect blowers(tab).sorted() == ["Cobalt", "Jade", "Lime", "Rose", "Violet"]
   expect notices(tab) == ["Only a tube, a transfer box or a blower can be dug up."]
