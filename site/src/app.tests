@@ -1,8 +1,10 @@
 import shading { Vec2, direction, vec2 }
 import test_tabs { BrowserTab, TestColor, becomes_true, css, wait }
 import ./browsing { open_page, confirm_start_again }
-import ./looking { color, develop, develop_when, hue, is_brass, is_red, is_white, open_map, place }
-
+import ./looking {
+  color, develop, develop_when, hue, is_brass, is_red, is_white, open_map, place, to_band,
+  to_calling_ring, to_enamel,
+}
 import ./draw/capsules { Shell }
 import ./draw/racks { Racks }
 import ./draw/bend { Bend }
@@ -53,10 +55,10 @@ fn expect_tubes_in_livery(tab: BrowserTab) {
 }
 
 fn expect_buildings(tab: BrowserTab) {
-  expect hue(color(tab, place(25, 8) + vec2(-0.17, -0.65))) == :blue
+  expect hue(color(tab, place(25, 8) + to_band)) == :blue
 
   // An office has an ivory envelope on its enamel.
-  expect hue(color(tab, place(3, 2) + vec2(0, -0.29))) == :green
+  expect hue(color(tab, place(3, 2) + to_enamel)) == :green
   expect color(tab, place(3, 2) + vec2(0.12, 0.08)).b > 150
 
   // The box that's halfway from jade to cobalt has an arrow for each.
@@ -187,7 +189,7 @@ test "a dragged tube is sketched and then laid, and one that would loop is refus
 test "a new blower repaints its territory, and digging marks a branch red and then clears it" {
   set_time_limit(20m)
   tab = open_map()
-  east_station = place(32, 12) + vec2(0, -0.29)
+  east_station = place(32, 12) + to_enamel
   expect hue(color(tab, east_station)) == :blue
   tab.click("Add blower")
   looking.click(tab, place(30, 8))
@@ -257,16 +259,16 @@ test "a new office calls with a ring, and a tap of a finger gives it a tube" {
 
   // The ring starts out every 90 ticks.
   develop_when(tab, edit twin, town => town.now() % 90 == 3)
-  expect is_white(color(tab, cathedral + vec2(0.68, 0)))
-  expect hue(color(tab, cathedral + vec2(0, -0.29))) == :other
+  expect is_white(color(tab, cathedral + to_calling_ring))
+  expect hue(color(tab, cathedral + to_enamel)) == :other
 
   (x, y) = looking.position(tab, cathedral)
   tab.finger_down(css("canvas"), x, y)
   tab.finger_up()
   wait(1450ms)
   develop(tab)
-  expect not is_white(color(tab, cathedral + vec2(0.68, 0)))
-  expect hue(color(tab, cathedral + vec2(0, -0.29))) == :blue
+  expect not is_white(color(tab, cathedral + to_calling_ring))
+  expect hue(color(tab, cathedral + to_enamel)) == :blue
 }
 
 test "a running blower's fan turns, and the air flickers along its open path alone" {
@@ -357,10 +359,10 @@ test "after a reload, the picture has the blower that was added, and not the tub
 
   tab.reload()
   develop(tab)
-  lime = color(tab, place(30, 8) + vec2(-0.17, -0.65))
+  lime = color(tab, place(30, 8) + to_band)
   expect hue(lime) == :green and lime.r > lime.b + 30
   expect is_brass(color(tab, place(4, 4)))
-  offices = [place(3, 2), place(2, 8)].map(office => hue(color(tab, office + vec2(0, -0.29))))
+  offices = [place(3, 2), place(2, 8)].map(office => hue(color(tab, office + to_enamel)))
   expect offices == [:other, :green]
   expect tab.count(css(".names li")) == 12
 }
@@ -426,7 +428,7 @@ test "a new tube is sketched under Jade's, and each dig marks only its own tube 
 test "an undo takes away the sketch of the blower that waits, and leaves the dig's red marks" {
   set_time_limit(20m)
   tab = open_map()
-  (tube, blower) = (place(3, 6), place(12, 14) + vec2(-0.17, -0.65))
+  (tube, blower) = (place(3, 6), place(12, 14) + to_band)
   tab.click("Stop")
   bare = color(tab, blower)
   tab.click("Dig up")
@@ -468,5 +470,5 @@ test "after Lime is dug up and the dig is undone, its tube is drawn under Jade's
   tab.press("ctrl+z")
   develop(tab)
   expect is_jade(color(tab, place(8, 8))) and is_lime(color(tab, place(7, 8)))
-  expect is_lime(color(tab, place(12, 8) + vec2(-0.17, -0.65)))
+  expect is_lime(color(tab, place(12, 8) + to_band))
 }

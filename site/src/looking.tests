@@ -1,5 +1,5 @@
 // Helpers for the tests that look at the picture.
-import shading { Vec2 }
+import shading { Vec2, vec2 }
 import test_tabs { BrowserTab, TestColor, css, wait }
 import ./browsing { engineer_switch, open_page }
 import ./kept
@@ -43,6 +43,20 @@ pub fn is_white(seen: TestColor) -> Bool { min(seen.r, min(seen.g, seen.b)) > 20
 pub fn is_red(seen: TestColor) -> Bool { seen.r > 150 and seen.r > 2 * max(seen.g, seen.b) }
 
 pub fn place(column: Int, row: Int) -> Vec2 { hex.center(hex.at(column, row)) }
+
+// These lead from the middle of a building to a part of it. An office's enamel and a blower's band
+// are the color of their territory.
+pub const to_enamel = vec2(0, -0.29)
+pub const to_band = vec2(-0.17, -0.65)
+
+// A blower's rim is drawn over the next cell.
+pub const to_rim = vec2(-0.85, 0)
+
+// The ring that an office with no tube sends out begins here.
+pub const to_calling_ring = vec2(0.68, 0)
+
+// A hand that shakes this much stays in its cell, and still clicks.
+pub const shake = vec2(0.05, 0)
 
 pub type Hue = green | blue | pink | other
 

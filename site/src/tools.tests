@@ -10,7 +10,7 @@ import ./kept
 import ./rules/hex
 import ./rules/sample
 import ./rules/town { Town }
-import ./looking { open_map, place }
+import ./looking { open_map, place, shake, to_enamel, to_rim }
 import ./session { Speed }
 import ./steering { go_to, use }
 
@@ -42,7 +42,7 @@ test "Escape calls off a dig, even if the hand shakes before it lets go" {
   looking.point(tab, place(9, 6))
   tab.pointer_down()
   tab.press("escape")
-  looking.point(tab, place(9, 6) + vec2(0.05, 0))
+  looking.point(tab, place(9, 6) + shake)
   tab.pointer_up()
   wait(3s)
   expect blowers(tab) == ["Jade", "Cobalt", "Rose"]
@@ -57,7 +57,7 @@ test "whatever the tool, a press that a key has called off does nothing, and the
   (opera, figures) = (place(15, 9), ledger(tab))
   for tool in Tool.all {
     for key in ["escape", "t", "b", "d", "l"] {
-      for slip in [vec2(0, 0), vec2(0.05, 0), place(3, 2) - opera] {
+      for slip in [vec2(0, 0), shake, place(3, 2) - opera] {
         tab.click(tool.label)
         looking.point(tab, opera)
         tab.pointer_down()
@@ -83,7 +83,7 @@ fn offices_without_tubes(tab: BrowserTab) -> List<Office> {
   wait(6s)
   looking.develop(tab)
   Office.all[..12].filter(
-    office => looking.hue(looking.color(tab, hex.center(office.cell()) + vec2(0, -0.29))) == :other
+    office => looking.hue(looking.color(tab, hex.center(office.cell()) + to_enamel)) == :other
   )
 }
 
@@ -202,7 +202,7 @@ test "while Jade's merge waits, a dig on Jade or on its box is refused, and Undo
   set_time_limit(20m)
   tab = open_map()
   merge_jade(tab)
-  for turn, spot in [place(9, 6), place(9, 6) - vec2(0.85, 0), place(17, 6)] {
+  for turn, spot in [place(9, 6), place(9, 6) + to_rim, place(17, 6)] {
     looking.click(tab, spot)
     expect keeps(tab, [:dig(hex.at(9, 6))])
     expect notices(tab) == List<Text>.filled(turn + 1, already_going)
@@ -228,7 +228,7 @@ test "a building that's going gets no more red marks from Dig up than its order 
   tab = open_map()
   merge_jade(tab)
   branch = place(4, 5)
-  looking.point(tab, place(9, 6) - vec2(0.85, 0))
+  looking.point(tab, place(9, 6) + to_rim)
   looking.develop(tab)
   expect not looking.is_red(looking.color(tab, branch))
 

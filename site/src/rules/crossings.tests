@@ -1,4 +1,4 @@
-// Tubes that cross stay separate, in the ticket's cases and in random tangles.
+// Tubes that cross stay separate, at the crossing in sample.tests and in random tangles.
 import random { Rng }
 import ./city { Office }
 import ./hex { Cell }

@@ -1,4 +1,4 @@
-// Tests of taking back an order. The cases are those of the ticket for Undo.
+// Undo, in the rules alone. ../undo.tests works it on the page.
 import random
 import ./city { Office }
 import ./engineer
