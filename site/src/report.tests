@@ -1,4 +1,5 @@
 import ./rules/city { Office }
+import ./rules/running { run }
 import ./rules/sample
 import ./rules/works
 
@@ -20,13 +21,13 @@ test "a report says what each blower is doing, and accounts for every capsule" {
     BlowerRow { name: "Cobalt", paint: 0x4b8dff, doing: "Idle", reason: "", queued: 0 },
   ]
 
-  for _ in 0..3 * ticks.per_second { town.tick() }
+  run(edit town, 3)
   expect Report.of(town).blowers[0].doing == "Push 12 to Cobalt box"
 }
 
 test "letters that waited long for a tube are fetched because they're overdue" {
   var town = Town(1)
-  for _ in 0..80 * ticks.per_second { town.tick() }
+  run(edit town, 80)
   expect Report.of(town).overdue > 0 and Report.of(town).journey_seconds is some(10..=50)
   town.order(:connect(Office.cathedral.cell()))
   while not Report.of(town).blowers[1].doing.ends_with("from Cathedral") { town.tick() }

@@ -72,7 +72,7 @@ fn pass_time(seconds: F64) {
       hear(news)
     }
 
-    if @has_engineer and @town.now() % engineer.ticks_between_visits == 0 { call_engineer() }
+    if @has_engineer { call_engineer() }
   }
 }
 
@@ -91,8 +91,8 @@ fn hear(news: News) {
 }
 
 fn call_engineer() {
-  job = engineer.advise(@town) else return
-  @town.order(job.order) catch _ { panic("the engineer tries each order first") }
+  done = engineer.visit(edit @town) catch _ { panic("the engineer tries each order first") }
+  job = done else return
   if not is_overtaken() { keep() }
   toasts.show(job.summary)
 }

@@ -5,7 +5,8 @@ import ./hex { Cell }
 import ./layout { Layout, Piece, Uncrossed }
 import ./network { Network }
 import ./path
-import ./sample { crossing, crossing_orders, joining_order, lime, merging_orders }
+import ./running { run_until_built }
+import ./sample { crossing, crossing_orders, joining_order, lime, merging_orders, outcome }
 import ./ticks
 import ./town { Town }
 import ./volley { Volley }
@@ -18,7 +19,7 @@ const northgate = Office.northgate.cell()
 fn build(edit town: Town, orders: [Order]) {
   for order in orders {
     town.order(order)
-    while town.plan is not none { town.tick() }
+    run_until_built(edit town)
   }
 }
 
@@ -230,10 +231,6 @@ fn pieces(built: Layout, apart: Uncrossed) -> Set<(List<Cell>, Piece, List<Cell>
   }
 
   found
-}
-
-fn outcome(network: Network, order: Order) -> Network? {
-  works.carry_out(network, order) catch _ { return none }
 }
 
 test "in any tangle, a dig anywhere takes what it would if no tubes touched" {

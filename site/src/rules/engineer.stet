@@ -33,6 +33,17 @@ spec fn leaves_room(network: Network, order: Order) -> Bool {
   }
 }
 
+// Call this after each tick. It returns the job that was done, if a visit was due and found one.
+pub fn visit(edit town: Town) -> ignorable Job? {
+  if town.now() % ticks_between_visits == 0 { do_job(edit town) } else { none }
+}
+
+pub fn do_job(edit town: Town) -> ignorable Job? {
+  job = try advise(town)
+  town.order(job.order)
+  job
+}
+
 pub fn advise(town: Town) -> Job? {
   claim if result is some(job) { leaves_room(town.planned(), job.order) }
 

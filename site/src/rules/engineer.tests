@@ -1,23 +1,11 @@
 import random
+import ./running { run, run_until_built, run_with_engineer }
 import ./sample
-
-fn run(edit town: Town, seconds: Int) -> List<Text> {
-  var done = List<Text>()
-  for _ in 0..seconds * ticks.per_second {
-    town.tick()
-    if town.now() % ticks_between_visits == 0 and advise(town) is some(job) {
-      town.order(job.order)
-      done.push(job.summary)
-    }
-  }
-
-  done
-}
 
 test "left to the engineer, the whole city is served, and the mail doesn't pile up" {
   set_time_limit(120s)
   var town = Town(1)
-  expect run(edit town, 15 * 60).first() == "The engineer has laid a tube to Cathedral."
+  expect run_with_engineer(edit town, 15 * 60)[0].1 == "The engineer has laid a tube to Cathedral."
   expect town.offices.size == 26 and town.post.network.layout.blowers().size == 7
   for office in town.offices[1..] {
     expect town.routes.next_leg(Office.northgate.cell(), office.cell()) is not none
@@ -32,15 +20,13 @@ test "left to the engineer, the whole city is served, and the mail doesn't pile 
 test "after half an hour with the engineer, all offices are joined, and letters take a minute at most" {
   set_time_limit(5m)
   var town = Town.under_way(), journeys = List<Int>()
-  _ = run(edit town, 10 * 60)
+  run_with_engineer(edit town, 10 * 60)
   for _ in 0..20 * 60 * ticks.per_second {
     for news in town.tick() {
       if news is :delivered(_, letter) { journeys.push(town.now() - letter.posted_at) }
     }
 
-    if town.now() % ticks_between_visits == 0 and advise(town) is some(job) {
-      town.order(job.order)
-    }
+    visit(edit town)
   }
 
   offices = town.offices.map(office => office.cell())
@@ -51,7 +37,7 @@ test "after half an hour with the engineer, all offices are joined, and letters 
 
 test "a territory that only crosses the others is joined to them" {
   var town = Town(1, sample.city_after(sample.crossing_orders))
-  _ = run(edit town, 10)
+  run_with_engineer(edit town, 10)
   expect town.has_route(Office.old_mint.cell(), Office.northgate.cell())
   expect town.planned().layout.is_crossing(sample.crossing)
 }
@@ -60,14 +46,14 @@ test "a territory that has been cut off is joined to the others again" {
   var town = Town(1)
   for box in [hex.at(17, 6), hex.at(7, 10)] { town.order(:dig(box)) }
   expect town.routes.next_leg(Office.opera.cell(), Office.gazette.cell()) is none
-  _ = run(edit town, 5)
+  run_with_engineer(edit town, 5)
   expect town.routes.next_leg(Office.opera.cell(), Office.gazette.cell()) is not none
 }
 
 test "an office whose tube comes from a lone blower beside it isn't left as an island" {
   var town = Town(1)
   for order in [Order.split(hex.at(31, 2)), :dig(hex.at(28, 7))] { town.order(order) }
-  _ = run(edit town, 60)
+  run_with_engineer(edit town, 60)
   expect town.post.network.livery(Office.gazette.cell()) == :lime
   expect town.routes.next_leg(Office.opera.cell(), Office.gazette.cell()) is not none
 }
@@ -77,7 +63,7 @@ test "an office that tubes have fenced into a corner gets its tube from the fenc
   post = hex.at(4, 3)
   town.order(:dig(hex.at(4, 4)))
   for end in [hex.at(5, 6), hex.at(5, 0), hex.at(0, 3)] { town.order(:lay(post, end)) }
-  _ = run(edit town, 60)
+  run_with_engineer(edit town, 60)
   expect town.routes.next_leg(Office.opera.cell(), Office.northgate.cell()) is not none
 }
 
@@ -85,10 +71,10 @@ test "the Opera gets a tube within a minute, though its letters are stranded in 
   set_time_limit(5m)
   var town = Town.under_way()
   (opera, northgate, pearl) = (Office.opera.cell(), Office.northgate.cell(), hex.at(13, 11))
-  _ = run(edit town, 480)
+  run_with_engineer(edit town, 480)
   town.order(:dig(hex.at(14, 9)))
   _ = town.send_mailbag(opera)
-  for _ in 0..60 * ticks.per_second { town.tick() }
+  run(edit town, 60)
   for order in [Order.split(pearl), :lay(pearl, opera), :lay(pearl, hex.at(15, 5))] {
     town.order(order)
   }
@@ -97,10 +83,10 @@ test "the Opera gets a tube within a minute, though its letters are stranded in 
   for tube in [hex.at(14, 11), hex.at(14, 12)] { town.order(:dig(tube)) }
   expect town.planned().livery(pearl) == :pearl and town.planned().layout.lacks_tube(opera)
 
-  _ = run(edit town, 60)
+  run_with_engineer(edit town, 60)
   expect not town.post.network.layout.lacks_tube(opera)
   number = town.send(opera, northgate) else panic("the letter was refused")
-  _ = run(edit town, 240)
+  run_with_engineer(edit town, 240)
   expect not town.post.capsules.has(number)
 }
 
@@ -112,7 +98,7 @@ test "the engineer only orders what can be built, whatever the user has done" {
       _ = town.order(sample.any_order(town.planned(), edit rng)) catch _ {}
     }
 
-    expect run(edit town, 5) succeeds
+    expect run_with_engineer(edit town, 5) succeeds
   }
 }
 
@@ -141,17 +127,14 @@ test "whatever the user has done, the engineer only rests once no tube would rea
     _ = town.send(office.cell(), (if office == :opera { Office.gazette } else { :opera }).cell())
   }
 
-  for _ in 0..16 * ticks.per_second { town.tick() }
-  while advise(town) is some(job) {
-    town.order(job.order)
-    while town.plan is not none { town.tick() }
-  }
+  run(edit town, 16)
+  while do_job(edit town) is not none { run_until_built(edit town) }
 
   network = town.post.network
   offices = town.offices.map(office => office.cell())
   served = offices.filter(office => not network.layout.lacks_tube(office))
   for office in offices {
-    expect served.has(office) or not can_be_built(network, :connect(office))
+    expect served.has(office) or sample.outcome(network, :connect(office)) is none
   }
 
   for office in served {
@@ -169,7 +152,7 @@ fn has_a_way_out(town: Town, office: Cell) -> Bool {
   cells = network.feeds.keys().map(spot => spot.cell) + network.layout.blowers()
   inside = cells.filter(cell => network.owner(cell) is some(blower) and leads(town, blower, office))
   outside = cells.filter(cell => not inside.has(cell))
-  outside.any(from => inside.any(to => can_be_built(network, :lay(from, to))))
+  outside.any(from => inside.any(to => sample.outcome(network, :lay(from, to)) is not none))
 }
 
 // With no tube at any office, nobody has anyone to write to, so no new letter calls the engineer.
@@ -193,11 +176,6 @@ fn without_tubes(network: Network) -> List<Cell> {
   network.layout.sites.keys().filter(cell => network.layout.lacks_tube(cell))
 }
 
-fn can_be_built(network: Network, order: Order) -> Bool {
-  _ = works.carry_out(network, order) catch _ { return false }
-  true
-}
-
 test "wherever its letters are, no office waits for a tube while the engineer does something else" {
   set_time_limit(5m)
   var rng = random.new(each(0..4))
@@ -211,10 +189,11 @@ test "wherever its letters are, no office waits for a tube while the engineer do
     if town.now() % ticks_between_visits != 0 or town.plan is not none { continue }
     before = copy town.post.network
     since = Map.of(without_tubes(before), office => (office, since.get(office) else town.now()))
-    if advise(town) is some(job) { town.order(job.order) }
+    do_job(edit town)
     served = without_tubes(before).filter(office => not town.planned().layout.lacks_tube(office))
     overdue = since.filter((_, tick) => town.now() - tick >= 50 * ticks.per_second).keys()
-    expect served.size == 1 or not overdue.any(office => can_be_built(before, :connect(office)))
+    expect served.size == 1
+      or not overdue.any(office => sample.outcome(before, :connect(office)) is not none)
 
     // A new office is left for the user at first.
     expect opened_at.all(
@@ -224,7 +203,7 @@ test "wherever its letters are, no office waits for a tube while the engineer do
 
   expect city.Office.all[..12].all(office => {
     not town.planned().layout.lacks_tube(office.cell())
-      or not can_be_built(town.planned(), :connect(office.cell()))
+      or sample.outcome(town.planned(), :connect(office.cell())) is none
   })
 }
 
@@ -238,7 +217,7 @@ test "after a blower and a tube near an empty square, all 26 offices still open 
     (hex.at(18, 5), hex.at(13, 4)),
   )
   for order in [Order.split(blower), :lay(blower, end)] { town.order(order, can_be_undone: true) }
-  _ = run(edit town, 20 * 60)
+  run_with_engineer(edit town, 20 * 60)
   expect town.offices.size == 26
   offices = town.offices.map(office => office.cell())
   expect offices.all(from => offices.all(to => leads(town, from, to)))
@@ -295,7 +274,7 @@ test "however the user crowds the empty squares, the engineer adds nothing that'
   var town = crowded_squares(edit rng)
   for _ in 0..24 {
     before = copy town.planned()
-    if advise(town) is some(job) { town.order(job.order) }
+    do_job(edit town)
     expect spares_squares(before, town.planned())
     for _ in 0..ticks_between_visits { town.tick() }
   }

@@ -4,8 +4,8 @@ import ../draw/tubes
 import ../report { Report }
 import ./engineer
 import ./layout { Livery, Piece }
+import ./running { run }
 import ./sample { along_row }
-import ./ticks
 import ./town { Town }
 
 // Each of these breaks one law, in what is otherwise the first network.
@@ -107,8 +107,8 @@ test "whatever the user and the engineer build, and whichever offices open, it's
         and network.paths == town.planned().paths
     }
 
-    for _ in 0..5 * ticks.per_second { town.tick() }
-    if engineer.advise(town) is some(job) { town.order(job.order) }
+    run(edit town, 5)
+    engineer.do_job(edit town)
     expect inspect(town.planned().layout) is not none
   }
 }
@@ -152,10 +152,10 @@ test "whatever passes inspection can be run, shown and built on, even if no tool
     expect tubes.all(network, town.post.air).size + buildings.all(network, Map()).size
       == network.layout.sites.size + network.layout.sites.count((_, site) => site.under is not none)
 
-    if engineer.advise(town) is some(job) { town.order(job.order) }
+    engineer.do_job(edit town)
     _ = town.order(sample.any_order_or_merge(town.planned(), edit rng)) catch _ {}
     expect inspect(town.planned().layout) is not none
-    for _ in 0..3 * ticks.per_second { town.tick() }
+    run(edit town, 3)
   }
 
   expect town.post.delivered > 0

@@ -139,7 +139,7 @@ test "through splits, merges, digs and waiting orders, every tick agrees with a 
       }
 
       if has_undos and rng.below(300) == 0 { _ = town.undo() }
-      if tick % 90 == 45 and engineer.advise(town) is some(job) { town.order(job.order) }
+      if tick % 90 == 45 { engineer.do_job(edit town) }
       recount_a_tick(edit town, edit met)
     }
   }

@@ -76,8 +76,17 @@ pub const joining_order = Order.lay(lime, hex.at(12, 18))
 // Or else these hand Lime's tube to Jade, whose path then passes under itself.
 pub const merging_orders: List<Order> = [:lay(lime, hex.at(7, 9)), :dig(lime)]
 
-pub fn city_after(orders: [Order]) -> Network {
-  var network = city.first_network()
+// What these orders make of the small network, or of the city's first one.
+pub fn after(orders: [Order]) -> Network { carry_out_all(Network(two_territories()), orders) }
+pub fn city_after(orders: [Order]) -> Network { carry_out_all(city.first_network(), orders) }
+
+fn carry_out_all(start: Network, orders: [Order]) -> Network {
+  var network = copy start
   for order in orders { network = works.carry_out(network, order) }
   network
+}
+
+// What an order makes of a network, unless it's refused.
+pub fn outcome(network: Network, order: Order) -> Network? {
+  works.carry_out(network, order) catch _ { return none }
 }

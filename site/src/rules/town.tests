@@ -1,10 +1,7 @@
 import ./path { Inlet }
+import ./running { run, run_until_built }
 import ./sample
 import ./volley
-
-fn run(edit town: Town, seconds: Int) {
-  for _ in 0..seconds * ticks.per_second { town.tick() }
-}
 
 // What someone watching a moving capsule would see. `distance` is from the blower.
 data Sighting { blower: Cell, inlet: Inlet, distance: Int }
@@ -167,7 +164,7 @@ test "a blower and a box that a merge is to take out can't be dug up until they'
   town.order(:dig(jade))
   expect town.going().keys() == [jade, box]
   for cell in [jade, box] { expect town.order(:dig(cell)) fails :already_going }
-  while town.plan is not none { town.tick() }
+  run_until_built(edit town)
   expect town.going().is_empty() and town.order(:dig(jade)) succeeds
 }
 
@@ -370,7 +367,7 @@ fn undelivered(town: Town, from: Cell) -> Int {
 test "an office stops at twenty letters for where no tubes lead, and at forty for its neighbor" {
   var town = Town.under_way()
   for box in rose_boxes { town.order(:dig(box)) }
-  while town.plan is not none { town.tick() }
+  run_until_built(edit town)
   mint = Office.old_mint.cell()
   while town.send(mint, Office.infirmary.cell()) is not none {}
   expect undelivered(town, mint) == 20

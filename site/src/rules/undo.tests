@@ -6,6 +6,7 @@ import ./hex { Cell }
 import ./inspection
 import ./layout { Layout, Livery, Site }
 import ./network { Network }
+import ./running { run, run_until_built }
 import ./sample
 import ./ticks
 import ./town { Town }
@@ -15,10 +16,6 @@ const northgate_tube = hex.at(4, 4)
 const old_mint_tube = hex.at(3, 6)
 
 fn give(edit town: Town, order: Order) { town.order(order, can_be_undone: true) }
-
-fn run(edit town: Town, seconds: Int) {
-  for _ in 0..seconds * ticks.per_second { town.tick() }
-}
 
 fn liveries(network: Network) -> List<Livery?> {
   network.layout.blowers().map(blower => network.livery(blower))
@@ -89,7 +86,7 @@ test "either tube of a crossing comes back at its own level" {
   (jade, rose, box) = (city.first_blowers[0], city.first_blowers[2], hex.at(7, 10))
   for order in sample.crossing_orders {
     give(edit town, order)
-    while town.plan is not none { town.tick() }
+    run_until_built(edit town)
   }
 
   for cell in [sample.lime, sample.crossing] {
@@ -271,9 +268,8 @@ test "among random orders, openings and the engineer's work, each undo gives bac
 
       for _ in 0..[0, 0, 0, 1, 1, 3, 6, 20, 61][rng.below(9)] * ticks.per_second {
         town.tick()
-        if town.now() % engineer.ticks_between_visits == 0 and engineer.advise(town) is some(job) {
-          town.order(job.order)
-          if edit last is some(memory) { memory.has_engineer_built = true }
+        if engineer.visit(edit town) is not none and edit last is some(memory) {
+          memory.has_engineer_built = true
         }
       }
 

@@ -1,13 +1,7 @@
 import random { Rng }
 import ./layout { Site, Spot }
 import ./routes { Routes }
-import ./sample { box, cobalt, east, fork, island, jade, south, west }
-
-fn after(orders: [Order]) -> Network {
-  var network = Network(sample.two_territories())
-  for order in orders { network = carry_out(network, order) }
-  network
-}
+import ./sample { after, box, cobalt, east, fork, island, jade, south, west }
 
 fn stops(network: Network, blower: Cell) -> List<Cell> {
   network.paths.filter(way => way.blower() == blower).map(way => way.stop()).sorted()
