@@ -262,9 +262,7 @@ test "a new office calls with a ring, and a tap of a finger gives it a tube" {
   expect is_white(color(tab, cathedral + to_calling_ring))
   expect hue(color(tab, cathedral + to_enamel)) == :other
 
-  (x, y) = looking.position(tab, cathedral)
-  tab.finger_down(css("canvas"), x, y)
-  tab.finger_up()
+  looking.tap(tab, cathedral)
   wait(1450ms)
   develop(tab)
   expect not is_white(color(tab, cathedral + to_calling_ring))

@@ -66,6 +66,7 @@ pub fn confirm_start_again(tab: BrowserTab) {
   tab.click("Go back")
 }
 
+// The messages that are on show, with the latest first.
 pub fn notices(tab: BrowserTab) -> List<Text> {
   tab.texts(css(".toast")).map(text => text.replace(" ×", ""))
 }

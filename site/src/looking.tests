@@ -97,6 +97,16 @@ pub fn point(tab: BrowserTab, spot: Vec2) {
   tab.point_at(css("canvas"), x, y)
 }
 
+pub fn touch(tab: BrowserTab, spot: Vec2, finger: Int = 1) {
+  (x, y) = position(tab, spot)
+  tab.finger_down(css("canvas"), x, y, finger: finger)
+}
+
+pub fn tap(tab: BrowserTab, spot: Vec2) {
+  touch(tab, spot)
+  tab.finger_up()
+}
+
 pub fn drag(tab: BrowserTab, from: Vec2, to: Vec2) {
   point(tab, from)
   tab.pointer_down()

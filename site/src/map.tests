@@ -101,3 +101,10 @@ test "the cursor shows on open ground, and a zoomed map follows it" {
     expect 0.0 < name.x + name.width / 2.0 < frame.width and 0.0 < name.y < frame.height
   }
 }
+
+test "the map can't be zoomed out at first, nor in more than three times" {
+  tab = open_stopped()
+  expect tab.is_disabled("Zoom out")
+  for _ in 0..3 { tab.click("Zoom in") }
+  expect tab.is_disabled("Zoom in") and tab.is_enabled("Zoom out")
+}

@@ -2,7 +2,7 @@ import test_tabs { BrowserTab, becomes_true, css, wait }
 import ./aim { Tool }
 import ./browsing {
   blowers, engineer_switch, keeps, kept_offices, kept_text, ledger, network_key, notices, open_page,
-  open_stopped, open_town, confirm_start_again, wait_for_gauges,
+  open_stopped, pressed, run, open_town, confirm_start_again, wait_for_gauges,
 }
 import ./report { Report }
 import ./rules/city { Office }
@@ -11,6 +11,40 @@ import ./rules/sample
 import ./steering { send_letter, use }
 
 with test_tabs
+
+const first_ledger: List<Int> = [113, 94, 17, 2]
+
+test "a letter for open ground is refused, and one for the Opera is followed until it arrives" {
+  tab = open_stopped()
+  use(tab, :post, [Office.northgate.cell(), hex.at(12, 14)])
+  wait_for_gauges()
+  expect notices(tab) == ["A letter has to go to an office."] and ledger(tab) == first_ledger
+
+  send_letter(tab, :northgate, :opera)
+  tab.click("Steady")
+  expect becomes_true(10s, () => tab.count(css(".letter")) == 0)
+  expect notices(tab) == ["Your letter has arrived, after 7 s."]
+}
+
+test "an office that opens on the end of a tube isn't said to need one" {
+  tab = open_stopped()
+  use(tab, :lay, [hex.at(26, 10), Office.cathedral.cell()])
+  run(tab, "Steady", 16s)
+  expect notices(tab) == ["Cathedral has opened."]
+  expect send_letter(tab, :cathedral, :opera) == "waits at Cathedral."
+}
+
+test "starting again drops the letter and the ledger, and leaves the tool, the speed and the switch" {
+  tab = open_stopped()
+  send_letter(tab, :northgate, :opera)
+  run(tab, "Fast", 2s)
+  confirm_start_again(tab)
+  wait_for_gauges()
+  expect tab.count(css(".letter")) == 0 and ledger(tab) == first_ledger
+  expect pressed(tab) == ["Post a letter", "Stop"] and not tab.is_checked(engineer_switch)
+  tab.press("s")
+  expect pressed(tab) == ["Post a letter", "Fast"]
+}
 
 fn posted(tab: BrowserTab) -> Int {
   wait_for_gauges()

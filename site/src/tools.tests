@@ -26,8 +26,7 @@ test "on a phone, a finger posts a letter from anywhere near one office to anywh
   for turn, from in Office.all[..12] {
     to = Office.all[(turn + 5) % 12]
     miss = direction(F32(turn)) * 1.2
-    (x, y) = looking.position(tab, hex.center(from.cell()) + miss)
-    tab.finger_down(css("canvas"), x, y)
+    looking.touch(tab, hex.center(from.cell()) + miss)
     (to_x, to_y) = looking.position(tab, hex.center(to.cell()) - miss)
     tab.finger_move(css("canvas"), to_x, to_y)
     tab.finger_up()
@@ -46,6 +45,20 @@ test "Escape calls off a dig, even if the hand shakes before it lets go" {
   tab.pointer_up()
   wait(3s)
   expect blowers(tab) == ["Jade", "Cobalt", "Rose"]
+}
+
+test "a second finger calls off a dig, and one finger's tap then makes it" {
+  set_time_limit(20m)
+  tab = open_map()
+  tab.click("Stop")
+  tab.click("Dig up")
+  looking.touch(tab, place(4, 4))
+  looking.touch(tab, place(20, 14), finger: 2)
+  for finger in [2, 1] { tab.finger_up(finger: finger) }
+  expect keeps(tab, []) and tab.is_disabled("Undo")
+
+  looking.tap(tab, place(4, 4))
+  expect keeps(tab, [:dig(hex.at(4, 4))]) and tab.is_enabled("Undo")
 }
 
 // At an office, each tool leaves a trace at once: a refusal, or a mailbag in the ledger.
@@ -109,11 +122,7 @@ type Hand = mouse | finger | keyboard
 fn Hand.click(self, tab: BrowserTab, cell: Cell) {
   match self {
     :mouse => looking.click(tab, hex.center(cell))
-    :finger => {
-      (x, y) = looking.position(tab, hex.center(cell))
-      tab.finger_down(css("canvas"), x, y)
-      tab.finger_up()
-    }
+    :finger => looking.tap(tab, hex.center(cell))
     :keyboard => {
       go_to(tab, cell, shown: looking.shown(tab))
       tab.press("enter")

@@ -1,9 +1,10 @@
 // Undo, as it's worked on the page. rules/undo.tests looks at the paths and the capsules.
 import test_tabs { BrowserTab, becomes_true, css, wait }
 import ./browsing {
-  blowers, engineer_switch, keeps, kept_offices, ledger, notices, open_page, open_stopped,
-  open_town, pressed, run, confirm_start_again, wait_for_gauges,
+  blowers, engineer_switch, keeps, kept_offices, kept_text, ledger, notices, open_page,
+  open_stopped, open_town, pressed, run, confirm_start_again, wait_for_gauges,
 }
+import ./kept
 import ./rules/city { Office }
 import ./rules/hex
 import ./rules/sample
@@ -66,6 +67,21 @@ test "Undo calls off the blower that waits, and the dig before it is carried out
   wait_for_gauges()
   expect blowers(tab).size == 3 and keeps(tab, [:dig(hex.at(3, 6))])
   expect send_letter(tab, :old_mint, :opera) == "needs a tube onward from Old Mint."
+}
+
+test "once a new blower in Jade's place is undone, Jade is going again" {
+  tab = open_stopped()
+  jade = city.first_blowers[0]
+  use(tab, :dig, [jade])
+  use(tab, :split, [jade])
+  ordered = kept.decode(kept_text(tab) else "") else panic("nothing is kept")
+  expect notices(tab) == [] and ordered.network.layout == city.first_network().layout
+
+  tab.click("Undo")
+  wait(1s)
+  expect keeps(tab, [:dig(jade)]) and blowers(tab) == ["Jade", "Cobalt", "Rose"]
+  use(tab, :dig, [jade])
+  expect notices(tab) == ["That's already going, and is waiting for a volley.", taken_back]
 }
 
 test "a crossing comes back as it was, and a reload opens on it with nothing to undo" {

@@ -17,6 +17,43 @@ test "left to the engineer, the whole city is served, and the mail doesn't pile 
   )
 }
 
+test "a town that's left alone gets the same jobs at the same times, and ends up the same" {
+  set_time_limit(120s)
+  var town = Town.under_way()
+  jobs = run_with_engineer(edit town, 600)
+  expect jobs[..4] == [
+    (40, "The engineer has laid a tube to Cathedral."),
+    (70, "The engineer has laid a tube to Tanneries."),
+    (75, "The engineer has split Rose's territory."),
+    (95, "The engineer has laid a tube to Arsenal."),
+  ]
+
+  expect jobs.first_where(((_, summary)) => summary.contains("joined"))
+    == (265, "The engineer has joined Jade to Cobalt.")
+  expect jobs[21..] == [(440, "The engineer has laid a tube to Law Courts.")]
+
+  layout = town.post.network.layout
+  expect town.offices.size == 26 and layout.blowers().size == 7
+  expect layout.sites.count((_, site) => site.piece == :transfer_box) == 11
+  expect layout.sites.count((_, site) => site.under is not none) == 1
+  expect (town.post.delivered, town.post.posted) == (2364, 2630)
+}
+
+test "with no tubes and no mail, the engineer waits 40 seconds, and then does a job every five" {
+  var town = Town(1)
+  for office in copy town.offices {
+    town.order(:dig(town.planned().layout.links(office.cell())[0]))
+  }
+
+  var early = copy town
+  expect run_with_engineer(edit early, 39) == [] and early.post.posted == 0
+  expect run_with_engineer(edit town, 50) == [
+    (40, "The engineer has laid a tube to Northgate."),
+    (45, "The engineer has laid a tube to Observatory."),
+    (50, "The engineer has laid a tube to Old Mint."),
+  ]
+}
+
 test "after half an hour with the engineer, all offices are joined, and letters take a minute at most" {
   set_time_limit(5m)
   var town = Town.under_way(), journeys = List<Int>()
