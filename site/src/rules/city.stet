@@ -41,20 +41,6 @@ pub fn Office.cell(self) -> Cell { hex.at(@column, @row) }
 
 pub fn office_at(cell: Cell) -> Office? { Office.all.first_where(office => office.cell() == cell) }
 
-// A building here would crowd an office, or keep it from opening.
-pub fn is_near_square(cell: Cell) -> Bool {
-  Office.all.any(office => hex.distance(office.cell(), cell) < 2.1)
-}
-
-// The squares that another tube could keep an office from opening on. A blower's only tube can't,
-// since no more than a dead end is left of it when the blower is dug up.
-pub fn reserved_squares(built: Layout) -> List<Cell> {
-  Office.all.map(office => office.cell()).filter(square => {
-    site = built.sites.get(square) else return true
-    site.piece != :office and not site.links.is_empty()
-  })
-}
-
 pub fn offices_in(network: Network) -> List<Office> {
   Office.all.filter(office => network.layout.piece(office.cell()) == :office)
 }

@@ -2,10 +2,10 @@
 import ./city { Office }
 import ./dispatch
 import ./hex { Cell }
-import ./layout { Layout }
 import ./network { Network }
+import ./squares { has_room }
 import ./ticks
-import ./town { Town, has_room }
+import ./town { Town }
 import ./trench
 import ./works { Order }
 
@@ -20,7 +20,19 @@ const longest_without_tube = 40 * ticks.per_second
 // A territory is split once it has more paths than the most, if both halves would have the fewest.
 const most_paths = 6
 const fewest_paths = 4
+
+// Two territories that have a route between them are only joined across a gap as narrow as this.
 const longest_shortcut: F32 = 9
+
+// A gap has to be wider than this to have room for a transfer box.
+const gap_for_box: F32 = 2.5
+
+// Workloads are counted in cells. A path costs this much more than its length, for the time that a
+// volley takes to start and to finish.
+const workload_per_path = 8
+
+// In choosing an office's blower, each cell of new tube weighs as much as this much workload.
+const workload_per_new_cell = 9
 
 pub data Job { order: Order, summary: Text }
 
@@ -65,8 +77,11 @@ fn connect_office(town: Town) -> Job? {
       start = tubes_of(network, blower)
           .min_by(cell => hex.distance(cell, office.cell()) + hex.distance(cell, blower) / 2)
         else blower
-      after = try outcome(network, :skirt(start, office.cell()))
-      (workload(after, blower) + 9 * (after.feeds.size - network.feeds.size), start)
+      after = try outcome_unless_dropped(network, :skirt(start, office.cell()))
+      (
+        workload(after, blower) + workload_per_new_cell * (after.feeds.size - network.feeds.size),
+        start,
+      )
     })
 
     // If all of those are blocked, any tube will do.
@@ -104,7 +119,7 @@ fn relieve_blower(town: Town) -> Job? {
       dispatch.queues(town.post, town.routes, blower).any(queue => queue.backlog().is_overdue())
     if not is_late or path_count(network, blower) <= most_paths { continue }
     splits = tubes_of(network, blower).filter_map(cell => {
-      after = try outcome(network, :split(cell))
+      after = try outcome_unless_dropped(network, :split(cell))
       if min(path_count(after, blower), path_count(after, cell)) < fewest_paths { return none }
       (max(workload(after, blower), workload(after, cell)), cell)
     })
@@ -125,7 +140,11 @@ fn path_count(network: Network, blower: Cell) -> Int {
 
 // Roughly how long a blower takes to serve each of its paths once, in cells.
 fn workload(network: Network, blower: Cell) -> Int {
-  network.paths.sum(way => if way.blower() == blower { way.cells.size + 8 } else { 0 })
+  network.paths.sum(way => if way.blower() == blower {
+    way.cells.size + workload_per_path
+  } else {
+    0
+  })
 }
 
 // Adds a transfer box where two territories come close, or where no route leads between them.
@@ -139,7 +158,7 @@ fn join_territories(town: Town) -> Job? {
       if share_a_box(network, one, other) { continue }
       (from, to) = narrowest_gap(network, one, other) else continue
       if hex.distance(from, to) > longest_shortcut and are_connected(town, one, other) { continue }
-      after = outcome(network, :skirt(from, to)) else continue
+      after = outcome_unless_dropped(network, :skirt(from, to)) else continue
       if F32(after.feeds.size - network.feeds.size) > hex.distance(from, to) * 2 { continue }
       return joining(network, from, to)
     }
@@ -189,10 +208,10 @@ fn start_of_tube(network: Network, starts: [Cell], to: Cell) -> Cell? {
   claim if result is some(from) { leaves_room(network, :skirt(from, to)) }
 
   var tried = Set<Cell>()
-  barred = city.reserved_squares(network.layout)
+  barred = squares.reserved(network.layout)
   loop {
     course = try trench.find(network, starts.filter(start => not tried.has(start)), to, barred)
-    if outcome(network, :skirt(course[0], to)) is not none { return course[0] }
+    if outcome_unless_dropped(network, :skirt(course[0], to)) is not none { return course[0] }
     tried.add(course[0])
   }
 }
@@ -212,7 +231,7 @@ fn narrowest_gap(network: Network, one: Cell, other: Cell) -> (Cell, Cell)? {
   far_side = tubes_of(network, other)
   gaps = tubes_of(network, one).flat_map(from => far_side.map(to => (from, to)))
   gaps
-    .filter(((from, to)) => hex.distance(from, to) > 2.5)
+    .filter(((from, to)) => hex.distance(from, to) > gap_for_box)
     .min_by(((from, to)) => hex.distance(from, to))
 }
 
@@ -225,30 +244,17 @@ fn tubes_of(network: Network, blower: Cell) -> List<Cell> {
   network.open_tubes().filter(
     cell => network.owner(cell) == blower
       and not network.layout.is_beside_building(cell)
-      and not city.is_near_square(cell)
+      and not squares.is_near(cell)
   )
 }
 
-// What an order would make, unless it's refused or would be in the way of an office.
-fn outcome(network: Network, order: Order) -> Network? {
+// What a job would make. It's dropped if its order is refused, or would crowd an office's square.
+fn outcome_unless_dropped(network: Network, order: Order) -> Network? {
   claim if result is not none { leaves_room(network, order) }
 
   after = works.carry_out(network, order) catch _ { return none }
-  if Office.all.any(office => crowds(network.layout, after.layout, office)) { return none }
+  if Office.all.any(office => squares.crowds(network.layout, after.layout, office)) { return none }
   after
-}
-
-// This goes for a square that the user has blocked too, since the user may yet make way.
-fn crowds(before: Layout, after: Layout, office: Office) -> Bool {
-  claim if has_room(before, office) and not has_room(after, office) { result }
-
-  square = office.cell()
-  (hex.neighbors(square) + [square]).any(
-    cell => after.is_building(cell) and not before.is_building(cell)
-  )
-    or (after.sites.get(square)?.links.size else 0)
-      > max(before.sites.get(square)?.links.size else 0, 1)
-    or after.is_crossing(square) != before.is_crossing(square)
 }
 
 fn title(network: Network, cell: Cell) -> Text {

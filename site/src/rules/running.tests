@@ -7,7 +7,8 @@ pub fn run(edit town: Town, seconds: Int) {
   for _ in 0..seconds * ticks.per_second { town.tick() }
 }
 
-// Returns each job that the engineer did: how many seconds into the run that was, and what was said of it.
+// Returns each job that the engineer did: how many seconds into the run that was, and what was said
+// of it.
 pub fn run_with_engineer(edit town: Town, seconds: Int) -> ignorable List<(Int, Text)> {
   var jobs = List<(Int, Text)>()
   for tick in 1..=seconds * ticks.per_second {

@@ -60,7 +60,8 @@ pub fn along_row(row: Int, from: Int, to: Int) -> List<Cell> {
   List.filled_by(from - to + 1, k => hex.at(from - k, row))
 }
 
-// These orders make a crossing in the first network, where Lime's tube to Old Mint passes under Jade's.
+// These orders make a crossing in the first network, where Lime's tube to Old Mint passes under
+// Jade's.
 pub const lime = hex.at(12, 8)
 pub const crossing = hex.at(8, 8)
 

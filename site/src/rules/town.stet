@@ -10,6 +10,7 @@ import ./layout { Layout, Site }
 import ./network { Network }
 import ./post { Letter, Post }
 import ./routes { Routes }
+import ./squares { has_room, only_opens_offices, put_office }
 import ./ticks
 import ./works { Order, Refusal }
 
@@ -361,24 +362,6 @@ fn Town.open_office(edit self) -> Office? {
   office
 }
 
-// A tube that ends on an office's square becomes its tube.
-fn put_office(edit layout: Layout, office: Office) {
-  proved require has_room(layout, office)
-  claim only_opens_offices(old layout, layout)
-  claim every cell: Cell {
-    (layout.piece(cell) == :office)
-      == (cell == office.cell() or (old layout).piece(cell) == :office)
-  }
-
-  layout.put(office.cell(), :office)
-}
-
-pub fn has_room(layout: Layout, office: Office) -> Bool {
-  is_taken =
-    layout.sites.get(office.cell()) is some(site) and (site.piece != :tube or site.links.size > 1)
-  not is_taken and not layout.is_beside_building(office.cell())
-}
-
 // The layout that Undo would go back to has only changed where an office has really opened.
 spec fn Town.offer_only_gains_offices_since(self, before: Town) -> Bool {
   if @offer is some(offer) {
@@ -389,17 +372,5 @@ spec fn Town.offer_only_gains_offices_since(self, before: Town) -> Bool {
         offer.layout.piece(cell) == was.layout.piece(cell)
           or @planned().layout.piece(cell) == :office
       }
-  }
-}
-
-// The only change is that an office may stand on open ground, or on the end of a tube.
-spec fn only_opens_offices(before: Layout, after: Layout) -> Bool {
-  every cell: Cell {
-    after.sites.get(cell) == before.sites.get(cell) or match before.sites.get(cell) {
-      none => after.sites.get(cell) == Site { piece: :office }
-      some(site) => site.piece == :tube
-        and site.links.size <= 1
-        and after.sites.get(cell) == Site { ..site, piece: :office }
-    }
   }
 }

@@ -1,16 +1,14 @@
 // Finds a course for a new tube, through empty cells and under other tubes.
-import ./city
 import ./hex { Cell }
 import ./layout { Layout, Spot }
 import ./network { Network }
+import ./squares
 
-// These costs favor long straight runs, with some room around them, and leave the squares free for
-// the offices that have yet to open.
+// These costs favor long straight runs, with some room around them.
 const cost_of_cell = 10
 const cost_of_bend = [0, 7, 45, 45]
 const cost_beside_tube = 4
 const cost_beside_building = 14
-const cost_of_crossing_square = 80
 const cost_of_passing_under = 5 * cost_of_cell
 
 // The end of a trench. The cell before it matters too, since that says how sharp the next bend is.
@@ -89,7 +87,7 @@ fn steps_to(network: Network, goal: Cell, barred: [Cell]) -> Map<Cell, Int> {
 
 // What a cell costs from any side. A search comes to each many times, so it keeps these.
 fn price(network: Network, cell: Cell, is_under: Bool) -> Int {
-  square = if city.office_at(cell) is none { 0 } else { cost_of_crossing_square }
+  square = squares.detour_around(cell) * cost_of_cell
   cost_of_cell + crowding(network, cell) + square + Int(is_under) * cost_of_passing_under
 }
 

@@ -1,8 +1,8 @@
 // The changes that can be ordered to a network. Each gives a new layout, or fails with a Refusal.
-import ./city
 import ./hex { Cell }
 import ./layout { Layout, Livery }
 import ./network { Network }
+import ./squares
 import ./trench
 
 // `connect` lays a tube to an office from whichever tube is nearest. `skirt` is the engineer's way
@@ -45,7 +45,7 @@ pub fn carry_out(network: Network, order: Order) -> Network {
     :lay(from, to) if network.owner(from) is not none => lay(network, [from], to)
     :lay(from, to) if network.owner(to) is not none => lay(network, [to], from)
     :skirt(from, to) if network.owner(from) is not none =>
-      lay(network, [from], to, barred: city.reserved_squares(network.layout))
+      lay(network, [from], to, barred: squares.reserved(network.layout))
     :lay(_, _) | :skirt(_, _) => fail Refusal.no_air
     :connect(office) => lay(network, network.open_tubes() + network.layout.blowers(), office)
     :split(cell) => split(network, cell)
@@ -84,7 +84,7 @@ fn place_for_box(layout: Layout, course: [Cell]) -> Cell {
     }
   }
 
-  best = suitable.min_by(at => (city.is_near_square(course[at]), (2 * at + 1 - course.size).abs()))
+  best = suitable.min_by(at => (squares.is_near(course[at]), (2 * at + 1 - course.size).abs()))
   course[best else fail Refusal.no_room_for_box]
 }
 
