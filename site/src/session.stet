@@ -98,7 +98,7 @@ fn call_engineer() {
 }
 
 pub fn order(wanted: Order) {
-  @town.order(wanted, can_be_undone: true)
+  @town.order(wanted)
   keep()
 }
 

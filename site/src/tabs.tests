@@ -35,7 +35,9 @@ fn Model.watch(edit self, at: Int) {
   for _ in 0..30 * ticks.per_second {
     twin.town.tick()
     is_visit = twin.has_engineer and twin.town.now() % engineer.ticks_between_visits == 0
-    if is_visit and engineer.advise(twin.town) is some(job) { twin.town.order(job.order) }
+    if is_visit and engineer.advise(twin.town) is some(job) {
+      twin.town.order(job.order, builder: :engineer)
+    }
   }
 
   if not twin.is_behind { @keep(at) }
@@ -52,7 +54,7 @@ fn take_step(tab: BrowserTab, step: Step, edit model: Model, at: Int) {
     }
     :add_blower => {
       use(tab, :split, [spot])
-      twin.town.order(:split(spot), can_be_undone: true) catch _ { return }
+      twin.town.order(:split(spot)) catch _ { return }
       model.keep(at)
     }
     :undo => {

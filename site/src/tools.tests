@@ -263,7 +263,7 @@ fn Removal.leave_waiting(self, tab: BrowserTab, edit twin: Town) -> List<Cell> {
   if self == :undone_split {
     tab.click("Add blower")
     looking.click(tab, place(30, 8))
-    twin.order(:split(hex.at(30, 8)), can_be_undone: true)
+    twin.order(:split(hex.at(30, 8)))
     looking.develop_when(tab, edit twin, town => town.post.air.volleys.has(hex.at(30, 8)))
     tab.click("Undo")
     _ = twin.undo()

@@ -6,7 +6,6 @@ import ./network { Network }
 import ./squares { has_room }
 import ./ticks
 import ./town { Town }
-import ./trench
 import ./works { Order }
 
 pub const ticks_between_visits = 5 * ticks.per_second
@@ -38,7 +37,7 @@ pub data Job { order: Order, summary: Text }
 
 // Each office that could have opened before an order still can after it.
 spec fn leaves_room(network: Network, order: Order) -> Bool {
-  if works.carry_out(network, order) returns after {
+  if works.carry_out(network, order, builder: :engineer) returns after {
     every office: Office {
       if has_room(network.layout, office) { has_room(after.layout, office) }
     }
@@ -51,8 +50,12 @@ pub fn visit(edit town: Town) -> ignorable Job? {
 }
 
 pub fn do_job(edit town: Town) -> ignorable Job? {
+  claim every office: Office {
+    if has_room((old town).planned().layout, office) { has_room(town.planned().layout, office) }
+  }
+
   job = try advise(town)
-  town.order(job.order)
+  town.order(job.order, builder: :engineer)
   job
 }
 
@@ -77,7 +80,7 @@ fn connect_office(town: Town) -> Job? {
       start = tubes_of(network, blower)
           .min_by(cell => hex.distance(cell, office.cell()) + hex.distance(cell, blower) / 2)
         else blower
-      after = try outcome_unless_dropped(network, :skirt(start, office.cell()))
+      after = try outcome_unless_dropped(network, :lay(start, office.cell()))
       (
         workload(after, blower) + workload_per_new_cell * (after.feeds.size - network.feeds.size),
         start,
@@ -89,7 +92,7 @@ fn connect_office(town: Town) -> Job? {
       else start_of_tube(network, network.open_tubes() + network.layout.blowers(), office.cell())
       else continue
     return Job {
-      order: :skirt(from, office.cell()),
+      order: :lay(from, office.cell()),
       summary: "The engineer has laid a tube to {office.title}.",
     }
   }
@@ -158,7 +161,7 @@ fn join_territories(town: Town) -> Job? {
       if share_a_box(network, one, other) { continue }
       (from, to) = narrowest_gap(network, one, other) else continue
       if hex.distance(from, to) > longest_shortcut and are_connected(town, one, other) { continue }
-      after = outcome_unless_dropped(network, :skirt(from, to)) else continue
+      after = outcome_unless_dropped(network, :lay(from, to)) else continue
       if F32(after.feeds.size - network.feeds.size) > hex.distance(from, to) * 2 { continue }
       return joining(network, from, to)
     }
@@ -169,7 +172,7 @@ fn join_territories(town: Town) -> Job? {
 
 fn joining(network: Network, from: Cell, to: Cell) -> Job {
   Job {
-    order: :skirt(from, to),
+    order: :lay(from, to),
     summary: "The engineer has joined {title(network, from)} to {title(network, to)}.",
   }
 }
@@ -205,13 +208,13 @@ fn offices_reached(town: Town, blower: Cell) -> Int {
 
 // The best of `starts` to lay a tube from. The nearest may leave no room for a transfer box.
 fn start_of_tube(network: Network, starts: [Cell], to: Cell) -> Cell? {
-  claim if result is some(from) { leaves_room(network, :skirt(from, to)) }
+  claim if result is some(from) { leaves_room(network, :lay(from, to)) }
 
   var tried = Set<Cell>()
-  barred = squares.reserved(network.layout)
   loop {
-    course = try trench.find(network, starts.filter(start => not tried.has(start)), to, barred)
-    if outcome_unless_dropped(network, :skirt(course[0], to)) is not none { return course[0] }
+    untried = starts.filter(start => not tried.has(start))
+    course = try works.find_course(network, untried, to, :engineer)
+    if outcome_unless_dropped(network, :lay(course[0], to)) is not none { return course[0] }
     tried.add(course[0])
   }
 }
@@ -252,7 +255,7 @@ fn tubes_of(network: Network, blower: Cell) -> List<Cell> {
 fn outcome_unless_dropped(network: Network, order: Order) -> Network? {
   claim if result is not none { leaves_room(network, order) }
 
-  after = works.carry_out(network, order) catch _ { return none }
+  after = works.carry_out(network, order, builder: :engineer) catch _ { return none }
   if Office.all.any(office => squares.crowds(network.layout, after.layout, office)) { return none }
   after
 }

@@ -253,7 +253,7 @@ test "after a blower and a tube near an empty square, all 26 offices still open 
     (hex.at(19, 5), hex.at(9, 2)),
     (hex.at(18, 5), hex.at(13, 4)),
   )
-  for order in [Order.split(blower), :lay(blower, end)] { town.order(order, can_be_undone: true) }
+  for order in [Order.split(blower), :lay(blower, end)] { town.order(order) }
   run_with_engineer(edit town, 20 * 60)
   expect town.offices.size == 26
   offices = town.offices.map(office => office.cell())

@@ -135,7 +135,7 @@ test "through splits, merges, digs and waiting orders, every tick agrees with a 
     for tick in 0..60 * ticks.per_second {
       if tick % 90 == 0 {
         order = sample.any_order_or_merge(town.planned(), edit rng)
-        _ = town.order(order, can_be_undone: has_undos) catch _ {}
+        _ = town.order(order) catch _ {}
       }
 
       if has_undos and rng.below(300) == 0 { _ = town.undo() }

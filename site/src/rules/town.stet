@@ -12,7 +12,7 @@ import ./post { Letter, Post }
 import ./routes { Routes }
 import ./squares { has_room, only_opens_offices, put_office }
 import ./ticks
-import ./works { Order, Refusal }
+import ./works { Builder, Order, Refusal }
 
 pub const ticks_between_openings = 30 * ticks.per_second
 const ticks_between_rush_letters = ticks.per_second * 2 / 3
@@ -113,15 +113,15 @@ pub fn Town.going(self) -> Map<Cell, Site> {
   )
 }
 
-// The user's orders can be undone, and the engineer's can't.
-pub fn Town.order(edit self, order: Order, can_be_undone: Bool = false) {
+// Only the user's order puts Undo on offer.
+pub fn Town.order(edit self, order: Order, builder: Builder = :user) {
   claim if fails { identical(self, old self) } else { @waits_only_if_it_must() }
   claim if succeeds {
-    identical(@planned(), works.carry_out((old self).planned(), order))
+    identical(@planned(), works.carry_out((old self).planned(), order, builder: builder))
   }
 
   claim @post.is_rebuilt_from(old @post)
-  claim if succeeds and can_be_undone {
+  claim if succeeds and builder == :user {
     identical(@offer, some(Offer { layout: (old self).planned().layout, ordered_at: @now() }))
   } else {
     identical(@offer, old @offer)
@@ -133,8 +133,8 @@ pub fn Town.order(edit self, order: Order, can_be_undone: Bool = false) {
   }
 
   if order is :dig(cell) and @going().has(cell) { fail Refusal.already_going }
-  ordered = works.carry_out(@planned(), order)
-  if can_be_undone {
+  ordered = works.carry_out(@planned(), order, builder: builder)
+  if builder == :user {
     @offer = Offer { layout: @planned().layout, ordered_at: @now() }
   }
 

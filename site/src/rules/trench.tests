@@ -122,20 +122,28 @@ fn walled(end: Int) -> Network {
   Network(built)
 }
 
+fn engineers_tube(network: Network, from: Cell, to: Cell) -> Network {
+  works.carry_out(network, :lay(from, to), builder: :engineer)
+}
+
 test "the engineer's tube goes round an empty square however far that is, or isn't laid" {
   (jade, goal) = (hex.at(28, 10), hex.at(28, 18))
   expect works.carry_out(walled(1), :lay(jade, goal)).upstream(goal).has(square)
-  expect works.carry_out(walled(1), :skirt(jade, goal)).upstream(goal).has(hex.at(0, 14))
-  expect works.carry_out(walled(0), :skirt(jade, goal)) fails Refusal.no_way
+  expect engineers_tube(walled(1), jade, goal).upstream(goal).has(hex.at(0, 14))
+  expect engineers_tube(walled(0), jade, goal) fails Refusal.no_way
 }
 
 test "the engineer's tube neither begins nor ends on an empty square" {
   spur = hex.at(26, 10)
-  expect works.carry_out(city.first_network(), :skirt(spur, square)) fails Refusal.no_way
-  expect city_after([:lay(spur, square), :skirt(square, hex.at(28, 18))]) fails Refusal.no_way
+  expect engineers_tube(city.first_network(), spur, square) fails Refusal.no_way
+  expect engineers_tube(
+    city_after([:lay(spur, square)]),
+    square,
+    hex.at(28, 18),
+  ) fails Refusal.no_way
 }
 
 test "a blower on an empty square gets no more than one tube from the engineer" {
-  network = city_after([:split(square), :skirt(square, hex.at(28, 18))])
-  expect works.carry_out(network, :skirt(square, hex.at(32, 15))) fails Refusal.no_way
+  network = engineers_tube(city_after([:split(square)]), square, hex.at(28, 18))
+  expect engineers_tube(network, square, hex.at(32, 15)) fails Refusal.no_way
 }

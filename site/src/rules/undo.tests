@@ -15,8 +15,6 @@ import ./works { Order }
 const northgate_tube = hex.at(4, 4)
 const old_mint_tube = hex.at(3, 6)
 
-fn give(edit town: Town, order: Order) { town.order(order, can_be_undone: true) }
-
 fn liveries(network: Network) -> List<Livery?> {
   network.layout.blowers().map(blower => network.livery(blower))
 }
@@ -31,7 +29,7 @@ fn lengths(town: Town, blower: Cell, stop: Cell) -> List<Int> {
 test "a dig is taken back once, and there's no redo" {
   var town = Town.under_way()
   expect not town.can_undo() and not town.undo()
-  give(edit town, :dig(northgate_tube))
+  town.order(:dig(northgate_tube))
   expect town.planned().layout.lacks_tube(Office.northgate.cell()) and town.undo()
   expect lengths(town, city.first_blowers[0], Office.northgate.cell()) == [9]
   expect not town.can_undo() and not town.undo()
@@ -40,20 +38,20 @@ test "a dig is taken back once, and there's no redo" {
 
 test "only the last order goes, and neither a refusal nor a letter is a step" {
   var town = Town.under_way()
-  for cell in [hex.at(12, 14), hex.at(17, 12)] { give(edit town, :split(cell)) }
-  expect give(edit town, :split(hex.at(10, 6))) fails :no_room_for_blower
+  for cell in [hex.at(12, 14), hex.at(17, 12)] { town.order(:split(cell)) }
+  expect town.order(:split(hex.at(10, 6))) fails :no_room_for_blower
   expect town.send(Office.northgate.cell(), Office.opera.cell()) is not none
   capsules = copy town.post.capsules
   expect town.undo() and town.post.capsules == capsules
   expect liveries(town.post.network) == [:jade, :cobalt, :rose, :lime]
-  give(edit town, :split(hex.at(30, 18)))
+  town.order(:split(hex.at(30, 18)))
   expect town.post.network.livery(hex.at(30, 18)) == :violet
 }
 
 test "an order that waits is called off, and the one before it stands" {
   var town = Town.under_way()
-  give(edit town, :dig(old_mint_tube))
-  give(edit town, :split(hex.at(12, 14)))
+  town.order(:dig(old_mint_tube))
+  town.order(:split(hex.at(12, 14)))
   expect town.undo() and town.post.network == city.first_network()
   expect town.plan == sample.city_after([:dig(old_mint_tube)])
   run(edit town, 5)
@@ -62,7 +60,7 @@ test "an order that waits is called off, and the one before it stands" {
 
 test "once the only order that waits is called off, the town runs as if it had never been given" {
   var town = Town.under_way(), twin = Town.under_way()
-  give(edit town, :dig(old_mint_tube))
+  town.order(:dig(old_mint_tube))
   expect town.plan is not none and town.undo() and town.plan is none
   run(edit town, 5)
   run(edit twin, 5)
@@ -72,7 +70,7 @@ test "once the only order that waits is called off, the town runs as if it had n
 test "an undo waits for the volley in a tube that it takes out" {
   var town = Town(1, sample.city_after([:dig(northgate_tube)]))
   northgate = Office.northgate.cell()
-  give(edit town, :connect(northgate))
+  town.order(:connect(northgate))
   _ = town.send(northgate, Office.opera.cell())
   town.tick()
   running = copy town.post.air.volleys[city.first_blowers[0]]
@@ -85,12 +83,12 @@ test "either tube of a crossing comes back at its own level" {
   var town = Town.under_way()
   (jade, rose, box) = (city.first_blowers[0], city.first_blowers[2], hex.at(7, 10))
   for order in sample.crossing_orders {
-    give(edit town, order)
+    town.order(order)
     run_until_built(edit town)
   }
 
   for cell in [sample.lime, sample.crossing] {
-    give(edit town, :dig(cell))
+    town.order(:dig(cell))
     expect not town.planned().layout.is_crossing(sample.crossing) and town.undo()
     expect lengths(town, sample.lime, Office.old_mint.cell()) == [11]
     expect lengths(town, jade, box) == [5] and lengths(town, rose, box) == [17]
@@ -109,7 +107,7 @@ test "a box comes back empty, and its capsules set out again from their senders"
   before = copy town.post
   in_box = before.capsules.filter((_, capsule) => capsule.place is :waiting(at, _) and at == box)
   expect in_box.size == 6
-  give(edit town, :dig(box))
+  town.order(:dig(box))
   expect town.undo() and town.post.network == city.first_network()
   expect (town.post.posted, town.post.delivered) == (before.posted, before.delivered)
   for number, was in before.capsules {
@@ -125,21 +123,21 @@ test "a box comes back empty, and its capsules set out again from their senders"
 
 test "the engineer's work is no step, and goes with the order before it" {
   var town = Town.under_way()
-  town.order(:split(hex.at(12, 14)))
+  town.order(:split(hex.at(12, 14)), builder: :engineer)
   expect not town.can_undo()
-  give(edit town, :dig(northgate_tube))
-  town.order(:split(hex.at(17, 12)))
+  town.order(:dig(northgate_tube))
+  town.order(:split(hex.at(17, 12)), builder: :engineer)
   expect town.undo() and town.planned() == sample.city_after([:split(hex.at(12, 14))])
 }
 
 test "the offer lasts just 60 seconds from the user's last order, whatever else is ordered" {
   var town = Town.under_way()
-  give(edit town, :dig(old_mint_tube))
+  town.order(:dig(old_mint_tube))
   run(edit town, 10)
-  give(edit town, :dig(northgate_tube))
+  town.order(:dig(northgate_tube))
   run(edit town, 30)
-  town.order(:split(hex.at(12, 14)))
-  expect give(edit town, :split(hex.at(10, 6))) fails :no_room_for_blower
+  town.order(:split(hex.at(12, 14)), builder: :engineer)
+  expect town.order(:split(hex.at(10, 6))) fails :no_room_for_blower
   for _ in 0..30 * ticks.per_second - 1 { town.tick() }
   expect town.can_undo()
   town.tick()
@@ -151,7 +149,7 @@ const tube_to_cathedral = Order.lay(hex.at(26, 10), cathedral)
 
 test "an office that has opened since the order stays, and so do its letters" {
   var town = Town(1)
-  give(edit town, tube_to_cathedral)
+  town.order(tube_to_cathedral)
   run(edit town, 30)
   number = town.send(Office.opera.cell(), cathedral) else panic("the letter was refused")
   expect town.has_route(Office.opera.cell(), cathedral) and town.undo()
@@ -162,8 +160,8 @@ test "an office that has opened since the order stays, and so do its letters" {
 
 test "a tube that ended on an empty square comes back to the office that has opened there" {
   var town = Town(1)
-  give(edit town, tube_to_cathedral)
-  give(edit town, :dig(cathedral))
+  town.order(tube_to_cathedral)
+  town.order(:dig(cathedral))
   run(edit town, 30)
   expect town.post.network.layout.lacks_tube(cathedral) and town.undo()
   expect town.has_route(Office.opera.cell(), cathedral)
@@ -179,7 +177,7 @@ const obstacles: List<(List<Order>, Cell)> = [
 test "an office is passed by while Undo would build on its square or next to it" {
   for (orders, obstacle) in obstacles {
     var town = Town(1, sample.city_after(orders))
-    give(edit town, :dig(obstacle))
+    town.order(:dig(obstacle))
     run(edit town, 30)
     expect town.offices[12..] == [:tanneries] and town.undo()
     var expected = sample.city_after(orders).layout
@@ -191,7 +189,7 @@ test "an office is passed by while Undo would build on its square or next to it"
 test "the office that was passed by opens once the offer has run out" {
   for (orders, obstacle) in obstacles {
     var town = Town(1, sample.city_after(orders))
-    give(edit town, :dig(obstacle))
+    town.order(:dig(obstacle))
     run(edit town, 60)
     expect town.offices[12..] == [:cathedral, :tanneries]
   }
@@ -262,7 +260,7 @@ test "among random orders, openings and the engineer's work, each undo gives bac
     for _ in 0..30 {
       for _ in 0..rng.below(4) {
         before = copy town.planned().layout
-        give(edit town, any_order(town.planned(), edit rng)) catch _ { continue }
+        town.order(any_order(town.planned(), edit rng)) catch _ { continue }
         last = Memory { before, tick: town.now() }
       }
 

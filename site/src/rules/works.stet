@@ -5,23 +5,23 @@ import ./network { Network }
 import ./squares
 import ./trench
 
-// `connect` lays a tube to an office from whichever tube is nearest. `skirt` is the engineer's way
-// to lay one, which keeps off the squares of the offices that have yet to open.
-pub type Order =
-  | lay(from: Cell, to: Cell)
-  | skirt(from: Cell, to: Cell)
-  | connect(office: Cell)
-  | split(at: Cell)
-  | dig(at: Cell)
+// `connect` lays a tube to an office from whichever tube is nearest.
+pub type Order = lay(from: Cell, to: Cell) | connect(office: Cell) | split(at: Cell) | dig(at: Cell)
+
+// Whose order it is. Only the user's can be undone, and only the engineer's tubes have to keep off
+// the empty squares.
+pub type Builder = user | engineer
 
 fn Order.builds_on(self) -> List<Cell> {
   match self {
-    :lay(from, to) | :skirt(from, to) => [from, to]
+    :lay(from, to) => [from, to]
     :connect(cell) | :split(cell) => [cell]
     :dig(_) => []
   }
 }
 
+// `carry_out` gives all of these but `already_going`, since a network doesn't know what's waiting.
+// `Town.order` gives that one, and so does aim.stet, for a pointer on any part of the building.
 pub table Refusal    | reason: Str {
   no_air             | "A tube has to begin or end at a blower or another tube."
   no_way             | "There's no clear way through to there."
@@ -36,34 +36,39 @@ pub table Refusal    | reason: Str {
   already_going      | "That's already going, and is waiting for a volley."
 }
 
-pub fn carry_out(network: Network, order: Order) -> Network {
+pub fn carry_out(network: Network, order: Order, builder: Builder = :user) -> Network {
   // No order opens an office.
   claim if succeeds { network.layout.has_offices_of(result.layout) }
 
   if order.builds_on().any(cell => network.layout.is_crossing(cell)) { fail Refusal.on_crossing }
   Network(match order {
-    :lay(from, to) if network.owner(from) is not none => lay(network, [from], to)
-    :lay(from, to) if network.owner(to) is not none => lay(network, [to], from)
-    :skirt(from, to) if network.owner(from) is not none =>
-      lay(network, [from], to, barred: squares.reserved(network.layout))
-    :lay(_, _) | :skirt(_, _) => fail Refusal.no_air
-    :connect(office) => lay(network, network.open_tubes() + network.layout.blowers(), office)
+    :lay(from, to) if network.owner(from) is not none => lay(network, [from], to, builder)
+    :lay(from, to) if network.owner(to) is not none => lay(network, [to], from, builder)
+    :lay(_, _) => fail Refusal.no_air
+    :connect(office) =>
+      lay(network, network.open_tubes() + network.layout.blowers(), office, builder)
     :split(cell) => split(network, cell)
     :dig(cell) => dig(network, cell)
   })
 }
 
 // A tube that runs into another territory gets a transfer box halfway.
-fn lay(network: Network, starts: [Cell], goal: Cell, barred: [Cell] = []) -> Layout {
+fn lay(network: Network, starts: [Cell], goal: Cell, builder: Builder) -> Layout {
   claim if succeeds { network.layout.has_offices_of(result) }
 
-  course = trench.find(network, starts, goal, barred) else fail Refusal.no_way
+  course = find_course(network, starts, goal, builder) else fail Refusal.no_way
   check_goal(network, goal, network.owner(course[0]))
 
   var layout = copy network.layout
   layout.join(course)
   if network.owner(goal) is not none { layout.put(place_for_box(layout, course), :transfer_box) }
   layout
+}
+
+// The cells that a builder's tube would take, from the best of `starts`.
+pub fn find_course(network: Network, starts: [Cell], goal: Cell, builder: Builder) -> List<Cell>? {
+  barred: List<Cell> = if builder == :engineer { squares.reserved(network.layout) } else { [] }
+  trench.find(network, starts, goal, barred)
 }
 
 fn check_goal(network: Network, goal: Cell, blower: Cell?) {

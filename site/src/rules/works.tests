@@ -130,8 +130,7 @@ test "laying changes no path, and neither a split nor a merge cuts off an office
     if order is :dig(cell) and not has_neighbor(network, cell) { continue }
     next = carry_out(network, order) catch _ { continue }
     match order {
-      :lay(_, _) | :skirt(_, _) | :connect(_) =>
-        expect network.paths.all(way => next.paths.has(way))
+      :lay(_, _) | :connect(_) => expect network.paths.all(way => next.paths.has(way))
       :split(_) => expect next.layout.blowers().size == blowers.size + 1
       :dig(_) => expect next.layout.blowers().size == blowers.size - 1
     }
