@@ -1,6 +1,7 @@
 // How a blower's controller chooses which path to blow next.
 import ./ticks
 
+// The claims, here and in post.stet, have their own 25, so that a slip here fails the proof.
 pub const overdue_after = 25 * ticks.per_second
 
 // The capsules that wait to go one way along one path. `waited` is the longest of their waits.

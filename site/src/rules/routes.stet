@@ -3,7 +3,8 @@ import ./hex { Cell }
 import ./network { Network }
 import ./path { Leg }
 
-// A capsule waits before each leg, so one leg more is as bad as this many cells more.
+// A capsule waits before each leg, so one leg more is as bad as this many cells more. The spec
+// function `toll` has its own 30, so that a slip here fails the proof.
 const cost_of_waiting = 30
 
 pub type Routes { pub readonly legs: List<Leg>, toward: Map<Cell, Signposts> }

@@ -1,7 +1,10 @@
 // The capsules that one blast of air carries, nose to tail.
 import ./path { Leg }
 
+// The claims in fairness.stet and dispatch.stet have their own 12, so that a slip here fails the
+// proof.
 pub const most_seats = 12
+
 pub const ticks_per_cell = 7
 pub const ticks_between_seats = 5
 
