@@ -1,20 +1,15 @@
-// The town that's on show, the passing of its time, and the keeping of its network.
+// The town that's on show, and the passing of its time.
 import widgets/toasts
-import ./kept
 import ./rules/engineer
 import ./rules/hex { Cell }
 import ./rules/ticks
 import ./rules/town { News, Town }
 import ./rules/works { Order }
-
-const storage_key = "network"
-const saves_key = "saves"
+import ./saving
 
 const no_capsules = "That office can't take any more letters just now."
 const no_route = "That letter can't be taken, since no tubes lead there."
 const no_routes = "That mailbag can't be taken, since no tubes lead to any other office."
-const not_restored = "The old network couldn't be restored, so the city begins afresh."
-const not_kept = "This browser won't store the network, so nothing is being kept."
 
 pub table Speed | label: Str | rate: F64 {
   stop          | "Stop"     | 0.0
@@ -23,31 +18,16 @@ pub table Speed | label: Str | rate: F64 {
   fast          | "Fast"     | 3.0
 }
 
-// What the browser held when this tab opened, or last kept its own.
-var stored = Storage.get(:local, storage_key)
-var saves_seen = saves()
-
-// A network is only restored as the page opens, so each tab runs its own town.
-var restored = kept.decode(try @stored)
-
-pub var town = Town.under_way(@restored?.network)
+pub var town = Town.under_way(saving.restored?.network)
 pub var speed = Speed.steady
 var last_running_speed = Speed.steady
-pub var has_engineer = @restored?.has_engineer else true
+pub var has_engineer = saving.restored?.has_engineer else true
 
 // The number of the user's latest letter, until it's delivered.
 pub var followed: Int? = none
 
 // The part of a tick that has passed since the last whole one.
 pub var lag = 0.0
-
-var has_warned_of_storage = false
-
-task report_lost_network {
-  if @stored is not none and @restored is none {
-    toasts.show(not_restored, kind: :warning, duration: 10s)
-  }
-}
 
 // The town goes on even while there's no GPU to draw it.
 task keep_time {
@@ -62,13 +42,13 @@ task keep_time {
 
 fn pass_time(seconds: F64) {
   // Nothing that a town does by itself is saved without first looking for another tab's work.
-  claim before keep() { last is_overtaken() returned false }
+  claim before saving.keep { last saving.is_overtaken() returned false }
 
   @lag += seconds * @speed.rate * F64(ticks.per_second)
   while @lag >= 1.0 {
     @lag -= 1.0
     for news in @town.tick() {
-      if news is :opened(_) and not is_overtaken() { keep() }
+      if news is :opened(_) { keep_towns_change() }
       hear(news)
     }
 
@@ -93,20 +73,20 @@ fn hear(news: News) {
 fn call_engineer() {
   done = engineer.visit(edit @town) catch _ { panic("the engineer tries each order first") }
   job = done else return
-  if not is_overtaken() { keep() }
+  keep_towns_change()
   toasts.show(job.summary)
 }
 
 pub fn order(wanted: Order) {
   @town.order(wanted)
-  keep()
+  keep_users_change()
 }
 
 pub fn undo() {
-  claim after Town.undo returned true { keep called }
+  claim after Town.undo returned true { saving.keep called }
 
   if not @town.undo() { return }
-  keep()
+  keep_users_change()
   toasts.show("Your last order has been taken back.")
 }
 
@@ -137,32 +117,14 @@ pub fn stop_or_go() {
 
 pub fn employ_engineer(is_employed: Bool) {
   @has_engineer = is_employed
-  keep()
+  keep_users_change()
 }
 
 pub fn start_again() {
   (@town, @followed) = (Town.under_way(), none)
-  keep()
+  keep_users_change()
 }
 
 // What's kept is the network as ordered, so an order that's still waiting isn't lost.
-fn keep() {
-  text = kept.encode(@town.planned(), @has_engineer)
-  if Storage.set(:local, storage_key, text) {
-    _ = Storage.set(:local, saves_key, "{saves() +% 1}")
-    (@stored, @saves_seen) = (text, saves())
-  } else if not @has_warned_of_storage {
-    @has_warned_of_storage = true
-    toasts.show(not_kept, kind: :warning, duration: 10s)
-  }
-}
-
-// Whether the browser holds something that another tab has kept since this one opened, or last kept
-// its own. The text alone can't tell, since an order and its undo leave it as it was. Nor can the
-// count, which a full browser or a tab with an older page doesn't raise.
-fn is_overtaken() -> Bool {
-  Storage.get(:local, storage_key) is some(text) and (text != @stored or saves() != @saves_seen)
-}
-
-// All the tabs count their saves together. It only matters whether the count has changed.
-fn saves() -> u32 { u32.wrap(Storage.get(:local, saves_key)?.to_int() else 0) }
+fn keep_users_change() { saving.keep(@town.planned(), @has_engineer) }
+fn keep_towns_change() { saving.keep_unless_overtaken(@town.planned(), @has_engineer) }

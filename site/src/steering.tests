@@ -4,6 +4,7 @@ import ./aim { Tool }
 import ./browsing { engineer_switch }
 import ./rules/city { Office }
 import ./rules/hex { Cell }
+import ./rules/sample
 import ./viewport { Viewport }
 
 pub table key_of(tool: Tool) -> Str {
@@ -57,4 +58,11 @@ pub fn send_letter(tab: BrowserTab, from: Office, to: Office) -> ignorable Text 
   use(tab, :post, [from.cell(), to.cell()])
   [words] = tab.texts(css(".letter")) else panic("no letter is on show")
   words.strip_prefix("Your letter for {to.title} ") else panic("another letter is on show")
+}
+
+// Gives `sample.crossing_orders` by keys.
+pub fn make_crossing(tab: BrowserTab) {
+  use(tab, :dig, [hex.at(3, 6)])
+  use(tab, :split, [sample.lime])
+  use(tab, :lay, [sample.lime, Office.old_mint.cell()])
 }

@@ -2,7 +2,8 @@ import random
 import shading { direction, vec2 }
 import test_tabs { BrowserTab, becomes_true, css, wait }
 import ./browsing {
-  blowers, keeps, kept_text, ledger, notices, open_town, confirm_start_again, wait_for_gauges,
+  blowers, keeps, kept_text, ledger, notices, open_stopped, open_town, confirm_start_again,
+  wait_for_gauges,
 }
 import ./aim { Tool }
 import ./rules/city { Office }
@@ -12,7 +13,7 @@ import ./rules/sample
 import ./rules/town { Town }
 import ./looking { open_map, place, shake, to_enamel, to_rim }
 import ./session { Speed }
-import ./steering { go_to, use }
+import ./steering { go_to, make_crossing, use }
 
 with test_tabs
 
@@ -195,6 +196,23 @@ test "the second click of a slow double click is ignored, however late it's let 
   wait(200ms)
   tab.pointer_up()
   expect offices_without_tubes(tab) == []
+}
+
+test "a blower on a crossing is refused, and so is a drag to one or from one" {
+  set_time_limit(5m)
+  tab = open_stopped()
+  make_crossing(tab)
+  for (tool, cells) in [
+    (Tool.split, [sample.crossing].list()),
+    (Tool.lay, [sample.lime, sample.crossing].list()),
+    (Tool.lay, [sample.crossing, hex.at(10, 10)].list()),
+  ] {
+    use(tab, tool, cells)
+    expect notices(tab) == ["That's a crossing, and nothing can be built on one."]
+    wait(6s)
+  }
+
+  expect keeps(tab, sample.crossing_orders)
 }
 
 const already_going = "That's already going, and is waiting for a volley."
