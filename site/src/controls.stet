@@ -2,7 +2,8 @@
 import widgets/dialog
 import widgets/shortcuts { Command }
 import ./aim { Tool }
-import ./session { Speed }
+import ./pace { Speed }
+import ./session
 import ./tools
 
 type Action = pick_up(Tool) | undo | stop_or_go | cancel_drag
@@ -23,7 +24,7 @@ pub fn press(event: KeyEvent) {
   match @listener.press(event, commands) else return {
     :pick_up(tool) => tools.pick_up(tool)
     :undo => session.undo()
-    :stop_or_go => session.stop_or_go()
+    :stop_or_go => pace.stop_or_go()
     :cancel_drag => tools.withdraw()
   }
 }
@@ -43,7 +44,7 @@ pub view Controls() {
 
   <div class="speeds" role="group" aria-label="Speed">
     for speed in Speed.all {
-      <button aria-pressed={session.speed == speed} on.click={session.set_speed(speed)}>
+      <button aria-pressed={pace.speed == speed} on.click={pace.set_speed(speed)}>
         {speed.label}
       </button>
     }

@@ -6,6 +6,7 @@ import extra/gestures { Motion }
 import extra/zoomable/buttons
 import ./annotations
 import ./draw/scene { Scene }
+import ./pace
 import ./rules/hex
 import ./session
 import ./tools
@@ -41,8 +42,8 @@ task draw_frames {
       canvas,
       @shown.camera(),
       session.town.post,
-      F32(session.lag),
-      session.speed == :stop,
+      F32(pace.lag),
+      pace.speed == :stop,
       annotations.current(),
     )
   }

@@ -1,14 +1,11 @@
 // The browser's storage: what this tab found there, and when it may write there. kept.stet has the
 // form of the text.
-import widgets/toasts
 import ./kept
+import ./messages
 import ./rules/network { Network }
 
 const network_key = "network"
 const saves_key = "saves"
-
-const not_restored = "The old network couldn't be restored, so the city begins afresh."
-const not_kept = "This browser won't store the network, so nothing is being kept."
 
 // A network is only restored as the page opens, so each tab runs its own town.
 var text_on_opening = Storage.get(:local, network_key)
@@ -24,9 +21,7 @@ var expected = Contents { text: @text_on_opening, saves: saves() }
 var has_warned = false
 
 task report_lost_network {
-  if @text_on_opening is not none and @restored is none {
-    toasts.show(not_restored, kind: :warning, duration: 10s)
-  }
+  if @text_on_opening is not none and @restored is none { messages.not_restored() }
 }
 
 // The user's own change is always kept, whatever another tab has done.
@@ -37,7 +32,7 @@ pub fn keep(network: Network, has_engineer: Bool) {
     @expected = Contents { text, saves: saves() }
   } else if not @has_warned {
     @has_warned = true
-    toasts.show(not_kept, kind: :warning, duration: 10s)
+    messages.not_kept()
   }
 }
 

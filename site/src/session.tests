@@ -4,6 +4,7 @@ import ./browsing {
   wait_for_gauges,
 }
 import ./rules/city { Office }
+import ./rules/hex
 import ./steering { send_letter, use }
 
 with test_tabs

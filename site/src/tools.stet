@@ -1,7 +1,7 @@
 // The tool in the user's hand, and what it's about to do.
 import shading { Vec2 }
-import widgets/toasts
 import ./aim { Aim, Tool }
+import ./messages
 import ./rules/hex { Cell }
 import ./rules/layout { Site }
 import ./rules/network { Network }
@@ -85,9 +85,9 @@ pub fn press_key(time: F64) {
 pub fn release(time: F64) {
   if not @is_pressed { return }
   if @began_on_going {
-    toasts.show(Refusal.already_going.reason, kind: :warning)
+    messages.order_refused(:already_going)
   } else if @order is some(wanted) {
-    _ = place_order(wanted, time) catch refusal { toasts.show(refusal.reason, kind: :warning) }
+    _ = place_order(wanted, time) catch refusal { messages.order_refused(refusal) }
   } else if @tool == :post and (@dragged_from, @hovered) is (some(from), some(to)) {
     if from == to { session.post_mailbag(from) } else { session.post_letter(from, to) }
   }

@@ -12,7 +12,7 @@ import ./rules/hex
 import ./rules/sample
 import ./rules/town { Town }
 import ./looking { open_map, place, shake, to_enamel, to_rim }
-import ./session { Speed }
+import ./pace { Speed }
 import ./steering { go_to, make_crossing, use }
 
 with test_tabs
