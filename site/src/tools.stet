@@ -1,11 +1,11 @@
 // The tool in the user's hand, and what it's about to do.
 import shading { Vec2 }
-import ./aim { Aim, Tool }
+import ./aim { Aim, Deed, Pointer, Tool }
 import ./messages
 import ./rules/hex { Cell }
 import ./rules/layout { Site }
 import ./rules/network { Network }
-import ./rules/works { Refusal }
+import ./rules/works { Order, Refusal }
 import ./session
 
 // Only the last dig can be taken back, so a double click mustn't make two.
@@ -14,50 +14,42 @@ const milliseconds_between_digs = 500.0
 pub type Preview = nothing | network(Network) | refused(Refusal)
 
 pub var tool = Tool.lay
-pub var dragged_from: Cell? = none
 
 // The tool is aimed by the pointer, or by the keys' cursor, whichever moved last.
-var pointer: Vec2? = none
-var pointed_at: Cell? = none
+var pointer: Pointer? = none
 pub var cursor: Cell? = none
-pub live hovered = @cursor else @going_under_pointer else @pointed_at
 
-// Tools work on the network as ordered. But the map still shows a building that's going, so Dig up
-// stops at that, and doesn't reach what's to take its place.
-live going = if @tool == :dig { session.town.going() } else { Map<Cell, Site>() }
-live going_under_pointer = aim.building_over(@going, try @pointer)
-live is_on_going = @hovered is some(cell) and @going.has(cell)
-
-// Letting go only does something after a press that hasn't been called off.
-var is_pressed = false
-
-// The building may have gone by the time that a press on it is let go.
-var began_on_going = false
+// How the tool was aimed when it was pressed, until it's let go or called off.
+var pressed: Aim? = none
+pub live dragged_from = @pressed?.from
 
 // Times here are events' own stamps, so they hold at any speed of the town, and on a busy page.
 var last_dig_time: F64? = none
 
+// Only Dig up stops at a building that's going.
+live going = if @tool == :dig { session.town.going() } else { Map<Cell, Site>() }
+live aimed = Aim(@cursor, @pointer, @dragged_from, @going)
+pub live hovered = @aimed.at
+
 // The town changes on every frame and its plan seldom does, so this spares the preview its work.
 live planned = session.town.planned()
-live order = @tool.order(@planned.layout, Aim { at: try @hovered, from: @dragged_from })
+live deed = @tool.deed(@planned.layout, @aimed)
+pub live preview = try_out(@planned, @deed)
 
-pub live preview = if @is_on_going {
-  Preview.refused(:already_going)
-} else {
-  try_out(@planned, @order)
+fn try_out(network: Network, wanted: Deed) -> Preview {
+  match wanted {
+    :order(order) =>
+      :network(works.carry_out(network, order) catch refusal { return :refused(refusal) })
+    :refusal(refusal) => :refused(refusal)
+    :nothing | :letter(_, _) | :mailbag(_) => :nothing
+  }
 }
 
-fn try_out(network: Network, wanted: works.Order?) -> Preview {
-  :network(works.carry_out(network, wanted else return :nothing) catch refusal {
-    return :refused(refusal)
-  })
-}
-
-pub fn pick_up(chosen: Tool) { (@tool, @dragged_from, @is_pressed) = (chosen, none, false) }
+pub fn pick_up(chosen: Tool) { (@tool, @pressed) = (chosen, none) }
 
 pub fn point_at(place: Vec2, reach: F32) {
   hide_cursor()
-  (@pointer, @pointed_at) = (place, @tool.cell_near(@planned.layout, place, reach))
+  @pointer = Pointer { place, cell: @tool.cell_near(@planned.layout, place, reach) }
 }
 
 pub fn move_cursor(to: Cell) { @cursor = to }
@@ -71,8 +63,8 @@ pub fn press(time: F64) {
     return
   }
 
-  (@is_pressed, @began_on_going) = (true, @is_on_going)
-  if @hovered is some(cell) and @tool.drags_from(@planned.layout, cell) { @dragged_from = cell }
+  is_drag = @hovered is some(cell) and @tool.drags_from(@planned.layout, cell)
+  @pressed = if is_drag { Aim { ..@aimed, from: @hovered } } else { @aimed }
 }
 
 // A key can't be dragged, so it's pressed once at each end.
@@ -82,24 +74,24 @@ pub fn press_key(time: F64) {
   if @dragged_from is none { release(time) }
 }
 
+// Only where the tool is counts from now. The rest is as it was at the press, since a building that
+// was under it may have gone meanwhile.
 pub fn release(time: F64) {
-  if not @is_pressed { return }
-  if @began_on_going {
-    messages.order_refused(:already_going)
-  } else if @order is some(wanted) {
-    _ = place_order(wanted, time) catch refusal { messages.order_refused(refusal) }
-  } else if @tool == :post and (@dragged_from, @hovered) is (some(from), some(to)) {
-    if from == to { session.post_mailbag(from) } else { session.post_letter(from, to) }
+  began = @pressed else return
+  match @tool.deed(@planned.layout, Aim { ..began, at: @hovered }) {
+    :nothing => {}
+    :order(order) => place_order(order, time)
+    :letter(from, to) => session.post_letter(from, to)
+    :mailbag(from) => session.post_mailbag(from)
+    :refusal(refusal) => messages.order_refused(refusal)
   }
 
   withdraw()
 }
 
-fn place_order(wanted: works.Order, time: F64) {
-  session.order(wanted)
-  if wanted is :dig(_) { @last_dig_time = time }
+fn place_order(order: Order, time: F64) {
+  session.order(order) catch refusal { return messages.order_refused(refusal) }
+  if order is :dig(_) { @last_dig_time = time }
 }
 
-pub fn withdraw() {
-  (@pointer, @pointed_at, @dragged_from, @is_pressed) = (none, none, none, false)
-}
+pub fn withdraw() { (@pointer, @pressed) = (none, none) }
