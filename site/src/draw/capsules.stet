@@ -2,26 +2,25 @@
 import gpu
 import graphics { RenderPass }
 import shading { Quad, Rgb, Rgba, Vec2, abs, exp, floor, sin, smoothstep, vec2, white }
-import ../rules/hex
 import ../rules/post { Capsule, Post }
 import ../rules/volley { Volley, ticks_per_cell }
 import ./bend { Bend }
-import ./cover { Cover }
+import ./overpass { Overpass }
 import ./racks { Racks }
 import ./stage { Stage, alarm, brass, ivory, outside_box, over, soot }
 import ./tubes { paint }
 
-// A capsule can reach into two cells, so it has the `covers` of both.
+// A capsule can reach into two cells, so it has the `overpasses` of both.
 pub data Shell {
   at: Vec2,
   heading: Vec2,
-  covers: (Cover, Cover),
+  overpasses: (Overpass, Overpass),
   paint: Rgb,
   is_moving: Bool,
   is_overdue: Bool,
 }
 
-data Flight { at: Vec2, heading: Vec2, covers: (Cover, Cover) }
+data Flight { at: Vec2, heading: Vec2, overpasses: (Overpass, Overpass) }
 
 // `lag` is the part of a tick that has passed, which keeps slow motion smooth.
 pub fn all(post: Post, racks: Racks, lag: F32) -> Map<Int, Shell> {
@@ -32,7 +31,7 @@ pub fn all(post: Post, racks: Racks, lag: F32) -> Map<Int, Shell> {
     shells[number] = Shell {
       at,
       heading,
-      covers: flight?.covers else (Cover(), Cover()),
+      overpasses: flight?.overpasses else (Overpass(), Overpass()),
       paint: paint(post.network, capsule.letter.to),
       is_moving: flight is not none,
       is_overdue: capsule.is_overdue(post.air.now),
@@ -57,16 +56,16 @@ fn in_flight(post: Post, capsule: Capsule, lag: F32) -> Flight? {
   Flight {
     at: bend.point(along - F32(at)),
     heading: bend.heading_at(along - F32(at)) * outward,
-    covers: (cover_at(post, volley, joint - 1), cover_at(post, volley, joint)),
+    overpasses: (overpass_at(post, volley, joint - 1), overpass_at(post, volley, joint)),
   }
 }
 
-fn cover_at(post: Post, volley: Volley, at: Int) -> Cover {
-  Cover.over(post.network.layout, post.network.layout.spot(volley.leg.path.inlet(at)))
+fn overpass_at(post: Post, volley: Volley, at: Int) -> Overpass {
+  Overpass.above(post.network.layout, post.network.layout.spot(volley.leg.path.inlet(at)))
 }
 
 pub fn Shell.light_at(self, place: Vec2) -> F32 {
-  @covers.0.light_at(place) * @covers.1.light_at(place)
+  @overpasses.0.light_at(place) * @overpasses.1.light_at(place)
 }
 
 pub fn draw(edit pass: RenderPass, stage: Stage, shells: [Shell]) {
@@ -105,5 +104,5 @@ fn Shell.color_at(self, stage: Stage, offset: Vec2) -> Rgba {
   place = @at + offset
   color = body.mix(cap, stage.cover(half_size.x - 0.085 - abs(local.x))) * @light_at(place)
   over(color.opaque() * stage.cover(outside), soot.opaque() * stage.cover(outside - 0.032))
-    * (@covers.0.sight_of(stage, place) * @covers.1.sight_of(stage, place))
+    * (@overpasses.0.sight_of(stage, place) * @overpasses.1.sight_of(stage, place))
 }

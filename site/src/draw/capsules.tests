@@ -1,4 +1,5 @@
 import ../rules/city { Office }
+import ../rules/hex
 import ../rules/layout { Livery }
 import ../rules/sample
 import ../rules/town { Town }

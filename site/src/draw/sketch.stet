@@ -8,13 +8,13 @@ import ../rules/network { Network }
 import ./bend { Bend }
 import ./buildings { Building }
 import ./capsules { Shell }
-import ./cover { Cover }
+import ./overpass { Overpass }
 import ./stage { Stage, alarm, outside_box, over, soot }
 import ./tubes { paint }
 
 pub data Ring { at: Vec2, radius: F32, color: Rgb, opacity: F32 = 1 }
 
-data Dash { bend: Bend, cover: Cover, color: Rgb }
+data Dash { bend: Bend, overpass: Overpass, color: Rgb }
 
 // The capsule whose number is `followed` gets a ring wherever it goes.
 pub type Sketch {
@@ -70,7 +70,7 @@ fn counterpart(spot: Spot, own: Layout, other: Layout) -> Level? {
 
 fn Sketch.add_dash(edit self, network: Network, spot: Spot, color: Rgb) {
   bend = Bend.through(network.feeds[spot].from, spot.cell, network.branches(spot).first())
-  @dashes.push(Dash { bend, cover: Cover.over(network.layout, spot), color })
+  @dashes.push(Dash { bend, overpass: Overpass.above(network.layout, spot), color })
 }
 
 pub fn Sketch.draw(self, edit pass: RenderPass, stage: Stage, shells: Map<Int, Shell>) {
@@ -104,10 +104,10 @@ fn Dash.color_at(self, stage: Stage, at: Vec2) -> Rgba {
   (along, across) = @bend.locate(at)
 
   // A lower tube's dash is longer, so that it shows on both sides of the upper tube.
-  half_length: F32 = if @cover.is_there() { 0.52 } else { 0.36 }
+  half_length: F32 = if @overpass.is_there() { 0.52 } else { 0.36 }
   outside = outside_box(vec2(along - 0.5, across), vec2(half_length, 0.12), 0.1)
   over(@color.opaque() * stage.cover(outside), soot.opaque() * stage.cover(outside - 0.05))
-    * @cover.sight_of(stage, at)
+    * @overpass.sight_of(stage, at)
 }
 
 fn Ring.color_at(self, stage: Stage, at: Vec2) -> Rgba {

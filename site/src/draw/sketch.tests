@@ -13,7 +13,7 @@ fn marks(built: [Order], waiting: [Order]) -> List<(Way, Bool, Rgb)> {
   sketch.add_change(city_after(built), city_after(built + waiting))
   sketch.dashes.filter(dash => dash.bend.center == hex.center(crossing)).map(dash => {
     way: Way = if abs(dash.bend.heading.y) < 0.01 { :along_row } else { :across_row }
-    (way, dash.cover.is_there(), dash.color)
+    (way, dash.overpass.is_there(), dash.color)
   })
 }
 

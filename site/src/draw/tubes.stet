@@ -11,7 +11,7 @@ import ../rules/network { Feed, Network }
 import ../rules/path { Inlet }
 import ../rules/volley { Volley }
 import ./bend { Bend }
-import ./cover { Cover }
+import ./overpass { Overpass }
 import ./stage { Stage, alarm, around, brass, ivory, outside_box, over, shadow, soot, toward_light }
 
 pub const radius: F32 = 0.21
@@ -23,14 +23,14 @@ pub fn paint(network: Network, cell: Cell) -> Rgb {
 }
 
 // `wind` runs from -1.0 for a pull to 1.0 for a push. A dead end has a `reach` of half its cell.
-// The lower tube of a crossing has the `cover` that it passes under.
+// The lower tube of a crossing has the `overpass` that it passes under.
 pub data Tube {
   bend: Bend,
   paint: Rgb,
   wind: F32,
   reach: F32,
   is_switch: Bool,
-  cover: Cover = Cover(),
+  overpass: Overpass = Overpass(),
 }
 
 pub fn all(network: Network, air: Air) -> List<Tube> {
@@ -46,7 +46,7 @@ pub fn all(network: Network, air: Air) -> List<Tube> {
       },
       reach: if branches.is_empty() { 0.5 } else { 1 },
       is_switch: branches.size > 1,
-      cover: Cover.over(network.layout, spot),
+      overpass: Overpass.above(network.layout, spot),
     }
   })
 }
@@ -77,7 +77,7 @@ pub fn draw(edit pass: RenderPass, stage: Stage, tubes: [Tube]) {
     (pixel, tube) => turntable(stage, pixel.position_2d() - tube.bend.center, tube.bend.turn),
   )
   pass.draw_quads(
-    gpu.Buffer.of(tubes.filter(tube => tube.cover.is_there())),
+    gpu.Buffer.of(tubes.filter(tube => tube.overpass.is_there())),
     :premultiplied,
     tube => Quad.square(tube.bend.center, 0.85),
     (pixel, tube) => pit(stage, tube.bend, pixel.position_2d()),
@@ -85,7 +85,7 @@ pub fn draw(edit pass: RenderPass, stage: Stage, tubes: [Tube]) {
 
   // Lower tubes are drawn first.
   pass.draw_quads(
-    gpu.Buffer.of(tubes.sorted_by(tube => not tube.cover.is_there())),
+    gpu.Buffer.of(tubes.sorted_by(tube => not tube.overpass.is_there())),
     :premultiplied,
     tube => Quad.square(tube.bend.center, 0.72),
     (pixel, tube) => tube.glass(stage, pixel.position_2d()),
@@ -105,7 +105,7 @@ fn Tube.glass(self, stage: Stage, at: Vec2) -> Rgba? {
     @paint * (depth.powi(2) * (0.17 + stage.night * 0.1 + abs(@wind) * (0.1 + chevron * 0.55)))
   glint = exp(-((across / radius - sign(lightward) * 0.6) * 7).powi(2))
     * (0.08 + abs(lightward) * 0.18) * (1 - stage.night * 0.7)
-  body = (soot + (inside + ivory * glint) * @cover.light_at(at)).opaque()
+  body = (soot + (inside + ivory * glint) * @overpass.light_at(at)).opaque()
     * stage.cover(abs(across) - radius)
   over(body, shadow(abs(across + lightward * 0.06) - radius))
 }
@@ -133,7 +133,7 @@ data Collar { at: Vec2, heading: Vec2, half_size: Vec2 }
 // A collar covers each joint, and a tube that dips has a heavier one on either side.
 fn collars(tubes: [Tube]) -> List<Collar> {
   joints = tubes.map(tube => tube.collar(tube.reach, vec2(0.045, radius + 0.025)))
-  dips = tubes.filter(tube => tube.cover.is_there())
+  dips = tubes.filter(tube => tube.overpass.is_there())
   joints
     + dips.flat_map(tube => [F32(0), 1].map(along => tube.collar(along, vec2(0.09, radius + 0.08))))
 }

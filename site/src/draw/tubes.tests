@@ -62,8 +62,8 @@ test "at a crossing, each tube has its own paint and its own wind, and neither i
     town.tick()
     both = all(town.post.network, town.post.air)
       .filter(tube => tube.bend.center == hex.center(sample.crossing))
-      .sorted_by(tube => tube.cover.is_there())
-    expect both.map(tube => (tube.paint, tube.cover.is_there(), tube.is_switch))
+      .sorted_by(tube => tube.overpass.is_there())
+    expect both.map(tube => (tube.paint, tube.overpass.is_there(), tube.is_switch))
       == [(paints[Int(Livery.jade)], false, false), (paints[Int(Livery.lime)], true, false)]
     expected = [hex.at(9, 6), sample.lime].map(blower => {
       running = town.post.air.volleys.get(blower) else return F32(0)
@@ -84,5 +84,5 @@ test "where a territory crosses itself, a volley in the upper tube puts no wind 
   expect state.launch(path.Leg { path: way, flow: :push }, 1)
   for _ in 0..air.ticks_to_turn { state.tick() }
   both = all(network, state).filter(tube => tube.bend.center == hex.center(sample.crossing))
-  expect both.map(tube => (tube.cover.is_there(), tube.wind)) == [(false, 1), (true, 0)]
+  expect both.map(tube => (tube.overpass.is_there(), tube.wind)) == [(false, 1), (true, 0)]
 }
