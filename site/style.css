@@ -30,9 +30,9 @@ canvas:not(:focus-visible) ~ #map-keys { display: none; }
   line-height: 1.3; letter-spacing: 0.04em; white-space: nowrap;
 }
 
-/* The cabinet */
+/* The cabinet. All that depends on the window's height is at the end of this file. */
 aside {
-  display: flex; flex-direction: column; gap: 10px; padding: 14px 16px; overflow-y: auto;
+  display: flex; flex-direction: column; padding-inline: 16px; overflow-y: auto;
   border-left: 3px double var(--dull-brass); background: linear-gradient(160deg, #2b1a0e, var(--soot));
 }
 aside > :not(dialog) { flex: none; margin: 0; }
@@ -44,7 +44,6 @@ aside button[aria-pressed="true"] {
   color: var(--soot); background: linear-gradient(170deg, #f6dc9a, #cf9f48 55%, #a87a2c);
 }
 .pairs { display: grid; grid-template-columns: 1fr 1fr; gap: 6px; }
-aside > button.undo { margin-top: -4px; }
 .hint { min-height: 2.7em; color: #cdbb94; font-style: italic; line-height: 1.35; text-align: center; }
 .letter { display: grid; place-items: center; min-height: 3.4em; padding: 5px 10px; border-radius: 2px; color: var(--soot); background: #bfd0de; line-height: 1.3; text-align: center; }
 .refused { color: #ff9a80; }
@@ -65,10 +64,8 @@ aside > button.undo { margin-top: -4px; }
 .dial text { fill: var(--soot); font-size: 9px; text-anchor: middle; }
 .dial .needle { fill: var(--soot); transition: rotate 0.6s; }
 .dial circle { fill: #c4963f; stroke: var(--soot); }
-@media (max-height: 740px) { .dial { display: none; } }
 .controllers { border: 0; border-radius: 0; background: none; }
-/* The table gives way, so that the buttons under it stay in view. */
-aside > .controllers { flex: 0 1 auto; min-height: 57px; overflow-y: auto; scrollbar-width: thin; scrollbar-color: var(--dull-brass) transparent; }
+aside > .controllers { overflow-y: auto; scrollbar-width: thin; scrollbar-color: var(--dull-brass) transparent; }
 .controllers table { width: 100%; min-width: 0; table-layout: fixed; font-size: 13px; }
 .controllers :is(th, td) { height: 27px; padding: 0; border-color: #6d502466; background: none; white-space: nowrap; }
 .controllers th { position: static; }
@@ -87,20 +84,34 @@ dialog { border: 3px double var(--dull-brass); color: var(--ivory); background: 
 .toasts { --toasts-inset: auto auto 12px 12px; }
 .toast { border: 1px solid var(--dull-brass); color: var(--ivory); background: var(--soot); }
 
-/* From 640 pixels up, the table gives way altogether before a button is pushed out of view. */
-@media (orientation: landscape) and (min-height: 640px) {
-  aside > .controllers { min-height: 0; }
-}
-
-/* A touch screen's buttons are taller, so the words close up to leave the table some rows. */
-@media (orientation: landscape) and (min-height: 640px) and (max-height: 800px) {
-  aside { gap: 6px; padding-block: 8px; }
-  aside > button.undo { margin-top: 0; }
-  aside > label { margin-block: 4px; }
-}
-
-@media (max-aspect-ratio: 1) {
+/* In a tall, narrow window, the cabinet goes under the map. */
+@media (orientation: portrait) {
   main { grid-template: minmax(0, 88vw) minmax(180px, 1fr) / 100%; }
   aside { border-left: 0; border-top: 3px double var(--dull-brass); }
-  aside > .controllers { flex: none; }
+}
+
+/* The cabinet in a short window. Beside the map, and from 640 pixels up, all its buttons stay in
+   view. Three things make room for them, and no window meets two rules that disagree. */
+
+/* The dial goes. */
+@media (height <= 740px) {
+  .dial { display: none; }
+}
+
+/* The table gives way, and scrolls. Where the cabinet may have to scroll anyway, it keeps a row. */
+@media (orientation: landscape) {
+  aside > .controllers { flex-shrink: 1; }
+}
+@media (orientation: portrait), (height < 640px) {
+  aside > .controllers { min-height: 57px; }
+}
+
+/* The words close up, since a touch screen's taller buttons would leave the table no rows. */
+@media (orientation: landscape) and (640px <= height <= 800px) {
+  aside { gap: 6px; padding-block: 8px; }
+  aside > label { margin-block: 4px; }
+}
+@media (orientation: portrait), (height < 640px), (height > 800px) {
+  aside { gap: 10px; padding-block: 14px; }
+  aside > button.undo { margin-top: -4px; }
 }
