@@ -29,7 +29,7 @@ pub fn has_room(layout: Layout, office: Office) -> Bool {
 }
 
 // A tube that ends on an office's square becomes its tube.
-pub fn put_office(edit layout: Layout, office: Office) {
+internal fn put_office(edit layout: Layout, office: Office) {
   proved require has_room(layout, office)
   claim only_opens_offices(old layout, layout)
   claim every cell: Cell {
