@@ -1,13 +1,13 @@
 import shading { Vec2, direction, vec2 }
 import test_tabs { BrowserTab, TestColor, becomes_true, css, wait }
-import ./browsing { open_page, confirm_start_again }
+import ./browsing { confirm_start_again, open_page }
+import ./draw/bend { Bend }
+import ./draw/capsules { Shell }
+import ./draw/racks { Racks }
 import ./looking {
   color, develop, develop_when, hue, is_brass, is_red, is_white, open_map, place, to_band,
   to_calling_ring, to_enamel,
 }
-import ./draw/capsules { Shell }
-import ./draw/racks { Racks }
-import ./draw/bend { Bend }
 import ./rules/city
 import ./rules/day
 import ./rules/hex

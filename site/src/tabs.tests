@@ -1,7 +1,7 @@
 // Several tabs take turns at random, and a plain model says what the browser should be keeping.
 import random
 import test_tabs { BrowserTab }
-import ./browsing { engineer_switch, kept_text, open_page, run, confirm_start_again }
+import ./browsing { confirm_start_again, engineer_switch, kept_text, open_page, run }
 import ./kept
 import ./rules/engineer
 import ./rules/hex

@@ -74,8 +74,8 @@ pub fn press_key(time: F64) {
   if @dragged_from is none { release(time) }
 }
 
-// Only where the tool is counts from now. The rest is as it was at the press, since a building that
-// was under it may have gone meanwhile.
+// The tool acts on the cell that it's at now. The rest of the aim is from the press, since a
+// building that was going then may have gone by now.
 pub fn release(time: F64) {
   began = @pressed else return
   match @tool.deed(@planned.layout, Aim { ..began, at: @hovered }) {

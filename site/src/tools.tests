@@ -1,18 +1,18 @@
 import random
 import shading { direction, vec2 }
 import test_tabs { BrowserTab, becomes_true, css, wait }
+import ./aim { Tool }
 import ./browsing {
-  blowers, keeps, kept_text, ledger, notices, open_stopped, open_town, confirm_start_again,
+  blowers, confirm_start_again, keeps, kept_text, ledger, notices, open_stopped, open_town,
   wait_for_gauges,
 }
-import ./aim { Tool }
-import ./rules/city { Office }
 import ./kept
+import ./looking { open_map, place, shake, to_enamel, to_rim }
+import ./pace { Speed }
+import ./rules/city { Office }
 import ./rules/hex
 import ./rules/sample
 import ./rules/town { Town }
-import ./looking { open_map, place, shake, to_enamel, to_rim }
-import ./pace { Speed }
 import ./steering { go_to, make_crossing, use }
 
 with test_tabs

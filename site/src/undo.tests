@@ -1,8 +1,8 @@
 // Undo, as it's worked on the page. rules/undo.tests looks at the paths and the capsules.
 import test_tabs { BrowserTab, becomes_true, css, wait }
 import ./browsing {
-  blowers, engineer_switch, keeps, kept_offices, kept_text, ledger, notices, open_page,
-  open_stopped, open_town, pressed, run, confirm_start_again, wait_for_gauges,
+  blowers, confirm_start_again, engineer_switch, keeps, kept_offices, kept_text, ledger, notices,
+  open_page, open_stopped, open_town, pressed, run, wait_for_gauges,
 }
 import ./kept
 import ./rules/city { Office }

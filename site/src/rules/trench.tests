@@ -1,6 +1,6 @@
+import ./city
 import ./sample { along_row, city_after, crossing, crossing_orders, lime }
 import ./works { Order, Refusal }
-import ./city
 
 fn crossings(network: Network) -> List<Cell> {
   network.layout.sites.filter_map((cell, site) => site.under.map(_ => cell)).sorted()

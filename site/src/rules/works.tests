@@ -1,8 +1,8 @@
 import random { Rng }
+import ./city
 import ./layout { Site, Spot }
 import ./routes { Routes }
 import ./sample { after, box, cobalt, east, fork, island, jade, south, west }
-import ./city
 
 fn stops(network: Network, blower: Cell) -> List<Cell> {
   network.paths.filter(way => way.blower() == blower).map(way => way.stop()).sorted()
